@@ -1,0 +1,83 @@
+// The measurements of a sorting line, and of the items on it.
+//
+// Lengths are in micrometers and times are in microseconds. The upper limits are far beyond any
+// real line, and are only there to keep the arithmetic within 64 bits.
+
+pub type Length = Int where 0 <= it <= 1_000_000_000  // up to a kilometer
+pub type Extent = Int where 1 <= it <= 1_000_000_000  // a Length that can't be 0
+pub type Offset = Int where -1_000_000_000 <= it <= 1_000_000_000
+pub type Position = Int where -10_000_000_000_000_000 <= it <= 10_000_000_000_000_000
+pub type Micros = Int where 0 <= it <= 1_000_000_000  // up to 1,000 seconds
+pub type Period = Int where 1 <= it <= 1_000_000_000  // Micros that can't be 0
+pub type Timestamp = Int where 0 <= it <= 1_000_000_000_000_000_000
+pub type MillimetersPerSecond = Int where 1 <= it <= 1_000_000
+pub type ValveCount = Int where 1 <= it <= 100_000
+pub type ItemId = Int
+
+pub data Line {
+  valves: ValveCount,
+  // Valve n covers the lane from n * valve_pitch to (n + 1) * valve_pitch across the belt.
+  valve_pitch: Extent,
+  camera_to_jets: Extent,
+  // How far past the camera an item's front can be by the time that it's reported.
+  detection_lag: Length,
+  // How far the air stays from a protected item, on every side.
+  clearance: Length,
+  nanometers_per_count: Extent,
+  max_speed: MillimetersPerSecond,
+  // Air starts this long after a valve is told to open, and stops this long after it's told to
+  // close.
+  valve_delay: Micros,
+  min_pulse: Period,
+  max_pulse: Period,
+  recovery: Micros,
+  // How long before it opens a pulse may be handed out. It should be at least the gap between
+  // ticks.
+  lookahead: Micros,
+  // Speed is averaged over this long, to smooth out the encoder's steps.
+  speed_window: Period = 10_000,
+} where min_pulse <= max_pulse, "min_pulse is above max_pulse"
+
+// The most that the belt can be ahead of what the encoder shows: one count, and what rounding to
+// micrometers loses.
+pub fn Line.encoder_error(self) -> Extent { @nanometers_per_count.ceil_div(1000) + 1 }
+
+// The farthest that the belt can move in this time.
+pub fn Line.max_travel(self, time: Int) -> Int {
+  require 0 <= time <= 10_000_000_000
+
+  (time * @max_speed).ceil_div(1000)
+}
+
+// An item's bounding box.
+pub data Item {
+  id: ItemId,
+  // The belt's travel at the moment when the item's front edge was under the camera.
+  front: Position,
+  // The distance from the outer edge of valve 0's lane to the item's nearer side.
+  side: Offset,
+  length: Extent,
+  width: Extent,
+}
+
+pub fn Item.back(self) -> Int { @front + @length }
+
+// The valves from `first` up to but not including `end`.
+pub data ValveRange { first: Size, end: Size } where first <= end
+
+// Whether a valve's lane overlaps an item that has been widened by `margin` on each side.
+pub spec fn is_in_lane(line: Line, valve: Int, item: Item, margin: Int) -> Bool {
+  valve * line.valve_pitch < item.side + item.width + margin
+    and item.side - margin < (valve + 1) * line.valve_pitch
+}
+
+pub fn Line.valves_over(self, item: Item, margin: Length) -> ValveRange {
+  claim result.end <= @valves
+  claim every valve in 0..@valves {
+    (result.first <= valve < result.end) == is_in_lane(self, valve, item, margin)
+  }
+
+  first = (item.side - margin).floor_div(@valve_pitch)
+  end = (item.side + item.width + margin).ceil_div(@valve_pitch)
+  ValveRange { first: first.clamp(0, @valves), end: end.clamp(0, @valves) }
+}
