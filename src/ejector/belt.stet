@@ -1,0 +1,73 @@
+// Turns the encoder's ticks into the belt's travel and speed.
+import ./line { Line, Position, Timestamp }
+
+pub type MicrometersPerSecond = Int where 1 <= it <= 1_000_000_000
+
+pub type Motion =
+  | stopped  // which includes rolling back, and having no speed yet
+  | moving(MicrometersPerSecond)
+  | too_fast  // above the line's max_speed
+
+// Where the belt was at a tick.
+pub data Reading { time: Timestamp, travel: Position }
+
+pub data BeltState {
+  reading: Reading,
+  motion: Motion,
+  // True if no earlier tick could plan for this moment, being too long ago or the very first.
+  is_after_gap: Bool,
+}
+
+pub table TickError | message: Str {
+  time_went_back    | "the tick is earlier than the one before"
+  count_too_large   | "the count is too large for this encoder"
+}
+
+pub type Belt {
+  recent: Deque<Reading> = Deque(),  // the readings that speed is measured from, oldest first
+  has_speed: Bool = false,
+}
+
+pub fn Belt.new() -> Belt { Belt {} }
+
+// Takes the encoder's running count at a moment. The travel that's returned never falls: a belt
+// that rolls back counts as stopped until it's where it was.
+pub fn Belt.tick(edit self, line: Line, time: Timestamp, count: Int) -> BeltState {
+  // The belt only counts as moving when its travel is what the encoder shows.
+  claim if succeeds and result.motion is :moving(_) {
+    result.reading == Reading { time, travel: (count * line.nanometers_per_count).floor_div(1000) }
+  }
+
+  claim if fails { identical(self, old self) }
+
+  nanometers = count.checked_mul(line.nanometers_per_count) else fail TickError.count_too_large
+  var reading = Reading { time, travel: nanometers.floor_div(1000) }
+  previous = @recent.last() else {
+    @recent.push_back(reading)
+    return BeltState { reading, motion: :stopped, is_after_gap: true }
+  }
+
+  if time < previous.time { fail TickError.time_went_back }
+  is_after_gap = not @has_speed or time - previous.time > line.lookahead
+  if reading.travel < previous.travel {
+    reading.travel = previous.travel
+    @recent.clear()
+  }
+
+  while @recent.size > 1 and @recent[0].time < time - line.speed_window { @recent.pop_front() }
+  @recent.push_back(reading)
+  @has_speed = true
+
+  BeltState { reading, motion: motion_between(line, @recent[0], reading), is_after_gap }
+}
+
+fn motion_between(line: Line, from: Reading, to: Reading) -> Motion {
+  distance = i128(to.travel - from.travel)
+  elapsed = i128(to.time - from.time)
+  if (distance - line.encoder_error()) * 1000 > elapsed * line.max_speed { return :too_fast }
+  if elapsed <= 0 { return :stopped }
+
+  // The encoder's steps can make a belt at its top speed seem a little faster.
+  speed = min(distance * 1_000_000 / elapsed, line.max_speed * 1000)
+  if speed <= 0 { :stopped } else { :moving(Int(speed)) }
+}

@@ -1,0 +1,50 @@
+import ./samples { sample_line }
+
+// The state after the last of these ticks, each a time and a count. A count is 100 micrometers.
+fn after(ticks: [(Timestamp, Int)]) -> BeltState {
+  var belt = Belt.new(), state: BeltState? = none
+  for (time, count) in ticks { state = belt.tick(sample_line, time, count) }
+  state else panic("there were no ticks")
+}
+
+test "it takes two ticks to measure a speed" {
+  expect after([(0, 0)]).motion == :stopped
+  expect after([(5, 0), (5, 1)]).motion == :stopped
+  expect after([(0, 0), (1_000, 10)]).motion == :moving(1_000_000)
+  expect after([(0, -5), (1_000, 5)]).motion == :moving(1_000_000)
+}
+
+test "speed is averaged over the window, and older ticks are forgotten" {
+  expect after([(0, 0), (5_000, 50), (10_000, 60)]).motion == :moving(600_000)
+  expect after([(0, 0), (5_000, 50), (10_000, 60), (15_000, 70)]).motion == :moving(200_000)
+}
+
+test "a long stop doesn't drag down the speed after a restart" {
+  expect after([(0, 0), (9_000_000, 1), (9_000_100, 2)]).motion == :moving(1_000_000)
+}
+
+test "a belt whose count stays the same for a whole window has stopped" {
+  expect after([(0, 0), (1_000, 10), (11_000, 10)]).motion == :stopped
+}
+
+test "a belt that rolls back is stopped until it has made up the distance" {
+  rolled_back = after([(0, 0), (1_000, 10), (2_000, 8), (3_000, 9)])
+  expect rolled_back.motion == :stopped and rolled_back.reading.travel == 1_000
+  expect after([(0, 0), (1_000, 10), (2_000, 8), (3_000, 12)]).motion == :moving(200_000)
+}
+
+test "one count too many is put down to the encoder, and two are too fast" {
+  expect after([(0, 0), (8_000, 101)]).motion == :moving(1_250_000)
+  expect after([(0, 0), (8_000, 102)]).motion == :too_fast
+}
+
+test "a tick follows a gap if it's further from the last than the lookahead" {
+  expect after([(0, 0), (1_000, 10)]).is_after_gap
+  expect not after([(0, 0), (1_000, 10), (2_000, 20)]).is_after_gap
+  expect after([(0, 0), (1_000, 10), (2_001, 20)]).is_after_gap
+}
+
+test "a tick that can't be right is refused" {
+  expect after([(10, 0), (9, 1)]) fails TickError.time_went_back
+  expect after([(0, Int.max_value())]) fails TickError.count_too_large
+}
