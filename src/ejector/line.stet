@@ -44,7 +44,7 @@ pub fn Line.encoder_error(self) -> Extent { @nanometers_per_count.ceil_div(1000)
 
 // The farthest that the belt can move in this time.
 pub fn Line.max_travel(self, time: Int) -> Int {
-  require 0 <= time <= 10_000_000_000
+  require 0 <= time <= 2_000_000_000_000
 
   (time * @max_speed).ceil_div(1000)
 }

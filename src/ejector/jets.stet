@@ -1,0 +1,188 @@
+// The row of valves, and the rules about when one may blow. Only this module can make a Pulse.
+//
+// Nothing here uses the belt's measured speed. From the latest tick on, the belt is taken to be
+// anywhere from stopped dead to running at max_speed, and a pulse has to be safe in every case.
+import ./belt { Reading }
+import ./line { Item, ItemId, Line, is_in_lane }
+
+// The times are those of the commands to the valve. The air follows each by the valve's delay.
+pub type Pulse {
+  pub readonly valve: Size,
+  pub readonly open_at: Int,
+  pub readonly close_at: Int,
+  pub readonly items: List<ItemId>,  // the unwanted items that it's aimed at
+  pub readonly planned_at: Reading,
+}
+
+// Whether any belt that keeps to max_speed could bring the item within the clearance of this
+// pulse's air. It works in nanometers, in which a millimeter per second is one per microsecond.
+pub spec fn could_hit(line: Line, pulse: Pulse, item: Item) -> Bool {
+  nearest = (pulse.planned_at.travel - line.camera_to_jets) * 1000
+  is_in_lane(line, pulse.valve, item, line.clearance)
+    and nearest <= (item.front + item.length + line.clearance) * 1000
+    and (item.front - line.clearance) * 1000 < farthest(line, pulse)
+}
+
+// The place on the belt, in nanometers, that can't quite have reached the jets when the air stops.
+pub spec fn farthest(line: Line, pulse: Pulse) -> Int {
+  (pulse.planned_at.travel - line.camera_to_jets + 1) * 1000
+    + line.nanometers_per_count
+    + line.max_speed * (pulse.close_at + line.valve_delay - pulse.planned_at.time)
+}
+
+type Valve {
+  protected: Heap<Item> = Heap(),   // those in or near its lane that haven't passed, nearest first
+  ready_at: Int = 0,                // when it has recovered from its last pulse
+  swept_to: Int = Int.min_value(),  // no pulse so far can reach this place on the belt
+}
+  claim is_heap(@protected.items(), is_nearer)
+
+fn is_nearer(a: Item, b: Item) -> Bool { a.front < b.front }
+
+// Forgets the protected items that are wholly ahead of `place`.
+fn Valve.forget_passed(edit self, place: Int) {
+  claim @ready_at == old @ready_at and @swept_to == old @swept_to
+  claim every item in (old self).protected.items() {
+    item.back() < place or @protected.items().has(item)
+  }
+
+  while @protected.peek() is some(item) and item.back() < place { @protected.pop(is_nearer) }
+}
+
+pub type Jets {
+  pub readonly line: Line,
+  pub readonly reading: Reading?,
+  valves: List<Valve>,
+  pub readonly all_protected: ProofOnly<List<Item>>,
+  pub readonly all_pulses: ProofOnly<List<Pulse>>,
+} where valves.size == line.valves
+  // No pulse is too long or too short.
+  claim every pulse in @all_pulses {
+    @line.min_pulse <= pulse.close_at - pulse.open_at <= @line.max_pulse
+  }
+  // A valve always gets its rest between two pulses.
+  claim every later in 0..@all_pulses.size {
+    every earlier in 0..later {
+      if @all_pulses[earlier].valve == @all_pulses[later].valve {
+        @all_pulses[earlier].close_at + @line.recovery <= @all_pulses[later].open_at
+      }
+    }
+  }
+  // Each valve remembers enough of its pulses.
+  claim every pulse in @all_pulses {
+    pulse.valve < @valves.size
+      and pulse.close_at + @line.recovery <= @valves[pulse.valve].ready_at
+      and farthest(@line, pulse) <= @valves[pulse.valve].swept_to * 1000
+  }
+  // Each valve knows of every protected item that it could still hit.
+  claim every item in @all_protected {
+    every valve in 0..@valves.size {
+      if is_in_lane(@line, valve, item, @line.clearance) {
+        @valves[valve].protected.items().has(item)
+          or @reading is some(now)
+            and item.back() + @line.clearance < now.travel - @line.camera_to_jets
+      }
+    }
+  }
+  // No pulse has come near belt that the camera may still report on.
+  claim every valve in @valves {
+    valve.swept_to == Int.min_value()
+      or @reading is some(now)
+        and valve.swept_to <= now.travel - @line.detection_lag - @line.clearance
+  }
+
+pub fn Jets.new(line: Line) -> Jets {
+  Jets {
+    line,
+    reading: none,
+    valves: List.filled_by(line.valves, _ => Valve {}),
+    all_protected: proof_only([]),
+    all_pulses: proof_only([]),
+  }
+}
+
+// Keeps every later pulse off the item. Returns false if an earlier pulse may hit it.
+pub fn Jets.protect(edit self, item: Item) -> Bool {
+  claim @all_protected == old @all_protected + [item]
+  claim @all_pulses == old @all_pulses and @reading == old @reading and @line == old @line
+  claim if result {
+    every pulse in @all_pulses { not could_hit(@line, pulse, item) }
+  }
+
+  // An item that's reported within the line's detection_lag is always in time.
+  claim result or @reading is some(now) and now.travel - item.front > @line.detection_lag
+
+  range = @line.valves_over(item, @line.clearance)
+  for edit valve in @valves[range.first..range.end] { valve.protected.push(item, is_nearer) }
+  @all_protected = proof_only(@all_protected + [item])
+
+  @valves[range.first..range.end].all(valve => valve.swept_to <= item.front - @line.clearance)
+}
+
+pub fn Jets.advance(edit self, now: Reading) {
+  require @reading is not some(before) or before.travel <= now.travel
+  claim @reading == now and @line == old @line
+  claim @all_pulses == old @all_pulses and @all_protected == old @all_protected
+
+  @reading = now
+  place = now.travel - @line.camera_to_jets - @line.clearance
+  for edit valve in @valves { valve.forget_passed(place) }
+}
+
+// The first moment at which the valve may open.
+pub fn Jets.ready_at(self, valve: Size) -> Int {
+  require valve < @line.valves
+
+  @valves[valve].ready_at
+}
+
+// The protected item that's under the valve, or else the next one to come.
+pub fn Jets.next_protected(self, valve: Size) -> ItemId? {
+  require valve < @line.valves
+
+  @valves[valve].protected.peek()?.id
+}
+
+// The last moment at which a pulse that's planned now may close. Its air has to stop short of the
+// next protected item, and of any belt that the camera may still report on.
+pub fn Jets.close_by(self, valve: Size) -> Int {
+  require valve < @line.valves
+
+  now = @reading else return 0
+  var edge = now.travel - @line.detection_lag
+  if @valves[valve].protected.peek() is some(item) { edge = min(edge, item.front) }
+  room = edge - @line.clearance - (now.travel - @line.camera_to_jets + @line.encoder_error())
+  now.time + max(room, 0) * 1000 / @line.max_speed - @line.valve_delay
+}
+
+pub fn Jets.fire(
+  edit self,
+  valve: Size,
+  open_at: Int,
+  close_at: Int,
+  take items: List<ItemId>,
+) -> Pulse {
+  require valve < @line.valves
+  require @reading is some(now) and now.time <= open_at
+  require @ready_at(valve) <= open_at < close_at <= @close_by(valve)
+  require @line.min_pulse <= close_at - open_at <= @line.max_pulse
+
+  // The pulse can't hit any item that was ever protected.
+  claim every item in @all_protected { not could_hit(@line, result, item) }
+
+  claim result.valve == valve and result.open_at == open_at and result.close_at == close_at
+  claim @reading == result.planned_at
+  claim @all_pulses == old @all_pulses + [result]
+  claim @all_protected == old @all_protected and @reading == old @reading and @line == old @line
+
+  planned_at = @reading else never
+  proof heap_root_is_minimum(@valves[valve].protected.items(), is_nearer)
+  travel = @line.max_travel(close_at + @line.valve_delay - planned_at.time)
+  reach = planned_at.travel - @line.camera_to_jets + @line.encoder_error() + travel
+  @valves[valve].swept_to = max(@valves[valve].swept_to, reach)
+  @valves[valve].ready_at = close_at + @line.recovery
+
+  pulse = Pulse { valve, open_at, close_at, items, planned_at }
+  @all_pulses = proof_only(@all_pulses + [pulse])
+  pulse
+}

@@ -1,0 +1,50 @@
+import ./samples { item, sample_line }
+
+// Jets at a tick when the place 0 on the belt is under them.
+fn jets_at_zero() -> Jets {
+  var jets = Jets.new(sample_line)
+  jets.advance(Reading { time: 1_000_000, travel: 200_000 })
+  jets
+}
+
+test "the air stops before a belt at top speed could bring a protected item" {
+  var jets = jets_at_zero()
+  expect jets.protect(item(1, 90_000, 5_000))
+  expect jets.protect(item(2, 26_101, 5_000))
+
+  // Less the clearance and the encoder's error, there are 25 mm, which take 20 ms.
+  expect jets.close_by(0) == 1_000_000 + 20_000 - 2_000
+  expect jets.next_protected(0) == 2
+}
+
+test "the air stays off belt that the camera may still report on" {
+  expect jets_at_zero().close_by(0) == 1_000_000 + 119_119 - 2_000
+}
+
+test "a protected item holds back the lanes within its clearance" {
+  var jets = jets_at_zero()
+  expect jets.protect(item(1, 0, 5_000, side: 10_999, width: 8_001))
+  expect [0, 1, 2].map(valve => jets.next_protected(valve)) == [1, 1, none]
+}
+
+test "a valve is held back until the encoder shows that a protected item has passed" {
+  var jets = jets_at_zero()
+  expect jets.protect(item(1, -5_000, 4_000))
+  expect jets.close_by(0) < 1_000_000
+  jets.advance(Reading { time: 1_000_001, travel: 200_001 })
+  expect jets.next_protected(0) is none
+}
+
+test "a pulse starts its own valve's recovery" {
+  var jets = jets_at_zero()
+  _ = jets.fire(1, 1_000_500, 1_004_000, [7])
+  expect jets.ready_at(1) == 1_012_000 and jets.ready_at(0) == 0
+}
+
+test "protection comes too late for a place that a pulse may reach" {
+  var jets = jets_at_zero()
+  _ = jets.fire(0, 1_000_000, 1_006_000, [7])
+  expect not jets.protect(item(1, 11_100, 5_000))
+  expect jets.protect(item(2, 11_101, 5_000))
+  expect jets.protect(item(3, 0, 5_000, side: 22_000))
+}
