@@ -1,0 +1,72 @@
+// Chooses when to blow at one item. All times are those of the commands to a valve, so the valve's
+// delay has already been taken off.
+import ./belt { MicrometersPerSecond, Reading }
+import ./line { Item, Line }
+
+pub data Window { open_at: Int, close_at: Int }
+
+pub fn Window.length(self) -> Int { @close_at - @open_at }
+
+// The window whose air would cover the item from front to back, if the belt kept its speed.
+pub fn passage(line: Line, now: Reading, speed: MicrometersPerSecond, item: Item) -> Window {
+  under_jets = now.travel - line.camera_to_jets
+  start = now.time - line.valve_delay
+  Window {
+    open_at: start + ((item.front - under_jets) * 1_000_000).floor_div(speed),
+    close_at: start + ((item.back() - under_jets) * 1_000_000).ceil_div(speed),
+  }
+}
+
+// Whether a pulse gives an item enough air to count: the shortest pulse's worth, or half of the
+// item's passage if that's less.
+pub fn covers(line: Line, pulse: Window, passage: Window) -> Bool {
+  overlap = min(pulse.close_at, passage.close_at) - max(pulse.open_at, passage.open_at)
+  overlap >= line.min_pulse or overlap * 2 >= passage.length()
+}
+
+// The pulse that an item would get from a rested valve. It's as long as the passage, within the
+// limits on a pulse, and centered on it, unless it has to be earlier to close in time.
+pub fn ideal_pulse(line: Line, passage: Window, close_by: Int) -> Window {
+  length = passage.length().clamp(line.min_pulse, line.max_pulse)
+  centered = passage.open_at + (passage.length() - length) / 2
+  earliest = min(passage.open_at, passage.close_at - length)
+  open_at = max(earliest, min(centered, close_by - length))
+  Window { open_at, close_at: open_at + length }
+}
+
+// What limits one valve at a tick.
+pub data Limits { now: Int, ready_at: Int, close_by: Int }
+
+pub type Shot =
+  | take_it(Window)
+  | not_yet   // a later tick will be soon enough
+  | too_late  // too little of the item is left, whatever the valve's state
+  | recovering
+  | unsafe  // it can't be done by `close_by`
+
+pub fn choose_shot(line: Line, passage: Window, limits: Limits) -> Shot {
+  claim if result is :take_it(pulse) {
+    max(limits.now, limits.ready_at) <= pulse.open_at <= limits.now + line.lookahead
+      and pulse.close_at <= limits.close_by
+      and line.min_pulse <= pulse.length() <= line.max_pulse
+  }
+
+  last_open = limits.now + line.lookahead
+  earliest = max(ideal_pulse(line, passage, limits.close_by).open_at, limits.now)
+  if earliest > last_open { return :not_yet }
+  if not covers(line, pulse_from(line, earliest, passage), passage) { return :too_late }
+
+  var pulse = pulse_from(line, max(earliest, limits.ready_at), passage)
+  if not covers(line, pulse, passage) { return :recovering }
+  if pulse.open_at > last_open { return :not_yet }
+
+  pulse.close_at = min(pulse.close_at, limits.close_by)
+  if pulse.length() < line.min_pulse or not covers(line, pulse, passage) { return :unsafe }
+  :take_it(pulse)
+}
+
+// The pulse that opens at this moment and lasts as near to the end of the passage as it may.
+fn pulse_from(line: Line, open_at: Int, passage: Window) -> Window {
+  length = (passage.close_at - open_at).clamp(line.min_pulse, line.max_pulse)
+  Window { open_at, close_at: open_at + length }
+}
