@@ -65,6 +65,9 @@ pub fn Item.back(self) -> Int { @front + @length }
 // The valves from `first` up to but not including `end`.
 pub data ValveRange { first: Size, end: Size } where first <= end
 
+pub fn ValveRange.size(self) -> Size { @end - @first }
+pub fn ValveRange.middle(self) -> Size { (@first + @end) / 2 }
+
 // Whether a valve's lane overlaps an item that has been widened by `margin` on each side.
 pub spec fn is_in_lane(line: Line, valve: Int, item: Item, margin: Int) -> Bool {
   valve * line.valve_pitch < item.side + item.width + margin

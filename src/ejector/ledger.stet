@@ -1,0 +1,85 @@
+// Keeps the unwanted items that haven't been reported, and turns what each of an item's valves did
+// into one report.
+import ./line { Item, ItemId, ValveRange }
+
+pub type MissReason =
+  | protected(ItemId)  // a pulse could have hit this protected item
+  | recovering         // the valve was blowing or resting, and the item couldn't share that pulse
+  | out_of_reach       // no valve's lane overlaps the item
+  | detected_late      // the item was nearly at the jets, or past them, when it was detected
+  | too_fast           // the belt was above max_speed, where no pulse is known to be safe
+  | tick_gap           // no tick came in time to plan a pulse
+  | speed_change       // the item didn't arrive when the belt's speed said that it would
+  | unfinished         // the run ended before the item had passed the jets
+
+pub type Outcome =
+  | fired(valves: Size, out_of: Size)  // how many of the valves over the item fired on it
+  | missed(MissReason)
+
+pub data Report { item: ItemId, outcome: Outcome }
+
+type Entry {
+  front: Int,
+  valves: ValveRange,
+  settled: Size = 0,
+  fired: Size = 0,
+  reason: MissReason = :unfinished,
+}
+
+fn Entry.outcome(self) -> Outcome {
+  if @fired > 0 { :fired(@fired, @valves.size()) } else { :missed(@reason) }
+}
+
+pub type Ledger { entries: Map<ItemId, Entry> }
+
+pub fn Ledger.new() -> Ledger { Ledger { entries: Map() } }
+
+pub fn Ledger.is_waiting(self, id: ItemId) -> Bool { @entries.has(id) }
+
+// How many reports are still to be made for this id.
+pub spec fn Ledger.owed(self, id: Int) -> Int {
+  if @entries.has(id) { 1 } else { 0 }
+}
+
+pub spec fn times_reported(reports: [Report], id: Int) -> Int {
+  reports.count(report => report.item == id)
+}
+
+pub fn Ledger.add(edit self, item: Item, valves: ValveRange) {
+  require not @is_waiting(item.id) and valves.size() > 0
+  claim every id: ItemId {
+    @is_waiting(id) == (id == item.id or (old self).is_waiting(id))
+  }
+
+  @entries[item.id] = Entry { front: item.front, valves }
+}
+
+// Records that one valve has fired on an item, or missed it for a reason. After the item's last
+// valve it returns the report, which for a miss has the reason of the valve over its middle.
+pub fn Ledger.settle(edit self, id: ItemId, valve: Size, miss: MissReason?) -> Report? {
+  claim if result is some(report) { report.item == id and (old self).is_waiting(id) }
+  claim every other: ItemId {
+    @is_waiting(other) == ((old self).is_waiting(other) and (other != id or result is none))
+  }
+
+  edit entry = @entries.get(id) else panic("a valve settles an item once, so it's still waiting")
+  entry.settled += 1
+  match miss {
+    none => entry.fired += 1
+    some(reason) => if valve == entry.valves.middle() { entry.reason = reason }
+  }
+
+  if entry.settled < entry.valves.size() { return none }
+  report = Report { item: id, outcome: entry.outcome() }
+  _ = @entries.swap_remove(id)
+  report
+}
+
+// Reports every item that's still waiting, in their order on the belt.
+pub fn Ledger.close(take self) -> List<Report> {
+  claim every id: ItemId { times_reported(result, id) == (old self).owed(id) }
+
+  @entries.keys()
+    .sorted_by(id => (@entries[id].front, id))
+    .map(id => Report { item: id, outcome: @entries[id].outcome() })
+}

@@ -1,0 +1,32 @@
+import ./samples { item }
+
+fn ledger_with_wide_item() -> Ledger {
+  var ledger = Ledger.new()
+  ledger.add(item(7, 500, 10), ValveRange { first: 1, end: 4 })
+  ledger
+}
+
+test "an item is fired on if any valve fires, and is reported after its last valve" {
+  var ledger = ledger_with_wide_item()
+  expect ledger.settle(7, 1, none) is none
+  expect ledger.settle(7, 2, :recovering) is none
+  expect ledger.settle(7, 3, none) == Report { item: 7, outcome: :fired(2, 3) }
+  expect not ledger.is_waiting(7)
+}
+
+test "a miss has the reason of the middle valve" {
+  var ledger = ledger_with_wide_item()
+  _ = ledger.settle(7, 1, :recovering)
+  _ = ledger.settle(7, 2, :protected(9))
+  expect ledger.settle(7, 3, :recovering) == Report { item: 7, outcome: :missed(:protected(9)) }
+}
+
+test "closing reports what's left in belt order, and keeps what has been fired" {
+  var ledger = ledger_with_wide_item()
+  ledger.add(item(8, 100, 10), ValveRange { first: 0, end: 1 })
+  _ = ledger.settle(7, 1, none)
+  expect ledger.close() == [
+    Report { item: 8, outcome: :missed(:unfinished) },
+    Report { item: 7, outcome: :fired(1, 3) },
+  ]
+}
