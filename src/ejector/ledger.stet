@@ -18,6 +18,9 @@ pub type Outcome =
 
 pub data Report { item: ItemId, outcome: Outcome }
 
+// What one valve did about an item. `miss` is none if it fired.
+pub data Settled { item: ItemId, miss: MissReason? }
+
 type Entry {
   front: Int,
   valves: ValveRange,
@@ -56,7 +59,7 @@ pub fn Ledger.add(edit self, item: Item, valves: ValveRange) {
 
 // Records that one valve has fired on an item, or missed it for a reason. After the item's last
 // valve it returns the report, which for a miss has the reason of the valve over its middle.
-pub fn Ledger.settle(edit self, id: ItemId, valve: Size, miss: MissReason?) -> Report? {
+fn Ledger.settle(edit self, id: ItemId, valve: Size, miss: MissReason?) -> Report? {
   claim if result is some(report) { report.item == id and (old self).is_waiting(id) }
   claim every other: ItemId {
     @is_waiting(other) == ((old self).is_waiting(other) and (other != id or result is none))
@@ -73,6 +76,16 @@ pub fn Ledger.settle(edit self, id: ItemId, valve: Size, miss: MissReason?) -> R
   report = Report { item: id, outcome: entry.outcome() }
   _ = @entries.swap_remove(id)
   report
+}
+
+pub fn Ledger.settle_all(edit self, valve: Size, results: [Settled], edit reports: List<Report>) {
+  claim every id: ItemId {
+    times_reported(reports, id) + @owed(id) == times_reported(old reports, id) + (old self).owed(id)
+  }
+
+  for settled in results {
+    if @settle(settled.item, valve, settled.miss) is some(report) { reports.push(report) }
+  }
 }
 
 // Reports every item that's still waiting, in their order on the belt.

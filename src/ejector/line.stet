@@ -36,7 +36,12 @@ pub data Line {
   lookahead: Micros,
   // Speed is averaged over this long, to smooth out the encoder's steps.
   speed_window: Period = 10_000,
-} where min_pulse <= max_pulse, "min_pulse is above max_pulse"
+}
+  where min_pulse <= max_pulse, "min_pulse is above max_pulse",
+    // Otherwise even the shortest pulse could hit something that the camera has yet to report.
+    max_speed * (lookahead + valve_delay + min_pulse) + nanometers_per_count + 2_000
+      <= (camera_to_jets - detection_lag - clearance) * 1000,
+    "camera_to_jets leaves no room for a pulse after detection_lag, clearance and the delays"
 
 // The most that the belt can be ahead of what the encoder shows: one count, and what rounding to
 // micrometers loses.

@@ -1,0 +1,123 @@
+// Turns detections and encoder ticks into air jet pulses, and reports on every unwanted item.
+//
+// Give a Planner each detection as it arrives, and each tick as it happens. It uses no clock and
+// does no input or output, so the same events always give the same plan.
+import ./belt { Belt }
+import ./jets { Jets, Pulse, could_hit }
+import ./lane { Lane }
+import ./ledger { Ledger, Report, times_reported }
+import ./line { Item, ItemId, Line, Timestamp }
+
+// What a tick produces. The pulses are in order of valve, and then of time.
+pub data Plan { pulses: List<Pulse>, reports: List<Report> }
+
+pub type Protection =
+  | safe
+  | exposed  // a pulse that was handed out before the item was detected may hit it
+
+pub data DuplicateItem { id: ItemId }
+
+pub unique type Planner {
+  belt: Belt,
+  pub readonly jets: Jets,
+  lanes: List<Lane>,
+  pub readonly ledger: Ledger,
+} where lanes.size == jets.line.valves
+
+pub fn Planner.new(line: Line) -> Planner {
+  claim result.jets.line == line
+  claim every id: ItemId { result.ledger.owed(id) == 0 }
+
+  Planner {
+    belt: Belt.new(),
+    jets: Jets.new(line),
+    lanes: List.filled_by(line.valves, _ => Lane.new()),
+    ledger: Ledger.new(),
+  }
+}
+
+// Keeps all later pulses off the item.
+pub fn Planner.protect(edit self, item: Item) -> Protection {
+  claim @jets.all_protected == old @jets.all_protected + [item]
+  claim if result is :safe {
+    every pulse in @jets.all_pulses { not could_hit(@jets.line, pulse, item) }
+  }
+
+  claim if result is :exposed {
+    @jets.reading is some(now) and now.travel - item.front > @jets.line.detection_lag
+  }
+
+  claim @jets.all_pulses == old @jets.all_pulses and @jets.line == old @jets.line
+  claim identical(@ledger, old @ledger)
+
+  if @jets.protect(item) { :safe } else { :exposed }
+}
+
+// Queues an unwanted item. Its report comes from a later call, except that one which no jet can
+// reach is reported at once. An id may be used again after its report.
+pub fn Planner.eject(edit self, item: Item) -> Report? fails DuplicateItem {
+  claim fails == (old @ledger).is_waiting(item.id)
+  claim if fails { identical(@ledger, old @ledger) }
+  claim if succeeds and result is some(report) { report.item == item.id }
+  claim if succeeds {
+    every id: ItemId {
+      @ledger.is_waiting(id) == ((old @ledger).is_waiting(id) or (id == item.id and result is none))
+    }
+  }
+
+  claim identical(@jets, old @jets)
+
+  if @ledger.is_waiting(item.id) { fail DuplicateItem { id: item.id } }
+  valves = @jets.line.valves_over(item, 0)
+  if valves.size() == 0 {
+    return Report { item: item.id, outcome: :missed(:out_of_reach) }
+  }
+
+  @ledger.add(item, valves)
+  for edit lane in @lanes[valves.first..valves.end] { lane.add(@jets.line, @jets.reading, item) }
+  none
+}
+
+// Takes the encoder's running count at a moment. Every pulse that's returned is final, and opens
+// between now and the line's lookahead.
+pub fn Planner.tick(edit self, time: Timestamp, count: Int) -> Plan fails belt.TickError {
+  claim if succeeds {
+    every pulse in result.pulses {
+      every item in @jets.all_protected { not could_hit(@jets.line, pulse, item) }
+    }
+  }
+
+  // These are all the pulses that the jets' rules about length and recovery speak of.
+  claim if succeeds { @jets.all_pulses == old @jets.all_pulses + result.pulses }
+
+  // An item stops waiting just when it's reported, and only an item that was waiting is reported.
+  claim if succeeds {
+    every id: ItemId {
+      times_reported(result.reports, id) + @ledger.owed(id) == (old @ledger).owed(id)
+    }
+  }
+
+  claim @jets.all_protected == old @jets.all_protected and @jets.line == old @jets.line
+  claim if fails { identical(self, old self) }
+
+  line = @jets.line
+  state = @belt.tick(line, time, count)
+  @jets.advance(state.reading)
+
+  var plan = Plan { pulses: [], reports: [] }
+  for valve, edit lane in @lanes {
+    @ledger.settle_all(valve, lane.advance(line, state), edit plan.reports)
+    if state.motion is :moving(speed) { plan.pulses += lane.fire(edit @jets, valve, state, speed) }
+  }
+
+  plan
+}
+
+// Ends the run, and reports every item that hasn't been reported yet.
+pub fn Planner.finish(take self) -> List<Report> {
+  claim every id: ItemId { times_reported(result, id) == (old @ledger).owed(id) }
+
+  var reports = List<Report>()
+  for valve, lane in @lanes { @ledger.settle_all(valve, lane.settle_early(), edit reports) }
+  reports + @ledger.close()
+}

@@ -1,0 +1,139 @@
+import ./ledger { MissReason, Outcome }
+import ./samples { item, sample_line }
+
+// A planner on a belt that the test drives, with all that it has returned.
+type Rig {
+  planner: Planner,
+  time: Int = 0,
+  count: Int = 0,
+  pulses: List<Pulse> = [],
+  reports: List<Report> = [],
+}
+
+fn Rig.new(eject: [Item], protect: [Item] = [], line: Line = sample_line) -> Rig {
+  var rig = Rig { planner: Planner.new(line) }
+  rig.tick(0, 0)
+  for good in protect { _ = rig.planner.protect(good) }
+  for bad in eject { rig.eject(bad) }
+  rig
+}
+
+fn Rig.eject(edit self, bad: Item) {
+  if @planner.eject(bad) is some(report) { @reports.push(report) }
+}
+
+fn Rig.tick(edit self, elapsed: Int, counts: Int) {
+  @time += elapsed
+  @count += counts
+  plan = @planner.tick(@time, @count)
+  @pulses += plan.pulses
+  @reports += plan.reports
+}
+
+// Ticks every millisecond. Ten counts a tick is 1 m/s, at which the place 0 on the belt reaches the
+// jets at 200 ms.
+fn Rig.run(edit self, milliseconds: Int, counts_per_tick: Int = 10) {
+  for _ in 0..milliseconds { @tick(1_000, counts_per_tick) }
+}
+
+fn Rig.windows(self) -> List<(Int, Int, Int)> {
+  @pulses.map(pulse => (Int(pulse.valve), pulse.open_at, pulse.close_at))
+}
+
+fn Rig.outcomes(self) -> List<Outcome> {
+  @reports.sorted_by(report => report.item).map(report => report.outcome)
+}
+
+fn steady(eject: [Item], protect: [Item] = []) -> Rig {
+  var rig = Rig(eject, protect)
+  rig.run(400)
+  rig
+}
+
+test "each valve over an item blows from its front to its back" {
+  rig = steady([item(1, 5_000, 10_000, side: 15_000, width: 10_000)])
+  expect rig.windows() == [(1, 203_000, 213_000), (2, 203_000, 213_000)]
+  expect rig.outcomes() == [:fired(2, 2)]
+}
+
+test "detections may come in any order" {
+  rig = steady([item(1, 60_000, 10_000), item(2, 0, 10_000)])
+  expect rig.pulses.map(pulse => pulse.items) == [[2], [1]]
+}
+
+test "a pulse ends early for a protected item behind, and starts late for one ahead" {
+  expect steady([item(1, 0, 20_000)], [item(2, 20_000, 5_000)]).windows() == [(0, 198_000, 212_519)]
+  expect steady([item(1, 0, 20_000)], [item(2, -5_000, 5_000)]).windows() == [(0, 202_000, 218_000)]
+}
+
+test "an item beside a protected one is missed, or fired on by its other valves" {
+  good = item(9, -5_000, 20_000, side: 0, width: 3_000)
+  expect steady([item(1, 0, 10_000, side: 4_000)], [good]).outcomes() == [:missed(:protected(9))]
+  expect steady([item(1, 0, 10_000, width: 15_000)], [good]).outcomes() == [:fired(1, 2)]
+}
+
+test "a recovering valve fires late, or not at all" {
+  first = item(1, 0, 30_000)
+  expect steady([first, item(2, 31_000, 10_000)]).windows()
+    == [(0, 198_000, 228_000), (0, 236_000, 239_000)]
+  expect steady([first, item(2, 31_000, 8_000)]).outcomes() == [:fired(1, 1), :missed(:recovering)]
+}
+
+test "an item beside the row of jets is out of reach" {
+  expect Rig([item(1, 0, 10_000, side: 40_000)]).outcomes() == [:missed(:out_of_reach)]
+}
+
+test "a late detection gets what's left of its pulse, or is missed" {
+  var rig = Rig([])
+  rig.run(210)
+  rig.eject(item(1, 0, 20_000))
+  rig.eject(item(2, 0, 12_000, side: 12_000))
+  rig.eject(item(3, -90_000, 5_000))
+  rig.run(20)
+  expect rig.windows() == [(0, 211_000, 218_000)]
+  expect rig.outcomes() == [:fired(1, 1), :missed(:detected_late), :missed(:detected_late)]
+}
+
+test "a protected item that's detected after a pulse for its place is exposed" {
+  var rig = Rig([item(1, 0, 20_000)])
+  rig.run(200)
+  expect rig.planner.protect(item(2, 10_000, 5_000)) == :exposed
+  expect rig.planner.protect(item(3, 60_000, 5_000)) == :safe
+}
+
+test "items wait out a stop, and are timed by the new speed" {
+  var rig = Rig([item(1, 0, 10_000)])
+  rig.run(150)
+  rig.run(1_000, counts_per_tick: 0)
+  expect rig.pulses.is_empty() and rig.reports.is_empty()
+  rig.run(200, counts_per_tick: 5)
+  expect rig.windows() == [(0, 1_248_000, 1_268_000)]
+}
+
+test "nothing fires while the belt is too fast" {
+  var rig = Rig([item(1, 0, 10_000)])
+  rig.run(200, counts_per_tick: 13)
+  expect rig.pulses.is_empty() and rig.outcomes() == [:missed(:too_fast)]
+}
+
+test "an item that passes between two ticks is missed" {
+  var rig = Rig([item(1, 0, 10_000)])
+  rig.run(190)
+  rig.tick(30_000, 300)
+  expect rig.outcomes() == [:missed(:tick_gap)]
+}
+
+test "finishing reports the items that are still on the belt" {
+  var rig = Rig([item(1, 0, 10_000), item(2, 50_000, 10_000)])
+  rig.run(197)
+  expect rig.planner.finish().map(report => report.outcome) == [:fired(1, 1), :missed(:unfinished)]
+}
+
+test "an id can't be used again until it has been reported" {
+  var rig = Rig([item(1, 0, 10_000)])
+  expect rig.eject(item(1, 300_000, 10_000)) fails DuplicateItem { id: 1 }
+  rig.run(300)
+  rig.eject(item(1, 300_000, 10_000))
+  rig.run(300)
+  expect rig.outcomes() == [:fired(1, 1), :fired(1, 1)]
+}
