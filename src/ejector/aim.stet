@@ -1,4 +1,4 @@
-// Chooses when to blow at one item. All times are those of the commands to a valve, so the valve's
+// Chooses when to blow at an item. All times are those of the commands to a valve, so the valve's
 // delay has already been taken off.
 import ./belt { MicrometersPerSecond, Reading }
 import ./line { Item, Line }
@@ -63,6 +63,36 @@ pub fn choose_shot(line: Line, passage: Window, limits: Limits) -> Shot {
   pulse.close_at = min(pulse.close_at, limits.close_by)
   if pulse.length() < line.min_pulse or not covers(line, pulse, passage) { return :unsafe }
   :take_it(pulse)
+}
+
+// Lengthens a pulse over each later item that would otherwise find the valve recovering, if the
+// item's whole pulse fits in within the length limit and `close_by`.
+pub fn merge(line: Line, first: Window, passages: [Window], close_by: Int) -> Window {
+  require first.length() <= line.max_pulse and first.close_at <= close_by
+  claim result.open_at == first.open_at and first.close_at <= result.close_at <= close_by
+  claim result.length() <= line.max_pulse
+
+  limit = min(first.open_at + line.max_pulse, close_by)
+  var wanted = passages.map(passage => ideal_pulse(line, passage, close_by))
+  wanted.sort_by(next => next.open_at)
+
+  var close_at = first.close_at
+  for next in wanted {
+    if next.open_at < close_at + line.recovery and close_at < next.close_at <= limit {
+      close_at = next.close_at
+    }
+  }
+
+  Window { open_at: first.open_at, close_at }
+}
+
+// Whether a pulse that was chosen for another item is this one's pulse too. It isn't if it only
+// catches the start of an item that can still have a pulse of its own.
+pub fn shares(line: Line, pulse: Window, passage: Window, close_by: Int) -> Bool {
+  ideal = ideal_pulse(line, passage, close_by)
+  own = pulse_from(line, max(ideal.open_at, pulse.close_at + line.recovery), passage)
+  covers(line, pulse, passage)
+    and (ideal.close_at <= pulse.close_at or not covers(line, own, passage))
 }
 
 // The pulse that opens at this moment and lasts as near to the end of the passage as it may.

@@ -6,15 +6,17 @@ import ./aim { Limits, Window }
 import ./belt { BeltState, MicrometersPerSecond, Reading }
 import ./jets { Jets, Pulse, could_hit }
 import ./ledger { MissReason, Settled }
-import ./line { Item, Line }
+import ./line { Item, ItemId, Line }
 
 type Target {
   item: Item,
-  is_fired_on: Bool = false,
+  // The pulse that has been aimed at it, until the ticks show whether the item met that air.
+  pulse: Window? = none,
   // The first thing that stopped a pulse which was otherwise possible.
   obstacle: MissReason? = none,
   // The first thing that went wrong with the timing, which explains a miss if there's no obstacle.
   bad_timing: MissReason? = none,
+  is_settled: Bool = false,
 }
 
 fn is_nearer(a: Target, b: Target) -> Bool { a.item.front < b.item.front }
@@ -28,6 +30,35 @@ fn surprise(belt: BeltState) -> MissReason {
 // Whether a pulse for the item could already be due.
 fn is_imminent(line: Line, now: Reading, item: Item) -> Bool {
   item.front < now.travel - line.camera_to_jets + line.max_travel(line.valve_delay + line.lookahead)
+}
+
+// Returns what the valve did about the item, once this tick makes that final.
+fn Target.advance(edit self, line: Line, belt: BeltState) -> Settled? {
+  now = belt.reading
+  under_jets = now.travel - line.camera_to_jets
+  has_passed = @item.back() < under_jets
+  if @pulse is some(pulse) {
+    is_air_over = now.time >= pulse.close_at + line.valve_delay
+    if not is_air_over and not has_passed { return none }
+
+    came_early = has_passed and now.time <= pulse.open_at + line.valve_delay
+    fell_short = under_jets + line.encoder_error() <= @item.front
+    if not came_early and not fell_short { return @settle(none) }
+
+    // The air missed. An item that the belt stopped short of the jets gets another try.
+    self = Target { item: @item, bad_timing: :speed_change }
+  }
+
+  if belt.motion is :too_fast and is_imminent(line, now, @item) {
+    @bad_timing = @bad_timing else :too_fast
+  }
+
+  if has_passed { @settle(@obstacle else @bad_timing else surprise(belt)) } else { none }
+}
+
+fn Target.settle(edit self, miss: MissReason?) -> Settled {
+  @is_settled = true
+  Settled { item: @item.id, miss }
 }
 
 pub type Lane {
@@ -50,35 +81,19 @@ pub fn Lane.advance(edit self, line: Line, belt: BeltState) -> List<Settled> {
     @near.push(@coming.pop(is_nearer) else never)
   }
 
-  if belt.motion is :too_fast {
-    for edit target in @near {
-      if is_imminent(line, belt.reading, target.item) {
-        target.bad_timing = target.bad_timing else :too_fast
-      }
-    }
+  var settled = List<Settled>()
+  for edit target in @near {
+    if target.advance(line, belt) is some(outcome) { settled.push(outcome) }
   }
 
-  var settled = List<Settled>()
-  @near.retain(target => {
-    if target.is_fired_on {
-      settled.push(Settled { item: target.item.id, miss: none })
-    } else if target.item.back() < under_jets {
-      reason = target.obstacle else target.bad_timing else surprise(belt)
-      settled.push(Settled { item: target.item.id, miss: reason })
-    } else {
-      return true
-    }
-
-    false
-  })
-
+  if not settled.is_empty() { @near.retain(target => not target.is_settled) }
   settled
 }
 
 // The items that count as fired on if the run ends now.
 pub fn Lane.settle_early(self) -> List<Settled> {
   @near
-    .filter(target => target.is_fired_on)
+    .filter(target => target.pulse is not none)
     .map(target => Settled { item: target.item.id, miss: none })
 }
 
@@ -103,9 +118,25 @@ pub fn Lane.fire(
   if @near.is_empty() { return pulses }
 
   passages = @near.map(target => aim.passage(jets.line, belt.reading, speed, target.item))
-  while @first_shot(jets, valve, belt, passages) is some((at, window)) {
-    @near[at].is_fired_on = true
-    pulses.push(jets.fire(valve, window.open_at, window.close_at, [@near[at].item.id]))
+  while @first_shot(jets, valve, belt, passages) is some((first, shot)) {
+    close_by = jets.close_by(valve)
+    var waiting = List<Window>()
+    for at, target in @near {
+      if target.pulse is none { waiting.push(passages[at]) }
+    }
+
+    window = aim.merge(jets.line, shot, waiting, close_by)
+
+    var items = List<ItemId>()
+    for at, edit target in @near {
+      if target.pulse is not none { continue }
+      if at == first or aim.shares(jets.line, window, passages[at], close_by) {
+        target.pulse = window
+        items.push(target.item.id)
+      }
+    }
+
+    pulses.push(jets.fire(valve, window.open_at, window.close_at, items))
   }
 
   pulses
@@ -126,7 +157,7 @@ fn Lane.first_shot(
   limits = limits_of(jets, valve, belt.reading)
   var first: (Size, Window)? = none
   for at, edit target in @near {
-    if target.is_fired_on { continue }
+    if target.pulse is not none { continue }
     match aim.choose_shot(jets.line, passages[at], limits) {
       :take_it(window) => if first is not some((_, best)) or window.open_at < best.open_at {
         first = (at, window)

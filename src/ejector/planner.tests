@@ -79,6 +79,38 @@ test "a recovering valve fires late, or not at all" {
   expect steady([first, item(2, 31_000, 8_000)]).outcomes() == [:fired(1, 1), :missed(:recovering)]
 }
 
+test "items that are closer than the recovery time share a pulse" {
+  rig = steady([item(1, 0, 5_000), item(2, 12_999, 5_000), item(3, 25_000, 5_000)])
+  expect rig.windows() == [(0, 198_000, 228_000)] and rig.pulses[0].items == [1, 2, 3]
+  expect rig.outcomes() == [:fired(1, 1), :fired(1, 1), :fired(1, 1)]
+}
+
+test "items that leave time to recover get their own pulses" {
+  expect steady([item(1, 0, 5_000), item(2, 13_000, 5_000)]).windows()
+    == [(0, 198_000, 203_000), (0, 211_000, 216_000)]
+}
+
+test "pulses don't merge if the blast would be too long" {
+  expect steady([item(1, 0, 15_000), item(2, 16_000, 14_001)]).windows()
+    == [(0, 198_000, 213_000), (0, 221_000, 228_001)]
+}
+
+test "pulses don't merge across a protected item" {
+  rig = steady([item(1, 0, 5_000), item(2, 12_000, 10_000)], [item(3, 8_000, 1_000)])
+  expect rig.windows() == [(0, 198_000, 202_919), (0, 211_000, 220_000)]
+}
+
+test "an item within another's pulse shares it, and one that's only caught gets its own" {
+  rig = steady([item(1, 0, 20_000), item(2, 5_000, 5_000), item(3, 15_000, 25_000)])
+  expect rig.windows() == [(0, 198_000, 218_000), (0, 226_000, 238_000)]
+  expect rig.pulses.map(pulse => pulse.items) == [[1, 2], [3]]
+}
+
+test "an item that can't have its own pulse makes do with part of another's" {
+  rig = steady([item(1, 0, 30_000), item(2, 25_000, 10_000)])
+  expect rig.windows() == [(0, 198_000, 228_000)] and rig.pulses[0].items == [1, 2]
+}
+
 test "an item beside the row of jets is out of reach" {
   expect Rig([item(1, 0, 10_000, side: 40_000)]).outcomes() == [:missed(:out_of_reach)]
 }
@@ -108,6 +140,33 @@ test "items wait out a stop, and are timed by the new speed" {
   expect rig.pulses.is_empty() and rig.reports.is_empty()
   rig.run(200, counts_per_tick: 5)
   expect rig.windows() == [(0, 1_248_000, 1_268_000)]
+}
+
+test "an item that the belt stops just short of its pulse gets another" {
+  var rig = Rig([item(1, 0, 10_000)])
+  rig.run(197)
+  rig.run(500, counts_per_tick: 0)
+  expect rig.windows() == [(0, 198_000, 208_000)] and rig.reports.is_empty()
+  rig.run(100, counts_per_tick: 2)
+  expect rig.pulses.size == 2 and rig.outcomes() == [:fired(1, 1)]
+}
+
+test "an item that outruns its pulse isn't reported as fired on" {
+  var rig = Rig([item(1, 0, 1_000)], line: Line { ..sample_line, valve_delay: 20_000 })
+  rig.run(180)
+  expect rig.pulses.size == 1
+  rig.run(30, counts_per_tick: 12)
+  expect rig.outcomes() == [:missed(:speed_change)]
+}
+
+test "nothing fires while the belt is rolled back" {
+  var rig = Rig([item(1, 0, 20_000)], [item(2, -15_000, 10_000)])
+  rig.run(196)
+  rig.tick(1_000, -20)
+  rig.run(20, counts_per_tick: 1)
+  expect rig.pulses.is_empty()
+  rig.run(100)
+  expect rig.outcomes() == [:fired(1, 1)]
 }
 
 test "nothing fires while the belt is too fast" {
