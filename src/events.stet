@@ -1,0 +1,45 @@
+// Reads one line of an event file.
+import ./ejector/line { Extent, Item, Offset, Position, Timestamp }
+
+pub type Event = tick(time: Timestamp, count: Int) | eject(Item) | protect(Item)
+
+pub type ParseError = unknown_event | bad_tick | bad_item | bad_number(field: Text)
+
+pub fn ParseError.message(self) -> Text {
+  match self {
+    :unknown_event => "expected tick, eject or protect"
+    :bad_tick => "expected TIME COUNT"
+    :bad_item => "expected ID FRONT SIDE LENGTH WIDTH"
+    :bad_number(field) => "{field} isn't a whole number within its range"
+  }
+}
+
+// Returns none for a line that's blank or only a comment.
+pub fn parse(text: [u8]) -> Event? fails ParseError {
+  words = text.cut('#').0.words().list()
+  kind = try words.first()
+  if kind == "tick" { return parse_tick(words[1..]) }
+  if kind == "eject" { return :eject(parse_item(words[1..])) }
+  if kind == "protect" { return :protect(parse_item(words[1..])) }
+  fail :unknown_event
+}
+
+fn parse_tick(words: [[u8]]) -> Event fails ParseError {
+  [time, count] = words else fail :bad_tick
+  :tick(Timestamp.of(number(time, "TIME")) else fail :bad_number("TIME"), number(count, "COUNT"))
+}
+
+fn parse_item(words: [[u8]]) -> Item fails ParseError {
+  [id, front, side, length, width] = words else fail :bad_item
+  Item {
+    id: number(id, "ID"),
+    front: Position.of(number(front, "FRONT")) else fail :bad_number("FRONT"),
+    side: Offset.of(number(side, "SIDE")) else fail :bad_number("SIDE"),
+    length: Extent.of(number(length, "LENGTH")) else fail :bad_number("LENGTH"),
+    width: Extent.of(number(width, "WIDTH")) else fail :bad_number("WIDTH"),
+  }
+}
+
+fn number(word: [u8], field: Str) -> Int fails ParseError {
+  word.to_int() else fail :bad_number(field)
+}

@@ -1,0 +1,19 @@
+test "blank lines and comments hold no event" {
+  expect parse(each("", " \t", "# tick 1 2")) is none
+  expect parse("  tick\t5  -6 # rolled back") == :tick(5, -6)
+}
+
+test "a detection's fields are read in order" (item: Item) {
+  fields = "{item.id} {item.front} {item.side} {item.length} {item.width}"
+  expect parse("eject {fields}") == :eject(item)
+  expect parse("protect {fields}") == :protect(item)
+}
+
+test "a bad line says what's wrong with it" {
+  expect parse("keep 1 2 3 4 5") fails ParseError.unknown_event
+  expect parse(each("tick 1", "tick 1 2 3")) fails ParseError.bad_tick
+  expect parse("eject 1 2 3 4") fails ParseError.bad_item
+  expect parse(each("tick -1 0", "tick 1.5 0")) fails ParseError.bad_number("TIME")
+  expect parse("protect 1 2 3 0 5") fails ParseError.bad_number("LENGTH")
+  expect parse("eject 1 99999999999999999999 3 4 5") fails ParseError.bad_number("FRONT")
+}
