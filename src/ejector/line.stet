@@ -2,6 +2,7 @@
 //
 // Lengths are in micrometers and times are in microseconds. The upper limits are far beyond any
 // real line, and are only there to keep the arithmetic within 64 bits.
+import json { Json }
 
 pub type Length = Int where 0 <= it <= 1_000_000_000  // up to a kilometer
 pub type Extent = Int where 1 <= it <= 1_000_000_000  // a Length that can't be 0
@@ -42,6 +43,8 @@ pub data Line {
     max_speed * (lookahead + valve_delay + min_pulse) + nanometers_per_count + 2_000
       <= (camera_to_jets - detection_lag - clearance) * 1000,
     "camera_to_jets leaves no room for a pulse after detection_lag, clearance and the delays"
+
+Line is Json
 
 // The most that the belt can be ahead of what the encoder shows: one count, and what rounding to
 // micrometers loses.
