@@ -1,0 +1,173 @@
+// Drives a planner from a simulated belt whose true position is known at every microsecond, and
+// judges the pulses by where their air really lands. The judging uses none of the library's sums.
+import random
+import ./jets { Pulse }
+import ./ledger { Report }
+import ./line { Item, Line }
+import ./planner { Plan, Planner }
+
+// From `time` on, the belt runs at `speed` nanometers a microsecond from `travel` nanometers.
+data Stretch { time: Int, travel: Int, speed: Int }
+
+type World {
+  line: Line,
+  stretches: List<Stretch>,
+  unwanted: List<Item> = [],
+  protected: List<Item> = [],
+  pulses: List<Pulse> = [],
+  reports: List<Report> = [],
+}
+
+fn between(edit rng: random.Rng, low: Int, high: Int) -> Int { low + rng.below(high - low + 1) }
+
+fn random_line(edit rng: random.Rng) -> Line {
+  min_pulse = between(edit rng, 500, 3_000)
+  Line {
+    valves: between(edit rng, 1, 5),
+    valve_pitch: between(edit rng, 5_000, 15_000),
+    camera_to_jets: between(edit rng, 80_000, 200_000),
+    detection_lag: between(edit rng, 0, 40_000),
+    clearance: rng.below(2) * rng.below(3_000),
+    nanometers_per_count: between(edit rng, 1_000, 100_000),
+    max_speed: between(edit rng, 500, 3_000),
+    valve_delay: rng.below(5_000),
+    min_pulse,
+    max_pulse: min_pulse + rng.below(30_000),
+    recovery: rng.below(15_000),
+    lookahead: between(edit rng, 200, 2_000),
+  }
+}
+
+// A belt that jumps without warning between stopped, top speed and any speed between.
+fn jerky_belt(edit rng: random.Rng, line: Line) -> List<Stretch> {
+  var stretches = List<Stretch>(), time = 0, travel = 0
+  while travel < 800_000_000 {
+    speed = [0, line.max_speed, rng.below(line.max_speed)][rng.below(3)]
+    stretches.push(Stretch { time, travel, speed })
+    elapsed = between(edit rng, 1, 30_000)
+    time += elapsed
+    travel += elapsed * speed
+  }
+
+  stretches + [Stretch { time, travel, speed: line.max_speed }]
+}
+
+fn World.travel_at(self, time: Int) -> Int {
+  stretch = @stretches[@stretches.partition_point(stretch => stretch.time <= time) - 1]
+  stretch.travel + (time - stretch.time) * stretch.speed
+}
+
+// Scatters items, which may overlap, and runs the belt until they have all passed. Each is reported
+// at the last tick that the detection lag allows. Ticks are up to `max_gap` apart.
+fn World.run(edit self, edit rng: random.Rng, max_gap: Int) {
+  var unseen = List.filled_by(between(edit rng, 1, 40), id => Item {
+    id,
+    front: rng.below(400_000),
+    side: between(edit rng, -10_000, @line.valves * @line.valve_pitch),
+    length: between(edit rng, 3_000, 40_000),
+    width: between(edit rng, 1, 20_000),
+  })
+
+  unseen.sort_by(item => -item.front)
+  var planner = Planner.new(@line), time = 0
+  while @travel_at(time) < 700_000_000 {
+    travel = @travel_at(time)
+    while unseen.last() is some(item) and (item.front + @line.detection_lag) * 1000 < travel {
+      if rng.below(3) == 0 {
+        @protected.push(item)
+        expect planner.protect(item) == :safe
+      } else {
+        @unwanted.push(item)
+        if planner.eject(item) is some(report) { @reports.push(report) }
+      }
+
+      unseen.pop()
+    }
+
+    plan = planner.tick(time, travel / @line.nanometers_per_count)
+    expect plan.pulses.all(pulse => time <= pulse.open_at <= time + @line.lookahead)
+    @pulses += plan.pulses
+    @reports += plan.reports
+    time += between(edit rng, max_gap / 2, max_gap)
+  }
+
+  expect planner.finish().is_empty()
+}
+
+fn World.is_under(self, valve: Int, item: Item, margin: Int) -> Bool {
+  left = max(valve * @line.valve_pitch, item.side - margin)
+  left < min((valve + 1) * @line.valve_pitch, item.side + item.width + margin)
+}
+
+// Whether the pulse's air comes within `margin` of the item across the belt, and `reach` along it.
+fn World.hits(self, pulse: Pulse, item: Item, margin: Int = 0, reach: Int = 0) -> Bool {
+  from = @travel_at(pulse.open_at + @line.valve_delay) - @line.camera_to_jets * 1000
+  to = @travel_at(pulse.close_at + @line.valve_delay) - @line.camera_to_jets * 1000
+  @is_under(pulse.valve, item, margin)
+    and from <= (item.front + item.length + reach) * 1000
+    and (item.front - reach) * 1000 <= to
+}
+
+fn World.expect_rules_kept(self) {
+  for at, pulse in @pulses {
+    expect not @protected.any(item => @hits(pulse, item, @line.clearance, @line.clearance))
+    expect @line.min_pulse <= pulse.close_at - pulse.open_at <= @line.max_pulse
+    if @pulses[..at].last_where(earlier => earlier.valve == pulse.valve) is some(earlier) {
+      expect pulse.open_at - earlier.close_at >= @line.recovery
+    }
+  }
+
+  expect @reports.map(report => report.item).sorted() == @unwanted.map(item => item.id).sorted()
+  for report in @reports {
+    if report.outcome is :fired(_, _) { expect @pulses.any(pulse => pulse.items.has(report.item)) }
+    expect report.outcome != :missed(:too_fast)
+  }
+}
+
+// On a steady belt with regular ticks, air meets every item that's reported as fired on, and only
+// a neighbor or the edge of the row causes a miss.
+fn World.expect_true_report(self, report: Report, speed: Int) {
+  item = @unwanted.first_where(item => item.id == report.item) else panic("an unknown item")
+  valves = range_of(@line.valves).filter(valve => @is_under(valve, item, 0))
+  match report.outcome {
+    :fired(fired, out_of) => {
+      aimed = @pulses.filter(pulse => pulse.items.has(item.id))
+      expect out_of == valves.size and fired == aimed.size
+      expect aimed.all(pulse => @hits(pulse, item, reach: 2 * @line.nanometers_per_count / 1000))
+    }
+    :missed(:out_of_reach) => expect valves.is_empty()
+    :missed(:recovering) => {
+      rest = (@line.recovery + @line.min_pulse) * speed / 1000
+      expect @pulses.any(pulse => valves.has(pulse.valve) and @hits(pulse, item, reach: rest))
+    }
+    :missed(:protected(id)) => {
+      good = @protected.first_where(good => good.id == id) else panic("an unknown item")
+      warning = @line.lookahead + @line.valve_delay + @line.min_pulse
+      reach = @line.clearance + (warning * @line.max_speed + 2 * @line.nanometers_per_count) / 1000
+      expect valves.any(valve => @is_under(valve, good, @line.clearance))
+      expect good.front - reach <= item.front + item.length
+        and item.front <= good.front + good.length + reach
+    }
+    :missed(reason) => panic("item {item.id} was missed for no good reason: {reason}")
+  }
+}
+
+fn range_of(count: Int) -> List<Int> { List.filled_by(count, at => at) }
+
+test "the rules hold on a belt that stops and starts, with ticks that may be late" (seed: u64) {
+  var rng = random.new(seed)
+  line = random_line(edit rng)
+  var world = World { line, stretches: jerky_belt(edit rng, line) }
+  world.run(edit rng, max_gap: line.lookahead * between(edit rng, 1, 4))
+  world.expect_rules_kept()
+}
+
+test "on a steady belt, every report is true" (seed: u64) {
+  var rng = random.new(seed)
+  line = random_line(edit rng)
+  speed = between(edit rng, line.max_speed / 2, line.max_speed)
+  var world = World { line, stretches: [Stretch { time: 0, travel: 0, speed }] }
+  world.run(edit rng, max_gap: line.lookahead)
+  world.expect_rules_kept()
+  for report in world.reports { world.expect_true_report(report, speed) }
+}
