@@ -1,6 +1,6 @@
 // Keeps the unwanted items that haven't been reported, and turns what each of an item's valves did
 // into one report.
-import ./line { Item, ItemId, ValveRange }
+import ./line { ItemId, ValveRange }
 
 pub type MissReason =
   | protected(ItemId)  // a pulse could have hit this protected item
@@ -22,7 +22,6 @@ pub data Report { item: ItemId, outcome: Outcome }
 pub data Settled { item: ItemId, miss: MissReason? }
 
 type Entry {
-  front: Int,
   valves: ValveRange,
   settled: Size = 0,
   fired: Size = 0,
@@ -48,13 +47,13 @@ pub spec fn times_reported(reports: [Report], id: Int) -> Int {
   reports.count(report => report.item == id)
 }
 
-pub fn Ledger.add(edit self, item: Item, valves: ValveRange) {
-  require not @is_waiting(item.id) and valves.size() > 0
-  claim every id: ItemId {
-    @is_waiting(id) == (id == item.id or (old self).is_waiting(id))
+pub fn Ledger.add(edit self, id: ItemId, valves: ValveRange) {
+  require not @is_waiting(id) and valves.size() > 0
+  claim every other: ItemId {
+    @is_waiting(other) == (other == id or (old self).is_waiting(other))
   }
 
-  @entries[item.id] = Entry { front: item.front, valves }
+  @entries[id] = Entry { valves }
 }
 
 // Records that one valve has fired on an item, or missed it for a reason. After the item's last
@@ -88,11 +87,12 @@ pub fn Ledger.settle_all(edit self, valve: Size, results: [Settled], edit report
   }
 }
 
-// Reports every item that's still waiting, in their order on the belt.
+// Reports every item that's still waiting, in order of id.
 pub fn Ledger.close(take self) -> List<Report> {
   claim every id: ItemId { times_reported(result, id) == (old self).owed(id) }
 
-  @entries.keys()
-    .sorted_by(id => (@entries[id].front, id))
-    .map(id => Report { item: id, outcome: @entries[id].outcome() })
+  var reports = List<Report>()
+  for id, entry in @entries { reports.push(Report { item: id, outcome: entry.outcome() }) }
+  reports.sort_by(report => report.item)
+  reports
 }

@@ -1,8 +1,6 @@
-import ./samples { item }
-
 fn ledger_with_wide_item() -> Ledger {
   var ledger = Ledger.new()
-  ledger.add(item(7, 500, 10), ValveRange { first: 1, end: 4 })
+  ledger.add(7, ValveRange { first: 1, end: 4 })
   ledger
 }
 
@@ -21,12 +19,12 @@ test "a miss has the reason of the middle valve" {
   expect ledger.settle(7, 3, :recovering) == Report { item: 7, outcome: :missed(:protected(9)) }
 }
 
-test "closing reports what's left in belt order, and keeps what has been fired" {
+test "closing reports what's left in order of id, and keeps what has been fired" {
   var ledger = ledger_with_wide_item()
-  ledger.add(item(8, 100, 10), ValveRange { first: 0, end: 1 })
+  ledger.add(6, ValveRange { first: 0, end: 1 })
   _ = ledger.settle(7, 1, none)
   expect ledger.close() == [
-    Report { item: 8, outcome: :missed(:unfinished) },
+    Report { item: 6, outcome: :missed(:unfinished) },
     Report { item: 7, outcome: :fired(1, 3) },
   ]
 }

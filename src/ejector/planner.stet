@@ -73,7 +73,7 @@ pub fn Planner.eject(edit self, item: Item) -> Report? fails DuplicateItem {
     return Report { item: item.id, outcome: :missed(:out_of_reach) }
   }
 
-  @ledger.add(item, valves)
+  @ledger.add(item.id, valves)
   for edit lane in @lanes[valves.first..valves.end] { lane.add(@jets.line, @jets.reading, item) }
   none
 }
