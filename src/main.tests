@@ -42,6 +42,14 @@ test "a protected item that comes too late is reported" with scenarios {
   })
 }
 
+test "a belt that goes too fast is reported once each time" with scenarios {
+  input = "tick 0 0\ntick 10000 200\ntick 20000 400\ntick 30000 500\ntick 40000 700\n"
+  with_tool(() => {
+    expect run_command("line.json", input: input).stdout
+      == "too_fast time=10000\ntoo_fast time=40000\ntotal pulses=0 fired=0 missed=0 exposed=0\n"
+  })
+}
+
 table Mistake | event: Str         | message: Str {
   unknown     | "keep 2"           | "expected tick, eject or protect"
   early       | "tick 4 0"         | "the tick is earlier than the one before"

@@ -9,7 +9,7 @@ pub data BadEvent { message: Text }
 
 type Totals { pulses: Size = 0, fired: Size = 0, missed: Size = 0, exposed: Size = 0 }
 
-pub unique type Replay { planner: Planner, totals: Totals }
+pub unique type Replay { planner: Planner, totals: Totals, was_too_fast: Bool = false }
 
 pub fn Replay.new(line: Line) -> Replay { Replay { planner: Planner.new(line), totals: Totals {} } }
 
@@ -20,6 +20,10 @@ pub fn Replay.feed(edit self, text: [u8]) -> Text fails BadEvent {
   match event else return output {
     :tick(time, count) => {
       plan = @planner.tick(time, count) catch e { fail BadEvent { message: e.message } }
+      is_too_fast = plan.motion is :too_fast
+      if is_too_fast and not @was_too_fast { output.add("too_fast time={time}\n") }
+      @was_too_fast = is_too_fast
+
       for pulse in plan.pulses { output.add(@totals.add_pulse(pulse)) }
       for report in plan.reports { output.add(@totals.add_report(report)) }
     }

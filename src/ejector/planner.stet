@@ -2,14 +2,19 @@
 //
 // Give a Planner each detection as it arrives, and each tick as it happens. It uses no clock and
 // does no input or output, so the same events always give the same plan.
-import ./belt { Belt }
+import ./belt { Belt, Motion }
 import ./jets { Jets, Pulse, could_hit }
 import ./lane { Lane }
 import ./ledger { Ledger, Report, times_reported }
 import ./line { Item, ItemId, Line, Timestamp }
 
-// What a tick produces. The pulses are in order of valve, and then of time.
-pub data Plan { pulses: List<Pulse>, reports: List<Report> }
+// What a tick produces.
+pub data Plan {
+  pulses: List<Pulse>,  // in order of valve, and then of time
+  reports: List<Report>,
+  // If this is too_fast, pulses from earlier ticks may land on belt that they weren't checked for.
+  motion: Motion,
+}
 
 pub type Protection =
   | safe
@@ -104,7 +109,7 @@ pub fn Planner.tick(edit self, time: Timestamp, count: Int) -> Plan fails belt.T
   state = @belt.tick(line, time, count)
   @jets.advance(state.reading)
 
-  var plan = Plan { pulses: [], reports: [] }
+  var plan = Plan { pulses: [], reports: [], motion: state.motion }
   for valve, edit lane in @lanes {
     @ledger.settle_all(valve, lane.advance(line, state), edit plan.reports)
     if state.motion is :moving(speed) { plan.pulses += lane.fire(edit @jets, valve, state, speed) }
