@@ -1,0 +1,44 @@
+#!/bin/sh
+# Replays a minute of a busy line: 128 valves, 3 m/s, a tick every 100 us and 300,000 items.
+set -e
+
+cat > line.json <<'JSON'
+{
+  "valves": 128, "valve_pitch": 12500, "camera_to_jets": 400000, "detection_lag": 100000,
+  "clearance": 1000, "nanometers_per_count": 50000, "max_speed": 3300, "valve_delay": 1000,
+  "min_pulse": 1000, "max_pulse": 20000, "recovery": 3000, "lookahead": 200
+}
+JSON
+
+awk 'BEGIN {
+  srand(1)
+  for (tick = 0; tick < 602000; tick++) {
+    printf "tick %d %d\n", tick * 100, tick * 6
+    if (tick < 600000 && tick % 2 == 0) {
+      printf "%s %d %d %d %d %d\n", tick % 8 == 0 ? "eject" : "protect", tick, tick * 300,
+        rand() * 1570000, 5000 + rand() * 25000, 5000 + rand() * 25000
+    }
+  }
+}' > events.txt
+
+# Every unwanted item is reported once, and no valve is overworked.
+check() {
+  test "$(grep -E '^(fired|missed) ' out | cut -d ' ' -f 2 | sort -u | wc -l)" -eq 75000
+  test "$(grep -cE '^(fired|missed) ' out)" -eq 75000
+  test "$(grep '^missed ' out | grep -cvE 'reason=(protected|recovering)')" -eq 0
+  tail -n 1 out | grep -q 'exposed=0$'
+  awk -F '[ =]' '$1 == "pulse" {
+    if ($7 - $5 > 20000 || $5 < ready[$3]) { print "bad pulse: " $0; exit 1 }
+    ready[$3] = $7 + 3000
+  }' out
+}
+
+"$PROGRAM" line.json events.txt > out
+check
+
+# The totals are the same if every detection comes first, in reverse.
+{ grep -v '^tick' events.txt | sort -k 2,2nr; grep '^tick' events.txt; } > early.txt
+tail -n 1 out > totals
+"$PROGRAM" line.json early.txt > out
+check
+tail -n 1 out | diff - totals
