@@ -30,6 +30,27 @@ pub spec fn farthest(line: Line, pulse: Pulse) -> Int {
     + line.max_speed * (pulse.close_at + line.valve_delay - pulse.planned_at.time)
 }
 
+// What `could_hit` means on the real belt. Its true travel, in nanometers, was `at_tick` when the
+// encoder showed `count`, and is `later` at some `moment` before the air stops. However it got
+// there, short of going backward or too fast, the item isn't within the clearance of the jets.
+pub proof fn air_misses(
+  line: Line,
+  pulse: Pulse,
+  item: Item,
+  count: Int,
+  at_tick: Int,
+  moment: Int,
+  later: Int,
+) {
+  require not could_hit(line, pulse, item) and is_in_lane(line, pulse.valve, item, line.clearance)
+  require pulse.planned_at.travel == (count * line.nanometers_per_count).floor_div(1000)
+  require count * line.nanometers_per_count <= at_tick < (count + 1) * line.nanometers_per_count
+  require pulse.planned_at.time <= moment <= pulse.close_at + line.valve_delay
+  require at_tick <= later <= at_tick + line.max_speed * (moment - pulse.planned_at.time)
+  claim later < (item.front - line.clearance + line.camera_to_jets) * 1000
+    or later > (item.front + item.length + line.clearance + line.camera_to_jets) * 1000
+}
+
 type Valve {
   protected: Heap<Item> = Heap(),   // those in or near its lane that haven't passed, nearest first
   ready_at: Int = 0,                // when it has recovered from its last pulse

@@ -110,6 +110,11 @@ pub fn Lane.fire(
     every item in jets.all_protected { not could_hit(jets.line, pulse, item) }
   }
 
+  claim every pulse in result {
+    pulse.planned_at == belt.reading
+      and belt.reading.time <= pulse.open_at <= belt.reading.time + jets.line.lookahead
+  }
+
   claim jets.all_pulses == old jets.all_pulses + result
   claim jets.all_protected == old jets.all_protected
   claim jets.line == old jets.line and jets.reading == old jets.reading

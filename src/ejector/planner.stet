@@ -92,6 +92,15 @@ pub fn Planner.tick(edit self, time: Timestamp, count: Int) -> Plan fails belt.T
     }
   }
 
+  // Each pulse was checked from where the encoder says that the belt is, and isn't in the past.
+  claim if succeeds {
+    every pulse in result.pulses {
+      pulse.planned_at.time == time
+        and pulse.planned_at.travel == (count * @jets.line.nanometers_per_count).floor_div(1000)
+        and time <= pulse.open_at <= time + @jets.line.lookahead
+    }
+  }
+
   // These are all the pulses that the jets' rules about length and recovery speak of.
   claim if succeeds { @jets.all_pulses == old @jets.all_pulses + result.pulses }
 
