@@ -17,7 +17,7 @@ eject 4 5000 33000 10000 6000
 tick 30000 300
 tick 40000 400
 
-# A stone that comes too late to share the first pulse, and too soon for its own.
+# A stone that would make the first pulse too long, and is gone before the valve recovers.
 eject 5 25000 2000 5500 6000
 
 tick 50000 500
