@@ -60,6 +60,14 @@ type Valve {
 
 fn is_nearer(a: Item, b: Item) -> Bool { a.front < b.front }
 
+fn Valve.protect(edit self, item: Item) {
+  claim @ready_at == old @ready_at and @swept_to == old @swept_to
+  claim @protected.items().has(item)
+  claim every other in (old self).protected.items() { @protected.items().has(other) }
+
+  @protected.push(item, is_nearer)
+}
+
 // Forgets the protected items that are wholly ahead of `place`.
 fn Valve.forget_passed(edit self, place: Int) {
   claim @ready_at == old @ready_at and @swept_to == old @swept_to
@@ -134,7 +142,18 @@ pub fn Jets.protect(edit self, item: Item) -> Bool {
   claim result or @reading is some(now) and now.travel - item.front > @line.detection_lag
 
   range = @line.valves_over(item, @line.clearance)
-  for edit valve in @valves[range.first..range.end] { valve.protected.push(item, is_nearer) }
+  for valve in range.first..range.end {
+    // The valves so far have the item, and none has lost one.
+    invariant every done in range.first..valve { @valves[done].protected.items().has(item) }
+    invariant every at in 0..@valves.size {
+      every other in (old @valves)[at].protected.items() {
+        @valves[at].protected.items().has(other)
+      }
+    }
+
+    @valves[valve].protect(item)
+  }
+
   @all_protected = proof_only(@all_protected + [item])
 
   @valves[range.first..range.end].all(valve => valve.swept_to <= item.front - @line.clearance)
