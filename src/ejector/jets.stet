@@ -143,8 +143,10 @@ pub fn Jets.protect(edit self, item: Item) -> Bool {
 
   range = @line.valves_over(item, @line.clearance)
   for valve in range.first..range.end {
-    // The valves so far have the item, and none has lost one.
+    // The valves so far have the item.
     invariant every done in range.first..valve { @valves[done].protected.items().has(item) }
+
+    // No valve has lost an item.
     invariant every at in 0..@valves.size {
       every other in (old @valves)[at].protected.items() {
         @valves[at].protected.items().has(other)
@@ -216,7 +218,10 @@ pub fn Jets.fire(
   claim @all_protected == old @all_protected and @reading == old @reading and @line == old @line
 
   planned_at = @reading else never
+
+  // To stop short of the nearest protected item is to stop short of them all.
   proof heap_root_is_minimum(@valves[valve].protected.items(), is_nearer)
+
   travel = @line.max_travel(close_at + @line.valve_delay - planned_at.time)
   reach = planned_at.travel - @line.camera_to_jets + @line.encoder_error() + travel
   @valves[valve].swept_to = max(@valves[valve].swept_to, reach)
