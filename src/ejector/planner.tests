@@ -50,6 +50,13 @@ fn steady(eject: [Item], protect: [Item] = []) -> Rig {
   rig
 }
 
+// The same belt with a tick every 10 ms, so that several pulses can fall due at one tick.
+fn seldom_ticked(eject: [Item], protect: [Item] = []) -> Rig {
+  var rig = Rig(eject, protect, Line { ..sample_line, lookahead: 10_000 })
+  for _ in 0..40 { rig.tick(10_000, 100) }
+  rig
+}
+
 test "each valve over an item blows from its front to its back" {
   rig = steady([item(1, 5_000, 10_000, side: 15_000, width: 10_000)])
   expect rig.windows() == [(1, 203_000, 213_000), (2, 203_000, 213_000)]
@@ -111,6 +118,39 @@ test "an item that can't have its own pulse makes do with part of another's" {
   expect rig.windows() == [(0, 198_000, 228_000)] and rig.pulses[0].items == [1, 2]
 }
 
+test "of two pulses that are due at one tick, the earlier takes the later in" {
+  rig = seldom_ticked([item(1, 3_000, 3_000), item(2, 7_500, 3_000)])
+  expect rig.windows() == [(0, 201_000, 208_500)] and rig.pulses[0].items == [1, 2]
+  expect rig.outcomes() == [:fired(1, 1), :fired(1, 1)]
+}
+
+test "the item whose pulse can open first wins, even if it's smaller and farther back" {
+  // The long item's own pulse would be centered on it, and open at 206 ms.
+  rig = seldom_ticked([item(1, 3_000, 40_000), item(2, 5_000, 2_000)])
+  expect rig.windows() == [(0, 203_000, 205_000), (0, 213_000, 241_000)]
+  expect rig.pulses.map(pulse => pulse.items) == [[2], [1]]
+}
+
+test "a miss names the first of two protected items in its way" {
+  rig = steady([item(1, 0, 20_000)], [item(8, -5_000, 10_000), item(9, 4_000, 20_000)])
+  expect rig.outcomes() == [:missed(:protected(8))]
+}
+
+test "a protected item stays the reason for a miss when a recovery follows it" {
+  rig = seldom_ticked([item(1, -6_000, 2_000), item(2, 0, 3_000)], [item(9, 4_000, 5_000)])
+  expect rig.windows() == [(0, 192_000, 194_000)]
+  expect rig.outcomes() == [:fired(1, 1), :missed(:protected(9))]
+}
+
+test "a recovery stays the reason for a miss when a protected item follows it" {
+  var rig = Rig([item(1, 0, 30_000), item(2, 34_000, 4_000)], [item(9, 37_000, 5_000)])
+  rig.run(231)
+
+  // On a slower belt the valve does recover in time, but by then the protected item is too near.
+  rig.run(100, counts_per_tick: 3)
+  expect rig.outcomes() == [:fired(1, 1), :missed(:recovering)]
+}
+
 test "an item beside the row of jets is out of reach" {
   expect Rig([item(1, 0, 10_000, side: 40_000)]).outcomes() == [:missed(:out_of_reach)]
 }
@@ -149,6 +189,17 @@ test "an item that the belt stops just short of its pulse gets another" {
   expect rig.windows() == [(0, 198_000, 208_000)] and rig.reports.is_empty()
   rig.run(100, counts_per_tick: 2)
   expect rig.pulses.size == 2 and rig.outcomes() == [:fired(1, 1)]
+}
+
+test "a stop earns another pulse only if the encoder's error can't have hidden the item's arrival" {
+  // The belt stops with the place -100 under the jets, give or take an error of 101.
+  (front, pulses) = each((0, 1), (1, 2))
+  var rig = Rig([item(1, front, 10_000)])
+  rig.run(199)
+  rig.tick(1_000, 9)
+  rig.run(100, counts_per_tick: 0)
+  rig.run(100, counts_per_tick: 2)
+  expect rig.pulses.size == pulses and rig.outcomes() == [:fired(1, 1)]
 }
 
 test "an item that outruns its pulse isn't reported as fired on" {
