@@ -1,112 +1,10 @@
-// Drives a planner from a simulated belt whose true position is known at every microsecond, and
-// judges the pulses by where their air really lands. The judging uses none of the library's sums.
+// Judges a planner by where its air really lands on a simulated belt. The judging uses none of the
+// library's sums.
 import random
-import ./jets { Pulse }
 import ./ledger { Report }
 import ./line { Item, Line }
-import ./planner { Plan, Planner }
-
-// From `time` on, the belt runs at `speed` nanometers a microsecond from `travel` nanometers.
-data Stretch { time: Int, travel: Int, speed: Int }
-
-type World {
-  line: Line,
-  stretches: List<Stretch>,
-  unwanted: List<Item> = [],
-  protected: List<Item> = [],
-  pulses: List<Pulse> = [],
-  reports: List<Report> = [],
-}
-
-fn between(edit rng: random.Rng, low: Int, high: Int) -> Int { low + rng.below(high - low + 1) }
-
-fn random_line(edit rng: random.Rng) -> Line {
-  min_pulse = between(edit rng, 500, 3_000)
-  Line {
-    valves: between(edit rng, 1, 5),
-    valve_pitch: between(edit rng, 5_000, 15_000),
-    camera_to_jets: between(edit rng, 80_000, 200_000),
-    detection_lag: between(edit rng, 0, 40_000),
-    clearance: rng.below(2) * rng.below(3_000),
-    nanometers_per_count: between(edit rng, 1_000, 100_000),
-    max_speed: between(edit rng, 500, 3_000),
-    valve_delay: rng.below(5_000),
-    min_pulse,
-    max_pulse: min_pulse + rng.below(30_000),
-    recovery: rng.below(15_000),
-    lookahead: between(edit rng, 200, 2_000),
-  }
-}
-
-// A belt that jumps without warning between stopped, top speed and any speed between.
-fn jerky_belt(edit rng: random.Rng, line: Line) -> List<Stretch> {
-  var stretches = List<Stretch>(), time = 0, travel = 0
-  while travel < 800_000_000 {
-    speed = [0, line.max_speed, rng.below(line.max_speed)][rng.below(3)]
-    stretches.push(Stretch { time, travel, speed })
-    elapsed = between(edit rng, 1, 30_000)
-    time += elapsed
-    travel += elapsed * speed
-  }
-
-  stretches + [Stretch { time, travel, speed: line.max_speed }]
-}
-
-fn World.travel_at(self, time: Int) -> Int {
-  stretch = @stretches[@stretches.partition_point(stretch => stretch.time <= time) - 1]
-  stretch.travel + (time - stretch.time) * stretch.speed
-}
-
-// Scatters items, which may overlap, and runs the belt until they have all passed. Each is reported
-// at the last tick that the detection lag allows. Ticks are up to `max_gap` apart.
-fn World.run(edit self, edit rng: random.Rng, max_gap: Int) {
-  var unseen = List.filled_by(between(edit rng, 1, 40), id => Item {
-    id,
-    front: rng.below(400_000),
-    side: between(edit rng, -10_000, @line.valves * @line.valve_pitch),
-    length: between(edit rng, 3_000, 40_000),
-    width: between(edit rng, 1, 20_000),
-  })
-
-  unseen.sort_by(item => -item.front)
-  var planner = Planner.new(@line), time = 0
-  while @travel_at(time) < 700_000_000 {
-    travel = @travel_at(time)
-    while unseen.last() is some(item) and (item.front + @line.detection_lag) * 1000 < travel {
-      if rng.below(3) == 0 {
-        @protected.push(item)
-        expect planner.protect(item) == :safe
-      } else {
-        @unwanted.push(item)
-        if planner.eject(item) is some(report) { @reports.push(report) }
-      }
-
-      unseen.pop()
-    }
-
-    plan = planner.tick(time, travel / @line.nanometers_per_count)
-    expect plan.pulses.all(pulse => time <= pulse.open_at <= time + @line.lookahead)
-    @pulses += plan.pulses
-    @reports += plan.reports
-    time += between(edit rng, max_gap / 2, max_gap)
-  }
-
-  expect planner.finish().is_empty()
-}
-
-fn World.is_under(self, valve: Int, item: Item, margin: Int) -> Bool {
-  left = max(valve * @line.valve_pitch, item.side - margin)
-  left < min((valve + 1) * @line.valve_pitch, item.side + item.width + margin)
-}
-
-// Whether the pulse's air comes within `margin` of the item across the belt, and `reach` along it.
-fn World.hits(self, pulse: Pulse, item: Item, margin: Int = 0, reach: Int = 0) -> Bool {
-  from = @travel_at(pulse.open_at + @line.valve_delay) - @line.camera_to_jets * 1000
-  to = @travel_at(pulse.close_at + @line.valve_delay) - @line.camera_to_jets * 1000
-  @is_under(pulse.valve, item, margin)
-    and from <= (item.front + item.length + reach) * 1000
-    and (item.front - reach) * 1000 <= to
-}
+import ./planner { Planner }
+import ./world { Stretch, World, between, jerky_belt, random_line }
 
 fn World.expect_rules_kept(self) {
   for at, pulse in @pulses {
@@ -128,7 +26,7 @@ fn World.expect_rules_kept(self) {
 // a neighbor or the edge of the row causes a miss.
 fn World.expect_true_report(self, report: Report, speed: Int) {
   item = @unwanted.first_where(item => item.id == report.item) else panic("an unknown item")
-  valves = range_of(@line.valves).filter(valve => @is_under(valve, item, 0))
+  valves = @valves_over(item)
   match report.outcome {
     :fired(fired, out_of) => {
       aimed = @pulses.filter(pulse => pulse.items.has(item.id))
@@ -151,8 +49,6 @@ fn World.expect_true_report(self, report: Report, speed: Int) {
     :missed(reason) => panic("item {item.id} was missed for no good reason: {reason}")
   }
 }
-
-fn range_of(count: Int) -> List<Int> { List.filled_by(count, at => at) }
 
 test "the rules hold on a belt that stops and starts, with ticks that may be late" (seed: u64) {
   var rng = random.new(seed)
