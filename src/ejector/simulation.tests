@@ -4,6 +4,7 @@ import random
 import ./ledger { Report }
 import ./line { Item, Line }
 import ./planner { Planner }
+import ./verdicts
 import ./world { Stretch, World, between, jerky_belt, random_line }
 
 fn World.expect_rules_kept(self) {
@@ -25,7 +26,7 @@ fn World.expect_rules_kept(self) {
 // On a steady belt with regular ticks, air meets every item that's reported as fired on, and only
 // a neighbor or the edge of the row causes a miss.
 fn World.expect_true_report(self, report: Report, speed: Int) {
-  item = @unwanted.first_where(item => item.id == report.item) else panic("an unknown item")
+  item = @unwanted_item(report.item)
   valves = @valves_over(item)
   match report.outcome {
     :fired(fired, out_of) => {
@@ -56,6 +57,7 @@ test "the rules hold on a belt that stops and starts, with ticks that may be lat
   var world = World { line, stretches: jerky_belt(edit rng, line) }
   world.run(edit rng, max_gap: line.lookahead * between(edit rng, 1, 4))
   world.expect_rules_kept()
+  verdicts.expect_true_reports(world)
 }
 
 test "on a steady belt, every report is true" (seed: u64) {
@@ -65,6 +67,7 @@ test "on a steady belt, every report is true" (seed: u64) {
   var world = World { line, stretches: [Stretch { time: 0, travel: 0, speed }] }
   world.run(edit rng, max_gap: line.lookahead)
   world.expect_rules_kept()
+  verdicts.expect_true_reports(world)
   for report in world.reports { world.expect_true_report(report, speed) }
 }
 

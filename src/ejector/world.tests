@@ -9,6 +9,9 @@ import ./planner { Planner }
 // From `time` on, the belt runs at `speed` nanometers a microsecond from `travel` nanometers.
 pub data Stretch { time: Int, travel: Int, speed: Int }
 
+// `travel` is what the encoder showed, in nanometers. The belt was less than one count beyond that.
+pub data Tick { time: Int, travel: Int }
+
 pub data World {
   line: Line,
   stretches: List<Stretch>,
@@ -16,6 +19,10 @@ pub data World {
   protected: List<Item> = [],
   pulses: List<Pulse> = [],
   reports: List<Report> = [],
+  ticks: List<Tick> = [],
+  // How many ticks there had been when each item was detected, and when it was reported on.
+  detected_after: Map<Int, Size> = Map(),
+  reported_after: Map<Int, Size> = Map(),
 }
 
 pub fn between(edit rng: random.Rng, low: Int, high: Int) -> Int { low + rng.below(high - low + 1) }
@@ -52,8 +59,16 @@ pub fn jerky_belt(edit rng: random.Rng, line: Line) -> List<Stretch> {
   stretches + [Stretch { time, travel, speed: line.max_speed }]
 }
 
+fn World.stretch_at(self, time: Int) -> Int {
+  @stretches.partition_point(stretch => stretch.time <= time) - 1
+}
+
+pub fn World.stretches_between(self, from: Int, to: Int) -> [Stretch] {
+  @stretches[@stretch_at(max(from, 0))..=@stretch_at(to)]
+}
+
 pub fn World.travel_at(self, time: Int) -> Int {
-  stretch = @stretches[@stretches.partition_point(stretch => stretch.time <= time) - 1]
+  stretch = @stretches[@stretch_at(time)]
   stretch.travel + (time - stretch.time) * stretch.speed
 }
 
@@ -73,25 +88,41 @@ pub fn World.run(edit self, edit rng: random.Rng, max_gap: Int) {
   while @travel_at(time) < 700_000_000 {
     travel = @travel_at(time)
     while unseen.last() is some(item) and (item.front + @line.detection_lag) * 1000 < travel {
+      @detected_after[item.id] = @ticks.size
       if rng.below(3) == 0 {
         @protected.push(item)
         expect planner.protect(item) == :safe
       } else {
         @unwanted.push(item)
-        if planner.eject(item) is some(report) { @reports.push(report) }
+        if planner.eject(item) is some(report) { @add_report(report) }
       }
 
       unseen.pop()
     }
 
-    plan = planner.tick(time, travel / @line.nanometers_per_count)
+    count = travel / @line.nanometers_per_count
+    @ticks.push(Tick { time, travel: count * @line.nanometers_per_count })
+    plan = planner.tick(time, count)
     expect plan.pulses.all(pulse => time <= pulse.open_at <= time + @line.lookahead)
     @pulses += plan.pulses
-    @reports += plan.reports
+    for report in plan.reports { @add_report(report) }
     time += between(edit rng, max_gap / 2, max_gap)
   }
 
   expect planner.finish().is_empty()
+}
+
+fn World.add_report(edit self, report: Report) {
+  @reports.push(report)
+  @reported_after[report.item] = @ticks.size
+}
+
+pub fn World.unwanted_item(self, id: Int) -> Item {
+  @unwanted.first_where(item => item.id == id) else panic("an unknown item")
+}
+
+pub fn World.pulses_for(self, item: Item, valve: Int) -> List<Pulse> {
+  @pulses.filter(pulse => pulse.valve == valve and pulse.items.has(item.id))
 }
 
 pub fn World.is_under(self, valve: Int, item: Item, margin: Int) -> Bool {
