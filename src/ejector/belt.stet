@@ -12,7 +12,9 @@ pub type Motion =
 pub data Reading { time: Timestamp, travel: Position }
 
 pub data BeltState {
-  reading: Reading,
+  reading: Reading,  // with the farthest travel so far
+  // What the encoder shows now, which is less if the belt has rolled back.
+  shown_travel: Position,
   motion: Motion,
   // True if no earlier tick could plan for this moment, being too long ago or the very first.
   is_after_gap: Bool,
@@ -26,12 +28,14 @@ pub table TickError | message: Str {
 pub type Belt {
   recent: Deque<Reading> = Deque(),  // the readings that speed is measured from, oldest first
   has_speed: Bool = false,
+  farthest: Position = 0,
+  is_rolled_back: Bool = false,
 }
 
 pub fn Belt.new() -> Belt { Belt {} }
 
 // Takes the encoder's running count at a moment. The travel that's returned never falls: a belt
-// that rolls back counts as stopped until it's where it was.
+// that rolls back counts as stopped until it's past where it was.
 pub fn Belt.tick(edit self, line: Line, time: Timestamp, count: Int) -> BeltState {
   // The belt only counts as moving when its travel is what the encoder shows.
   claim if succeeds and result.motion is :moving(_) {
@@ -41,24 +45,31 @@ pub fn Belt.tick(edit self, line: Line, time: Timestamp, count: Int) -> BeltStat
   claim if fails { identical(self, old self) }
 
   nanometers = count.checked_mul(line.nanometers_per_count) else fail TickError.count_too_large
-  var reading = Reading { time, travel: nanometers.floor_div(1000) }
+  travel = nanometers.floor_div(1000)
+  shown = Reading { time, travel }
   previous = @recent.last() else {
-    @recent.push_back(reading)
-    return BeltState { reading, motion: :stopped, is_after_gap: true }
+    @recent.push_back(shown)
+    @farthest = travel
+    return BeltState { reading: shown, shown_travel: travel, motion: :stopped, is_after_gap: true }
   }
 
   if time < previous.time { fail TickError.time_went_back }
   is_after_gap = not @has_speed or time - previous.time > line.lookahead
-  if reading.travel < previous.travel {
-    reading.travel = previous.travel
-    @recent.clear()
-  }
 
+  // Speed is measured from where the belt last turned around.
+  if travel < previous.travel { @recent.clear() }
   while @recent.size > 1 and @recent[0].time < time - line.speed_window { @recent.pop_front() }
-  @recent.push_back(reading)
+  @recent.push_back(shown)
   @has_speed = true
 
-  BeltState { reading, motion: motion_between(line, @recent[0], reading), is_after_gap }
+  if travel != @farthest { @is_rolled_back = travel < @farthest }
+  @farthest = max(@farthest, travel)
+  BeltState {
+    reading: Reading { time, travel: @farthest },
+    shown_travel: travel,
+    motion: if @is_rolled_back { :stopped } else { motion_between(line, @recent[0], shown) },
+    is_after_gap,
+  }
 }
 
 fn motion_between(line: Line, from: Reading, to: Reading) -> Motion {

@@ -30,7 +30,12 @@ test "a belt whose count stays the same for a whole window has stopped" {
 test "a belt that rolls back is stopped until it has made up the distance" {
   rolled_back = after([(0, 0), (1_000, 10), (2_000, 8), (3_000, 9)])
   expect rolled_back.motion == :stopped and rolled_back.reading.travel == 1_000
-  expect after([(0, 0), (1_000, 10), (2_000, 8), (3_000, 12)]).motion == :moving(200_000)
+  expect after([(0, 0), (1_000, 10), (2_000, 8), (3_000, 12)]).motion == :moving(400_000)
+}
+
+test "a belt that only quivers where it stopped isn't moving" {
+  expect after([(0, 10), (1_000, 9), (2_000, 10)]).motion == :stopped
+  expect after([(0, 10), (1_000, 9), (2_000, 10), (3_000, 10)]).motion == :stopped
 }
 
 test "one count too many is put down to the encoder, and two are too fast" {

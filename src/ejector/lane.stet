@@ -12,6 +12,8 @@ type Target {
   item: Item,
   // The pulse that has been aimed at it, until the ticks show whether the item met that air.
   pulse: Window? = none,
+  // Whether it was short of the jets at the last tick before that air, and at each one since.
+  is_short: Bool = true,
   // The first thing that stopped a pulse which was otherwise possible.
   obstacle: MissReason? = none,
   // The first thing that went wrong with the timing, which explains a miss if there's no obstacle.
@@ -35,15 +37,16 @@ fn is_imminent(line: Line, now: Reading, item: Item) -> Bool {
 // Returns what the valve did about the item, once this tick makes that final.
 fn Target.advance(edit self, line: Line, belt: BeltState) -> Settled? {
   now = belt.reading
-  under_jets = now.travel - line.camera_to_jets
-  has_passed = @item.back() < under_jets
+  has_passed = @item.back() < now.travel - line.camera_to_jets
+  is_short_now = belt.shown_travel - line.camera_to_jets + line.encoder_error() <= @item.front
+  has_air_started = @pulse is some(aimed) and now.time > aimed.open_at + line.valve_delay
+  @is_short = is_short_now and (@is_short or not has_air_started)
   if @pulse is some(pulse) {
     is_air_over = now.time >= pulse.close_at + line.valve_delay
     if not is_air_over and not has_passed { return none }
 
-    came_early = has_passed and now.time <= pulse.open_at + line.valve_delay
-    fell_short = under_jets + line.encoder_error() <= @item.front
-    if not came_early and not fell_short { return @settle(none) }
+    came_early = has_passed and not has_air_started
+    if not came_early and not @is_short { return @settle(none) }
 
     // The air missed. An item that the belt stopped short of the jets gets another try.
     self = Target { item: @item, bad_timing: :speed_change }

@@ -220,6 +220,32 @@ test "nothing fires while the belt is rolled back" {
   expect rig.outcomes() == [:fired(1, 1)]
 }
 
+test "an item that the belt pulls back from the jets before the air starts gets another pulse" {
+  var rig = Rig([item(1, 0, 40_000)])
+  rig.run(202)
+  rig.run(3, counts_per_tick: -10)
+  rig.run(100, counts_per_tick: 0)
+  expect rig.windows() == [(0, 203_000, 233_000)] and rig.reports.is_empty()
+  rig.run(100)
+  expect rig.pulses.size == 2 and rig.outcomes() == [:fired(1, 1)]
+}
+
+test "an item that the belt pulls back once the air has met it was fired on" {
+  var rig = Rig([item(1, 0, 10_000)])
+  rig.run(202)
+  rig.run(20, counts_per_tick: -10)
+  expect rig.pulses.size == 1 and rig.outcomes() == [:fired(1, 1)]
+}
+
+test "a belt that has made up a rollback is timed by its real speed" {
+  var rig = Rig([item(1, 0, 3_000)], line: Line { ..sample_line, valve_delay: 8_000 })
+  rig.run(190)
+  rig.run(19, counts_per_tick: -10)
+  rig.tick(1_000, -9)
+  rig.run(100)
+  expect rig.windows() == [(0, 231_900, 234_900)] and rig.outcomes() == [:fired(1, 1)]
+}
+
 test "nothing fires while the belt is too fast" {
   var rig = Rig([item(1, 0, 10_000)])
   rig.run(200, counts_per_tick: 13)

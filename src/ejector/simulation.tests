@@ -9,7 +9,10 @@ import ./world { Stretch, World, between, jerky_belt, random_line }
 
 fn World.expect_rules_kept(self) {
   for at, pulse in @pulses {
-    expect not @protected.any(item => @hits(pulse, item, @line.clearance, @line.clearance))
+    if @behaves_during(pulse) {
+      expect not @protected.any(item => @hits(pulse, item, @line.clearance, @line.clearance))
+    }
+
     expect @line.min_pulse <= pulse.close_at - pulse.open_at <= @line.max_pulse
     if @pulses[..at].last_where(earlier => earlier.valve == pulse.valve) is some(earlier) {
       expect pulse.open_at - earlier.close_at >= @line.recovery
@@ -19,7 +22,9 @@ fn World.expect_rules_kept(self) {
   expect @reports.map(report => report.item).sorted() == @unwanted.map(item => item.id).sorted()
   for report in @reports {
     if report.outcome is :fired(_, _) { expect @pulses.any(pulse => pulse.items.has(report.item)) }
-    expect report.outcome != :missed(:too_fast)
+    if report.outcome == :missed(:too_fast) {
+      expect @stretches.any(stretch => stretch.speed > @line.max_speed)
+    }
   }
 }
 
@@ -55,6 +60,15 @@ test "the rules hold on a belt that stops and starts, with ticks that may be lat
   var rng = random.new(seed)
   line = random_line(edit rng)
   var world = World { line, stretches: jerky_belt(edit rng, line) }
+  world.run(edit rng, max_gap: line.lookahead * between(edit rng, 1, 4))
+  world.expect_rules_kept()
+  verdicts.expect_true_reports(world)
+}
+
+test "the rules hold on a belt that also rolls back and goes too fast" (seed: u64) {
+  var rng = random.new(seed)
+  line = random_line(edit rng)
+  var world = World { line, stretches: jerky_belt(edit rng, line, is_unruly: true) }
   world.run(edit rng, max_gap: line.lookahead * between(edit rng, 1, 4))
   world.expect_rules_kept()
   verdicts.expect_true_reports(world)

@@ -3,7 +3,7 @@
 import ./jets { Pulse }
 import ./ledger { MissReason, Report }
 import ./line { Item }
-import ./world { Tick, World }
+import ./world { Stretch, Tick, World }
 
 pub fn expect_true_reports(world: World) {
   for report in world.reports { world.expect_true(report) }
@@ -42,7 +42,7 @@ fn World.judge_pulses(self, item: Item, valve: Int) -> Bool {
   pulses = @pulses_for(item, valve)
   for at, pulse in pulses {
     if @ticks_show_miss(pulse, item) {
-      expect not @hits(pulse, item)
+      expect not @hits(pulse, item) or @rolls_back_around(pulse)
     } else {
       expect at == pulses.size - 1
       return true
@@ -55,33 +55,43 @@ fn World.judge_pulses(self, item: Item, valve: Int) -> Bool {
 // Whether the item had passed before the air started, or hadn't arrived by the time that it
 // stopped.
 fn World.ticks_show_miss(self, pulse: Pulse, item: Item) -> Bool {
-  start = pulse.open_at + @line.valve_delay
-  stop = pulse.close_at + @line.valve_delay
-  before = @ticks.partition_point(tick => tick.time <= start) - 1
-  after = @ticks.partition_point(tick => tick.time < stop)
-  @shows_passed(@ticks[before], item)
-    or @ticks[before..=after].all(tick => @shows_short(tick, item))
+  ticks = @ticks_around(pulse)
+  @shows_passed(ticks[0], item) or ticks.all(tick => @shows_short(tick, item))
+}
+
+// From the last tick before a pulse's air to the first one after it.
+fn World.ticks_around(self, pulse: Pulse) -> [Tick] {
+  before = @ticks.partition_point(tick => tick.time <= pulse.open_at + @line.valve_delay) - 1
+  after = @ticks.partition_point(tick => tick.time < pulse.close_at + @line.valve_delay)
+  @ticks[before..].first_items(after - before + 1)  // The run may end before the air does.
+}
+
+// A belt that turns around can take an item to the air unseen.
+fn World.rolls_back_around(self, pulse: Pulse) -> Bool {
+  ticks = @ticks_around(pulse)
+  stretches = @stretches_between(pulse.planned_at.time, ticks[ticks.size - 1].time)
+  stretches.any(stretch => stretch.speed < 0)
 }
 
 // The planner reads the encoder to the whole micrometer below.
-fn World.under_jets(self, tick: Tick) -> Int {
-  (tick.travel.floor_div(1000) - @line.camera_to_jets) * 1000
+fn World.under_jets(self, travel: Int) -> Int {
+  (travel.floor_div(1000) - @line.camera_to_jets) * 1000
 }
 
 // How far the belt can be beyond `under_jets`: a count, in whole micrometers, and what was rounded.
 fn World.blur(self) -> Int { @line.nanometers_per_count.round_up(1000) + 1000 }
 
 fn World.shows_passed(self, tick: Tick, item: Item) -> Bool {
-  (item.front + item.length) * 1000 < @under_jets(tick)
+  (item.front + item.length) * 1000 < @under_jets(tick.farthest)
 }
 
 fn World.shows_short(self, tick: Tick, item: Item) -> Bool {
-  @under_jets(tick) + @blur() <= item.front * 1000
+  @under_jets(tick.travel) + @blur() <= item.front * 1000
 }
 
 // Whether a belt at top speed could bring this place to the jets within `time` of the tick.
 fn World.is_within(self, tick: Tick, place: Int, time: Int) -> Bool {
-  place * 1000 < @under_jets(tick) + @blur() + time * @line.max_speed
+  place * 1000 < @under_jets(tick.farthest) + @blur() + time * @line.max_speed
 }
 
 // Every reason that would be true of this valve's missing the item.
@@ -113,12 +123,16 @@ fn World.hindrances(self, item: Item, valve: Int) -> List<MissReason> {
       reasons.push_unique(:speed_change)
     }
 
+    if @stretches_behind(tick.time, tick.time).any(stretch => stretch.speed > @line.max_speed) {
+      reasons.push_unique(:too_fast)
+    }
+
     if @is_busy(valve, tick.time) { reasons.push_unique(:recovering) }
     for good in @protected {
       margin = @line.clearance
       if @is_under(valve, good, margin)
           and @is_within(tick, good.front - margin, warning)
-          and @under_jets(tick) <= (good.front + good.length + margin) * 1000 {
+          and @under_jets(tick.farthest) <= (good.front + good.length + margin) * 1000 {
         reasons.push_unique(:protected(good.id))
       }
     }
@@ -127,10 +141,14 @@ fn World.hindrances(self, item: Item, valve: Int) -> List<MissReason> {
   reasons
 }
 
-// Whether the belt ran at more than one speed from the ticks that gave its speed at `from` to `to`.
-fn World.has_speed_changed(self, from: Int, to: Int) -> Bool {
+// How the belt ran from the ticks that gave its speed at `from`, up to `to`.
+fn World.stretches_behind(self, from: Int, to: Int) -> [Stretch] {
   previous = @ticks[max(@ticks.partition_point(tick => tick.time < from) - 1, 0)]
-  stretches = @stretches_between(min(from - @line.speed_window, previous.time), to)
+  @stretches_between(min(from - @line.speed_window, previous.time), to)
+}
+
+fn World.has_speed_changed(self, from: Int, to: Int) -> Bool {
+  stretches = @stretches_behind(from, to)
   stretches.any(stretch => stretch.speed != stretches[0].speed)
 }
 

@@ -10,7 +10,8 @@ import ./planner { Planner }
 pub data Stretch { time: Int, travel: Int, speed: Int }
 
 // `travel` is what the encoder showed, in nanometers. The belt was less than one count beyond that.
-pub data Tick { time: Int, travel: Int }
+// `farthest` is the most that it had shown so far.
+pub data Tick { time: Int, travel: Int, farthest: Int }
 
 pub data World {
   line: Line,
@@ -45,11 +46,14 @@ pub fn random_line(edit rng: random.Rng) -> Line {
   }
 }
 
-// A belt that jumps without warning between stopped, top speed and any speed between.
-pub fn jerky_belt(edit rng: random.Rng, line: Line) -> List<Stretch> {
+// A belt that jumps without warning between stopped, top speed and any speed between. If it's
+// unruly, it also rolls back and goes above its top speed.
+pub fn jerky_belt(edit rng: random.Rng, line: Line, is_unruly: Bool = false) -> List<Stretch> {
   var stretches = List<Stretch>(), time = 0, travel = 0
   while travel < 800_000_000 {
-    speed = [0, line.max_speed, rng.below(line.max_speed)][rng.below(3)]
+    top = line.max_speed
+    speeds = [0, top, rng.below(top), -rng.below(top), top + rng.below(top)]
+    speed = speeds[rng.below(if is_unruly { 5 } else { 3 })]
     stretches.push(Stretch { time, travel, speed })
     elapsed = between(edit rng, 1, 30_000)
     time += elapsed
@@ -100,10 +104,12 @@ pub fn World.run(edit self, edit rng: random.Rng, max_gap: Int) {
       unseen.pop()
     }
 
-    count = travel / @line.nanometers_per_count
-    @ticks.push(Tick { time, travel: count * @line.nanometers_per_count })
+    count = travel.floor_div(@line.nanometers_per_count)
+    shown = count * @line.nanometers_per_count
+    @ticks.push(Tick { time, travel: shown, farthest: max(shown, @ticks.last()?.farthest else 0) })
     plan = planner.tick(time, count)
     expect plan.pulses.all(pulse => time <= pulse.open_at <= time + @line.lookahead)
+    expect plan.pulses.is_empty() or shown == @ticks[@ticks.size - 1].farthest
     @pulses += plan.pulses
     for report in plan.reports { @add_report(report) }
     time += between(edit rng, max_gap / 2, max_gap)
@@ -125,6 +131,13 @@ pub fn World.pulses_for(self, item: Item, valve: Int) -> List<Pulse> {
   @pulses.filter(pulse => pulse.valve == valve and pulse.items.has(item.id))
 }
 
+// Whether the belt kept to what protection takes for granted, from the pulse's tick to the end of
+// its air.
+pub fn World.behaves_during(self, pulse: Pulse) -> Bool {
+  stretches = @stretches_between(pulse.planned_at.time, pulse.close_at + @line.valve_delay)
+  stretches.all(stretch => 0 <= stretch.speed <= @line.max_speed)
+}
+
 pub fn World.is_under(self, valve: Int, item: Item, margin: Int) -> Bool {
   left = max(valve * @line.valve_pitch, item.side - margin)
   left < min((valve + 1) * @line.valve_pitch, item.side + item.width + margin)
@@ -132,8 +145,12 @@ pub fn World.is_under(self, valve: Int, item: Item, margin: Int) -> Bool {
 
 // Whether the pulse's air comes within `margin` of the item across the belt, and `reach` along it.
 pub fn World.hits(self, pulse: Pulse, item: Item, margin: Int = 0, reach: Int = 0) -> Bool {
-  from = @travel_at(pulse.open_at + @line.valve_delay) - @line.camera_to_jets * 1000
-  to = @travel_at(pulse.close_at + @line.valve_delay) - @line.camera_to_jets * 1000
+  start = pulse.open_at + @line.valve_delay
+  stop = pulse.close_at + @line.valve_delay
+  turns = @stretches_between(start, stop)[1..].map(stretch => stretch.travel)
+  travels = (turns + [@travel_at(start), @travel_at(stop)]).sorted()
+  from = travels[0] - @line.camera_to_jets * 1000
+  to = travels[travels.size - 1] - @line.camera_to_jets * 1000
   @is_under(pulse.valve, item, margin)
     and from <= (item.front + item.length + reach) * 1000
     and (item.front - reach) * 1000 <= to
