@@ -8,9 +8,10 @@ import ./verdicts
 import ./world { Stretch, World, between, jerky_belt, random_line }
 
 fn World.expect_rules_kept(self) {
+  safe = @protected.filter(item => not @exposed.has(item))
   for at, pulse in @pulses {
     if @behaves_during(pulse) {
-      expect not @protected.any(item => @hits(pulse, item, @line.clearance, @line.clearance))
+      expect not safe.any(item => @hits(pulse, item, @line.clearance, @line.clearance))
     }
 
     expect @line.min_pulse <= pulse.close_at - pulse.open_at <= @line.max_pulse
@@ -70,6 +71,18 @@ test "the rules hold on a belt that also rolls back and goes too fast" (seed: u6
   line = random_line(edit rng)
   var world = World { line, stretches: jerky_belt(edit rng, line, is_unruly: true) }
   world.run(edit rng, max_gap: line.lookahead * between(edit rng, 1, 4))
+  world.expect_rules_kept()
+  verdicts.expect_true_reports(world)
+}
+
+test "the rules hold when the camera reports items late, even after they pass the jets" (
+  seed: u64,
+) {
+  var rng = random.new(seed)
+  line = random_line(edit rng)
+  overdue = line.camera_to_jets - line.detection_lag + between(edit rng, -30_000, 20_000)
+  var world = World { line, stretches: jerky_belt(edit rng, line) }
+  world.run(edit rng, max_gap: line.lookahead, overdue: overdue)
   world.expect_rules_kept()
   verdicts.expect_true_reports(world)
 }

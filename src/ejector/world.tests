@@ -18,6 +18,7 @@ pub data World {
   stretches: List<Stretch>,
   unwanted: List<Item> = [],
   protected: List<Item> = [],
+  exposed: List<Item> = [],  // those of the protected that the planner said came too late
   pulses: List<Pulse> = [],
   reports: List<Report> = [],
   ticks: List<Tick> = [],
@@ -77,8 +78,9 @@ pub fn World.travel_at(self, time: Int) -> Int {
 }
 
 // Scatters items, which may overlap, and runs the belt until they have all passed. Each is reported
-// at the last tick that the detection lag allows. Ticks are up to `max_gap` apart.
-pub fn World.run(edit self, edit rng: random.Rng, max_gap: Int) {
+// at the last tick that the detection lag allows, or else `overdue` farther on. Ticks are up to
+// `max_gap` apart.
+pub fn World.run(edit self, edit rng: random.Rng, max_gap: Int, overdue: Int = 0) {
   var unseen = List.filled_by(between(edit rng, 1, 40), id => Item {
     id,
     front: rng.below(400_000),
@@ -88,14 +90,15 @@ pub fn World.run(edit self, edit rng: random.Rng, max_gap: Int) {
   })
 
   unseen.sort_by(item => -item.front)
+  lag = @line.detection_lag + overdue
   var planner = Planner.new(@line), time = 0
   while @travel_at(time) < 700_000_000 {
     travel = @travel_at(time)
-    while unseen.last() is some(item) and (item.front + @line.detection_lag) * 1000 < travel {
+    while unseen.last() is some(item) and (item.front + lag) * 1000 < travel {
       @detected_after[item.id] = @ticks.size
       if rng.below(3) == 0 {
         @protected.push(item)
-        expect planner.protect(item) == :safe
+        if planner.protect(item) is :exposed { @exposed.push(item) }
       } else {
         @unwanted.push(item)
         if planner.eject(item) is some(report) { @add_report(report) }
@@ -116,6 +119,7 @@ pub fn World.run(edit self, edit rng: random.Rng, max_gap: Int) {
   }
 
   expect planner.finish().is_empty()
+  expect @exposed.is_empty() or overdue > 0
 }
 
 fn World.add_report(edit self, report: Report) {
