@@ -9,6 +9,8 @@ pub fn Window.length(self) -> Int { @close_at - @open_at }
 
 // The window whose air would cover the item from front to back, if the belt kept its speed.
 pub fn passage(line: Line, now: Reading, speed: MicrometersPerSecond, item: Item) -> Window {
+  claim result.open_at < result.close_at
+
   under_jets = now.travel - line.camera_to_jets
   start = now.time - line.valve_delay
   Window {
@@ -44,12 +46,38 @@ pub type Shot =
   | recovering
   | unsafe  // it can't be done by `close_by`
 
+// Whether a pulse counts for an item: the item gets min_pulse of air, or air for half its passage.
+pub spec fn is_enough_air(line: Line, passage: Window, open_at: Int, close_at: Int) -> Bool {
+  air = min(close_at, passage.close_at) - max(open_at, passage.open_at)
+  air >= line.min_pulse or 2 * air >= passage.close_at - passage.open_at
+}
+
+// Whether no pulse that opens at this moment or later could count, however long it lasted.
+pub spec fn is_gone_by(line: Line, passage: Window, moment: Int) -> Bool {
+  not is_enough_air(line, passage, moment, passage.close_at)
+}
+
 pub fn choose_shot(line: Line, passage: Window, limits: Limits) -> Shot {
+  proved require passage.open_at < passage.close_at
   claim if result is :take_it(pulse) {
     max(limits.now, limits.ready_at) <= pulse.open_at <= limits.now + line.lookahead
       and pulse.close_at <= limits.close_by
       and line.min_pulse <= pulse.length() <= line.max_pulse
+      and is_enough_air(line, passage, pulse.open_at, pulse.close_at)
   }
+
+  // Each answer that isn't a pulse is true.
+  claim (result is :too_late) == is_gone_by(line, passage, limits.now)
+  claim if result is :recovering { is_gone_by(line, passage, limits.ready_at) }
+
+  // Not even the shortest pulse closes in time, though it opens as early as is any use.
+  spec soonest =
+    max(max(limits.now, limits.ready_at), min(passage.open_at, passage.close_at - line.min_pulse))
+
+  claim if result is :unsafe { soonest + line.min_pulse > limits.close_by }
+
+  // An item is only put off if it's still there for a tick that comes within the lookahead.
+  claim if result is :not_yet { not is_gone_by(line, passage, limits.now + line.lookahead) }
 
   last_open = limits.now + line.lookahead
   earliest = max(ideal_pulse(line, passage, limits.close_by).open_at, limits.now)

@@ -2,7 +2,7 @@
 //
 // Items wait by their place on the belt, and not by time. Their times are worked out afresh at each
 // tick, so a change of speed or a stop only affects pulses that have already been handed out.
-import ./aim { Limits, Window }
+import ./aim { Limits, Shot, Window }
 import ./belt { BeltState, MicrometersPerSecond, Reading }
 import ./jets { Jets, Pulse, could_hit }
 import ./ledger { MissReason, Settled }
@@ -154,6 +154,22 @@ fn limits_of(jets: Jets, valve: Size, now: Reading) -> Limits {
   Limits { now: now.time, ready_at: jets.ready_at(valve), close_by: jets.close_by(valve) }
 }
 
+// Whether a target is as it was, except that its first obstacle and its first fault in timing have
+// been noted. A note is never overwritten, and is only made for the shot that calls for it.
+spec fn is_noted(before: Target, after: Target, shot: Shot) -> Bool {
+  is_obstacle_right = match shot {
+    _ if before.pulse is not none or before.obstacle is not none =>
+      after.obstacle == before.obstacle
+    :recovering => after.obstacle is some(:recovering)
+    :unsafe => after.obstacle is some(:protected(_))
+    else => after.obstacle is none
+  }
+
+  is_obstacle_right
+    and (after.bad_timing == before.bad_timing or before.bad_timing is none and shot is :too_late)
+    and after == Target { ..before, obstacle: after.obstacle, bad_timing: after.bad_timing }
+}
+
 // Returns the target whose pulse opens first, with that pulse, and notes what holds up the others.
 fn Lane.first_shot(
   edit self,
@@ -162,6 +178,26 @@ fn Lane.first_shot(
   belt: BeltState,
   passages: [Window],
 ) -> (Size, Window)? {
+  proved require passages.size == @near.size
+  proved require every passage in passages { passage.open_at < passage.close_at }
+  spec shots = passages.map(passage => {
+    aim.choose_shot(jets.line, passage, limits_of(jets, valve, belt.reading))
+  })
+
+  claim identical(@coming, old @coming) and @near.size == old @near.size
+  claim if result is some((winner, window)) {
+    winner < @near.size and @near[winner].pulse is none and shots[winner] == :take_it(window)
+  }
+
+  // No item that could have a pulse is passed over, except for one that opens at least as soon.
+  claim every at in 0..@near.size {
+    if @near[at].pulse is none and shots[at] is :take_it(own) {
+      result is some((_, window)) and window.open_at <= own.open_at
+    }
+  }
+
+  claim every at in 0..@near.size { is_noted((old @near)[at], @near[at], shots[at]) }
+
   limits = limits_of(jets, valve, belt.reading)
   var first: (Size, Window)? = none
   for at, edit target in @near {
