@@ -36,6 +36,45 @@ fn is_imminent(line: Line, now: Reading, item: Item) -> Bool {
 
 // Returns what the valve did about the item, once this tick makes that final.
 fn Target.advance(edit self, line: Line, belt: BeltState) -> Settled? {
+  spec item = old @item
+  spec is_past = item.front + item.length + line.camera_to_jets < belt.reading.travel
+
+  // The least that the belt still has to move, in nanometers, for the item to reach the jets. It's
+  // less than a count beyond what the encoder shows, which was rounded down to a micrometer.
+  spec to_go =
+    (item.front + line.camera_to_jets - belt.shown_travel - 1) * 1000 - line.nanometers_per_count
+
+  claim @item == item and (@pulse is none or @pulse == old @pulse)
+  claim if result is some(settled) { settled.item == item.id } else { not is_past }
+
+  // It's fired on only by a pulse that it neither outran nor plainly fell short of.
+  claim if result is some(settled) and settled.miss is none {
+    @pulse is some(pulse)
+      and if is_past {
+        belt.reading.time > pulse.open_at + line.valve_delay
+      } else {
+        belt.reading.time >= pulse.close_at + line.valve_delay
+          and (to_go < 1000 or not old @is_short)
+      }
+  }
+
+  // A pulse is only written off if the item was gone before its air, or hasn't come by its end.
+  claim if old @pulse is some(pulse) and @pulse is none {
+    if is_past {
+      belt.reading.time <= pulse.open_at + line.valve_delay
+    } else {
+      belt.reading.time >= pulse.close_at + line.valve_delay and to_go >= 0
+    }
+  }
+
+  // It's missed only once it has passed, and an obstacle comes before any fault in timing.
+  claim if result is some(settled) and settled.miss is some(reason) {
+    is_past and @pulse is none and reason == (@obstacle else @bad_timing else reason)
+  }
+
+  claim if old @pulse is none { @obstacle == old @obstacle }
+  claim if old @pulse is none and old @bad_timing is not none { @bad_timing == old @bad_timing }
+
   now = belt.reading
   has_passed = @item.back() < now.travel - line.camera_to_jets
   is_short_now = belt.shown_travel - line.camera_to_jets + line.encoder_error() <= @item.front
@@ -46,7 +85,8 @@ fn Target.advance(edit self, line: Line, belt: BeltState) -> Settled? {
     if not is_air_over and not has_passed { return none }
 
     came_early = has_passed and not has_air_started
-    if not came_early and not @is_short { return @settle(none) }
+    fell_short = not has_passed and @is_short
+    if not came_early and not fell_short { return @settle(none) }
 
     // The air missed. An item that the belt stopped short of the jets gets another try.
     self = Target { item: @item, bad_timing: :speed_change }
