@@ -32,7 +32,16 @@ pub type Belt {
   is_rolled_back: Bool = false,
 }
 
-pub fn Belt.new() -> Belt { Belt {} }
+// The farthest that the encoder has shown the belt to be, or none before the first tick.
+pub spec fn Belt.travel(self) -> Int? {
+  if @recent.size == 0 { none } else { @farthest }
+}
+
+pub fn Belt.new() -> Belt {
+  claim result.travel() is none
+
+  Belt {}
+}
 
 // Takes the encoder's running count at a moment. The travel that's returned never falls: a belt
 // that rolls back counts as stopped until it's past where it was.
@@ -40,6 +49,14 @@ pub fn Belt.tick(edit self, line: Line, time: Timestamp, count: Int) -> BeltStat
   // The belt only counts as moving when its travel is what the encoder shows.
   claim if succeeds and result.motion is :moving(_) {
     result.reading == Reading { time, travel: (count * line.nanometers_per_count).floor_div(1000) }
+  }
+
+  claim if succeeds {
+    result.shown_travel == (count * line.nanometers_per_count).floor_div(1000)
+      and result.reading.travel
+        == max(result.shown_travel, (old self).travel() else result.shown_travel)
+      and result.reading.time == time
+      and @travel() == result.reading.travel
   }
 
   claim if fails { identical(self, old self) }

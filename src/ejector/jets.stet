@@ -163,6 +163,7 @@ pub fn Jets.protect(edit self, item: Item) -> Bool {
 
 pub fn Jets.advance(edit self, now: Reading) {
   require @reading is not some(before) or before.travel <= now.travel
+  proved require @reading is not some(before) or before.travel <= now.travel
   claim @reading == now and @line == old @line
   claim @all_pulses == old @all_pulses and @all_protected == old @all_protected
 
@@ -208,6 +209,11 @@ pub fn Jets.fire(
   require @reading is some(now) and now.time <= open_at
   require @ready_at(valve) <= open_at < close_at <= @close_by(valve)
   require @line.min_pulse <= close_at - open_at <= @line.max_pulse
+
+  // The planner is proved never to trip those checks, so its safety doesn't rest on a panic.
+  proved require @reading is some(now) and now.time <= open_at
+  proved require @ready_at(valve) <= open_at < close_at <= @close_by(valve)
+  proved require @line.min_pulse <= close_at - open_at <= @line.max_pulse
 
   // The pulse can't hit any item that was ever protected.
   claim every item in @all_protected { not could_hit(@line, result, item) }

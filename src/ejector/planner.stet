@@ -28,9 +28,10 @@ pub unique type Planner {
   lanes: List<Lane>,
   pub readonly ledger: Ledger,
 } where lanes.size == jets.line.valves
+  claim @jets.reading?.travel == @belt.travel()
 
 pub fn Planner.new(line: Line) -> Planner {
-  claim result.jets.line == line
+  claim result.jets.line == line and result.jets.reading is none
   claim every id: ItemId { result.ledger.owed(id) == 0 }
 
   Planner {
@@ -53,7 +54,7 @@ pub fn Planner.protect(edit self, item: Item) -> Protection {
   }
 
   claim @jets.all_pulses == old @jets.all_pulses and @jets.line == old @jets.line
-  claim identical(@ledger, old @ledger)
+  claim @jets.reading == old @jets.reading and identical(@ledger, old @ledger)
 
   if @jets.protect(item) { :safe } else { :exposed }
 }
@@ -99,6 +100,12 @@ pub fn Planner.tick(edit self, time: Timestamp, count: Int) -> Plan fails belt.T
         and pulse.planned_at.travel == (count * @jets.line.nanometers_per_count).floor_div(1000)
         and time <= pulse.open_at <= time + @jets.line.lookahead
     }
+  }
+
+  // The travel by which `protect` judges an item to be late is the most that the encoder has shown.
+  claim if succeeds {
+    shown = (count * @jets.line.nanometers_per_count).floor_div(1000)
+    @jets.reading is some(now) and now.travel == max(shown, (old @jets).reading?.travel else shown)
   }
 
   // These are all the pulses that the jets' rules about length and recovery speak of.
