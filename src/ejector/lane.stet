@@ -5,7 +5,7 @@
 import ./aim { Limits, Shot, Window }
 import ./belt { BeltState, MicrometersPerSecond, Reading }
 import ./jets { Jets, Pulse, could_hit }
-import ./ledger { MissReason, Settled }
+import ./ledger { MissReason, Settled, times_settled }
 import ./line { Item, ItemId, Line }
 
 type Target {
@@ -36,6 +36,7 @@ fn is_imminent(line: Line, now: Reading, item: Item) -> Bool {
 
 // Returns what the valve did about the item, once this tick makes that final.
 fn Target.advance(edit self, line: Line, belt: BeltState) -> Settled? {
+  proved require not @is_settled
   spec item = old @item
   spec is_past = item.front + item.length + line.camera_to_jets < belt.reading.travel
 
@@ -46,6 +47,7 @@ fn Target.advance(edit self, line: Line, belt: BeltState) -> Settled? {
 
   claim @item == item and (@pulse is none or @pulse == old @pulse)
   claim if result is some(settled) { settled.item == item.id } else { not is_past }
+  claim @is_settled == (result is not none)
 
   // It's fired on only by a pulse that it neither outran nor plainly fell short of.
   claim if result is some(settled) and settled.miss is none {
@@ -108,16 +110,39 @@ pub type Lane {
   coming: Heap<Target> = Heap(),
   near: List<Target> = [],  // those that a pulse planned now could reach
 }
+  claim every target in @coming.items() { target.pulse is none and not target.is_settled }
+  claim every target in @near { not target.is_settled }
 
-pub fn Lane.new() -> Lane { Lane {} }
+// How many times the item is in this queue.
+pub spec fn Lane.holds(self, id: Int) -> Int {
+  times_among(@coming.items(), id) + times_among(@near, id)
+}
+
+spec fn times_among(targets: [Target], id: Int) -> Int {
+  targets.count(target => target.item.id == id)
+}
+
+pub fn Lane.new() -> Lane {
+  claim every id: ItemId { result.holds(id) == 0 }
+
+  Lane {}
+}
 
 pub fn Lane.add(edit self, line: Line, now: Reading?, item: Item) {
+  claim every id: ItemId {
+    @holds(id) == (old self).holds(id) + if id == item.id { 1 } else { 0 }
+  }
+
   is_late = now is some(reading) and is_imminent(line, reading, item)
   @coming.push(Target { item, bad_timing: if is_late { :detected_late } else { none } }, is_nearer)
 }
 
 // Moves the queue along to a new tick, and returns the items that this valve is done with.
 pub fn Lane.advance(edit self, line: Line, belt: BeltState) -> List<Settled> {
+  claim every id: ItemId {
+    @holds(id) + times_settled(result, id) == (old self).holds(id)
+  }
+
   under_jets = belt.reading.travel - line.camera_to_jets
   horizon = under_jets + line.max_travel(line.valve_delay + line.lookahead + line.max_pulse)
   while @coming.peek() is some(next) and next.item.front <= horizon {
@@ -135,6 +160,8 @@ pub fn Lane.advance(edit self, line: Line, belt: BeltState) -> List<Settled> {
 
 // The items that count as fired on if the run ends now.
 pub fn Lane.settle_early(self) -> List<Settled> {
+  claim every id: ItemId { times_settled(result, id) <= @holds(id) }
+
   @near
     .filter(target => target.pulse is not none)
     .map(target => Settled { item: target.item.id, miss: none })
@@ -158,6 +185,7 @@ pub fn Lane.fire(
       and belt.reading.time <= pulse.open_at <= belt.reading.time + jets.line.lookahead
   }
 
+  claim every id: ItemId { @holds(id) == (old self).holds(id) }
   claim jets.all_pulses == old jets.all_pulses + result
   claim jets.all_protected == old jets.all_protected
   claim jets.line == old jets.line and jets.reading == old jets.reading

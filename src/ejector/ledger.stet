@@ -33,14 +33,32 @@ fn Entry.outcome(self) -> Outcome {
 }
 
 pub type Ledger { entries: Map<ItemId, Entry> }
+  claim every _, entry in @entries { entry.fired <= entry.settled < entry.valves.size() }
 
-pub fn Ledger.new() -> Ledger { Ledger { entries: Map() } }
+pub fn Ledger.new() -> Ledger {
+  claim every id: ItemId { not result.is_waiting(id) }
+
+  Ledger { entries: Map() }
+}
 
 pub fn Ledger.is_waiting(self, id: ItemId) -> Bool { @entries.has(id) }
 
 // How many reports are still to be made for this id.
 pub spec fn Ledger.owed(self, id: Int) -> Int {
   if @entries.has(id) { 1 } else { 0 }
+}
+
+// How many valves have yet to say what they did about this item.
+pub spec fn Ledger.unsettled(self, id: ItemId) -> Int {
+  if @entries.get(id) is some(entry) {
+    entry.valves.end - entry.valves.first - entry.settled
+  } else {
+    0
+  }
+}
+
+pub spec fn times_settled(results: [Settled], id: Int) -> Int {
+  results.count(settled => settled.item == id)
 }
 
 pub spec fn times_reported(reports: [Report], id: Int) -> Int {
@@ -53,12 +71,21 @@ pub fn Ledger.add(edit self, id: ItemId, valves: ValveRange) {
     @is_waiting(other) == (other == id or (old self).is_waiting(other))
   }
 
+  claim every other: ItemId {
+    @unsettled(other) == if other == id { valves.size() } else { (old self).unsettled(other) }
+  }
+
   @entries[id] = Entry { valves }
 }
 
 // Records that one valve has fired on an item, or missed it for a reason. After the item's last
 // valve it returns the report, which for a miss has the reason of the valve over its middle.
 fn Ledger.settle(edit self, id: ItemId, valve: Size, miss: MissReason?) -> Report? {
+  proved require @is_waiting(id)
+  claim every other: ItemId {
+    @unsettled(other) == (old self).unsettled(other) - if other == id { 1 } else { 0 }
+  }
+
   claim if result is some(report) { report.item == id and (old self).is_waiting(id) }
   claim every other: ItemId {
     @is_waiting(other) == ((old self).is_waiting(other) and (other != id or result is none))
@@ -78,11 +105,20 @@ fn Ledger.settle(edit self, id: ItemId, valve: Size, miss: MissReason?) -> Repor
 }
 
 pub fn Ledger.settle_all(edit self, valve: Size, results: [Settled], edit reports: List<Report>) {
+  proved require every id: ItemId { times_settled(results, id) <= @unsettled(id) }
+  claim every id: ItemId {
+    @unsettled(id) + times_settled(results, id) == (old self).unsettled(id)
+  }
+
   claim every id: ItemId {
     times_reported(reports, id) + @owed(id) == times_reported(old reports, id) + (old self).owed(id)
   }
 
-  for settled in results {
+  for at, settled in results {
+    invariant every id: ItemId {
+      @unsettled(id) + times_settled(results[..at], id) == (old self).unsettled(id)
+    }
+
     if @settle(settled.item, valve, settled.miss) is some(report) { reports.push(report) }
   }
 }

@@ -29,6 +29,10 @@ pub unique type Planner {
   pub readonly ledger: Ledger,
 } where lanes.size == jets.line.valves
   claim @jets.reading?.travel == @belt.travel()
+  // The ledger waits for just the valves that still have the item in their queues.
+  claim every id: ItemId { queued(@lanes, id) == @ledger.unsettled(id) }
+
+spec fn queued(lanes: [Lane], id: Int) -> Int { lanes.sum(lane => lane.holds(id)) }
 
 pub fn Planner.new(line: Line) -> Planner {
   claim result.jets.line == line and result.jets.reading is none
@@ -80,7 +84,16 @@ pub fn Planner.eject(edit self, item: Item) -> Report? fails DuplicateItem {
   }
 
   @ledger.add(item.id, valves)
-  for edit lane in @lanes[valves.first..valves.end] { lane.add(@jets.line, @jets.reading, item) }
+  for valve in valves.first..valves.end {
+    // The item has joined one queue for each valve so far.
+    invariant every id: ItemId {
+      queued(@lanes, id)
+        == queued(old @lanes, id) + if id == item.id { valve - valves.first } else { 0 }
+    }
+
+    @lanes[valve].add(@jets.line, @jets.reading, item)
+  }
+
   none
 }
 
@@ -139,6 +152,12 @@ pub fn Planner.finish(take self) -> List<Report> {
   claim every id: ItemId { times_reported(result, id) == (old @ledger).owed(id) }
 
   var reports = List<Report>()
-  for valve, lane in @lanes { @ledger.settle_all(valve, lane.settle_early(), edit reports) }
+  for valve, lane in @lanes {
+    // The ledger still waits for the valves that are left.
+    invariant every id: ItemId { queued(@lanes[valve..], id) <= @ledger.unsettled(id) }
+
+    @ledger.settle_all(valve, lane.settle_early(), edit reports)
+  }
+
   reports + @ledger.close()
 }
