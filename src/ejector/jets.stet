@@ -14,6 +14,11 @@ pub type Pulse {
   pub readonly planned_at: Reading,
 }
 
+// Whether one of these pulses is aimed at the item.
+pub spec fn names(pulses: [Pulse], id: Int) -> Bool {
+  any pulse in pulses { pulse.items.has(id) }
+}
+
 // Whether any belt that keeps to max_speed could bring the item within the clearance of this
 // pulse's air. It works in nanometers, in which a millimeter per second is one per microsecond.
 pub spec fn could_hit(line: Line, pulse: Pulse, item: Item) -> Bool {
@@ -219,7 +224,7 @@ pub fn Jets.fire(
   claim every item in @all_protected { not could_hit(@line, result, item) }
 
   claim result.valve == valve and result.open_at == open_at and result.close_at == close_at
-  claim @reading == result.planned_at
+  claim @reading == result.planned_at and result.items == old items
   claim @all_pulses == old @all_pulses + [result]
   claim @all_protected == old @all_protected and @reading == old @reading and @line == old @line
 

@@ -4,8 +4,8 @@
 // tick, so a change of speed or a stop only affects pulses that have already been handed out.
 import ./aim { Limits, Shot, Window }
 import ./belt { BeltState, MicrometersPerSecond, Reading }
-import ./jets { Jets, Pulse, could_hit }
-import ./ledger { MissReason, Settled, times_settled }
+import ./jets { Jets, Pulse, could_hit, names }
+import ./ledger { MissReason, Settled, says_fired, times_settled }
 import ./line { Item, ItemId, Line }
 
 type Target {
@@ -118,12 +118,17 @@ pub spec fn Lane.holds(self, id: Int) -> Int {
   times_among(@coming.items(), id) + times_among(@near, id)
 }
 
+// Whether the item is in this queue, with a pulse that the ticks have yet to confirm.
+pub spec fn Lane.has_pulse_for(self, id: Int) -> Bool {
+  any target in @near { target.item.id == id and target.pulse is not none }
+}
+
 spec fn times_among(targets: [Target], id: Int) -> Int {
   targets.count(target => target.item.id == id)
 }
 
 pub fn Lane.new() -> Lane {
-  claim every id: ItemId { result.holds(id) == 0 }
+  claim every id: ItemId { result.holds(id) == 0 and not result.has_pulse_for(id) }
 
   Lane {}
 }
@@ -133,6 +138,8 @@ pub fn Lane.add(edit self, line: Line, now: Reading?, item: Item) {
     @holds(id) == (old self).holds(id) + if id == item.id { 1 } else { 0 }
   }
 
+  claim every id: ItemId { @has_pulse_for(id) == (old self).has_pulse_for(id) }
+
   is_late = now is some(reading) and is_imminent(line, reading, item)
   @coming.push(Target { item, bad_timing: if is_late { :detected_late } else { none } }, is_nearer)
 }
@@ -141,6 +148,10 @@ pub fn Lane.add(edit self, line: Line, now: Reading?, item: Item) {
 pub fn Lane.advance(edit self, line: Line, belt: BeltState) -> List<Settled> {
   claim every id: ItemId {
     @holds(id) + times_settled(result, id) == (old self).holds(id)
+  }
+
+  claim every id: ItemId {
+    if @has_pulse_for(id) or says_fired(result, id) { (old self).has_pulse_for(id) }
   }
 
   under_jets = belt.reading.travel - line.camera_to_jets
@@ -161,6 +172,7 @@ pub fn Lane.advance(edit self, line: Line, belt: BeltState) -> List<Settled> {
 // The items that count as fired on if the run ends now.
 pub fn Lane.settle_early(self) -> List<Settled> {
   claim every id: ItemId { times_settled(result, id) <= @holds(id) }
+  claim every id: ItemId { says_fired(result, id) == @has_pulse_for(id) }
 
   @near
     .filter(target => target.pulse is not none)
@@ -185,6 +197,11 @@ pub fn Lane.fire(
       and belt.reading.time <= pulse.open_at <= belt.reading.time + jets.line.lookahead
   }
 
+  // An item comes to have a pulse just when a pulse names it.
+  claim every id: ItemId {
+    @has_pulse_for(id) == ((old self).has_pulse_for(id) or names(result, id))
+  }
+
   claim every id: ItemId { @holds(id) == (old self).holds(id) }
   claim jets.all_pulses == old jets.all_pulses + result
   claim jets.all_protected == old jets.all_protected
@@ -195,6 +212,11 @@ pub fn Lane.fire(
 
   passages = @near.map(target => aim.passage(jets.line, belt.reading, speed, target.item))
   while @first_shot(jets, valve, belt, passages) is some((first, shot)) {
+    // The items that have gained a pulse are those that the pulses so far name.
+    invariant every id: ItemId {
+      @has_pulse_for(id) == ((old self).has_pulse_for(id) or names(pulses, id))
+    }
+
     close_by = jets.close_by(valve)
     var waiting = List<Window>()
     for at, target in @near {
@@ -202,20 +224,39 @@ pub fn Lane.fire(
     }
 
     window = aim.merge(jets.line, shot, waiting, close_by)
-
-    var items = List<ItemId>()
-    for at, edit target in @near {
-      if target.pulse is not none { continue }
-      if at == first or aim.shares(jets.line, window, passages[at], close_by) {
-        target.pulse = window
-        items.push(target.item.id)
-      }
-    }
-
+    items = @assign(jets.line, window, first, passages, close_by)
     pulses.push(jets.fire(valve, window.open_at, window.close_at, items))
   }
 
   pulses
+}
+
+// Gives a pulse to the target that it was chosen for and to those that share it, and returns their
+// ids.
+fn Lane.assign(
+  edit self,
+  line: Line,
+  window: Window,
+  first: Size,
+  passages: [Window],
+  close_by: Int,
+) -> List<ItemId> {
+  claim @near.size == old @near.size
+  claim every id: ItemId { @holds(id) == (old self).holds(id) }
+  claim every id: ItemId {
+    @has_pulse_for(id) == ((old self).has_pulse_for(id) or result.has(id))
+  }
+
+  var items = List<ItemId>()
+  for at, edit target in @near {
+    if target.pulse is not none { continue }
+    if at == first or aim.shares(line, window, passages[at], close_by) {
+      target.pulse = window
+      items.push(target.item.id)
+    }
+  }
+
+  items
 }
 
 fn limits_of(jets: Jets, valve: Size, now: Reading) -> Limits {
@@ -252,6 +293,7 @@ fn Lane.first_shot(
     aim.choose_shot(jets.line, passage, limits_of(jets, valve, belt.reading))
   })
 
+  claim every id: ItemId { @has_pulse_for(id) == (old self).has_pulse_for(id) }
   claim identical(@coming, old @coming) and @near.size == old @near.size
   claim if result is some((winner, window)) {
     winner < @near.size and @near[winner].pulse is none and shots[winner] == :take_it(window)

@@ -57,6 +57,19 @@ pub spec fn Ledger.unsettled(self, id: ItemId) -> Int {
   }
 }
 
+// Whether a valve has said that it fired on this item, which is still waiting for others.
+pub spec fn Ledger.has_fired_on(self, id: ItemId) -> Bool {
+  @entries.get(id) is some(entry) and entry.fired > 0
+}
+
+pub spec fn says_fired(results: [Settled], id: Int) -> Bool {
+  any settled in results { settled.item == id and settled.miss is none }
+}
+
+pub spec fn reports_fired(reports: [Report], id: Int) -> Bool {
+  any report in reports { report.item == id and report.outcome is :fired(_, _) }
+}
+
 pub spec fn times_settled(results: [Settled], id: Int) -> Int {
   results.count(settled => settled.item == id)
 }
@@ -75,6 +88,8 @@ pub fn Ledger.add(edit self, id: ItemId, valves: ValveRange) {
     @unsettled(other) == if other == id { valves.size() } else { (old self).unsettled(other) }
   }
 
+  claim every other: ItemId { @has_fired_on(other) == (old self).has_fired_on(other) }
+
   @entries[id] = Entry { valves }
 }
 
@@ -84,6 +99,16 @@ fn Ledger.settle(edit self, id: ItemId, valve: Size, miss: MissReason?) -> Repor
   proved require @is_waiting(id)
   claim every other: ItemId {
     @unsettled(other) == (old self).unsettled(other) - if other == id { 1 } else { 0 }
+  }
+
+  claim every other: ItemId {
+    if @has_fired_on(other) {
+      (old self).has_fired_on(other) or (other == id and miss is none)
+    }
+  }
+
+  claim if result is some(report) {
+    (report.outcome is :fired(_, _)) == ((old self).has_fired_on(id) or miss is none)
   }
 
   claim if result is some(report) { report.item == id and (old self).is_waiting(id) }
@@ -114,6 +139,13 @@ pub fn Ledger.settle_all(edit self, valve: Size, results: [Settled], edit report
     times_reported(reports, id) + @owed(id) == times_reported(old reports, id) + (old self).owed(id)
   }
 
+  // An item only comes to count as fired on if this valve says so.
+  claim every id: ItemId {
+    if @has_fired_on(id) or reports_fired(reports, id) {
+      (old self).has_fired_on(id) or reports_fired(old reports, id) or says_fired(results, id)
+    }
+  }
+
   for at, settled in results {
     invariant every id: ItemId {
       @unsettled(id) + times_settled(results[..at], id) == (old self).unsettled(id)
@@ -126,6 +158,9 @@ pub fn Ledger.settle_all(edit self, valve: Size, results: [Settled], edit report
 // Reports every item that's still waiting, in order of id.
 pub fn Ledger.close(take self) -> List<Report> {
   claim every id: ItemId { times_reported(result, id) == (old self).owed(id) }
+  claim every id: ItemId {
+    if reports_fired(result, id) { (old self).has_fired_on(id) }
+  }
 
   var reports = List<Report>()
   for id, entry in @entries { reports.push(Report { item: id, outcome: entry.outcome() }) }

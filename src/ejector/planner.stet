@@ -3,9 +3,9 @@
 // Give a Planner each detection as it arrives, and each tick as it happens. It uses no clock and
 // does no input or output, so the same events always give the same plan.
 import ./belt { Belt, Motion }
-import ./jets { Jets, Pulse, could_hit }
+import ./jets { Jets, Pulse, could_hit, names }
 import ./lane { Lane }
-import ./ledger { Ledger, Report, times_reported }
+import ./ledger { Ledger, Report, reports_fired, times_reported }
 import ./line { Item, ItemId, Line, Timestamp }
 
 // What a tick produces.
@@ -27,15 +27,26 @@ pub unique type Planner {
   pub readonly jets: Jets,
   lanes: List<Lane>,
   pub readonly ledger: Ledger,
+  // The ids that a pulse has named since they were last given to `eject`.
+  pub readonly aimed_at: ProofOnly<List<ItemId>>,
 } where lanes.size == jets.line.valves
   claim @jets.reading?.travel == @belt.travel()
   // The ledger waits for just the valves that still have the item in their queues.
   claim every id: ItemId { queued(@lanes, id) == @ledger.unsettled(id) }
+  // Only an item that a pulse has named is on its way to being reported as fired on.
+  claim every id: ItemId {
+    if @ledger.has_fired_on(id) { @aimed_at.has(id) }
+  }
+  claim every lane in @lanes {
+    every id: ItemId {
+      if lane.has_pulse_for(id) { @aimed_at.has(id) }
+    }
+  }
 
 spec fn queued(lanes: [Lane], id: Int) -> Int { lanes.sum(lane => lane.holds(id)) }
 
 pub fn Planner.new(line: Line) -> Planner {
-  claim result.jets.line == line and result.jets.reading is none
+  claim result.jets.line == line and result.jets.reading is none and result.aimed_at == []
   claim every id: ItemId { result.ledger.owed(id) == 0 }
 
   Planner {
@@ -43,6 +54,7 @@ pub fn Planner.new(line: Line) -> Planner {
     jets: Jets.new(line),
     lanes: List.filled_by(line.valves, _ => Lane.new()),
     ledger: Ledger.new(),
+    aimed_at: proof_only([]),
   }
 }
 
@@ -59,6 +71,7 @@ pub fn Planner.protect(edit self, item: Item) -> Protection {
 
   claim @jets.all_pulses == old @jets.all_pulses and @jets.line == old @jets.line
   claim @jets.reading == old @jets.reading and identical(@ledger, old @ledger)
+  claim @aimed_at == old @aimed_at
 
   if @jets.protect(item) { :safe } else { :exposed }
 }
@@ -67,17 +80,28 @@ pub fn Planner.protect(edit self, item: Item) -> Protection {
 // reach is reported at once. An id may be used again after its report.
 pub fn Planner.eject(edit self, item: Item) -> Report? fails DuplicateItem {
   claim fails == (old @ledger).is_waiting(item.id)
-  claim if fails { identical(@ledger, old @ledger) }
-  claim if succeeds and result is some(report) { report.item == item.id }
+  claim if fails { identical(self, old self) }
+  claim if succeeds and result is some(report) {
+    report.item == item.id and report.outcome == :missed(:out_of_reach)
+  }
+
   claim if succeeds {
     every id: ItemId {
       @ledger.is_waiting(id) == ((old @ledger).is_waiting(id) or (id == item.id and result is none))
     }
   }
 
+  // A pulse for an earlier item with this id doesn't count for this one.
+  claim if succeeds {
+    every id: ItemId {
+      @aimed_at.has(id) == ((old @aimed_at).has(id) and id != item.id)
+    }
+  }
+
   claim identical(@jets, old @jets)
 
   if @ledger.is_waiting(item.id) { fail DuplicateItem { id: item.id } }
+  @aimed_at = proof_only(@aimed_at.filter(id => id != item.id))
   valves = @jets.line.valves_over(item, 0)
   if valves.size() == 0 {
     return Report { item: item.id, outcome: :missed(:out_of_reach) }
@@ -131,6 +155,19 @@ pub fn Planner.tick(edit self, time: Timestamp, count: Int) -> Plan fails belt.T
     }
   }
 
+  // An item is only reported as fired on if a pulse that an earlier tick returned named it.
+  claim if succeeds {
+    every id: ItemId {
+      if reports_fired(result.reports, id) { (old @aimed_at).has(id) }
+    }
+  }
+
+  claim if succeeds {
+    every id: ItemId {
+      @aimed_at.has(id) == ((old @aimed_at).has(id) or names(result.pulses, id))
+    }
+  }
+
   claim @jets.all_protected == old @jets.all_protected and @jets.line == old @jets.line
   claim if fails { identical(self, old self) }
 
@@ -140,21 +177,41 @@ pub fn Planner.tick(edit self, time: Timestamp, count: Int) -> Plan fails belt.T
 
   var plan = Plan { pulses: [], reports: [], motion: state.motion }
   for valve, edit lane in @lanes {
+    // The valves that are left have only the pulses of earlier ticks, and so do the reports.
+    invariant every at in valve..@lanes.size {
+      every id: ItemId {
+        if @lanes[at].has_pulse_for(id) { @aimed_at.has(id) }
+      }
+    }
+
+    invariant every id: ItemId {
+      if @ledger.has_fired_on(id) or reports_fired(plan.reports, id) { @aimed_at.has(id) }
+    }
+
     @ledger.settle_all(valve, lane.advance(line, state), edit plan.reports)
     if state.motion is :moving(speed) { plan.pulses += lane.fire(edit @jets, valve, state, speed) }
   }
 
+  @aimed_at = proof_only(@aimed_at + plan.pulses.flat_map(pulse => pulse.items))
   plan
 }
 
 // Ends the run, and reports every item that hasn't been reported yet.
 pub fn Planner.finish(take self) -> List<Report> {
   claim every id: ItemId { times_reported(result, id) == (old @ledger).owed(id) }
+  claim every id: ItemId {
+    if reports_fired(result, id) { (old @aimed_at).has(id) }
+  }
 
   var reports = List<Report>()
   for valve, lane in @lanes {
     // The ledger still waits for the valves that are left.
     invariant every id: ItemId { queued(@lanes[valve..], id) <= @ledger.unsettled(id) }
+
+    // Whatever has come to count as fired on was named in a pulse.
+    invariant every id: ItemId {
+      if @ledger.has_fired_on(id) or reports_fired(reports, id) { @aimed_at.has(id) }
+    }
 
     @ledger.settle_all(valve, lane.settle_early(), edit reports)
   }
