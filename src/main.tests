@@ -50,6 +50,25 @@ test "a belt that goes too fast is reported once each time" with scenarios {
   })
 }
 
+// The item reaches the jets when the count is 2,000.
+table Miss      | events: Str {
+  out_of_reach  | "eject 1 0 40000 9000 9000"
+  detected_late | "tick 0 3000\neject 1 0 0 9000 9000\ntick 10000 3100"
+  too_fast      | "eject 1 0 0 9000 9000\ntick 0 1800\ntick 10000 2100"
+  tick_gap      | "eject 1 0 0 9000 9000\ntick 0 0\ntick 300000 3000"
+  speed_change  | "eject 1 0 0 1000 9000\ntick 0 1900\ntick 10000 1900\ntick 20000 2020"
+  unfinished    | "eject 1 0 0 9000 9000"
+}
+
+test "each fault in reach or timing is printed by its name" with scenarios {
+  miss = each(Miss.all)
+  with_tool(() => {
+    lines = run_command("line.json", input: miss.events).stdout.lines()
+    expect lines.last_items(2)
+      == ["missed item=1 reason={miss.name}", "total pulses=0 fired=0 missed=1 exposed=0"]
+  })
+}
+
 table Mistake | event: Str         | message: Str {
   unknown     | "keep 2"           | "expected tick, eject or protect"
   early       | "tick 4 0"         | "the tick is earlier than the one before"
@@ -82,6 +101,14 @@ test "a line that can't work is refused" with scenarios {
     result = run_command("bad.json events.txt")
     expect result.exit_code == 2 and result.stdout == ""
     expect result.stderr.contains(setting.message)
+  })
+}
+
+test "the jets may be just as near the camera as the shortest pulse allows" with scenarios {
+  (distance, exit_code) = each((68_602, 0), (68_601, 2))
+  with_tool(() => {
+    write_file("near.json", line_file.replace(": 200000", ": {distance}"))
+    expect run_command("near.json events.txt").exit_code == exit_code
   })
 }
 

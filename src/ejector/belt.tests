@@ -19,6 +19,10 @@ test "speed is averaged over the window, and older ticks are forgotten" {
   expect after([(0, 0), (5_000, 50), (10_000, 60), (15_000, 70)]).motion == :moving(200_000)
 }
 
+test "a belt that's slower than a count for each tick still has a speed" {
+  expect after([(0, 0), (1_000, 1), (2_000, 1)]).motion == :moving(50_000)
+}
+
 test "a long stop doesn't drag down the speed after a restart" {
   expect after([(0, 0), (9_000_000, 1), (9_000_100, 2)]).motion == :moving(1_000_000)
 }

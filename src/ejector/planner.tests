@@ -113,6 +113,11 @@ test "an item within another's pulse shares it, and one that's only caught gets 
   expect rig.pulses.map(pulse => pulse.items) == [[1, 2], [3]]
 }
 
+test "two long items that lie side by side share one pulse" {
+  rig = steady([item(1, 0, 100_000, width: 3_000), item(2, 0, 100_000, side: 5_000, width: 3_000)])
+  expect rig.windows() == [(0, 233_000, 263_000)] and rig.pulses[0].items == [1, 2]
+}
+
 test "an item that can't have its own pulse makes do with part of another's" {
   rig = steady([item(1, 0, 30_000), item(2, 25_000, 10_000)])
   expect rig.windows() == [(0, 198_000, 228_000)] and rig.pulses[0].items == [1, 2]
@@ -166,6 +171,24 @@ test "a late detection gets what's left of its pulse, or is missed" {
   expect rig.outcomes() == [:fired(1, 1), :missed(:detected_late), :missed(:detected_late)]
 }
 
+test "a detection is only blamed for a miss if the item's pulse could already have been due" {
+  // At top speed, the belt covers 3,750 in the valve's delay and the lookahead.
+  (front, reason) = each((749, MissReason.detected_late), (750, MissReason.tick_gap))
+  var rig = Rig([])
+  rig.run(197)
+  rig.eject(item(1, front, 5_000))
+  rig.tick(30_000, 300)
+  expect rig.outcomes() == [:missed(reason)]
+}
+
+test "a miss gives the first of two faults in timing" {
+  var rig = Rig([])
+  rig.run(199)
+  rig.eject(item(1, 0, 5_000))
+  rig.run(2, counts_per_tick: 50)
+  expect rig.outcomes() == [:missed(:detected_late)]
+}
+
 test "a protected item that's detected after a pulse for its place is exposed" {
   var rig = Rig([item(1, 0, 20_000)])
   rig.run(200)
@@ -189,6 +212,14 @@ test "an item that the belt stops just short of its pulse gets another" {
   expect rig.windows() == [(0, 198_000, 208_000)] and rig.reports.is_empty()
   rig.run(100, counts_per_tick: 2)
   expect rig.pulses.size == 2 and rig.outcomes() == [:fired(1, 1)]
+}
+
+test "an item is reported at the first tick that shows its air to be over" {
+  var rig = Rig([item(1, 0, 10_000)])
+  rig.run(209)
+  expect rig.reports.is_empty()
+  rig.run(1)
+  expect rig.outcomes() == [:fired(1, 1)]
 }
 
 test "a stop earns another pulse only if the encoder's error can't have hidden the item's arrival" {
@@ -250,6 +281,12 @@ test "nothing fires while the belt is too fast" {
   var rig = Rig([item(1, 0, 10_000)])
   rig.run(200, counts_per_tick: 13)
   expect rig.pulses.is_empty() and rig.outcomes() == [:missed(:too_fast)]
+}
+
+test "an item that has passed before the first tick is missed for want of a tick" {
+  var planner = Planner.new(sample_line)
+  expect planner.eject(item(1, 0, 10_000)) is none
+  expect planner.tick(0, 3_000).reports == [Report { item: 1, outcome: :missed(:tick_gap) }]
 }
 
 test "an item that passes between two ticks is missed" {
