@@ -74,7 +74,9 @@ pub fn choose_shot(line: Line, passage: Window, limits: Limits) -> Shot {
   spec soonest =
     max(max(limits.now, limits.ready_at), min(passage.open_at, passage.close_at - line.min_pulse))
 
-  claim if result is :unsafe { soonest + line.min_pulse > limits.close_by }
+  claim if result is :unsafe {
+    soonest <= limits.now + line.lookahead and soonest + line.min_pulse > limits.close_by
+  }
 
   // An item is only put off if it's still there for a tick that comes within the lookahead.
   claim if result is :not_yet { not is_gone_by(line, passage, limits.now + line.lookahead) }

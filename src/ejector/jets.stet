@@ -196,6 +196,11 @@ pub fn Jets.next_protected(self, valve: Size) -> ItemId? {
 pub fn Jets.close_by(self, valve: Size) -> Int {
   require valve < @line.valves
 
+  // Only a protected item can rule out the shortest pulse.
+  claim if @reading is some(now) and @next_protected(valve) is none {
+    result >= now.time + @line.lookahead + @line.min_pulse
+  }
+
   now = @reading else return 0
   var edge = now.travel - @line.detection_lag
   if @valves[valve].protected.peek() is some(item) { edge = min(edge, item.front) }

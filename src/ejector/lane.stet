@@ -287,7 +287,7 @@ fn Lane.first_shot(
   belt: BeltState,
   passages: [Window],
 ) -> (Size, Window)? {
-  proved require passages.size == @near.size
+  proved require jets.reading == belt.reading and passages.size == @near.size
   proved require every passage in passages { passage.open_at < passage.close_at }
   spec shots = passages.map(passage => {
     aim.choose_shot(jets.line, passage, limits_of(jets, valve, belt.reading))
@@ -320,6 +320,8 @@ fn Lane.first_shot(
       :too_late => target.bad_timing = target.bad_timing else surprise(belt)
       :recovering => target.obstacle = target.obstacle else :recovering
       :unsafe => {
+        // A miss is never put down to protection unless there's an item to protect.
+        prove jets.next_protected(valve) is not none
         blocker = jets.next_protected(valve) else panic("a Line leaves room for the shortest pulse")
         target.obstacle = target.obstacle else :protected(blocker)
       }
