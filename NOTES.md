@@ -20,8 +20,9 @@
 - A later item merges into a pulse if the valve couldn't recover in time for it, and the whole of its own pulse fits. Otherwise it gets what's left after the recovery.
 - An item gets one pulse from each valve, however long it is. But if the ticks show that it was short of the jets for all of that air, because the belt slowed, stopped or rolled back, it gets another.
 - "Fired on" means that a pulse was aimed at the item, and the ticks don't show that it missed. A sudden change of speed between two ticks can go unseen.
-- A miss gives the reason of the valve over the item's middle. That's the first protected item or recovery that got in the way, or failing those, the first fault in timing.
+- A miss gives the reason of the valve over the item's middle. That's the first protected item or recovery that got in the way, or failing those, the first fault in timing. A pulse that's shown to have missed clears what came before it, and counts as a `speed_change`.
 - Nothing is planned before the second tick, while the belt is stopped or above `max_speed` (both judged over `speed_window`), or after it rolls back until it's past where it was. Its speed is then measured from where it turned around.
+- Whether an item was reported late, or has passed the jets, is judged by the farthest that the belt has been, even if it has since rolled back.
 - A tick is refused if it's earlier than the last, or if its travel doesn't fit in 64 bits of nanometers. A counter that wraps has to be unwrapped by the caller.
 - An unwanted item is refused if another with its id hasn't been reported yet. Protected items' ids are only labels.
 - Settings are refused if the jets are too near the camera for even the shortest pulse to stay off belt that hasn't been reported on.

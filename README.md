@@ -95,10 +95,35 @@ Proved of the planner, for every call that returns:
   the lookahead.
 - A valve rests for at least `recovery` between any two pulses.
 - Each unwanted item that's accepted is reported exactly once, at the latest by `finish`.
+- An item is only reported as fired on if a pulse has named it. A pulse for an earlier item with the
+  same id doesn't count.
 
-Only tested:
-- That pulses are fired at all, land on their items and merge when they should, and that each
-  report is timely and true. A simulated belt, steady or jerky, judges where the air really lands.
-- That no call panics. Overflow is checked at run time, and tried at the ends of every range.
+The jets also check each pulse's length, rest and closing time as it's made. The planner is proved
+never to fail those checks.
+
+Proved of each single decision that a valve makes, given the time at which it expects the item:
+- The item that a pulse is chosen for gets enough air to count. An item is only turned down as too
+  late, as recovering or for a protected item if that's so, and is only put off if a tick within the
+  lookahead will still be in time.
+- Of the items that could have a pulse now, the one whose pulse opens first is chosen.
+- The first obstacle that an item meets is kept until a pulse is aimed at it, and comes before any
+  fault in timing. An item in a valve's queue is only missed once it has passed the jets.
+- A pulse is only written off if the encoder shows that the item had gone before its air, or isn't
+  at the jets after it. It doesn't count if the item had gone, or has stayed more than the encoder's
+  error short of the jets.
+
+Those proofs stop at the decision. That the decisions add up to a true report is only tested, along
+with the rest:
+- That speed and arrival times are worked out rightly, that pulses land on their items and merge
+  when they should, which protected item a miss names, how many valves a report counts, and that
+  reports are timely.
+  - On simulated belts that are steady, jerky, rolling back or too fast, and with a late camera,
+    no `fired` may be contradicted by a tick, and each reason has to be something that really
+    happened as the item came to the jets. Only on the steady belt does the air have to meet every
+    item that's fired on, since a change of speed between two ticks can go unseen.
+  - On a belt with an exact encoder, no item may wait a microsecond while it could have a pulse. For
+    items whose passage lasts from `min_pulse` to `max_pulse`, every merge that's due has to happen,
+    and a miss has to give the first obstacle.
+- That every call returns. Overflow is checked at run time, and tried at the ends of every range.
 - The replay command's reading and printing. A minute of a line with 128 valves, 600,000 ticks and
   300,000 items replays in about 3 seconds.

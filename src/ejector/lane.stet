@@ -90,7 +90,7 @@ fn Target.advance(edit self, line: Line, belt: BeltState) -> Settled? {
     fell_short = not has_passed and @is_short
     if not came_early and not fell_short { return @settle(none) }
 
-    // The air missed. An item that the belt stopped short of the jets gets another try.
+    // The air missed. An item that's still short of the jets gets another try.
     self = Target { item: @item, bad_timing: :speed_change }
   }
 
