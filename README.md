@@ -101,10 +101,12 @@ Proved of the planner, for every call that returns:
 The jets also check each pulse's length, rest and closing time as it's made. The planner is proved
 never to fail those checks.
 
-Proved of each single decision that a valve makes, given the time at which it expects the item:
-- The item that a pulse is chosen for gets enough air to count. An item is only turned down as too
-  late, as recovering or for a protected item if that's so, and is only put off if a tick within the
-  lookahead will still be in time.
+Proved of each single decision that a valve makes, given when it expects the item, when it will have
+recovered and when its air has to stop:
+- The item that a pulse is chosen for gets enough air to count. An item is only turned down if too
+  little of it is left, now or after the recovery, or if a protected item is in the lane and not even
+  the shortest pulse would stop in time. It's only put off if it will still be there after the
+  lookahead.
 - Of the items that could have a pulse now, the one whose pulse opens first is chosen.
 - The first obstacle that an item meets is kept until a pulse is aimed at it, and comes before any
   fault in timing. An item in a valve's queue is only missed once it has passed the jets.
@@ -114,9 +116,9 @@ Proved of each single decision that a valve makes, given the time at which it ex
 
 Those proofs stop at the decision. That the decisions add up to a true report is only tested, along
 with the rest:
-- That speed and arrival times are worked out rightly, that pulses land on their items and merge
-  when they should, which protected item a miss names, how many valves a report counts, and that
-  reports are timely.
+- That speed and arrival times are worked out rightly, that a valve is held back no more than it has
+  to be, that pulses land on their items and merge when they should, which protected item a miss
+  names, how many valves a report counts, and that reports are timely.
   - On simulated belts that are steady, jerky, rolling back or too fast, and with a late camera,
     no `fired` may be contradicted by a tick, and each reason has to be something that really
     happened as the item came to the jets. Only on the steady belt does the air have to meet every
