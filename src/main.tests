@@ -50,6 +50,40 @@ test "a belt that goes too fast is reported once each time" with scenarios {
   })
 }
 
+test "a belt that rolls a protected item back into the air is reported" with scenarios {
+  // Item 2 has just cleared the jets when the pulse is planned, and is back under them at 20 ms.
+  input = """
+    eject 1 0 0 20000 9000
+    protect 2 -7000 0 5000 9000
+    tick 0 1900
+    tick 10000 2000
+    tick 20000 1960
+    tick 25000 1950
+    """
+  with_tool(() => {
+    expect run_command("line.json", input: input).stdout.lines().first_items(3) == [
+      "pulse valve=0 open=10000 close=28000 items=1",
+      "rolled_back time=20000",
+      "fired item=1 valves=1/1",
+    ]
+  })
+}
+
+test "a lurch that takes a protected item into the air is reported" with scenarios {
+  // The belt runs at 1.5 m/s for 7 ms, but its average over the speed_window is below max_speed.
+  input = """
+    eject 1 0 0 10000 9000
+    protect 2 10000 0 5000 9000
+    tick 7000 1985
+    tick 10000 2000
+    tick 17000 2105
+    """
+  with_tool(() => {
+    expect run_command("line.json", input: input).stdout.lines().first_items(2)
+      == ["pulse valve=0 open=10000 close=15119 items=1", "too_fast time=17000"]
+  })
+}
+
 // The item reaches the jets when the count is 2,000.
 table Miss      | events: Str {
   out_of_reach  | "eject 1 0 40000 9000 9000"
