@@ -1,19 +1,38 @@
 // Judges a planner by where its air really lands on a simulated belt. The judging uses none of the
 // library's sums.
 import random
+import ./jets { Pulse }
 import ./ledger { Report }
 import ./line { Item, Line }
 import ./planner { Planner }
 import ./verdicts
 import ./world { Stretch, World, between, jerky_belt, random_line }
 
+// The user is warned at each tick that shows the belt to be where a pulse wasn't checked for, up to
+// the first tick after that pulse's air.
+fn World.expect_warnings(self, pulse: Pulse) {
+  first = @ticks.partition_point(tick => tick.time < pulse.planned_at.time)
+  planned = @ticks[first]
+  for tick in @ticks[first + 1..] {
+    moved = tick.travel - planned.travel
+    most = (tick.time - planned.time) * @line.max_speed + @line.nanometers_per_count + 3_000
+    if moved < 0 or moved > most { expect @warned_at.has(tick.time) }
+    if tick.time >= pulse.close_at + @line.valve_delay { return }
+  }
+}
+
 fn World.expect_rules_kept(self) {
+  if @stretches.all(stretch => 0 <= stretch.speed <= @line.max_speed) {
+    expect @warned_at.is_empty()
+  }
+
   safe = @protected.filter(item => not @exposed.has(item))
   for at, pulse in @pulses {
     if @behaves_during(pulse) {
       expect not safe.any(item => @hits(pulse, item, @line.clearance, @line.clearance))
     }
 
+    @expect_warnings(pulse)
     expect @line.min_pulse <= pulse.close_at - pulse.open_at <= @line.max_pulse
     if @pulses[..at].last_where(earlier => earlier.valve == pulse.valve) is some(earlier) {
       expect pulse.open_at - earlier.close_at >= @line.recovery

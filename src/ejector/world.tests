@@ -22,6 +22,7 @@ pub data World {
   pulses: List<Pulse> = [],
   reports: List<Report> = [],
   ticks: List<Tick> = [],
+  warned_at: List<Int> = [],  // the times of the ticks that gave a warning
   // How many ticks there had been when each item was detected, and when it was reported on.
   detected_after: Map<Int, Size> = Map(),
   reported_after: Map<Int, Size> = Map(),
@@ -113,6 +114,7 @@ pub fn World.run(edit self, edit rng: random.Rng, max_gap: Int, overdue: Int = 0
     plan = planner.tick(time, count)
     expect plan.pulses.all(pulse => time <= pulse.open_at <= time + @line.lookahead)
     expect plan.pulses.is_empty() or shown == @ticks[@ticks.size - 1].farthest
+    if plan.motion is :too_fast { @warned_at.push(time) }
     @pulses += plan.pulses
     for report in plan.reports { @add_report(report) }
     time += between(edit rng, max_gap / 2, max_gap)
