@@ -2,7 +2,7 @@
 
 ## Open questions
 - **How does a detection say where an item is?** SPEC.md gives detections no time. So an item's position is the belt travel at which its front passed the camera, which doesn't depend on how long the camera takes to report it.
-- **What may be assumed of the belt?** A pulse is handed out before its air blows, so "no pulse may hit a protected item" needs some limit. The user gives a top speed. Below it the belt may do anything, including stop dead, except roll back while a pulse is under way.
+- **What may be assumed of the belt?** A pulse is handed out before its air blows, so "no pulse may hit a protected item" needs some limit. The user gives a top speed. Below it the belt may do anything, including stop dead, except roll back while a pulse is under way. If a tick shows that it did either, there's a warning, but the pulse can't be recalled.
 - **What if a protected item is reported after a pulse for its place has been handed out?** That pulse can't be recalled. The user says how far past the camera an item can be when it's reported, and no pulse comes near belt that may still hold such an item. An item that's later than that, and may be hit, is reported as exposed.
 
 ## Rules that must always hold
@@ -23,6 +23,7 @@
 - A miss gives the reason of the valve over the item's middle. That's the first protected item or recovery that got in the way, or failing those, the first fault in timing. A pulse that's shown to have missed clears what came before it, and counts as a `speed_change`.
 - Nothing is planned before the second tick, while the belt is stopped or above `max_speed` (both judged over `speed_window`), or after it rolls back until it's past where it was. Its speed is then measured from where it turned around.
 - Whether an item was reported late, or has passed the jets, is judged by the farthest that the belt has been, even if it has since rolled back.
+- The replay prints a warning once for each run of ticks that give it. It doesn't change the exit code.
 - A tick is refused if it's earlier than the last, or if its travel doesn't fit in 64 bits of nanometers. A counter that wraps has to be unwrapped by the caller.
 - An unwanted item is refused if another with its id hasn't been reported yet. Protected items' ids are only labels.
 - Settings are refused if the jets are too near the camera for even the shortest pulse to stay off belt that hasn't been reported on.

@@ -59,9 +59,13 @@ camera. SIDE is the distance from the outer edge of valve 0's lane to the item's
 | `speed_change` | It didn't arrive when the belt's speed said that it would |
 | `unfinished` | The events ended before it had passed the jets |
 
-Two more lines warn that the settings were wrong, so a protected item may have been hit.
-`exposed item=ID` is one that was reported after a pulse for its place had been handed out, and
-`too_fast time=TIME` is the belt going above `max_speed`.
+Three more lines warn that a protected item may have been hit.
+
+| Warning | Meaning |
+|-|-|
+| `exposed item=ID` | That item was reported after a pulse for its place had been handed out |
+| `too_fast time=TIME` | The belt went above `max_speed`, over the `speed_window` or since a pulse that's under way was handed out |
+| `rolled_back time=TIME` | The belt went back past where it was when a pulse that's under way was handed out |
 
 ## Using the library
 
@@ -73,7 +77,7 @@ start from [example/demo.stet](example/demo.stet).
 | `Planner.new(line)` | A planner for those settings |
 | `planner.eject(item)` | A report if no jet can reach the item, and otherwise none |
 | `planner.protect(item)` | `:safe` or `:exposed` |
-| `planner.tick(time, count)` | The pulses to schedule, the reports that are now final, and the belt's motion |
+| `planner.tick(time, count)` | The pulses to schedule, the reports that are now final, the belt's motion and any warning |
 | `planner.finish()` | The remaining reports |
 
 A pulse is final once it's returned, and may be due at once. If you open a valve late, still close
@@ -91,6 +95,8 @@ Proved of the planner, for every call that returns:
   `:exposed`, which never happens to one that's reported within `detection_lag`. This takes the
   settings and the detections to be true, and the belt neither to exceed `max_speed` nor to roll
   back between the tick that returns a pulse and the end of its air.
+- If a tick shows the belt to be where a pulse wasn't checked for, by rolling back or going too fast,
+  it gives a warning. That goes for every tick up to the first one after the pulse's air.
 - Every pulse, merged or not, lasts from `min_pulse` to `max_pulse`, and opens between its tick and
   the lookahead.
 - A valve rests for at least `recovery` between any two pulses.

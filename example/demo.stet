@@ -27,6 +27,7 @@ fn main() {
   // The encoder is read every millisecond, and the belt runs at 1 m/s.
   for step in 0..300 {
     plan = planner.tick(step * 1_000, step * 10)
+    if plan.warning is some(warning) { Console.print("the nut may have been hit: {warning}") }
     for pulse in plan.pulses {
       Console.print("open valve {pulse.valve} from {pulse.open_at} to {pulse.close_at}")
     }

@@ -1,5 +1,5 @@
 // Runs events through a planner, and puts what comes back into words.
-import ./ejector/jets { Pulse }
+import ./ejector/jets { Pulse, Warning }
 import ./ejector/ledger { MissReason, Report }
 import ./ejector/line { Line }
 import ./ejector/planner { Planner }
@@ -9,7 +9,7 @@ pub data BadEvent { message: Text }
 
 type Totals { pulses: Size = 0, fired: Size = 0, missed: Size = 0, exposed: Size = 0 }
 
-pub unique type Replay { planner: Planner, totals: Totals, was_too_fast: Bool = false }
+pub unique type Replay { planner: Planner, totals: Totals, last_warning: Warning? = none }
 
 pub fn Replay.new(line: Line) -> Replay { Replay { planner: Planner.new(line), totals: Totals {} } }
 
@@ -20,10 +20,11 @@ pub fn Replay.feed(edit self, text: [u8]) -> Text fails BadEvent {
   match event else return output {
     :tick(time, count) => {
       plan = @planner.tick(time, count) catch e { fail BadEvent { message: e.message } }
-      is_too_fast = plan.motion is :too_fast
-      if is_too_fast and not @was_too_fast { output.add("too_fast time={time}\n") }
-      @was_too_fast = is_too_fast
+      if plan.warning is some(warning) and plan.warning != @last_warning {
+        output.add("{warning.name} time={time}\n")
+      }
 
+      @last_warning = plan.warning
       for pulse in plan.pulses { output.add(@totals.add_pulse(pulse)) }
       for report in plan.reports { output.add(@totals.add_report(report)) }
     }

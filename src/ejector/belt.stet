@@ -37,8 +37,11 @@ pub spec fn Belt.travel(self) -> Int? {
   if @recent.size == 0 { none } else { @farthest }
 }
 
+// The time of the last tick.
+pub spec fn Belt.time(self) -> Int? { @recent.last()?.time }
+
 pub fn Belt.new() -> Belt {
-  claim result.travel() is none
+  claim result.travel() is none and result.time() is none
 
   Belt {}
 }
@@ -59,6 +62,7 @@ pub fn Belt.tick(edit self, line: Line, time: Timestamp, count: Int) -> BeltStat
       and @travel() == result.reading.travel
   }
 
+  claim if succeeds { @time() == time and time >= ((old self).time() else 0) }
   claim if fails { identical(self, old self) }
 
   nanometers = count.checked_mul(line.nanometers_per_count) else fail TickError.count_too_large
@@ -89,10 +93,16 @@ pub fn Belt.tick(edit self, line: Line, time: Timestamp, count: Int) -> BeltStat
   }
 }
 
+// Whether the belt has to have gone above max_speed to get from one reading to the other.
+pub fn is_too_fast(line: Line, from: Reading, to: Reading) -> Bool {
+  distance = i128(to.travel - from.travel)
+  (distance - line.encoder_error()) * 1000 > i128(to.time - from.time) * line.max_speed
+}
+
 fn motion_between(line: Line, from: Reading, to: Reading) -> Motion {
+  if is_too_fast(line, from, to) { return :too_fast }
   distance = i128(to.travel - from.travel)
   elapsed = i128(to.time - from.time)
-  if (distance - line.encoder_error()) * 1000 > elapsed * line.max_speed { return :too_fast }
   if elapsed <= 0 { return :stopped }
 
   // The encoder's steps can make a belt at its top speed seem a little faster.

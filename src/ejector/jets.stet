@@ -2,7 +2,7 @@
 //
 // Nothing here uses the belt's measured speed. From the latest tick on, the belt is taken to be
 // anywhere from stopped dead to running at max_speed, and a pulse has to be safe in every case.
-import ./belt { Reading }
+import ./belt { Reading, is_too_fast }
 import ./line { Item, ItemId, Line, is_in_lane }
 
 // The times are those of the commands to the valve. The air follows each by the valve's delay.
@@ -56,6 +56,21 @@ pub proof fn air_misses(
     or later > (item.front + item.length + line.clearance + line.camera_to_jets) * 1000
 }
 
+// The belt has done what protection takes it never to do, so a protected item may have been hit.
+pub type Warning = too_fast | rolled_back
+
+// Whether the encoder shows the belt to be where a pulse wasn't checked for: behind where it was at
+// the pulse's tick, or farther on than max_speed could have taken it.
+pub spec fn has_strayed(line: Line, pulse: Pulse, shown: Reading) -> Bool {
+  moved = shown.travel - pulse.planned_at.travel
+  moved < 0
+    or (moved - 2) * 1000
+      >= line.nanometers_per_count + line.max_speed * (shown.time - pulse.planned_at.time)
+}
+
+// A pulse from when it's handed out until its air has stopped.
+data UnderWay { planned_at: Reading, close_at: Int }
+
 type Valve {
   protected: Heap<Item> = Heap(),   // those in or near its lane that haven't passed, nearest first
   ready_at: Int = 0,                // when it has recovered from its last pulse
@@ -87,6 +102,7 @@ pub type Jets {
   pub readonly line: Line,
   pub readonly reading: Reading?,
   valves: List<Valve>,
+  under_way: List<UnderWay>,
   pub readonly all_protected: ProofOnly<List<Item>>,
   pub readonly all_pulses: ProofOnly<List<Pulse>>,
 } where valves.size == line.valves
@@ -107,6 +123,11 @@ pub type Jets {
     pulse.valve < @valves.size
       and pulse.close_at + @line.recovery <= @valves[pulse.valve].ready_at
       and farthest(@line, pulse) <= @valves[pulse.valve].swept_to * 1000
+  }
+  // A pulse is watched until a tick shows that its air has stopped.
+  claim every pulse in @all_pulses {
+    @under_way.has(UnderWay { planned_at: pulse.planned_at, close_at: pulse.close_at })
+      or @reading is some(now) and pulse.close_at + @line.valve_delay <= now.time
   }
   // Each valve knows of every protected item that it could still hit.
   claim every item in @all_protected {
@@ -130,6 +151,7 @@ pub fn Jets.new(line: Line) -> Jets {
     line,
     reading: none,
     valves: List.filled_by(line.valves, _ => Valve {}),
+    under_way: [],
     all_protected: proof_only([]),
     all_pulses: proof_only([]),
   }
@@ -166,13 +188,32 @@ pub fn Jets.protect(edit self, item: Item) -> Bool {
   @valves[range.first..range.end].all(valve => valve.swept_to <= item.front - @line.clearance)
 }
 
+// Says whether a new tick shows that a pulse which was under way may not have been safe. `shown` is
+// what the encoder shows, even if the belt has rolled back.
+pub fn Jets.warning(self, shown: Reading) -> Warning? {
+  claim every pulse in @all_pulses {
+    if @was_under_way(pulse) and has_strayed(@line, pulse, shown) { result is not none }
+  }
+
+  if @under_way.any(pulse => shown.travel < pulse.planned_at.travel) { return :rolled_back }
+  if @under_way.any(pulse => is_too_fast(@line, pulse.planned_at, shown)) { return :too_fast }
+  none
+}
+
+// Whether the pulse's air had yet to stop at the last tick.
+pub spec fn Jets.was_under_way(self, pulse: Pulse) -> Bool {
+  @reading is some(now) and now.time < pulse.close_at + @line.valve_delay
+}
+
 pub fn Jets.advance(edit self, now: Reading) {
   require @reading is not some(before) or before.travel <= now.travel
   proved require @reading is not some(before) or before.travel <= now.travel
+  proved require @reading is not some(before) or before.time <= now.time
   claim @reading == now and @line == old @line
   claim @all_pulses == old @all_pulses and @all_protected == old @all_protected
 
   @reading = now
+  @under_way.retain(pulse => now.time - @line.valve_delay < pulse.close_at)
   place = now.travel - @line.camera_to_jets - @line.clearance
   for edit valve in @valves { valve.forget_passed(place) }
 }
@@ -242,6 +283,7 @@ pub fn Jets.fire(
   reach = planned_at.travel - @line.camera_to_jets + @line.encoder_error() + travel
   @valves[valve].swept_to = max(@valves[valve].swept_to, reach)
   @valves[valve].ready_at = close_at + @line.recovery
+  @under_way.push(UnderWay { planned_at, close_at })
 
   pulse = Pulse { valve, open_at, close_at, items, planned_at }
   @all_pulses = proof_only(@all_pulses + [pulse])

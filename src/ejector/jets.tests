@@ -48,3 +48,23 @@ test "protection comes too late for a place that a pulse may reach" {
   expect jets.protect(item(2, 11_101, 5_000))
   expect jets.protect(item(3, 0, 5_000, side: 22_000))
 }
+
+test "a belt that leaves the stretch that a pulse was checked for gives a warning" {
+  var jets = jets_at_zero()
+  _ = jets.fire(0, 1_000_000, 1_006_000, [7])
+
+  // In 4 ms it can cover 5,000, and the encoder's error is 101.
+  warnings = [199_999, 200_000, 205_101, 205_102].map(travel => {
+    jets.warning(Reading { time: 1_004_000, travel })
+  })
+
+  expect warnings == [:rolled_back, none, none, :too_fast]
+}
+
+test "a rollback gives no warning once a tick has shown the air to be over" {
+  (time, is_warned) = each((1_007_999, true), (1_008_000, false))
+  var jets = jets_at_zero()
+  _ = jets.fire(0, 1_000_000, 1_006_000, [7])
+  jets.advance(Reading { time, travel: 200_000 })
+  expect (jets.warning(Reading { time: 1_009_000, travel: 190_000 }) is not none) == is_warned
+}

@@ -2,8 +2,8 @@
 //
 // Give a Planner each detection as it arrives, and each tick as it happens. It uses no clock and
 // does no input or output, so the same events always give the same plan.
-import ./belt { Belt, Motion }
-import ./jets { Jets, Pulse, could_hit, names }
+import ./belt { Belt, Motion, Reading }
+import ./jets { Jets, Pulse, Warning, could_hit, has_strayed, names }
 import ./lane { Lane }
 import ./ledger { Ledger, Report, reports_fired, times_reported }
 import ./line { Item, ItemId, Line, Timestamp }
@@ -12,8 +12,9 @@ import ./line { Item, ItemId, Line, Timestamp }
 pub data Plan {
   pulses: List<Pulse>,  // in order of valve, and then of time
   reports: List<Report>,
-  // If this is too_fast, pulses from earlier ticks may land on belt that they weren't checked for.
   motion: Motion,
+  // If there's one, pulses from earlier ticks may land on belt that they weren't checked for.
+  warning: Warning?,
 }
 
 pub type Protection =
@@ -30,7 +31,7 @@ pub unique type Planner {
   // The ids that a pulse has named since they were last given to `eject`.
   pub readonly aimed_at: ProofOnly<List<ItemId>>,
 } where lanes.size == jets.line.valves
-  claim @jets.reading?.travel == @belt.travel()
+  claim @jets.reading?.travel == @belt.travel() and @jets.reading?.time == @belt.time()
   // The ledger waits for just the valves that still have the item in their queues.
   claim every id: ItemId { queued(@lanes, id) == @ledger.unsettled(id) }
   // Only an item that a pulse has named is on its way to being reported as fired on.
@@ -139,6 +140,16 @@ pub fn Planner.tick(edit self, time: Timestamp, count: Int) -> Plan fails belt.T
     }
   }
 
+  // There's a warning if the belt is where a pulse that's under way wasn't checked for.
+  claim if succeeds {
+    shown = Reading { time, travel: (count * @jets.line.nanometers_per_count).floor_div(1000) }
+    every pulse in old @jets.all_pulses {
+      if (old @jets).was_under_way(pulse) and has_strayed(@jets.line, pulse, shown) {
+        result.warning is not none
+      }
+    }
+  }
+
   // The travel by which `protect` judges an item to be late is the most that the encoder has shown.
   claim if succeeds {
     shown = (count * @jets.line.nanometers_per_count).floor_div(1000)
@@ -173,9 +184,15 @@ pub fn Planner.tick(edit self, time: Timestamp, count: Int) -> Plan fails belt.T
 
   line = @jets.line
   state = @belt.tick(line, time, count)
+  warning = if state.motion is :too_fast {
+    Warning.too_fast
+  } else {
+    @jets.warning(Reading { time, travel: state.shown_travel })
+  }
+
   @jets.advance(state.reading)
 
-  var plan = Plan { pulses: [], reports: [], motion: state.motion }
+  var plan = Plan { pulses: [], reports: [], motion: state.motion, warning }
   for valve, edit lane in @lanes {
     // The valves that are left have only the pulses of earlier ticks, and so do the reports.
     invariant every at in valve..@lanes.size {

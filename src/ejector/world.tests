@@ -114,7 +114,7 @@ pub fn World.run(edit self, edit rng: random.Rng, max_gap: Int, overdue: Int = 0
     plan = planner.tick(time, count)
     expect plan.pulses.all(pulse => time <= pulse.open_at <= time + @line.lookahead)
     expect plan.pulses.is_empty() or shown == @ticks[@ticks.size - 1].farthest
-    if plan.motion is :too_fast { @warned_at.push(time) }
+    if plan.warning is not none { @warned_at.push(time) }
     @pulses += plan.pulses
     for report in plan.reports { @add_report(report) }
     time += between(edit rng, max_gap / 2, max_gap)
