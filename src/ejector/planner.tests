@@ -277,6 +277,17 @@ test "a belt that has made up a rollback is timed by its real speed" {
   expect rig.windows() == [(0, 231_900, 234_900)] and rig.outcomes() == [:fired(1, 1)]
 }
 
+test "two ticks that come close together don't spoil the aim on a steady belt" {
+  // The belt runs at 0.5 m/s, and the count happens to change in the 20 us between the two.
+  var rig = Rig([item(1, -4_000, 2_000)], line: Line { ..sample_line, lookahead: 10_000 })
+  rig.tick(9_990, 49)
+  for _ in 0..37 { rig.tick(10_000, 50) }
+  rig.tick(20, 1)
+  for _ in 0..3 { rig.tick(10_000, 50) }
+  expect rig.outcomes() == [:fired(1, 1)]
+  expect rig.windows() == [(0, 390_010, 394_010)]
+}
+
 test "nothing fires while the belt is too fast" {
   var rig = Rig([item(1, 0, 10_000)])
   rig.run(200, counts_per_tick: 13)
