@@ -1,4 +1,6 @@
+import random
 import ./samples { sample_line }
+import ./world { between }
 
 // The state after the last of these ticks, each a time and a count. A count is 100 micrometers.
 fn after(ticks: [(Timestamp, Int)]) -> BeltState {
@@ -17,6 +19,21 @@ test "it takes two ticks to measure a speed" {
 test "speed is averaged over the window, and older ticks are forgotten" {
   expect after([(0, 0), (5_000, 50), (10_000, 60)]).motion == :moving(600_000)
   expect after([(0, 0), (5_000, 50), (10_000, 60), (15_000, 70)]).motion == :moving(200_000)
+}
+
+test "a steady belt's speed is right, however unevenly the ticks come" (seed: u64) {
+  var rng = random.new(seed), belt = Belt.new(), time = 0
+  real = between(edit rng, 50, sample_line.max_speed)
+
+  // It may be out by one count in half of the window, which is 20 mm/s.
+  for _ in 0..100 {
+    motion = belt.tick(sample_line, time, time * real / 100_000).motion
+    if time >= 5_000 {
+      expect motion is :moving(speed) and (speed - real * 1_000).abs() <= 20_000
+    }
+
+    time += rng.below([2, 200, 12_000, 1_000_000][rng.below(4)])
+  }
 }
 
 test "a belt that's slower than a count for each tick still has a speed" {
