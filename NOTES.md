@@ -22,6 +22,7 @@
 - "Fired on" means that a pulse was aimed at the item, and the ticks don't show that it missed. A sudden change of speed between two ticks can go unseen.
 - A miss gives the reason of the valve over the item's middle. That's the first protected item or recovery that got in the way, or failing those, the first fault in timing. A pulse that's shown to have missed clears what came before it, and counts as a `speed_change`.
 - Nothing is planned before the second tick, while the belt is stopped or above `max_speed` (both judged over `speed_window`), or after it rolls back until it's past where it was. Its speed is then measured from where it turned around.
+- If the ticks within `speed_window` span less than half of it, speed is measured from the tick before them, unless the belt moved no more than a count in that gap, which is taken for a stop.
 - Whether an item was reported late, or has passed the jets, is judged by the farthest that the belt has been, even if it has since rolled back.
 - The replay prints a warning once for each run of ticks that give it. It doesn't change the exit code.
 - A tick is refused if it's earlier than the last, or if its travel doesn't fit in 64 bits of nanometers. A counter that wraps has to be unwrapped by the caller.

@@ -27,6 +27,7 @@ pub table TickError | message: Str {
 
 pub type Belt {
   recent: Deque<Reading> = Deque(),  // the readings that speed is measured from, oldest first
+  before_recent: Reading? = none,    // the one that came just before those
   has_speed: Bool = false,
   farthest: Position = 0,
   is_rolled_back: Bool = false,
@@ -78,8 +79,15 @@ pub fn Belt.tick(edit self, line: Line, time: Timestamp, count: Int) -> BeltStat
   is_after_gap = not @has_speed or time - previous.time > line.lookahead
 
   // Speed is measured from where the belt last turned around.
-  if travel < previous.travel { @recent.clear() }
-  while @recent.size > 1 and @recent[0].time < time - line.speed_window { @recent.pop_front() }
+  if travel < previous.travel {
+    @recent.clear()
+    @before_recent = none
+  }
+
+  while @recent.size > 1 and @recent[0].time < time - line.speed_window {
+    @before_recent = @recent.pop_front()
+  }
+
   @recent.push_back(shown)
   @has_speed = true
 
@@ -88,7 +96,7 @@ pub fn Belt.tick(edit self, line: Line, time: Timestamp, count: Int) -> BeltStat
   BeltState {
     reading: Reading { time, travel: @farthest },
     shown_travel: travel,
-    motion: if @is_rolled_back { :stopped } else { motion_between(line, @recent[0], shown) },
+    motion: if @is_rolled_back { :stopped } else { @motion(line, shown) },
     is_after_gap,
   }
 }
@@ -99,8 +107,19 @@ pub fn is_too_fast(line: Line, from: Reading, to: Reading) -> Bool {
   (distance - line.encoder_error()) * 1000 > i128(to.time - from.time) * line.max_speed
 }
 
-fn motion_between(line: Line, from: Reading, to: Reading) -> Motion {
-  if is_too_fast(line, from, to) { return :too_fast }
+// The reading to measure speed from. After a gap in the ticks, the recent ones may be too close
+// together for the encoder's steps to average out. The gap then counts too, unless it was a stop.
+fn Belt.baseline(self, line: Line, now: Reading) -> Reading {
+  oldest = @recent[0]
+  before = @before_recent else return oldest
+  is_too_short = (now.time - oldest.time) * 2 < line.speed_window
+  was_stop = oldest.travel - before.travel <= line.encoder_error()
+  if is_too_short and not was_stop { before } else { oldest }
+}
+
+fn Belt.motion(self, line: Line, to: Reading) -> Motion {
+  if is_too_fast(line, @recent[0], to) { return :too_fast }
+  from = @baseline(line, to)
   distance = i128(to.travel - from.travel)
   elapsed = i128(to.time - from.time)
   if elapsed <= 0 { return :stopped }
