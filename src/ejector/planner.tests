@@ -241,6 +241,24 @@ test "an item that outruns its pulse isn't reported as fired on" {
   expect rig.outcomes() == [:missed(:speed_change)]
 }
 
+test "an item that can't have reached its air, even at top speed, gets another pulse" {
+  // With 1 ms of air left it's 2,000 short, and at the next tick it has arrived.
+  var rig = Rig([item(1, 0, 11_000)], line: Line { ..sample_line, lookahead: 10_000 })
+  for _ in 0..19 { rig.tick(10_000, 100) }
+  for _ in 0..6 { rig.tick(10_000, 40) }
+  expect rig.windows() == [(0, 198_000, 209_000), (0, 217_000, 240_500)]
+  expect rig.outcomes() == [:fired(1, 1)]
+}
+
+test "an item that must have been gone before its air, even at top speed, is missed" {
+  // The air starts at 200 ms, and a microsecond later the item is 5,500 past the jets.
+  line = Line { ..sample_line, valve_delay: 20_000, lookahead: 10_000 }
+  var rig = Rig([item(1, 0, 2_000)], line: line)
+  for _ in 0..17 { rig.tick(10_000, 100) }
+  for elapsed in [10_000, 10_000, 10_001] { rig.tick(elapsed, 125) }
+  expect rig.windows() == [(0, 180_000, 182_000)] and rig.outcomes() == [:missed(:speed_change)]
+}
+
 test "nothing fires while the belt is rolled back" {
   var rig = Rig([item(1, 0, 20_000)], [item(2, -15_000, 10_000)])
   rig.run(196)
