@@ -45,6 +45,9 @@ fn Target.advance(edit self, line: Line, belt: BeltState) -> Settled? {
   spec to_go =
     (item.front + line.camera_to_jets - belt.shown_travel - 1) * 1000 - line.nanometers_per_count
 
+  // The least that it has gone past them, also in nanometers.
+  spec gone = (belt.reading.travel - line.camera_to_jets - item.front - item.length) * 1000
+
   claim @item == item and (@pulse is none or @pulse == old @pulse)
   claim if result is some(settled) { settled.item == item.id } else { not is_past }
   claim @is_settled == (result is not none)
@@ -58,6 +61,17 @@ fn Target.advance(edit self, line: Line, belt: BeltState) -> Settled? {
         belt.reading.time >= pulse.close_at + line.valve_delay
           and (to_go < 1000 or not old @is_short)
       }
+  }
+
+  // It only keeps a pulse whose air a belt within max_speed could have taken it through.
+  claim if @pulse is some(pulse) {
+    since_start = max(belt.reading.time - pulse.open_at - line.valve_delay, 0)
+    until_stop = max(pulse.close_at + line.valve_delay - belt.reading.time, 0)
+    if is_past {
+      gone <= since_start * line.max_speed
+    } else {
+      to_go < until_stop * line.max_speed + 1000 or not old @is_short
+    }
   }
 
   // A pulse is only written off if the item was gone before its air, or hasn't come by its end.

@@ -42,7 +42,7 @@ fn World.judge_pulses(self, item: Item, valve: Int) -> Bool {
   pulses = @pulses_for(item, valve)
   for at, pulse in pulses {
     if @ticks_show_miss(pulse, item) {
-      expect not @hits(pulse, item) or @rolls_back_around(pulse)
+      expect not @hits(pulse, item) or @misbehaves_around(pulse)
     } else {
       expect at == pulses.size - 1
       return true
@@ -52,11 +52,22 @@ fn World.judge_pulses(self, item: Item, valve: Int) -> Bool {
   false
 }
 
-// Whether the item had passed before the air started, or hadn't arrived by the time that it
-// stopped.
+// Whether a belt that keeps to its top speed must have taken the item past before the air started,
+// or can't have brought it by the time that the air stopped.
 fn World.ticks_show_miss(self, pulse: Pulse, item: Item) -> Bool {
-  ticks = @ticks_around(pulse)
-  @shows_passed(ticks[0], item) or ticks.all(tick => @shows_short(tick, item))
+  start = pulse.open_at + @line.valve_delay
+  stop = pulse.close_at + @line.valve_delay
+  around = @ticks_around(pulse)
+  for tick in @ticks[@ticks.partition_point(each => each.time < pulse.planned_at.time)..] {
+    if @shows_passed(tick, item) { return @shows_passed(tick, item, ago: tick.time - start) }
+    if @shows_short(tick, item, ahead: stop - tick.time) {
+      return around.all(other => other.time > tick.time or @shows_short(other, item))
+    }
+
+    if tick.time >= stop { return false }
+  }
+
+  false
 }
 
 // From the last tick before a pulse's air to the first one after it.
@@ -66,11 +77,11 @@ fn World.ticks_around(self, pulse: Pulse) -> [Tick] {
   @ticks[before..].first_items(after - before + 1)  // The run may end before the air does.
 }
 
-// A belt that turns around can take an item to the air unseen.
-fn World.rolls_back_around(self, pulse: Pulse) -> Bool {
+// A belt that turns around, or goes too fast, can take an item to the air unseen.
+fn World.misbehaves_around(self, pulse: Pulse) -> Bool {
   ticks = @ticks_around(pulse)
   stretches = @stretches_between(pulse.planned_at.time, ticks[ticks.size - 1].time)
-  stretches.any(stretch => stretch.speed < 0)
+  stretches.any(stretch => stretch.speed < 0 or stretch.speed > @line.max_speed)
 }
 
 // The planner reads the encoder to the whole micrometer below.
@@ -81,12 +92,14 @@ fn World.under_jets(self, travel: Int) -> Int {
 // How far the belt can be beyond `under_jets`: a count, in whole micrometers, and what was rounded.
 fn World.blur(self) -> Int { @line.nanometers_per_count.round_up(1000) + 1000 }
 
-fn World.shows_passed(self, tick: Tick, item: Item) -> Bool {
-  (item.front + item.length) * 1000 < @under_jets(tick.farthest)
+// Whether the item has passed the jets, and must have done so this long before the tick.
+fn World.shows_passed(self, tick: Tick, item: Item, ago: Int = 0) -> Bool {
+  (item.front + item.length) * 1000 < @under_jets(tick.farthest) - max(ago, 0) * @line.max_speed
 }
 
-fn World.shows_short(self, tick: Tick, item: Item) -> Bool {
-  @under_jets(tick.travel) + @blur() <= item.front * 1000
+// Whether the item is short of the jets, and must still be this long after the tick.
+fn World.shows_short(self, tick: Tick, item: Item, ahead: Int = 0) -> Bool {
+  @under_jets(tick.travel) + @blur() + max(ahead, 0) * @line.max_speed <= item.front * 1000
 }
 
 // Whether a belt at top speed could bring this place to the jets within `time` of the tick.
