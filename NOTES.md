@@ -18,8 +18,8 @@
 - A pulse that's cut short still counts if the item gets `min_pulse` of air, or air for half of its passage. An item that's only grazed is reported as missed.
 - When items compete for a valve, the one whose pulse can open first wins, whatever their sizes.
 - A later item merges into a pulse if the valve couldn't recover in time for it, and the whole of its own pulse fits. Otherwise it gets what's left after the recovery.
-- An item gets one pulse from each valve, however long it is. But if the ticks show that it was short of the jets for all of that air, because the belt slowed, stopped or rolled back, it gets another.
-- "Fired on" means that a pulse was aimed at the item, and the ticks don't show that it missed. A sudden change of speed between two ticks can go unseen.
+- An item gets one pulse from each valve, however long it is. But if the ticks show that it's short of the jets for all of that air, even at `max_speed`, because the belt slowed, stopped or rolled back, it gets another.
+- "Fired on" means that a pulse was aimed at the item, and a belt within `max_speed` could have taken it through that air, given the ticks. A sudden change of speed between two ticks can go unseen.
 - A miss gives the reason of the valve over the item's middle. That's the first protected item or recovery that got in the way, or failing those, the first fault in timing. A pulse that's shown to have missed clears what came before it, and counts as a `speed_change`.
 - Nothing is planned before the second tick, while the belt is stopped or above `max_speed` (both judged over `speed_window`), or after it rolls back until it's past where it was. Its speed is then measured from where it turned around.
 - If the ticks within `speed_window` span less than half of it, speed is measured from the tick before them, unless the belt moved no more than a count in that gap, which is taken for a stop.

@@ -116,9 +116,9 @@ recovered and when its air has to stop:
 - Of the items that could have a pulse now, the one whose pulse opens first is chosen.
 - The first obstacle that an item meets is kept until a pulse is aimed at it, and comes before any
   fault in timing. An item in a valve's queue is only missed once it has passed the jets.
-- A pulse is only written off if the encoder shows that the item had gone before its air, or isn't
-  at the jets after it. It doesn't count if the item had gone, or has stayed more than the encoder's
-  error short of the jets.
+- A pulse is only written off if a tick shows that, even at `max_speed`, the item had gone before
+  its air or can't reach the jets by the end of it. It doesn't count if the item had gone, or has
+  stayed short of the jets and can't reach them, allowing for the encoder's error.
 
 Those proofs stop at the decision. That the decisions add up to a true report is only tested, along
 with the rest:

@@ -52,15 +52,9 @@ fn Target.advance(edit self, line: Line, belt: BeltState) -> Settled? {
   claim if result is some(settled) { settled.item == item.id } else { not is_past }
   claim @is_settled == (result is not none)
 
-  // It's fired on only by a pulse that it neither outran nor plainly fell short of.
+  // It's fired on only by a pulse that it has kept, once it has passed or the air is over.
   claim if result is some(settled) and settled.miss is none {
-    @pulse is some(pulse)
-      and if is_past {
-        belt.reading.time > pulse.open_at + line.valve_delay
-      } else {
-        belt.reading.time >= pulse.close_at + line.valve_delay
-          and (to_go < 1000 or not old @is_short)
-      }
+    @pulse is some(pulse) and (is_past or belt.reading.time >= pulse.close_at + line.valve_delay)
   }
 
   // It only keeps a pulse whose air a belt within max_speed could have taken it through.
@@ -74,12 +68,12 @@ fn Target.advance(edit self, line: Line, belt: BeltState) -> Settled? {
     }
   }
 
-  // A pulse is only written off if the item was gone before its air, or hasn't come by its end.
+  // A pulse is only written off if the item was gone before its air, or can't come by its end.
   claim if old @pulse is some(pulse) and @pulse is none {
     if is_past {
-      belt.reading.time <= pulse.open_at + line.valve_delay
+      gone > max(belt.reading.time - pulse.open_at - line.valve_delay, 0) * line.max_speed
     } else {
-      belt.reading.time >= pulse.close_at + line.valve_delay and to_go >= 0
+      to_go >= max(pulse.close_at + line.valve_delay - belt.reading.time, 0) * line.max_speed
     }
   }
 
@@ -92,19 +86,25 @@ fn Target.advance(edit self, line: Line, belt: BeltState) -> Settled? {
   claim if old @pulse is none and old @bad_timing is not none { @bad_timing == old @bad_timing }
 
   now = belt.reading
-  has_passed = @item.back() < now.travel - line.camera_to_jets
-  is_short_now = belt.shown_travel - line.camera_to_jets + line.encoder_error() <= @item.front
+  past_by = now.travel - line.camera_to_jets - @item.back()
+  short_by = @item.front - (belt.shown_travel - line.camera_to_jets + line.encoder_error())
+  has_passed = past_by > 0
   has_air_started = @pulse is some(aimed) and now.time > aimed.open_at + line.valve_delay
-  @is_short = is_short_now and (@is_short or not has_air_started)
+  @is_short = short_by >= 0 and (@is_short or not has_air_started)
   if @pulse is some(pulse) {
-    is_air_over = now.time >= pulse.close_at + line.valve_delay
-    if not is_air_over and not has_passed { return none }
+    since_start = now.time - (pulse.open_at + line.valve_delay)
+    until_stop = pulse.close_at + line.valve_delay - now.time
+    has_missed = if has_passed {
+      i128(past_by) * 1000 > i128(since_start) * line.max_speed
+    } else {
+      @is_short and i128(short_by) * 1000 >= i128(until_stop) * line.max_speed
+    }
 
-    came_early = has_passed and not has_air_started
-    fell_short = not has_passed and @is_short
-    if not came_early and not fell_short { return @settle(none) }
+    if not has_missed {
+      return if has_passed or until_stop <= 0 { @settle(none) } else { none }
+    }
 
-    // The air missed. An item that's still short of the jets gets another try.
+    // Even at top speed it couldn't meet the air. If it's still to come, it gets another try.
     self = Target { item: @item, bad_timing: :speed_change }
   }
 
