@@ -123,6 +123,13 @@ test "an item that can't have its own pulse makes do with part of another's" {
   expect rig.windows() == [(0, 198_000, 228_000)] and rig.pulses[0].items == [1, 2]
 }
 
+test "two items that lie side by side share a pulse that a protected item cuts short" {
+  twins = [item(1, 0, 20_000, width: 3_000), item(2, 0, 20_000, side: 5_000, width: 3_000)]
+  rig = steady(twins, [item(9, 14_000, 20_000, side: 10_500)])
+  expect rig.outcomes() == [:fired(1, 1), :fired(1, 1)]
+  expect rig.windows() == [(0, 198_000, 207_719)] and rig.pulses[0].items.sorted() == [1, 2]
+}
+
 test "of two pulses that are due at one tick, the earlier takes the later in" {
   rig = seldom_ticked([item(1, 3_000, 3_000), item(2, 7_500, 3_000)])
   expect rig.windows() == [(0, 201_000, 208_500)] and rig.pulses[0].items == [1, 2]
