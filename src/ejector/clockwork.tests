@@ -146,3 +146,17 @@ test "a pulse gives enough air to each item that it names, and merges all that i
     }
   }
 }
+
+test "a valve that gives an item enough air has fired on it" (seed: u64) {
+  world = clockwork(seed)
+  for pulse in world.pulses {
+    for item in world.unwanted.filter(item => world.is_under(pulse.valve, item, 0)) {
+      if world.is_enough_air(item, pulse.open_at, pulse.close_at) {
+        expect not world.pulses_for(item, pulse.valve).is_empty()
+        expect world.reports.any(
+          report => report.item == item.id and report.outcome is :fired(_, _)
+        )
+      }
+    }
+  }
+}
