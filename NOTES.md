@@ -18,6 +18,7 @@
 - A pulse that's cut short still counts if the item gets `min_pulse` of air, or air for half of its passage. An item that's only grazed is reported as missed.
 - When items compete for a valve, the one whose pulse can open first wins, whatever their sizes.
 - A later item merges into a pulse if the valve couldn't recover in time for it, and the whole of its own pulse fits. Otherwise it gets what's left after the recovery.
+- An item that gets enough air from another's pulse counts that as its own, unless a pulse for the rest of it is already known to be safe. Then it waits for that one, and is judged by it alone.
 - An item gets one pulse from each valve, however long it is. But if the ticks show that it's short of the jets for all of that air, even at `max_speed`, because the belt slowed, stopped or rolled back, it gets another.
 - "Fired on" means that a pulse was aimed at the item, and a belt within `max_speed` could have taken it through that air, given the ticks. A sudden change of speed between two ticks can go unseen.
 - A miss gives the reason of the valve over the item's middle. That's the first protected item or recovery that got in the way, or failing those, the first fault in timing. A pulse that's shown to have missed clears what came before it, and counts as a `speed_change`.

@@ -131,7 +131,7 @@ with the rest:
     item that's fired on, since a change of speed between two ticks can go unseen.
   - On a belt with an exact encoder, no item may wait a microsecond while it could have a pulse. For
     items whose passage lasts from `min_pulse` to `max_pulse`, every merge that's due has to happen,
-    and a miss has to give the first obstacle.
+    and a miss has to give the first obstacle. An item that gets enough air can't be missed.
 - That every call returns. Overflow is checked at run time, and tried at the ends of every range.
 - The replay command's reading and printing. A minute of a line with 128 valves, 600,000 ticks and
   300,000 items replays in about 3 seconds.

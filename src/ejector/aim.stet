@@ -117,12 +117,19 @@ pub fn merge(line: Line, first: Window, passages: [Window], close_by: Int) -> Wi
 }
 
 // Whether a pulse that was chosen for another item is this one's pulse too. It isn't if it only
-// catches the start of an item that can still have a pulse of its own.
+// catches the start of an item whose own pulse, after the recovery, is already known to be safe.
 pub fn shares(line: Line, pulse: Window, passage: Window, close_by: Int) -> Bool {
-  ideal = ideal_pulse(line, passage, close_by)
-  own = pulse_from(line, max(ideal.open_at, pulse.close_at + line.recovery), passage)
-  covers(line, pulse, passage)
-    and (ideal.close_at <= pulse.close_at or not covers(line, own, passage))
+  proved require passage.open_at < passage.close_at
+  claim if result { is_enough_air(line, passage, pulse.open_at, pulse.close_at) }
+
+  if not covers(line, pulse, passage) { return false }
+  if ideal_pulse(line, passage, close_by).close_at <= pulse.close_at { return true }
+
+  ready_at = pulse.close_at + line.recovery
+  match choose_shot(line, passage, Limits { now: ready_at, ready_at, close_by }) {
+    :take_it(_) | :not_yet => false
+    :too_late | :recovering | :unsafe => true
+  }
 }
 
 // The pulse that opens at this moment and lasts as near to the end of the passage as it may.

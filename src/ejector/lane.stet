@@ -255,6 +255,7 @@ fn Lane.assign(
   passages: [Window],
   close_by: Int,
 ) -> List<ItemId> {
+  proved require every passage in passages { passage.open_at < passage.close_at }
   claim @near.size == old @near.size
   claim every id: ItemId { @holds(id) == (old self).holds(id) }
   claim every id: ItemId {
