@@ -148,6 +148,12 @@ test "a miss names the first of two protected items in its way" {
   expect rig.outcomes() == [:missed(:protected(8))]
 }
 
+test "a miss gives the reason of the valve over the item's middle, and not of one that it grazes" {
+  // The item lies from 2,000 to 11,000 across the belt, so nearly all of it is under valve 0.
+  goods = [item(8, -5_000, 20_000, side: 0, width: 1_000), item(9, -5_000, 20_000, side: 12_000)]
+  expect steady([item(1, 0, 10_000, width: 9_000)], goods).outcomes() == [:missed(:protected(8))]
+}
+
 test "a protected item stays the reason for a miss when a recovery follows it" {
   rig = seldom_ticked([item(1, -6_000, 2_000), item(2, 0, 3_000)], [item(9, 4_000, 5_000)])
   expect rig.windows() == [(0, 192_000, 194_000)]
