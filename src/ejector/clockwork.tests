@@ -107,10 +107,11 @@ test "no item waits while it could have a pulse, and a miss gives the first obst
   world = clockwork(seed)
   for report in world.reports {
     item = world.unwanted_item(report.item)
-    valves = world.valves_over(item)
-    for at, valve in valves {
+    for valve in world.valves_over(item) {
       reasons = world.follow(item, valve)
-      if report.outcome is :missed(reason) and at == valves.size / 2 and world.fits_a_pulse(item) {
+      if report.outcome is :missed(reason)
+          and valve == world.middle_valve(item)
+          and world.fits_a_pulse(item) {
         expect reasons.has(reason)
       }
     }

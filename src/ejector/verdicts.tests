@@ -32,7 +32,7 @@ fn World.expect_true(self, report: Report) {
 
   match report.outcome {
     :fired(count, out_of) => expect count == fired and fired > 0 and out_of == valves.size
-    :missed(reason) => expect fired == 0 and @hindrances(item, valves[valves.size / 2]).has(reason)
+    :missed(reason) => expect fired == 0 and @hindrances(item, @middle_valve(item)).has(reason)
   }
 }
 

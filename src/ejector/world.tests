@@ -165,3 +165,12 @@ pub fn World.hits(self, pulse: Pulse, item: Item, margin: Int = 0, reach: Int = 
 pub fn World.valves_over(self, item: Item) -> List<Int> {
   List.filled_by(@line.valves, valve => valve).filter(valve => @is_under(valve, item, 0))
 }
+
+// The valve whose lane's middle is nearest to the item's, and the higher one if two are as near.
+pub fn World.middle_valve(self, item: Item) -> Int {
+  nearest = @valves_over(item).min_by(valve => {
+    (((2 * valve + 1) * @line.valve_pitch - (2 * item.side + item.width)).abs(), -valve)
+  })
+
+  nearest else panic("an item that's out of reach")
+}
