@@ -21,7 +21,7 @@
 - An item that gets enough air from another's pulse counts that as its own, unless a pulse for the rest of it is already known to be safe. Then it waits for that one, and is judged by it alone.
 - An item gets one pulse from each valve, however long it is. But if the ticks show that it's short of the jets for all of that air, even at `max_speed`, because the belt slowed, stopped or rolled back, it gets another.
 - "Fired on" means that a pulse was aimed at the item, and a belt within `max_speed` could have taken it through that air, given the ticks. A sudden change of speed between two ticks can go unseen.
-- A miss gives the reason of the valve over the item's middle. That's the first protected item or recovery that got in the way, or failing those, the first fault in timing. A pulse that's shown to have missed clears what came before it, and counts as a `speed_change`.
+- A miss gives the reason of the valve over the item's middle, or the nearest valve if that's beside the row. That's the first protected item or recovery that got in the way, or failing those, the first fault in timing. A pulse that's shown to have missed clears what came before it, and counts as a `speed_change`.
 - Nothing is planned before the second tick, while the belt is stopped or above `max_speed` (both judged over `speed_window`), or after it rolls back until it's past where it was. Its speed is then measured from where it turned around.
 - If the ticks within `speed_window` span less than half of it, speed is measured from the tick before them, unless the belt moved no more than a count in that gap, which is taken for a stop.
 - Whether an item was reported late, or has passed the jets, is judged by the farthest that the belt has been, even if it has since rolled back.

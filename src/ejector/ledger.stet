@@ -23,6 +23,7 @@ pub data Settled { item: ItemId, miss: MissReason? }
 
 type Entry {
   valves: ValveRange,
+  middle: Size,  // the valve whose reason a miss is given
   settled: Size = 0,
   fired: Size = 0,
   reason: MissReason = :unfinished,
@@ -78,8 +79,9 @@ pub spec fn times_reported(reports: [Report], id: Int) -> Int {
   reports.count(report => report.item == id)
 }
 
-pub fn Ledger.add(edit self, id: ItemId, valves: ValveRange) {
+pub fn Ledger.add(edit self, id: ItemId, valves: ValveRange, middle: Size) {
   require not @is_waiting(id) and valves.size() > 0
+  proved require valves.first <= middle < valves.end
   claim every other: ItemId {
     @is_waiting(other) == (other == id or (old self).is_waiting(other))
   }
@@ -90,7 +92,7 @@ pub fn Ledger.add(edit self, id: ItemId, valves: ValveRange) {
 
   claim every other: ItemId { @has_fired_on(other) == (old self).has_fired_on(other) }
 
-  @entries[id] = Entry { valves }
+  @entries[id] = Entry { valves, middle }
 }
 
 // Records that one valve has fired on an item, or missed it for a reason. After the item's last
@@ -120,7 +122,7 @@ fn Ledger.settle(edit self, id: ItemId, valve: Size, miss: MissReason?) -> Repor
   entry.settled += 1
   match miss {
     none => entry.fired += 1
-    some(reason) => if valve == entry.valves.middle() { entry.reason = reason }
+    some(reason) => if valve == entry.middle { entry.reason = reason }
   }
 
   if entry.settled < entry.valves.size() { return none }

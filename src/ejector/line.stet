@@ -74,7 +74,6 @@ pub fn Item.back(self) -> Int { @front + @length }
 pub data ValveRange { first: Size, end: Size } where first <= end
 
 pub fn ValveRange.size(self) -> Size { @end - @first }
-pub fn ValveRange.middle(self) -> Size { (@first + @end) / 2 }
 
 // Whether a valve's lane overlaps an item that has been widened by `margin` on each side.
 pub spec fn is_in_lane(line: Line, valve: Int, item: Item, margin: Int) -> Bool {
@@ -91,4 +90,9 @@ pub fn Line.valves_over(self, item: Item, margin: Length) -> ValveRange {
   first = (item.side - margin).floor_div(@valve_pitch)
   end = (item.side + item.width + margin).ceil_div(@valve_pitch)
   ValveRange { first: first.clamp(0, @valves), end: end.clamp(0, @valves) }
+}
+
+// The valve over the item's middle, or the nearest one if that's beside the row of jets.
+pub fn Line.middle_valve(self, item: Item) -> Size {
+  (item.side + item.width / 2).floor_div(@valve_pitch).clamp(0, @valves - 1)
 }

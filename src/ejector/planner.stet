@@ -108,7 +108,7 @@ pub fn Planner.eject(edit self, item: Item) -> Report? fails DuplicateItem {
     return Report { item: item.id, outcome: :missed(:out_of_reach) }
   }
 
-  @ledger.add(item.id, valves)
+  @ledger.add(item.id, valves, @jets.line.middle_valve(item))
   for valve in valves.first..valves.end {
     // The item has joined one queue for each valve so far.
     invariant every id: ItemId {
