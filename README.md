@@ -101,6 +101,7 @@ Proved of the planner, for every call that returns:
   the lookahead.
 - A valve rests for at least `recovery` between any two pulses.
 - Each unwanted item that's accepted is reported exactly once, at the latest by `finish`.
+- A tick is refused just when it's earlier than the last, or its count is too large.
 - An item is only reported as fired on if a pulse has named it. A pulse for an earlier item with the
   same id doesn't count.
 

@@ -47,6 +47,12 @@ pub fn Belt.new() -> Belt {
   Belt {}
 }
 
+// Whether a tick is earlier than the last, or its travel doesn't fit in 64 bits of nanometers.
+pub spec fn is_bad_tick(line: Line, last_time: Int?, time: Int, count: Int) -> Bool {
+  time < (last_time else 0)
+    or not (Int.min_value() <= count * line.nanometers_per_count <= Int.max_value())
+}
+
 // Takes the encoder's running count at a moment. The travel that's returned never falls: a belt
 // that rolls back counts as stopped until it's past where it was.
 pub fn Belt.tick(edit self, line: Line, time: Timestamp, count: Int) -> BeltState {
@@ -64,6 +70,7 @@ pub fn Belt.tick(edit self, line: Line, time: Timestamp, count: Int) -> BeltStat
   }
 
   claim if succeeds { @time() == time and time >= ((old self).time() else 0) }
+  claim fails == is_bad_tick(line, (old self).time(), time, count)
   claim if fails { identical(self, old self) }
 
   nanometers = count.checked_mul(line.nanometers_per_count) else fail TickError.count_too_large

@@ -68,6 +68,12 @@ fn Target.advance(edit self, line: Line, belt: BeltState) -> Settled? {
     }
   }
 
+  // It counts as short for as long as each tick, from the last before its air, shows it to be.
+  spec was_in_air =
+    old @pulse is some(pulse) and belt.reading.time > pulse.open_at + line.valve_delay
+
+  claim if to_go >= 1000 and (old @is_short or not was_in_air) { @is_short }
+
   // A pulse is only written off if the item was gone before its air, or can't come by its end.
   claim if old @pulse is some(pulse) and @pulse is none {
     if is_past {

@@ -2,7 +2,7 @@
 //
 // Give a Planner each detection as it arrives, and each tick as it happens. It uses no clock and
 // does no input or output, so the same events always give the same plan.
-import ./belt { Belt, Motion, Reading }
+import ./belt { Belt, Motion, Reading, is_bad_tick }
 import ./jets { Jets, Pulse, Warning, could_hit, has_strayed, names }
 import ./lane { Lane }
 import ./ledger { Ledger, Report, reports_fired, times_reported }
@@ -180,6 +180,7 @@ pub fn Planner.tick(edit self, time: Timestamp, count: Int) -> Plan fails belt.T
   }
 
   claim @jets.all_protected == old @jets.all_protected and @jets.line == old @jets.line
+  claim fails == is_bad_tick(@jets.line, (old @jets).reading?.time, time, count)
   claim if fails { identical(self, old self) }
 
   line = @jets.line
