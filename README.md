@@ -46,7 +46,7 @@ camera. SIDE is the distance from the outer edge of valve 0's lane to the item's
 | `min_pulse`, `max_pulse` | The shortest useful pulse, and the longest allowed |
 | `recovery` | The rest from a valve's closing to its next opening |
 | `lookahead` | How early a pulse may be handed out. Make it the longest usual gap between ticks |
-| `speed_window` | The time that speed is averaged over. It's the only optional one, and is 10,000 by default |
+| `speed_window` | The time that speed is averaged over. With only a few counts in it, the speed is rough and small items can be missed. It's the only optional one, and is 10,000 by default |
 
 | Reason for a miss | Meaning |
 |-|-|
@@ -57,13 +57,13 @@ camera. SIDE is the distance from the outer edge of valve 0's lane to the item's
 | `too_fast` | The belt was above `max_speed` |
 | `tick_gap` | No tick came in time to plan its pulse |
 | `speed_change` | It didn't arrive when the belt's speed said that it would |
-| `unfinished` | The events ended before it had passed the jets |
+| `unfinished` | The events ended before it had passed the jets or been given a pulse |
 
 Three more lines warn that a protected item may have been hit.
 
 | Warning | Meaning |
 |-|-|
-| `exposed item=ID` | That item was reported after a pulse for its place had been handed out |
+| `exposed item=ID` | That item was reported after a pulse for its place, or for belt behind it, had been handed out |
 | `too_fast time=TIME` | The belt went above `max_speed`, over the `speed_window` or since a pulse that's under way was handed out |
 | `rolled_back time=TIME` | The belt went back past where it was when a pulse that's under way was handed out |
 
@@ -133,6 +133,7 @@ with the rest:
   - On a belt with an exact encoder, no item may wait a microsecond while it could have a pulse. For
     items whose passage lasts from `min_pulse` to `max_pulse`, every merge that's due has to happen,
     and a miss has to give the first obstacle. An item that gets enough air can't be missed.
+- That a belt which keeps to its limits gives no warning.
 - That every call returns. Overflow is checked at run time, and tried at the ends of every range.
 - The replay command's reading and printing. A minute of a line with 128 valves, 600,000 ticks and
   300,000 items replays in about 3 seconds.
