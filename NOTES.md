@@ -1,11 +1,6 @@
 # Notes
 
 ## Open questions
-- **How does a detection say where an item is?** SPEC.md gives detections no time. So an item's position is the belt travel at which its front passed the camera, which doesn't depend on how long the camera takes to report it.
-- **What may be assumed of the belt?** A pulse is handed out before its air blows, so "no pulse may hit a protected item" needs some limit. The user gives a top speed. Below it the belt may do anything, including stop dead, except roll back while a pulse is under way. If a tick shows that it did either, there's a warning, but the pulse can't be recalled.
-- **What if a protected item is reported after a pulse for its place has been handed out?** That pulse can't be recalled. The user says how far past the camera an item can be when it's reported, and no pulse comes near belt that may still hold such an item. An item that's later than that, and may be hit, is reported as exposed. So is one that's reported after the air has reached belt behind it, even if it passed the jets untouched, since the places of old pulses aren't kept.
-- **Should a doubtful pulse count as fired on?** It does, unless the ticks rule out any air meeting the item. So an item counts if a change of speed leaves it only grazed, if the belt stops with it less than a count short of the jets, or if the events end before its air is over. The alternative is a second pulse or a miss in those cases, which spends more air, and reports some items as missed that were blown off.
-- **Should a pulse be lengthened for part of an item?** It isn't. An item whose whole pulse doesn't fit is missed if it's gone before the recovery, even where a slightly longer blast would have been safe and given it `min_pulse` of air. The alternative misses fewer items, and keeps the valve busy for longer.
 - **May `recovery` be 0?** It may, and then one pulse can open just as another closes, so that the air runs on for longer than `max_pulse`. The alternative is to refuse that setting.
 
 ## Rules that must always hold
@@ -16,14 +11,19 @@
 5. An item isn't missed if nothing is in the way, and the reason given for a miss is true.
 
 ## Other rules
+- An item's position is the belt's travel when its front passed the camera, however long the camera takes to report it.
+- The user gives a top speed. Below it the belt may do anything, including stop dead, except roll back while a pulse is under way. If a tick shows that it went too fast or rolled back, there's a warning, but the pulse can't be recalled.
+- No pulse comes near belt that may still hold an item which the camera has yet to report, going by `detection_lag`. A protected item that's later than that, and may be hit, is reported as exposed. So is one that's reported after the air has reached belt behind it, even if it passed the jets untouched.
 - Every valve whose lane overlaps an unwanted item aims at it. The item is fired on if any of them fires, and the report says how many did.
 - A valve's pulse runs from the item's front to its back. If the limits on a pulse don't allow that, it's centered on the item, or comes earlier to stay off a protected item.
 - A pulse that's cut short still counts if the item gets `min_pulse` of air, or air for half of its passage. An item that a pulse is expected only to graze isn't named in it.
 - When items compete for a valve, the one whose pulse can open first wins, whatever their sizes.
 - A later item merges into a pulse if the valve couldn't recover in time for it, and the whole of its own pulse fits. Otherwise it gets what's left after the recovery.
+- A pulse isn't lengthened for part of an item, even where a slightly longer blast would be safe and give it `min_pulse` of air.
 - An item that gets enough air from another's pulse counts that as its own, unless a pulse for the rest of it is already known to be safe. Then it waits for that one, and is judged by it alone.
 - An item gets one pulse from each valve, however long it is. But if the ticks show that it's short of the jets for all of that air, even at `max_speed`, because the belt slowed, stopped or rolled back, it gets another.
 - "Fired on" means that a pulse was aimed at the item, and a belt within `max_speed` could have taken it through that air, given the ticks. A sudden change of speed between two ticks can go unseen.
+- A doubtful pulse counts as fired on. So an item counts if a change of speed leaves it only grazed, if the belt stops with it less than a count short of the jets, or if the events end before its air is over.
 - A miss gives the reason of the valve over the item's middle, or the nearest valve if that's beside the row. That's the first protected item or recovery that got in the way, or failing those, the first fault in timing. A pulse that's shown to have missed clears what came before it, and counts as a `speed_change`.
 - Nothing is planned before the second tick, while the belt is stopped or above `max_speed` (both judged over `speed_window`), or after it rolls back until it's past where it was. Its speed is then measured from where it turned around.
 - If the ticks within `speed_window` span less than half of it, speed is measured from the tick before them, unless the belt moved no more than a count in that gap, which is taken for a stop.
