@@ -12,6 +12,13 @@ fn with_tool(scene: fn()) {
   })
 }
 
+// A tick every 10 ms, from one millisecond to another, of a belt that runs at 1 m/s.
+fn steady_ticks(from: Int, to: Int) -> Text {
+  var ticks = ""
+  for ms in from..=to by 10 { ticks.add("tick {ms * 1_000} {ms * 10}\n") }
+  ticks
+}
+
 test "the example is replayed from a file or from standard input" with scenarios {
   expected = """
     pulse valve=0 open=198000 close=222000 items=1,2
@@ -135,6 +142,28 @@ test "a line that can't work is refused" with scenarios {
     result = run_command("bad.json events.txt")
     expect result.exit_code == 2 and result.stdout == ""
     expect result.stderr.contains(setting.message)
+  })
+}
+
+test "a recovery of 0 is refused, since it lets pulses run together" with scenarios {
+  input = """
+    eject 1 0 2000 30000 6000
+    eject 2 30000 2000 30000 6000
+    eject 3 60000 2000 30000 6000
+    {steady_ticks(160, 310)}
+    """
+  with_tool(() => {
+    write_file("none.json", line_file.replace(": 8000", ": 0"))
+    result = run_command("none.json", input: input)
+    expect result.exit_code == 2 and result.stdout == "" and result.stderr.contains("recovery")
+
+    write_file("least.json", line_file.replace(": 8000", ": 1"))
+    lines = run_command("least.json", input: input).stdout.lines()
+    expect lines.filter(line => line.starts_with("pulse")) == [
+      "pulse valve=0 open=198000 close=228000 items=1",
+      "pulse valve=0 open=228001 close=258000 items=2",
+      "pulse valve=0 open=258001 close=288000 items=3",
+    ]
   })
 }
 
