@@ -118,6 +118,14 @@ pub type Jets {
       }
     }
   }
+  // A valve's air never runs on from one pulse into another, so max_pulse limits every blast.
+  claim every later in 0..@all_pulses.size {
+    every earlier in 0..later {
+      if @all_pulses[earlier].valve == @all_pulses[later].valve {
+        @all_pulses[earlier].close_at < @all_pulses[later].open_at
+      }
+    }
+  }
   // Each valve remembers enough of its pulses.
   claim every pulse in @all_pulses {
     pulse.valve < @valves.size
