@@ -1,11 +1,11 @@
 # Notes
 
 ## Open questions
-- **May `recovery` be 0?** It may, and then one pulse can open just as another closes, so that the air runs on for longer than `max_pulse`. The alternative is to refuse that setting.
+None.
 
 ## Rules that must always hold
 1. No pulse hits a protected item, even if that lets a bad neighbor through.
-2. No pulse is longer than the limit, whether it's merged or not.
+2. No valve's air runs for longer than `max_pulse` without a break, whether its pulses are merged or not.
 3. A valve never fires while it's recovering.
 4. Every unwanted item is reported exactly once, as fired on or as missed with the reason.
 5. An item isn't missed if nothing is in the way, and the reason given for a miss is true.

@@ -44,7 +44,7 @@ camera. SIDE is the distance from the outer edge of valve 0's lane to the item's
 | `max_speed` | A speed that the belt never exceeds, in mm/s. The nearer to the real speed, the closer a pulse can come to a protected item |
 | `valve_delay` | From a command to the air starting or stopping. A pulse's times are those of the commands |
 | `min_pulse`, `max_pulse` | The shortest useful pulse, and the longest allowed |
-| `recovery` | The rest from a valve's closing to its next opening |
+| `recovery` | The rest from a valve's closing to its next opening. It has to be at least 1 |
 | `lookahead` | How early a pulse may be handed out. Make it the longest usual gap between ticks |
 | `speed_window` | The time that speed is averaged over. With only a few counts in it, the speed is rough and small items can be missed. It's the only optional one, and is 10,000 by default |
 
@@ -99,7 +99,8 @@ Proved of the planner, for every call that returns:
   it gives a warning. That goes for every tick up to the first one after the pulse's air.
 - Every pulse, merged or not, lasts from `min_pulse` to `max_pulse`, and opens between its tick and
   the lookahead.
-- A valve rests for at least `recovery` between any two pulses.
+- A valve rests for at least `recovery` between any two pulses, so its air never runs for longer
+  than `max_pulse` without a break.
 - Each unwanted item that's accepted is reported exactly once, at the latest by `finish`.
 - A tick is refused just when it's earlier than the last, or its count is too large.
 - An item is only reported as fired on if a pulse has named it. A pulse for an earlier item with the

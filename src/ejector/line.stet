@@ -31,7 +31,8 @@ pub data Line {
   valve_delay: Micros,
   min_pulse: Period,
   max_pulse: Period,
-  recovery: Micros,
+  // With no rest at all, two pulses could join into a blast that outlasts max_pulse.
+  recovery: Period,
   // How long before it opens a pulse may be handed out. It should be at least the gap between
   // ticks.
   lookahead: Micros,

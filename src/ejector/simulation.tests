@@ -145,7 +145,7 @@ fn extreme_line(edit rng: random.Rng) -> Line {
       valve_delay,
       min_pulse,
       max_pulse: extreme(edit rng, min_pulse, 1_000_000_000),
-      recovery: extreme(edit rng, 0, 1_000_000_000),
+      recovery: extreme(edit rng, 1, 1_000_000_000),
       lookahead,
       speed_window: extreme(edit rng, 1, 1_000_000_000),
     }

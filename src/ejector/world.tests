@@ -43,7 +43,7 @@ pub fn random_line(edit rng: random.Rng) -> Line {
     valve_delay: rng.below(5_000),
     min_pulse,
     max_pulse: min_pulse + rng.below(30_000),
-    recovery: rng.below(15_000),
+    recovery: between(edit rng, 1, 15_000),
     lookahead: between(edit rng, 200, 2_000),
   }
 }
