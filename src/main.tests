@@ -128,6 +128,27 @@ test "a bad event ends the replay, and earlier items are still reported" with sc
   })
 }
 
+test "a carriage return inside a line is a bad event, even in a comment" with scenarios {
+  input = "# a stone\r\neject 1 0 2000 20000 6000\r\n"
+    + "# a good nut\rprotect 2 5000 8000 10000 6000\n{steady_ticks(180, 190)}"
+  with_tool(() => {
+    expect run_command("line.json", input: input) == CommandResult {
+      exit_code: 1,
+      stdout: "missed item=1 reason=unfinished\ntotal pulses=0 fired=0 missed=1 exposed=0\n",
+      stderr: "replay: line 3: a carriage return may only come at the end of a line\n",
+    }
+
+    expect run_command("line.json", input: events_file.replace("\n", "\r")).exit_code == 1
+  })
+}
+
+test "the example reads the same with CRLF line ends and a byte-order mark" with scenarios {
+  input = concat(["\u{feff}", events_file.replace("\n", "\r\n")])
+  with_tool(() => {
+    expect run_command("line.json", input: input) == run_command("line.json events.txt")
+  })
+}
+
 table BadSetting | good: Str     | bad: Str      | message: Str {
   misspelled     | `"recovery"`  | `"recover"`   | "recover"
   zero           | `"valves": 4` | `"valves": 0` | "must be 1 to 100000"
