@@ -149,6 +149,42 @@ test "the example reads the same with CRLF line ends and a byte-order mark" with
   })
 }
 
+table FileLine | text: Str {
+  blank        | ""
+  comment      | "# a note"
+  item         | "eject 1 0 40000 9 9"
+  noted_item   | "eject 1 0 40000 9 9 # a stone"
+}
+
+table LineEnd | text: Str {
+  lf          | "\n"
+  crlf        | "\r\n"
+  cr          | "\r"
+}
+
+test "however its lines end, each event is replayed, or the replay stops at a bad line" (
+  lines: List<(FileLine, LineEnd)>,
+) with scenarios {
+  var input = ""
+  for (line, end) in lines { input.add(line.text + end.text) }
+
+  // The items are out of reach, so each one that's read is reported at once.
+  var items = 0, line_number = 1, is_refused = false
+  for text in input.split('\n') {
+    is_refused = text.find('\r') is some(at) and at < text.size - 1
+    if is_refused { break }
+    items += text.count("eject")
+    line_number += 1
+  }
+
+  with_tool(() => {
+    result = run_command("line.json", input: input)
+    expect result.stdout.ends_with("missed={items} exposed=0\n")
+    expect result.exit_code == if is_refused { 1 } else { 0 }
+    expect result.stderr.starts_with("replay: line {line_number}: ") == is_refused
+  })
+}
+
 table BadSetting | good: Str     | bad: Str      | message: Str {
   misspelled     | `"recovery"`  | `"recover"`   | "recover"
   zero           | `"valves": 4` | `"valves": 0` | "must be 1 to 100000"
