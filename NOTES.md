@@ -1,7 +1,7 @@
 # Notes
 
 ## Open questions
-None.
+- **Is a line that ends in two carriage returns a bad event?** It is, since the first of them isn't at its end. Such a line hides nothing, so it could safely be allowed.
 
 ## Rules that must always hold
 1. No pulse hits a protected item, even if that lets a bad neighbor through.

@@ -23,7 +23,8 @@ With no second file it reads standard input. It exits with 1 at the first bad ev
 the items so far, with 2 for bad settings or a file that can't be read, and with 3 if output is lost.
 
 All numbers are whole. **Lengths are in micrometers, and times in microseconds.** An event file has
-one event to a line, in the order that they arrived, and `#` starts a comment.
+one event to a line, in the order that they arrived, and `#` starts a comment. Lines end in LF or
+CRLF. A carriage return anywhere but at the end of a line is a bad event, even in a comment.
 
 | Event | Meaning |
 |-|-|

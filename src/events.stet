@@ -3,10 +3,11 @@ import ./ejector/line { Extent, Item, Offset, Position, Timestamp }
 
 pub type Event = tick(time: Timestamp, count: Int) | eject(Item) | protect(Item)
 
-pub type ParseError = unknown_event | bad_tick | bad_item | bad_number(field: Text)
+pub type ParseError = stray_return | unknown_event | bad_tick | bad_item | bad_number(field: Text)
 
 pub fn ParseError.message(self) -> Text {
   match self {
+    :stray_return => "a carriage return may only come at the end of a line"
     :unknown_event => "expected tick, eject or protect"
     :bad_tick => "expected TIME COUNT"
     :bad_item => "expected ID FRONT SIDE LENGTH WIDTH"
@@ -14,8 +15,11 @@ pub fn ParseError.message(self) -> Text {
   }
 }
 
-// Returns none for a line that's blank or only a comment.
+// Takes a line without its LF, and returns none if it's blank or only a comment.
 pub fn parse(text: [u8]) -> Event? fails ParseError {
+  // What follows a carriage return looks like a line of its own, and mustn't be lost in a comment.
+  if text.find('\r') is some(at) and at < text.size - 1 { fail :stray_return }
+
   words = text.cut('#').0.words().list()
   kind = try words.first()
   if kind == "tick" { return parse_tick(words[1..]) }

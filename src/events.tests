@@ -10,6 +10,7 @@ test "a detection's fields are read in order" (item: Item) {
 }
 
 test "a bad line says what's wrong with it" {
+  expect parse(each("tick 1\r2", "# a\rtick 1 2", "tick 1 2\r\r")) fails ParseError.stray_return
   expect parse("keep 1 2 3 4 5") fails ParseError.unknown_event
   expect parse(each("tick 1", "tick 1 2 3")) fails ParseError.bad_tick
   expect parse("eject 1 2 3 4") fails ParseError.bad_item

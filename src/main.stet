@@ -18,6 +18,8 @@ data Options {
 
 Options is cli.Cli { line as "LINE", events as "EVENTS" }
 
+const byte_order_mark = "\u{feff}"
+
 data Failure { exit_code: u8, message: Text }
 
 fn read_line_file(file: cli.File) -> Line fails Failure {
@@ -31,9 +33,16 @@ fn read_line_file(file: cli.File) -> Line fails Failure {
 fn feed_all(edit run: Replay, take input: io.Reader, print: fn([u8]) fails io.Error) -> Failure? {
   var line_number = 0
   loop {
-    text = input.read_line() catch e { return Failure { exit_code: 2, message: "{e}" } }
+    // This keeps every carriage return for the parser to judge, where read_line would drop one.
+    line = try (input.read_until('\n') catch e { return Failure { exit_code: 2, message: "{e}" } })
     line_number += 1
-    output = run.feed(try text) catch BadEvent { message } {
+    text = if line_number == 1 {
+      line.strip_prefix(byte_order_mark) else line[..]
+    } else {
+      line[..]
+    }
+
+    output = run.feed(text) catch BadEvent { message } {
       return Failure { exit_code: 1, message: "line {line_number}: {message}" }
     }
 
