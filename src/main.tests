@@ -12,6 +12,14 @@ fn with_tool(scene: fn()) {
   })
 }
 
+fn expect_replay(input: Str, lines: [Str], settings: [u8] = line_file) {
+  with_tool(() => {
+    write_file("line.json", settings)
+    expect run_command("line.json", input: input)
+      == CommandResult { stdout: lines.join("\n") + "\n" }
+  })
+}
+
 // A tick every 10 ms, from one millisecond to another, of a belt that runs at 1 m/s.
 fn steady_ticks(from: Int, to: Int) -> Text {
   var ticks = ""
@@ -89,6 +97,24 @@ test "a lurch that takes a protected item into the air is reported" with scenari
     expect run_command("line.json", input: input).stdout.lines().first_items(2)
       == ["pulse valve=0 open=10000 close=15119 items=1", "too_fast time=17000"]
   })
+}
+
+test "after a rollback, an item is timed from where the belt turned around" with scenarios {
+  input = """
+    eject 1 0 2000 10000 6000
+    {steady_ticks(160, 180)}
+    tick 190000 1860
+    tick 192000 1855
+    tick 196000 1895
+    tick 206000 1995
+    tick 216000 2095
+    tick 226000 2195
+    """
+  expect_replay(input, [
+    "pulse valve=0 open=204500 close=214500 items=1",
+    "fired item=1 valves=1/1",
+    "total pulses=1 fired=1 missed=0 exposed=0",
+  ])
 }
 
 // The item reaches the jets when the count is 2,000.

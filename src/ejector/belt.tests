@@ -54,6 +54,22 @@ test "a belt that rolls back is stopped until it has made up the distance" {
   expect after([(0, 0), (1_000, 10), (2_000, 8), (3_000, 12)]).motion == :moving(400_000)
 }
 
+test "after a rollback, speed owes nothing to the ticks before the belt turned around" (seed: u64) {
+  var rng = random.new(seed), belt = Belt.new(), time = 0, count = 0
+  var since_turn = Belt.new()
+  for _ in 0..100 {
+    elapsed = between(edit rng, 1, 8_000)
+    counts = between(edit rng, -5, elapsed / 80)
+    time += elapsed
+    count += counts
+    if counts < 0 { since_turn = Belt.new() }
+
+    state = belt.tick(sample_line, time, count)
+    fresh = since_turn.tick(sample_line, time, count)
+    if state.motion is not :stopped { expect state.motion == fresh.motion }
+  }
+}
+
 test "a belt that only quivers where it stopped isn't moving" {
   expect after([(0, 10), (1_000, 9), (2_000, 10)]).motion == :stopped
   expect after([(0, 10), (1_000, 9), (2_000, 10), (3_000, 10)]).motion == :stopped
