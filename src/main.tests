@@ -117,6 +117,25 @@ test "after a rollback, an item is timed from where the belt turned around" with
   ])
 }
 
+test "a protected item isn't blamed once a later pulse is shown to have missed" with scenarios {
+  input = """
+    protect 1 -10000 2000 6000 6000
+    eject 2 0 2000 2000 6000
+    {steady_ticks(160, 180)}
+    tick 190000 1920
+    tick 200000 1940
+    tick 210000 1960
+    tick 220000 1980
+    tick 230000 2100
+    tick 240000 2220
+    """
+  expect_replay(input, [
+    "pulse valve=0 open=228000 close=238000 items=2",
+    "missed item=2 reason=speed_change",
+    "total pulses=1 fired=0 missed=1 exposed=0",
+  ])
+}
+
 // The item reaches the jets when the count is 2,000.
 table Miss      | events: Str {
   out_of_reach  | "eject 1 0 40000 9000 9000"

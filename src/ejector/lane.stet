@@ -88,6 +88,11 @@ fn Target.advance(edit self, line: Line, belt: BeltState) -> Settled? {
     is_past and @pulse is none and reason == (@obstacle else @bad_timing else reason)
   }
 
+  // A pulse that's written off clears what came before it, and counts as a change of speed.
+  claim if old @pulse is not none and @pulse is none {
+    @obstacle is none and @bad_timing is some(:speed_change)
+  }
+
   claim if old @pulse is none { @obstacle == old @obstacle }
   claim if old @pulse is none and old @bad_timing is not none { @bad_timing == old @bad_timing }
 
