@@ -99,6 +99,26 @@ test "a lurch that takes a protected item into the air is reported" with scenari
   })
 }
 
+test "of two pulses that could open at once, that of the item farther ahead wins" with scenarios {
+  // Items 2 and 3 both wait for the valve to recover. Item 2 is ahead, but is detected last.
+  detected_at = each(160, 190)
+  input = """
+    eject 1 0 1000 20000 3000
+    eject 3 23000 6000 38000 3000
+    {steady_ticks(160, detected_at - 10)}
+    eject 2 22000 1000 11000 3000
+    {steady_ticks(detected_at, 280)}
+    """
+  expect_replay(input, [
+    "pulse valve=0 open=198000 close=218000 items=1",
+    "pulse valve=0 open=226000 close=255000 items={if detected_at == 160 { "2,3" } else { "3,2" }}",
+    "fired item=1 valves=1/1",
+    "fired item=2 valves=1/1",
+    "fired item=3 valves=1/1",
+    "total pulses=2 fired=3 missed=0 exposed=0",
+  ])
+}
+
 test "after a rollback, an item is timed from where the belt turned around" with scenarios {
   input = """
     eject 1 0 2000 10000 6000
