@@ -332,6 +332,13 @@ fn Lane.first_shot(
     }
   }
 
+  // Of those that could open just as soon, none is farther ahead than the winner.
+  claim every at in 0..@near.size {
+    if @near[at].pulse is none and shots[at] is :take_it(own) and result is some((winner, window)) {
+      window.open_at < own.open_at or @near[winner].item.front <= @near[at].item.front
+    }
+  }
+
   claim every at in 0..@near.size { is_noted((old @near)[at], @near[at], shots[at]) }
 
   limits = limits_of(jets, valve, belt.reading)
