@@ -17,7 +17,7 @@
 - Every valve whose lane overlaps an unwanted item aims at it. The item is fired on if any of them fires, and the report says how many did.
 - A valve's pulse runs from the item's front to its back. If the limits on a pulse don't allow that, it's centered on the item, or comes earlier to stay off a protected item.
 - A pulse that's cut short still counts if the item gets `min_pulse` of air, or air for half of its passage. An item that a pulse is expected only to graze isn't named in it.
-- When items compete for a valve, the one whose pulse can open first wins, whatever their sizes.
+- When items compete for a valve, the one whose pulse can open first wins, whatever their sizes. If their pulses could open at the same moment, the one whose front is farther ahead wins, whichever was detected first. With equal fronts either may win.
 - A later item merges into a pulse if the valve couldn't recover in time for it, and the whole of its own pulse fits. Otherwise it gets what's left after the recovery.
 - A pulse isn't lengthened for part of an item, even where a slightly longer blast would be safe and give it `min_pulse` of air.
 - An item that gets enough air from another's pulse counts that as its own, unless a pulse for the rest of it is already known to be safe. Then it waits for that one, and is judged by it alone.

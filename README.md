@@ -116,7 +116,8 @@ recovered and when its air has to stop:
   little of it is left, now or after the recovery, or if a protected item is in the lane and not even
   the shortest pulse would stop in time. It's only put off if it will still be there after the
   lookahead.
-- Of the items that could have a pulse now, the one whose pulse opens first is chosen.
+- Of the items that could have a pulse now, the one whose pulse opens first is chosen. A tie goes to
+  the one whose front is farther ahead.
 - The first obstacle that an item meets is kept until a pulse is aimed at it, and comes before any
   fault in timing. An item in a valve's queue is only missed once it has passed the jets.
 - A pulse is only written off if a tick shows that, even at `max_speed`, the item had gone before

@@ -204,7 +204,8 @@ pub fn Lane.settle_early(self) -> List<Settled> {
     .map(target => Settled { item: target.item.id, miss: none })
 }
 
-// Fires the pulses that are due. When items compete, the one whose pulse can open first wins.
+// Fires the pulses that are due. When items compete, the one whose pulse can open first wins, and a
+// tie goes to the one that's farther ahead.
 pub fn Lane.fire(
   edit self,
   edit jets: Jets,
@@ -342,12 +343,31 @@ fn Lane.first_shot(
   claim every at in 0..@near.size { is_noted((old @near)[at], @near[at], shots[at]) }
 
   limits = limits_of(jets, valve, belt.reading)
-  var first: (Size, Window)? = none
+  var first: (Size, Window)? = none, first_front = 0
   for at, edit target in @near {
+    invariant if first is some((winner, _)) {
+      winner < at and first_front == @near[winner].item.front
+    }
+
+    // The best so far beats or equals each item so far.
+    invariant every done in 0..at {
+      if @near[done].pulse is none and shots[done] is :take_it(own) {
+        first is some((_, best))
+          and (best.open_at < own.open_at
+            or best.open_at == own.open_at and first_front <= @near[done].item.front)
+      }
+    }
+
     if target.pulse is not none { continue }
     match aim.choose_shot(jets.line, passages[at], limits) {
-      :take_it(window) => if first is not some((_, best)) or window.open_at < best.open_at {
-        first = (at, window)
+      :take_it(window) => {
+        is_first = first is not some((_, best))
+          or window.open_at < best.open_at
+          or window.open_at == best.open_at and target.item.front < first_front
+        if is_first {
+          first = (at, window)
+          first_front = target.item.front
+        }
       }
       :not_yet => {}
       :too_late => target.bad_timing = target.bad_timing else surprise(belt)
