@@ -3,6 +3,7 @@
 // Items wait by their place on the belt, and not by time. Their times are worked out afresh at each
 // tick, so a change of speed or a stop only affects pulses that have already been handed out.
 import ./aim { Limits, Shot, Window }
+import ./air { Air }
 import ./belt { BeltState, MicrometersPerSecond, Reading }
 import ./jets { Jets, Pulse, could_hit, names }
 import ./ledger { MissReason, Settled, says_fired, times_settled }
@@ -11,9 +12,7 @@ import ./line { Item, ItemId, Line }
 type Target {
   item: Item,
   // The pulse that has been aimed at it, until the ticks show whether the item met that air.
-  pulse: Window? = none,
-  // Whether it was short of the jets at the last tick before that air, and at each one since.
-  is_short: Bool = true,
+  pulse: Air? = none,
   // The first thing that stopped a pulse which was otherwise possible.
   obstacle: MissReason? = none,
   // The first thing that went wrong with the timing, which explains a miss if there's no obstacle.
@@ -39,49 +38,14 @@ fn Target.advance(edit self, line: Line, belt: BeltState) -> Settled? {
   proved require not @is_settled
   spec item = old @item
   spec is_past = item.front + item.length + line.camera_to_jets < belt.reading.travel
-
-  // The least that the belt still has to move, in nanometers, for the item to reach the jets. It's
-  // less than a count beyond what the encoder shows, which was rounded down to a micrometer.
-  spec to_go =
-    (item.front + line.camera_to_jets - belt.shown_travel - 1) * 1000 - line.nanometers_per_count
-
-  // The least that it has gone past them, also in nanometers.
-  spec gone = (belt.reading.travel - line.camera_to_jets - item.front - item.length) * 1000
-
-  claim @item == item and (@pulse is none or @pulse == old @pulse)
+  spec judged = (old @pulse).map(air => air.after(line, belt, item))
+  claim @item == item
   claim if result is some(settled) { settled.item == item.id } else { not is_past }
   claim @is_settled == (result is not none)
 
-  // It's fired on only by a pulse that it has kept, once it has passed or the air is over.
-  claim if result is some(settled) and settled.miss is none {
-    @pulse is some(pulse) and (is_past or belt.reading.time >= pulse.close_at + line.valve_delay)
-  }
-
-  // It only keeps a pulse whose air a belt within max_speed could have taken it through.
-  claim if @pulse is some(pulse) {
-    since_start = max(belt.reading.time - pulse.open_at - line.valve_delay, 0)
-    until_stop = max(pulse.close_at + line.valve_delay - belt.reading.time, 0)
-    if is_past {
-      gone <= since_start * line.max_speed
-    } else {
-      to_go < until_stop * line.max_speed + 1000 or not old @is_short
-    }
-  }
-
-  // It counts as short for as long as each tick, from the last before its air, shows it to be.
-  spec was_in_air =
-    old @pulse is some(pulse) and belt.reading.time > pulse.open_at + line.valve_delay
-
-  claim if to_go >= 1000 and (old @is_short or not was_in_air) { @is_short }
-
-  // A pulse is only written off if the item was gone before its air, or can't come by its end.
-  claim if old @pulse is some(pulse) and @pulse is none {
-    if is_past {
-      gone > max(belt.reading.time - pulse.open_at - line.valve_delay, 0) * line.max_speed
-    } else {
-      to_go >= max(pulse.close_at + line.valve_delay - belt.reading.time, 0) * line.max_speed
-    }
-  }
+  // It keeps its pulse unless the ticks rule that out, and is fired on once it has met the air.
+  claim @pulse == if judged?.verdict is some(:ruled_out) { none } else { judged }
+  claim (result is some(settled) and settled.miss is none) == (judged?.verdict is some(:met))
 
   // It's missed only once it has passed, and an obstacle comes before any fault in timing.
   claim if result is some(settled) and settled.miss is some(reason) {
@@ -97,32 +61,22 @@ fn Target.advance(edit self, line: Line, belt: BeltState) -> Settled? {
   claim if old @pulse is none and old @bad_timing is not none { @bad_timing == old @bad_timing }
 
   now = belt.reading
-  past_by = now.travel - line.camera_to_jets - @item.back()
-  short_by = @item.front - (belt.shown_travel - line.camera_to_jets + line.encoder_error())
-  has_passed = past_by > 0
-  has_air_started = @pulse is some(aimed) and now.time > aimed.open_at + line.valve_delay
-  @is_short = short_by >= 0 and (@is_short or not has_air_started)
-  if @pulse is some(pulse) {
-    since_start = now.time - (pulse.open_at + line.valve_delay)
-    until_stop = pulse.close_at + line.valve_delay - now.time
-    has_missed = if has_passed {
-      i128(past_by) * 1000 > i128(since_start) * line.max_speed
-    } else {
-      @is_short and i128(short_by) * 1000 >= i128(until_stop) * line.max_speed
+  if @pulse is some(air) {
+    own = air.after(line, belt, @item)
+    @pulse = own
+    match own.verdict {
+      :pending => return none
+      :met => return @settle(none)
+      // If the item is still to come, it gets another try.
+      :ruled_out => self = Target { item: @item, bad_timing: :speed_change }
     }
-
-    if not has_missed {
-      return if has_passed or until_stop <= 0 { @settle(none) } else { none }
-    }
-
-    // Even at top speed it couldn't meet the air. If it's still to come, it gets another try.
-    self = Target { item: @item, bad_timing: :speed_change }
   }
 
   if belt.motion is :too_fast and is_imminent(line, now, @item) {
     @bad_timing = @bad_timing else :too_fast
   }
 
+  has_passed = @item.back() < now.travel - line.camera_to_jets
   if has_passed { @settle(@obstacle else @bad_timing else surprise(belt)) } else { none }
 }
 
@@ -250,7 +204,7 @@ pub fn Lane.fire(
     }
 
     window = aim.merge(jets.line, shot, waiting, close_by)
-    items = @assign(jets.line, window, first, passages, close_by)
+    items = @assign(jets.line, belt, window, first, passages, close_by)
     pulses.push(jets.fire(valve, window.open_at, window.close_at, items))
   }
 
@@ -262,6 +216,7 @@ pub fn Lane.fire(
 fn Lane.assign(
   edit self,
   line: Line,
+  belt: BeltState,
   window: Window,
   first: Size,
   passages: [Window],
@@ -278,7 +233,7 @@ fn Lane.assign(
   for at, edit target in @near {
     if target.pulse is not none { continue }
     if at == first or aim.shares(line, window, passages[at], close_by) {
-      target.pulse = window
+      target.pulse = Air.new(line, belt, target.item, window)
       items.push(target.item.id)
     }
   }
