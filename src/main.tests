@@ -99,6 +99,45 @@ test "a lurch that takes a protected item into the air is reported" with scenari
   })
 }
 
+test "an item that another's pulse blows off is fired on, though the belt speeds up"
+    with scenarios {
+  var input = "eject 1 0 1000 23000 3000\neject 2 4000 6000 30000 3000\n{steady_ticks(160, 190)}"
+  for step in 1..=7 {
+    input.add("tick {190_000 + step * 10_000} {1_900 + step * 120}\n")
+  }
+
+  expect_replay(input, [
+    "pulse valve=0 open=198000 close=221000 items=1,2",
+    "fired item=1 valves=1/1",
+    "fired item=2 valves=1/1",
+    "total pulses=1 fired=2 missed=0 exposed=0",
+  ])
+}
+
+test "an item that another's pulse blows off is fired on, with a 1 mm encoder" with scenarios {
+  var input = "eject 1 0 1000 28000 3000\neject 2 4000 6000 31000 3000\n"
+  for ms in 200..=310 by 10 { input.add("tick {ms * 1_000} {ms * 85 / 100}\n") }
+  lines = [
+    "pulse valve=0 open=236750 close=266750 items=1,2",
+    "fired item=1 valves=1/1",
+    "fired item=2 valves=1/1",
+    "total pulses=1 fired=2 missed=0 exposed=0",
+  ]
+
+  expect_replay(input, lines, line_file.replace(": 100000", ": 1000000"))
+}
+
+test "an item that's caught by one pulse and then gets its own is named in both" with scenarios {
+  input = "eject 1 0 1000 20000 3000\neject 2 10000 6000 120000 3000\n{steady_ticks(160, 350)}"
+  expect_replay(input, [
+    "pulse valve=0 open=198000 close=218000 items=1,2",
+    "fired item=1 valves=1/1",
+    "pulse valve=0 open=253000 close=283000 items=2",
+    "fired item=2 valves=1/1",
+    "total pulses=2 fired=2 missed=0 exposed=0",
+  ])
+}
+
 test "of two pulses that could open at once, that of the item farther ahead wins" with scenarios {
   // Items 2 and 3 both wait for the valve to recover. Item 2 is ahead, but is detected last.
   detected_at = each(160, 190)

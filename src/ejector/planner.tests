@@ -263,6 +263,20 @@ test "an item that can't have reached its air, even at top speed, gets another p
   expect rig.outcomes() == [:fired(1, 1)]
 }
 
+test "an item whose own pulse is ruled out is fired on by another that was already planned" {
+  var rig = Rig([item(1, 0, 12_000)], line: Line { ..sample_line, lookahead: 10_000 })
+  for _ in 0..19 { rig.tick(10_000, 100) }
+  rig.tick(10_000, 50)
+  rig.eject(item(2, 1_000, 9_000))
+
+  // Item 2's pulse is planned 2 ms before a tick shows item 1 to have stayed short of its own.
+  rig.tick(10_000, 30)
+  for _ in 0..40 { rig.tick(2_000, 6) }
+  expect rig.windows() == [(0, 198_000, 210_000), (0, 218_000, 248_000)]
+  expect rig.pulses.map(pulse => pulse.items) == [[1], [2]]
+  expect rig.outcomes() == [:fired(1, 1), :fired(1, 1)]
+}
+
 test "an item that must have been gone before its air, even at top speed, is missed" {
   // The air starts at 200 ms, and a microsecond later the item is 5,500 past the jets.
   line = Line { ..sample_line, valve_delay: 20_000, lookahead: 10_000 }
