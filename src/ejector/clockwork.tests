@@ -56,6 +56,24 @@ fn World.blockers(self, valve: Int, time: Int, close_at: Int) -> List<Item> {
   })
 }
 
+// Whether the pulse only catches the start of the item, and a pulse for the rest of it, after the
+// recovery, is already known to be safe.
+fn World.leaves_more_to_do(self, pulse: Pulse, item: Item) -> Bool {
+  time = pulse.planned_at.time
+  length = item.length.clamp(@line.min_pulse, @line.max_pulse)
+  open_at = pulse.close_at + @line.recovery
+  close_at = open_at + @line.min_pulse
+  pulse.close_at < @front_due(item) + (item.length - length) / 2 + length
+    and @is_enough_air(item, open_at, close_at)
+    and @blockers(pulse.valve, time, close_at).is_empty()
+    and not @could_reach(time - @line.detection_lag, time, close_at)
+}
+
+// Whether the item has no need of another pulse from this valve.
+fn World.serves(self, pulse: Pulse, item: Item) -> Bool {
+  pulse.items.has(item.id) and not @leaves_more_to_do(pulse, item)
+}
+
 type Prospect = not_now | free(open_at: Int) | blocked(List<MissReason>)
 
 // Whether the item could have the shortest pulse at this tick, after the valve's earlier pulses.
@@ -96,7 +114,7 @@ fn World.follow(self, item: Item, valve: Int) -> List<MissReason> {
         :blocked(reasons) => if first_blocked.is_empty() { first_blocked = reasons }
       }
 
-      if next < to and pulses[next].items.has(item.id) { return [] }
+      if next < to and @serves(pulses[next], item) { return [] }
     }
   }
 
@@ -130,20 +148,16 @@ fn World.should_merge(self, pulse: Pulse, item: Item) -> Bool {
     and not @could_reach(time - @line.detection_lag, time, close_at)
 }
 
-test "a pulse gives enough air to each item that it names, and merges all that it can" (seed: u64) {
+test "a pulse names just the waiting items that get enough air, and merges all it can" (seed: u64) {
   world = clockwork(seed)
   for pulse in world.pulses {
     expect not pulse.items.is_empty()
     for item in world.unwanted.filter(item => world.is_under(pulse.valve, item, 0)) {
       aimed = world.pulses_for(item, pulse.valve)
-      expect aimed.size <= 1
-      if pulse.items.has(item.id) {
-        expect world.is_enough_air(item, pulse.open_at, pulse.close_at)
-      }
-
-      if not aimed.any(own => own.open_at < pulse.open_at) {
-        expect not world.should_merge(pulse, item)
-      }
+      is_waiting = not aimed.any(own => own.open_at < pulse.open_at and world.serves(own, item))
+      expect pulse.items.has(item.id)
+        == (is_waiting and world.is_enough_air(item, pulse.open_at, pulse.close_at))
+      if is_waiting { expect not world.should_merge(pulse, item) }
     }
   }
 }

@@ -223,10 +223,19 @@ fn Lane.assign(
   close_by: Int,
 ) -> List<ItemId> {
   proved require every passage in passages { passage.open_at < passage.close_at }
+  proved require passages.size == @near.size
   claim @near.size == old @near.size
   claim every id: ItemId { @holds(id) == (old self).holds(id) }
   claim every id: ItemId {
     @has_pulse_for(id) == ((old self).has_pulse_for(id) or result.has(id))
+  }
+
+  // Each item that's waiting, and is expected to get enough air, is named.
+  claim every at, target in old @near {
+    if target.pulse is none
+        and aim.is_enough_air(line, passages[at], window.open_at, window.close_at) {
+      result.has(target.item.id)
+    }
   }
 
   var items = List<ItemId>()

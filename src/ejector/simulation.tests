@@ -56,7 +56,7 @@ fn World.expect_true_report(self, report: Report, speed: Int) {
   match report.outcome {
     :fired(fired, out_of) => {
       aimed = @pulses.filter(pulse => pulse.items.has(item.id))
-      expect out_of == valves.size and fired == aimed.size
+      expect out_of == valves.size and fired == Set.of(aimed.map(pulse => pulse.valve)).size
       expect aimed.all(pulse => @hits(pulse, item, reach: 2 * @line.nanometers_per_count / 1000))
     }
     :missed(:out_of_reach) => expect valves.is_empty()

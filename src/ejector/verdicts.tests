@@ -36,20 +36,25 @@ fn World.expect_true(self, report: Report) {
   }
 }
 
-// Returns whether the valve fired on the item: it aimed a pulse that the ticks don't show to have
-// missed. It may only aim a second if the first really did miss.
+// Returns whether the valve fired on the item: a pulse was expected to give it enough air, and the
+// ticks don't show that pulse to have missed.
 fn World.judge_pulses(self, item: Item, valve: Int) -> Bool {
-  pulses = @pulses_for(item, valve)
-  for at, pulse in pulses {
+  named = @pulses_for(item, valve)
+  over = @pulses_over(item, valve)
+  expect named.all(pulse => over.has(pulse)) and named.first() == over.first()
+
+  var has_fired = false
+  for pulse in over {
     if @ticks_show_miss(pulse, item) {
       expect not @hits(pulse, item) or @misbehaves_around(pulse)
     } else {
-      expect at == pulses.size - 1
-      return true
+      // A pulse that's for this item alone is its last, unless it really did miss.
+      if pulse.items == [item.id] { expect named.last() == pulse }
+      has_fired = true
     }
   }
 
-  false
+  has_fired
 }
 
 // Whether a belt that keeps to its top speed must have taken the item past before the air started,
@@ -117,7 +122,7 @@ fn World.hindrances(self, item: Item, valve: Int) -> List<MissReason> {
   }
 
   // A merged pulse is aimed from far off, and any change of speed since then can make it miss.
-  for pulse in @pulses_for(item, valve) {
+  for pulse in @pulses_over(item, valve) {
     if @has_speed_changed(pulse.planned_at.time, pulse.close_at + @line.valve_delay) {
       reasons.push_unique(:speed_change)
     }

@@ -22,6 +22,9 @@ pub data World {
   pulses: List<Pulse> = [],
   reports: List<Report> = [],
   ticks: List<Tick> = [],
+  // For each valve and item, the pulses that would give it enough air at the speed that was
+  // measured.
+  expected: Map<(Int, Int), List<Pulse>> = Map(),
   warned_at: List<Int> = [],  // the times of the ticks that gave a warning
   // How many ticks there had been when each item was detected, and when it was reported on.
   detected_after: Map<Int, Size> = Map(),
@@ -115,13 +118,32 @@ pub fn World.run(edit self, edit rng: random.Rng, max_gap: Int, overdue: Int = 0
     expect plan.pulses.all(pulse => time <= pulse.open_at <= time + @line.lookahead)
     expect plan.pulses.is_empty() or shown == @ticks[@ticks.size - 1].farthest
     if plan.warning is not none { @warned_at.push(time) }
-    @pulses += plan.pulses
     for report in plan.reports { @add_report(report) }
+    if plan.motion is :moving(speed) {
+      for pulse in plan.pulses { @note_expected(pulse, speed) }
+    }
+
+    @pulses += plan.pulses
     time += between(edit rng, max_gap / 2, max_gap)
   }
 
   expect planner.finish().is_empty()
   expect @exposed.is_empty() or overdue > 0
+}
+
+// The speed is in micrometers a second, and an item's passage is rounded outward to a microsecond.
+fn World.note_expected(edit self, pulse: Pulse, speed: Int) {
+  for item in @unwanted {
+    if @reported_after.has(item.id) or not @is_under(pulse.valve, item, 0) { continue }
+    to_go = item.front + @line.camera_to_jets - pulse.planned_at.travel
+    arrives = pulse.planned_at.time + (to_go * 1_000_000).floor_div(speed)
+    leaves = pulse.planned_at.time + ((to_go + item.length) * 1_000_000).ceil_div(speed)
+    air = min(pulse.close_at + @line.valve_delay, leaves)
+      - max(pulse.open_at + @line.valve_delay, arrives)
+    if air >= @line.min_pulse or 2 * air >= leaves - arrives {
+      @expected.get_or_insert((pulse.valve, item.id), []).push(pulse)
+    }
+  }
 }
 
 fn World.add_report(edit self, report: Report) {
@@ -135,6 +157,10 @@ pub fn World.unwanted_item(self, id: Int) -> Item {
 
 pub fn World.pulses_for(self, item: Item, valve: Int) -> List<Pulse> {
   @pulses.filter(pulse => pulse.valve == valve and pulse.items.has(item.id))
+}
+
+pub fn World.pulses_over(self, item: Item, valve: Int) -> List<Pulse> {
+  @expected.get((valve, item.id)) else []
 }
 
 // Whether the belt kept to what protection takes for granted, from the pulse's tick to the end of
