@@ -1,6 +1,8 @@
 # Notes
 
 ## Open questions
+- **Is an item that already has its own pulse named in a later one that should also meet it?** It isn't, since it's no longer waiting. That later air still counts for it, if its own pulse is then ruled out.
+- **Does a pulse count for an unwanted item that's detected after the pulse was handed out?** It doesn't, since nothing was expected of it for that item, which can then be reported as missed though the air met it. That takes a camera that's later than `detection_lag`.
 - **Is a line that ends in two carriage returns a bad event?** It is, since the first of them isn't at its end. Such a line hides nothing, so it could safely be allowed.
 
 ## Rules that must always hold
@@ -9,6 +11,7 @@
 3. A valve never fires while it's recovering.
 4. Every unwanted item is reported exactly once, as fired on or as missed with the reason.
 5. An item isn't missed if nothing is in the way, and the reason given for a miss is true.
+6. An item isn't reported as missed if a pulse was expected to give it enough air, unless the ticks rule that air out.
 
 ## Other rules
 - An item's position is the belt's travel when its front passed the camera, however long the camera takes to report it.
@@ -20,11 +23,11 @@
 - When items compete for a valve, the one whose pulse can open first wins, whatever their sizes. If their pulses could open at the same moment, the one whose front is farther ahead wins, whichever was detected first. With equal fronts either may win.
 - A later item merges into a pulse if the valve couldn't recover in time for it, and the whole of its own pulse fits. Otherwise it gets what's left after the recovery.
 - A pulse isn't lengthened for part of an item, even where a slightly longer blast would be safe and give it `min_pulse` of air.
-- An item that gets enough air from another's pulse counts that as its own, unless a pulse for the rest of it is already known to be safe. Then it waits for that one, and is judged by it alone.
-- An item gets one pulse from each valve, however long it is. But if the ticks show that it's short of the jets for all of that air, even at `max_speed`, because the belt slowed, stopped or rolled back, it gets another.
-- "Fired on" means that a pulse was aimed at the item, and a belt within `max_speed` could have taken it through that air, given the ticks. A sudden change of speed between two ticks can go unseen.
+- An item that's waiting for a valve, and is expected to get enough air from another's pulse, is named in that pulse, which counts as the valve firing on it. If a pulse for the rest of it is already known to be safe, it still waits for that one, and is named in both. The valve counts once, and the report waits until the valve has no more to do for the item.
+- An item gets one pulse of its own from each valve, however long it is. But if the ticks show that it's short of the jets for all of that air, even at `max_speed`, because the belt slowed, stopped or rolled back, it gets another.
+- "Fired on" means that a pulse was expected to give the item enough air, and a belt within `max_speed` could have taken it through that air, given the ticks. A sudden change of speed between two ticks can go unseen.
 - A doubtful pulse counts as fired on. So an item counts if a change of speed leaves it only grazed, if the belt stops with it less than a count short of the jets, or if the events end before its air is over.
-- A miss gives the reason of the valve over the item's middle, or the nearest valve if that's beside the row. That's the first protected item or recovery that got in the way, or failing those, the first fault in timing. A pulse that's shown to have missed clears what came before it, and counts as a `speed_change`.
+- A miss gives the reason of the valve over the item's middle, or the nearest valve if that's beside the row. That's the first protected item or recovery that got in the way, or failing those, the first fault in timing. A pulse that's shown to have missed, whether the item's own or another's, clears what came before it, and counts as a `speed_change`.
 - Nothing is planned before the second tick, while the belt is stopped or above `max_speed` (both judged over `speed_window`), or after it rolls back until it's past where it was. Its speed is then measured from where it turned around.
 - If the ticks within `speed_window` span less than half of it, speed is measured from the tick before them, unless the belt moved no more than a count in that gap, which is taken for a stop.
 - Whether an item was reported late, or has passed the jets, is judged by the farthest that the belt has been, even if it has since rolled back.

@@ -19,6 +19,9 @@ prints
     missed item=5 reason=recovering
     total pulses=1 fired=2 missed=2 exposed=0
 
+A pulse names each waiting item that should get enough air from it. So an item that's caught by
+another's pulse, and then gets its own, is named in both. `valves=` counts each valve once.
+
 With no second file it reads standard input. It exits with 1 at the first bad event, after reporting
 the items so far, with 2 for bad settings or a file that can't be read, and with 3 if output is lost.
 
@@ -118,8 +121,11 @@ recovered and when its air has to stop:
   lookahead.
 - Of the items that could have a pulse now, the one whose pulse opens first is chosen. A tie goes to
   the one whose front is farther ahead.
-- The first obstacle that an item meets is kept until a pulse is aimed at it, and comes before any
-  fault in timing. An item in a valve's queue is only missed once it has passed the jets.
+- A pulse names each waiting item that's expected to get enough air from it. A valve doesn't miss an
+  item while any pulse that was expected to give it enough air still stands.
+- The first obstacle that an item meets is kept until a pulse for it is written off, which clears it
+  and counts as a `speed_change`. An obstacle comes before any fault in timing. An item in a valve's
+  queue is only missed once it has passed the jets.
 - A pulse is only written off if a tick shows that, even at `max_speed`, the item had gone before
   its air or can't reach the jets by the end of it. It doesn't count if the item had gone, or has
   stayed short of the jets and can't reach them, allowing for the encoder's error.
@@ -130,12 +136,14 @@ with the rest:
   to be, that pulses land on their items and merge when they should, which protected item a miss
   names, how many valves a report counts, and that reports are timely.
   - On simulated belts that are steady, jerky, rolling back or too fast, and with a late camera,
-    no `fired` may be contradicted by a tick, and each reason has to be something that really
-    happened as the item came to the jets. Only on the steady belt does the air have to meet every
-    item that's fired on, since a change of speed between two ticks can go unseen.
+    an item has to be `fired` just when a pulse was expected to give it enough air and no tick rules
+    that air out. Each reason has to be something that really happened as the item came to the jets.
+    Only on the steady belt does the air have to meet every item that's fired on, since a change of
+    speed between two ticks can go unseen.
   - On a belt with an exact encoder, no item may wait a microsecond while it could have a pulse. For
     items whose passage lasts from `min_pulse` to `max_pulse`, every merge that's due has to happen,
     and a miss has to give the first obstacle. An item that gets enough air can't be missed.
+- That after a rollback, speed is measured from where the belt turned around.
 - That a belt which keeps to its limits gives no warning.
 - That every call returns. Overflow is checked at run time, and tried at the ends of every range.
 - The replay command's reading and printing. A minute of a line with 128 valves, 600,000 ticks and

@@ -11,13 +11,21 @@ import ./line { Item, ItemId, Line }
 
 type Target {
   item: Item,
-  // The pulse that has been aimed at it, until the ticks show whether the item met that air.
+  // Its own pulse, until the ticks show whether it met that air. Without one, it's waiting.
   pulse: Air? = none,
+  // Other items' pulses that should give it enough air too, until the ticks show whether they did.
+  caught_by: List<Air> = [],
+  was_caught: Bool = false,  // whether it has met one of those
   // The first thing that stopped a pulse which was otherwise possible.
   obstacle: MissReason? = none,
   // The first thing that went wrong with the timing, which explains a miss if there's no obstacle.
   bad_timing: MissReason? = none,
   is_settled: Bool = false,
+}
+
+// Whether a pulse that the ticks haven't ruled out counts for it.
+fn Target.has_air(self) -> Bool {
+  @pulse is not none or @was_caught or not @caught_by.is_empty()
 }
 
 fn is_nearer(a: Target, b: Target) -> Bool { a.item.front < b.item.front }
@@ -43,9 +51,18 @@ fn Target.advance(edit self, line: Line, belt: BeltState) -> Settled? {
   claim if result is some(settled) { settled.item == item.id } else { not is_past }
   claim @is_settled == (result is not none)
 
-  // It keeps its pulse unless the ticks rule that out, and is fired on once it has met the air.
+  // It keeps its own pulse unless the ticks rule that out, and the valve is done with it just when
+  // it has met that air or passed.
   claim @pulse == if judged?.verdict is some(:ruled_out) { none } else { judged }
-  claim (result is some(settled) and settled.miss is none) == (judged?.verdict is some(:met))
+  claim @is_settled == (is_past or judged?.verdict is some(:met))
+
+  // Any pulse that was expected to give it enough air counts, unless the ticks rule that air out.
+  claim @has_air()
+    == (@pulse is not none
+      or old @was_caught
+      or any air in old @caught_by { air.after(line, belt, item).verdict is not :ruled_out })
+
+  claim if result is some(settled) { (settled.miss is none) == @has_air() }
 
   // It's missed only once it has passed, and an obstacle comes before any fault in timing.
   claim if result is some(settled) and settled.miss is some(reason) {
@@ -53,22 +70,25 @@ fn Target.advance(edit self, line: Line, belt: BeltState) -> Settled? {
   }
 
   // A pulse that's written off clears what came before it, and counts as a change of speed.
-  claim if old @pulse is not none and @pulse is none {
-    @obstacle is none and @bad_timing is some(:speed_change)
-  }
+  spec is_written_off = judged?.verdict is some(:ruled_out)
+    or any air in old @caught_by { air.after(line, belt, item).verdict is :ruled_out }
 
-  claim if old @pulse is none { @obstacle == old @obstacle }
-  claim if old @pulse is none and old @bad_timing is not none { @bad_timing == old @bad_timing }
+  claim if is_written_off { @obstacle is none and @bad_timing is some(:speed_change) }
+  claim if not is_written_off { @obstacle == old @obstacle }
+  claim if not is_written_off and old @bad_timing is not none { @bad_timing == old @bad_timing }
 
   now = belt.reading
+  if not @caught_by.is_empty() { @judge_catches(line, belt) }
   if @pulse is some(air) {
     own = air.after(line, belt, @item)
     @pulse = own
     match own.verdict {
       :pending => return none
       :met => return @settle(none)
-      // If the item is still to come, it gets another try.
-      :ruled_out => self = Target { item: @item, bad_timing: :speed_change }
+      :ruled_out => {
+        @pulse = none  // If the item is still to come, it gets another try.
+        @write_off()
+      }
     }
   }
 
@@ -77,7 +97,21 @@ fn Target.advance(edit self, line: Line, belt: BeltState) -> Settled? {
   }
 
   has_passed = @item.back() < now.travel - line.camera_to_jets
-  if has_passed { @settle(@obstacle else @bad_timing else surprise(belt)) } else { none }
+  if not has_passed { return none }
+  @settle(if @has_air() { none } else { @obstacle else @bad_timing else surprise(belt) })
+}
+
+fn Target.judge_catches(edit self, line: Line, belt: BeltState) {
+  judged = @caught_by.map(air => air.after(line, belt, @item))
+  if judged.any(air => air.verdict is :met) { @was_caught = true }
+  if judged.any(air => air.verdict is :ruled_out) { @write_off() }
+  @caught_by = judged.filter(air => air.verdict is :pending)
+}
+
+// Notes that the item didn't come to a pulse's air when it was expected.
+fn Target.write_off(edit self) {
+  @obstacle = none
+  @bad_timing = :speed_change
 }
 
 fn Target.settle(edit self, miss: MissReason?) -> Settled {
@@ -89,7 +123,7 @@ pub type Lane {
   coming: Heap<Target> = Heap(),
   near: List<Target> = [],  // those that a pulse planned now could reach
 }
-  claim every target in @coming.items() { target.pulse is none and not target.is_settled }
+  claim every target in @coming.items() { not target.has_air() and not target.is_settled }
   claim every target in @near { not target.is_settled }
 
 // How many times the item is in this queue.
@@ -97,9 +131,9 @@ pub spec fn Lane.holds(self, id: Int) -> Int {
   times_among(@coming.items(), id) + times_among(@near, id)
 }
 
-// Whether the item is in this queue, with a pulse that the ticks have yet to confirm.
+// Whether the item is in this queue, with a pulse that the ticks haven't ruled out.
 pub spec fn Lane.has_pulse_for(self, id: Int) -> Bool {
-  any target in @near { target.item.id == id and target.pulse is not none }
+  any target in @near { target.item.id == id and target.has_air() }
 }
 
 spec fn times_among(targets: [Target], id: Int) -> Int {
@@ -154,7 +188,7 @@ pub fn Lane.settle_early(self) -> List<Settled> {
   claim every id: ItemId { says_fired(result, id) == @has_pulse_for(id) }
 
   @near
-    .filter(target => target.pulse is not none)
+    .filter(target => target.has_air())
     .map(target => Settled { item: target.item.id, miss: none })
 }
 
@@ -211,8 +245,8 @@ pub fn Lane.fire(
   pulses
 }
 
-// Gives a pulse to the target that it was chosen for and to those that share it, and returns their
-// ids.
+// Gives a pulse to the target that it was chosen for and to each that should get enough air from
+// it, and returns the ids of those that were waiting.
 fn Lane.assign(
   edit self,
   line: Line,
@@ -238,12 +272,23 @@ fn Lane.assign(
     }
   }
 
+  // That air counts for it, and for an item whose own pulse may yet be ruled out.
+  claim every at, target in @near {
+    if aim.is_enough_air(line, passages[at], window.open_at, window.close_at) {
+      target.pulse?.pulse == window or any air in target.caught_by { air.pulse == window }
+    }
+  }
+
   var items = List<ItemId>()
   for at, edit target in @near {
-    if target.pulse is not none { continue }
-    if at == first or aim.shares(line, window, passages[at], close_by) {
-      target.pulse = Air.new(line, belt, target.item, window)
-      items.push(target.item.id)
+    if at != first and not aim.covers(line, window, passages[at]) { continue }
+    air = Air.new(line, belt, target.item, window)
+    is_waiting = target.pulse is none
+    if is_waiting { items.push(target.item.id) }
+    if is_waiting and (at == first or aim.shares(line, window, passages[at], close_by)) {
+      target.pulse = air
+    } else {
+      target.caught_by.push(air)
     }
   }
 

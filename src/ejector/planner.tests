@@ -107,10 +107,27 @@ test "pulses don't merge across a protected item" {
   expect rig.windows() == [(0, 198_000, 202_919), (0, 211_000, 220_000)]
 }
 
-test "an item within another's pulse shares it, and one that's only caught gets its own" {
+test "an item within another's pulse shares it, and one that's only caught gets its own too" {
   rig = steady([item(1, 0, 20_000), item(2, 5_000, 5_000), item(3, 15_000, 25_000)])
   expect rig.windows() == [(0, 198_000, 218_000), (0, 226_000, 238_000)]
-  expect rig.pulses.map(pulse => pulse.items) == [[1, 2], [3]]
+  expect rig.pulses.map(pulse => pulse.items) == [[1, 2, 3], [3]]
+}
+
+test "an item that has been caught by a pulse is fired on if the run ends before its own" {
+  var rig = Rig([item(1, 0, 20_000), item(2, 10_000, 120_000)])
+  rig.run(each(197, 225))
+  expect rig.pulses.map(pulse => pulse.items) == [[1, 2]]
+  expect rig.planner.finish().last() == Report { item: 2, outcome: :fired(1, 1) }
+}
+
+test "a pulse that should have caught an item doesn't count if the item outruns it" {
+  // The belt goes from 0.1 to 1.2 m/s within the valve's delay.
+  line = Line { ..sample_line, valve_delay: 20_000 }
+  var rig = Rig([item(1, 0, 400), item(2, 100, 3_200)], line: line)
+  rig.run(1_979, counts_per_tick: 1)
+  rig.run(30, counts_per_tick: 12)
+  expect rig.pulses.map(pulse => pulse.items) == [[1, 2]]
+  expect rig.outcomes() == [:missed(:speed_change), :missed(:speed_change)]
 }
 
 test "two long items that lie side by side share one pulse" {
@@ -140,7 +157,7 @@ test "the item whose pulse can open first wins, even if it's smaller and farther
   // The long item's own pulse would be centered on it, and open at 206 ms.
   rig = seldom_ticked([item(1, 3_000, 40_000), item(2, 5_000, 2_000)])
   expect rig.windows() == [(0, 203_000, 205_000), (0, 213_000, 241_000)]
-  expect rig.pulses.map(pulse => pulse.items) == [[2], [1]]
+  expect rig.pulses.map(pulse => pulse.items) == [[1, 2], [1]]
 }
 
 test "a miss names the first of two protected items in its way" {
