@@ -47,6 +47,7 @@ fn Target.advance(edit self, line: Line, belt: BeltState) -> Settled? {
   spec item = old @item
   spec is_past = item.front + item.length + line.camera_to_jets < belt.reading.travel
   spec judged = (old @pulse).map(air => air.after(line, belt, item))
+  spec catches = (old @caught_by).map(air => air.after(line, belt, item))
   claim @item == item
   claim if result is some(settled) { settled.item == item.id } else { not is_past }
   claim @is_settled == (result is not none)
@@ -58,11 +59,13 @@ fn Target.advance(edit self, line: Line, belt: BeltState) -> Settled? {
 
   // Any pulse that was expected to give it enough air counts, unless the ticks rule that air out.
   claim @has_air()
-    == (@pulse is not none
-      or old @was_caught
-      or any air in old @caught_by { air.after(line, belt, item).verdict is not :ruled_out })
+    == (@pulse is not none or old @was_caught or catches.any(air => air.verdict is not :ruled_out))
 
   claim if result is some(settled) { (settled.miss is none) == @has_air() }
+
+  // No such air is forgotten between one tick and the next.
+  claim @caught_by == catches.filter(air => air.verdict is :pending)
+  claim @was_caught == (old @was_caught or catches.any(air => air.verdict is :met))
 
   // It's missed only once it has passed, and an obstacle comes before any fault in timing.
   claim if result is some(settled) and settled.miss is some(reason) {
@@ -70,8 +73,8 @@ fn Target.advance(edit self, line: Line, belt: BeltState) -> Settled? {
   }
 
   // A pulse that's written off clears what came before it, and counts as a change of speed.
-  spec is_written_off = judged?.verdict is some(:ruled_out)
-    or any air in old @caught_by { air.after(line, belt, item).verdict is :ruled_out }
+  spec is_written_off =
+    judged?.verdict is some(:ruled_out) or catches.any(air => air.verdict is :ruled_out)
 
   claim if is_written_off { @obstacle is none and @bad_timing is some(:speed_change) }
   claim if not is_written_off { @obstacle == old @obstacle }
@@ -277,6 +280,13 @@ fn Lane.assign(
     if aim.is_enough_air(line, passages[at], window.open_at, window.close_at) {
       target.pulse?.pulse == window or any air in target.caught_by { air.pulse == window }
     }
+  }
+
+  // No earlier air is forgotten.
+  claim every at, before in old @near {
+    (before.pulse is none or @near[at].pulse == before.pulse)
+      and @near[at].was_caught == before.was_caught
+      and every air in before.caught_by { @near[at].caught_by.has(air) }
   }
 
   var items = List<ItemId>()
