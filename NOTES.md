@@ -1,9 +1,8 @@
 # Notes
 
 ## Open questions
-- **Is an item that already has its own pulse named in a later one that should also meet it?** It isn't, since it's no longer waiting. That later air still counts for it, if its own pulse is then ruled out.
-- **Does a pulse count for an unwanted item that's detected after the pulse was handed out?** It doesn't, since nothing was expected of it for that item, which can then be reported as missed though the air met it. That takes a camera that's later than `detection_lag`.
-- **Is a line that ends in two carriage returns a bad event?** It is, since the first of them isn't at its end. Such a line hides nothing, so it could safely be allowed.
+- **Is an item missed for `no_air` if the limit only stopped it from merging into another's pulse?** It isn't, unless its own pulse was held back too. It's `recovering`, as it is when a protected item stops a merge.
+- **Does an item meet `no_air` if its pulse wouldn't fit, but it loses the valve to the very pulse that would have won with no limit?** It doesn't, since the valve couldn't have handed its pulse out anyway. Otherwise a limit that changed no pulse could change a report.
 
 ## Rules that must always hold
 1. No pulse hits a protected item, even if that lets a bad neighbor through.
@@ -12,6 +11,9 @@
 4. Every unwanted item is reported exactly once, as fired on or as missed with the reason.
 5. An item isn't missed if nothing is in the way, and the reason given for a miss is true.
 6. An item isn't reported as missed if a pulse was expected to give it enough air, unless the ticks rule that air out.
+7. No more than `max_open` valves are ever open at once, whatever the belt does.
+8. An item is missed for `no_air` only if the limit really held back its pulse.
+9. A limit that's never in the way changes no pulse and no report.
 
 ## Other rules
 - An item's position is the belt's travel when its front passed the camera, however long the camera takes to report it.
@@ -24,14 +26,24 @@
 - A later item merges into a pulse if the valve couldn't recover in time for it, and the whole of its own pulse fits. Otherwise it gets what's left after the recovery.
 - A pulse isn't lengthened for part of an item, even where a slightly longer blast would be safe and give it `min_pulse` of air.
 - An item that's waiting for a valve, and is expected to get enough air from another's pulse, is named in that pulse, which counts as the valve firing on it. If a pulse for the rest of it is already known to be safe, it still waits for that one, and is named in both. The valve counts once, and the report waits until the valve has no more to do for the item.
+- An item that already has its own pulse from a valve isn't named in a later one. That later air still counts for it, if its own pulse is then ruled out.
+- A pulse doesn't count for an unwanted item that's detected after it was handed out, so that item can be reported as missed though the air met it.
 - An item gets one pulse of its own from each valve, however long it is. But if the ticks show that it's short of the jets for all of that air, even at `max_speed`, because the belt slowed, stopped or rolled back, it gets another.
+- A valve is open from its pulse's `open` up to, but not including, its `close`. Every pulse that's been handed out uses the air supply, even if it misses.
+- A pulse is extra if the item that it's chosen for already has a pulse counting for it, from any valve, that the ticks so far haven't ruled out. Otherwise it's first. A first pulse has to fit within `max_open`, and an extra one within `max_open` less `reserve`, counting itself and all that were handed out before it.
+- A pulse that doesn't fit opens at the earliest later moment from which it fits for long enough to last `min_pulse` and give its item enough air. It then runs on as it would after a recovery. If that's beyond the lookahead, or there's no such moment, the item waits for a later tick.
+- A pulse is cut short where it would stop fitting. A merge is made only if the whole lengthened pulse fits, by the limit for the item that it was chosen for.
+- At a tick, pulses are chosen one at a time. Each valve puts forward the winner among its own items, by the openings that fit. Among the valves, a first pulse beats an extra one. Then it goes by the earlier opening, the front that's farther ahead, the valve that's fewer valves from the one over its item's middle, and the lower valve number. The rest are then worked out again.
+- A valve meets `no_air` when the limit puts off or rules out a pulse that it could otherwise have handed out at that tick. A pulse that's only cut short doesn't meet it.
 - "Fired on" means that a pulse was expected to give the item enough air, and a belt within `max_speed` could have taken it through that air, given the ticks. A sudden change of speed between two ticks can go unseen.
 - A doubtful pulse counts as fired on. So an item counts if a change of speed leaves it only grazed, if the belt stops with it less than a count short of the jets, or if the events end before its air is over.
-- A miss gives the reason of the valve over the item's middle, or the nearest valve if that's beside the row. That's the first protected item or recovery that got in the way, or failing those, the first fault in timing. A pulse that's shown to have missed, whether the item's own or another's, clears what came before it, and counts as a `speed_change`.
+- A miss gives the reason of the valve over the item's middle, or the nearest valve if that's beside the row. That's the first protected item, recovery or lack of air that got in the way, or failing those, the first fault in timing. A pulse that's shown to have missed, whether the item's own or another's, clears what came before it, and counts as a `speed_change`.
 - Nothing is planned before the second tick, while the belt is stopped or above `max_speed` (both judged over `speed_window`), or after it rolls back until it's past where it was. Its speed is then measured from where it turned around.
 - If the ticks within `speed_window` span less than half of it, speed is measured from the tick before them, unless the belt moved no more than a count in that gap, which is taken for a stop.
 - Whether an item was reported late, or has passed the jets, is judged by the farthest that the belt has been, even if it has since rolled back.
 - The replay prints a warning once for each run of ticks that give it. It doesn't change the exit code.
+- A line that ends in two carriage returns is a bad event.
 - A tick is refused if it's earlier than the last, or if its travel doesn't fit in 64 bits of nanometers. A counter that wraps has to be unwrapped by the caller.
 - An unwanted item is refused if another with its id hasn't been reported yet. Protected items' ids are only labels.
 - Settings are refused if the jets are too near the camera for even the shortest pulse to stay off belt that hasn't been reported on.
+- A `max_open` of `null` is a bad value. For no limit, leave it out.
