@@ -195,6 +195,48 @@ test "a protected item isn't blamed once a later pulse is shown to have missed" 
   ])
 }
 
+// The example's line, with more settings.
+fn line_with(settings: Str) -> List<u8> { line_file.replace(`"valves"`, "{settings}, \"valves\"") }
+
+test "with a max_open, the replay says how much air it used" with scenarios {
+  // Valve 1 opens just as valve 0 closes, and the events end before that.
+  input = """
+    eject 1 0 2000 2000 6000
+    eject 2 2000 12000 5000 6000
+    eject 3 1000 22000 20000 6000
+    {steady_ticks(180, 190)}
+    """
+  lines = [
+    "pulse valve=0 open=198000 close=200000 items=1",
+    "pulse valve=1 open=200000 close=205000 items=2",
+    "pulse valve=2 open=199000 close=219000 items=3",
+    "fired item=1 valves=1/1",
+    "fired item=2 valves=1/1",
+    "fired item=3 valves=1/1",
+    "air peak=2 open_time=27000",
+    "total pulses=3 fired=3 missed=0 exposed=0",
+  ]
+
+  expect_replay(input, lines, line_with(`"max_open": 100000`))
+}
+
+test "a replay without a pulse used no air" with scenarios {
+  lines = ["air peak=0 open_time=0", "total pulses=0 fired=0 missed=0 exposed=0"]
+  expect_replay("", lines, line_with(`"max_open": 1`))
+}
+
+fn expect_refused(settings: Str, name: Str) {
+  with_tool(() => {
+    write_file("bad.json", line_with(settings))
+    result = run_command("bad.json events.txt")
+    expect result.exit_code == 2 and result.stdout == "" and result.stderr.contains(name)
+  })
+}
+
+test "a bad max_open is refused by name" with scenarios {
+  expect_refused("\"max_open\": {each("0", "-1", "100001", "1.5", "null", `"2"`)}", "max_open")
+}
+
 // The item reaches the jets when the count is 2,000.
 table Miss      | events: Str {
   out_of_reach  | "eject 1 0 40000 9000 9000"

@@ -7,7 +7,13 @@ import ./events { Event }
 
 pub data BadEvent { message: Text }
 
-type Totals { pulses: Size = 0, fired: Size = 0, missed: Size = 0, exposed: Size = 0 }
+type Totals {
+  pulses: Size = 0,
+  open_time: Int = 0,  // the sum of the pulses' lengths
+  fired: Size = 0,
+  missed: Size = 0,
+  exposed: Size = 0,
+}
 
 pub unique type Replay { planner: Planner, totals: Totals, last_warning: Warning? = none }
 
@@ -47,14 +53,18 @@ pub fn Replay.feed(edit self, text: [u8]) -> Text fails BadEvent {
 // Returns the last reports, and a summary.
 pub fn Replay.finish(take self) -> Text {
   var output = "", totals = take @totals
+  has_limit = @planner.jets.line.max_open is not none
+  peak = @planner.jets.supply.peak
   for report in (take @planner).finish() { output.add(totals.add_report(report)) }
 
+  if has_limit { output.add("air peak={peak} open_time={totals.open_time}\n") }
   output.add("total pulses={totals.pulses} fired={totals.fired} ")
   output + "missed={totals.missed} exposed={totals.exposed}\n"
 }
 
 fn Totals.add_pulse(edit self, pulse: Pulse) -> Text {
   @pulses += 1
+  @open_time += pulse.close_at - pulse.open_at
   items = pulse.items.map(id => "{id}").join(",")
   "pulse valve={pulse.valve} open={pulse.open_at} close={pulse.close_at} items={items}\n"
 }

@@ -2,8 +2,10 @@
 //
 // Nothing here uses the belt's measured speed. From the latest tick on, the belt is taken to be
 // anywhere from stopped dead to running at max_speed, and a pulse has to be safe in every case.
+import ./aim { Window }
 import ./belt { Reading, is_too_fast }
 import ./line { Item, ItemId, Line, is_in_lane }
+import ./supply { Supply }
 
 // The times are those of the commands to the valve. The air follows each by the valve's delay.
 pub type Pulse {
@@ -103,6 +105,7 @@ pub type Jets {
   pub readonly reading: Reading?,
   valves: List<Valve>,
   under_way: List<UnderWay>,
+  pub readonly supply: Supply,  // which only counts pulses if the line has a max_open
   pub readonly all_protected: ProofOnly<List<Item>>,
   pub readonly all_pulses: ProofOnly<List<Pulse>>,
 } where valves.size == line.valves
@@ -160,6 +163,7 @@ pub fn Jets.new(line: Line) -> Jets {
     reading: none,
     valves: List.filled_by(line.valves, _ => Valve {}),
     under_way: [],
+    supply: Supply.new(),
     all_protected: proof_only([]),
     all_pulses: proof_only([]),
   }
@@ -222,6 +226,7 @@ pub fn Jets.advance(edit self, now: Reading) {
 
   @reading = now
   @under_way.retain(pulse => now.time - @line.valve_delay < pulse.close_at)
+  @supply.forget_before(now.time)
   place = now.travel - @line.camera_to_jets - @line.clearance
   for edit valve in @valves { valve.forget_passed(place) }
 }
@@ -292,6 +297,7 @@ pub fn Jets.fire(
   @valves[valve].swept_to = max(@valves[valve].swept_to, reach)
   @valves[valve].ready_at = close_at + @line.recovery
   @under_way.push(UnderWay { planned_at, close_at })
+  if @line.max_open is not none { @supply.add(Window { open_at, close_at }) }
 
   pulse = Pulse { valve, open_at, close_at, items, planned_at }
   @all_pulses = proof_only(@all_pulses + [pulse])

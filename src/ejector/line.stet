@@ -38,6 +38,8 @@ pub data Line {
   lookahead: Micros,
   // Speed is averaged over this long, to smooth out the encoder's steps.
   speed_window: Period = 10_000,
+  // The most valves that the air supply can keep open at once, if there's a limit.
+  max_open: ValveCount? = none,
 }
   where min_pulse <= max_pulse, "min_pulse is above max_pulse",
     // Otherwise even the shortest pulse could hit something that the camera has yet to report.
@@ -45,7 +47,7 @@ pub data Line {
       <= (camera_to_jets - detection_lag - clearance) * 1000,
     "camera_to_jets leaves no room for a pulse after detection_lag, clearance and the delays"
 
-Line is Json
+Line is Json { null_is_none = false }
 
 // The most that the belt can be ahead of what the encoder shows: one count, and what rounding to
 // micrometers loses.
