@@ -6,8 +6,8 @@ import ./aim { Limits, Shot, Window }
 import ./air { Air }
 import ./belt { BeltState, MicrometersPerSecond, Reading }
 import ./jets { Jets, Pulse, could_hit, names }
-import ./ledger { MissReason, Settled, says_fired, times_settled }
-import ./line { Item, ItemId, Line }
+import ./ledger { Ledger, MissReason, Settled, says_fired, times_settled }
+import ./line { Item, ItemId, Line, ValveRange }
 
 type Target {
   item: Item,
@@ -195,57 +195,100 @@ pub fn Lane.settle_early(self) -> List<Settled> {
     .map(target => Settled { item: target.item.id, miss: none })
 }
 
-// Fires the pulses that are due. When items compete, the one whose pulse can open first wins, and a
-// tie goes to the one that's farther ahead.
-pub fn Lane.fire(
-  edit self,
-  edit jets: Jets,
+// A valve's turn to plan, at a tick when the belt is moving.
+pub data Turn { valve: Size, belt: BeltState, speed: MicrometersPerSecond }
+
+fn Turn.passage(self, line: Line, item: Item) -> Window {
+  aim.passage(line, @belt.reading, @speed, item)
+}
+
+fn Turn.limits(self, jets: Jets) -> Limits {
+  Limits {
+    now: @belt.reading.time,
+    ready_at: jets.ready_at(@valve),
+    close_by: jets.close_by(@valve),
+  }
+}
+
+// What the valve can do for an item now.
+fn Turn.shot(self, jets: Jets, item: Item) -> Shot {
+  aim.choose_shot(jets.line, @passage(jets.line, item), @limits(jets))
+}
+
+// The next pulse that a valve puts forward, with all that ranks it among the other valves' pulses.
+pub data Bid {
+  is_extra: Bool,  // whether a pulse already counts for its item
+  open_at: Int,
+  front: Int,
+  off_middle: Int,  // how many valves it is from the one over its item's middle
   valve: Size,
-  belt: BeltState,
-  speed: MicrometersPerSecond,
-) -> List<Pulse> {
-  require valve < jets.line.valves and jets.reading == belt.reading
-  claim every pulse in result {
-    every item in jets.all_protected { not could_hit(jets.line, pulse, item) }
+}
+
+pub fn Lane.bid(self, jets: Jets, turn: Turn, served: Set<ItemId>) -> Bid? {
+  (first, shot) = try @first_shot(jets, turn)
+  item = @near[first].item
+  Bid {
+    is_extra: served.has(item.id),
+    open_at: shot.open_at,
+    front: item.front,
+    off_middle: (turn.valve - jets.line.middle_valve(item)).abs(),
+    valve: turn.valve,
+  }
+}
+
+// Adds this valve's items that a pulse counts for, whether it's this valve's or that of one which
+// is done with the item.
+pub fn Lane.list_served(self, ledger: Ledger, edit served: Set<ItemId>) {
+  for target in @near {
+    if target.has_air() or ledger.has_fired_on(target.item.id) { served.add(target.item.id) }
+  }
+}
+
+// Adds the items that this valve's latest pulse was the first to count for. Returns the valves over
+// them, along with this one.
+pub fn Lane.serve(self, line: Line, valve: Size, edit served: Set<ItemId>) -> ValveRange {
+  var first = valve, end = valve + 1
+  for target in @near {
+    if target.has_air() and served.add(target.item.id) {
+      over = line.valves_over(target.item, 0)
+      first = min(first, over.first)
+      end = max(end, over.end)
+    }
   }
 
-  claim every pulse in result {
-    pulse.planned_at == belt.reading
-      and belt.reading.time <= pulse.open_at <= belt.reading.time + jets.line.lookahead
-  }
+  ValveRange { first, end }
+}
+
+// Hands out the pulse that the valve has put forward, merged with those that it can take in.
+pub fn Lane.fire(edit self, edit jets: Jets, turn: Turn) -> Pulse {
+  require turn.valve < jets.line.valves and jets.reading == turn.belt.reading
+  claim every item in jets.all_protected { not could_hit(jets.line, result, item) }
+  claim result.planned_at == turn.belt.reading
+  claim turn.belt.reading.time <= result.open_at <= turn.belt.reading.time + jets.line.lookahead
 
   // An item comes to have a pulse just when a pulse names it.
   claim every id: ItemId {
-    @has_pulse_for(id) == ((old self).has_pulse_for(id) or names(result, id))
+    @has_pulse_for(id) == ((old self).has_pulse_for(id) or result.items.has(id))
   }
 
   claim every id: ItemId { @holds(id) == (old self).holds(id) }
-  claim jets.all_pulses == old jets.all_pulses + result
+  claim jets.all_pulses == old jets.all_pulses + [result]
   claim jets.all_protected == old jets.all_protected
   claim jets.line == old jets.line and jets.reading == old jets.reading
 
-  var pulses = List<Pulse>()
-  if @near.is_empty() { return pulses }
-
-  passages = @near.map(target => aim.passage(jets.line, belt.reading, speed, target.item))
-  while @first_shot(jets, valve, belt, passages) is some((first, shot)) {
-    // The items that have gained a pulse are those that the pulses so far name.
-    invariant every id: ItemId {
-      @has_pulse_for(id) == ((old self).has_pulse_for(id) or names(pulses, id))
-    }
-
-    close_by = jets.close_by(valve)
-    var waiting = List<Window>()
-    for at, target in @near {
-      if target.pulse is none { waiting.push(passages[at]) }
-    }
-
-    window = aim.merge(jets.line, shot, waiting, close_by)
-    items = @assign(jets.line, belt, window, first, passages, close_by)
-    pulses.push(jets.fire(valve, window.open_at, window.close_at, items))
+  (first, shot) = @first_shot(jets, turn) else panic("only a valve that has a bid fires")
+  passages = @near.map(target => turn.passage(jets.line, target.item))
+  close_by = jets.close_by(turn.valve)
+  var waiting = List<Window>()
+  for at, target in @near {
+    if target.pulse is none { waiting.push(passages[at]) }
   }
 
-  pulses
+  window = aim.merge(jets.line, shot, waiting, close_by)
+  items = @assign(jets.line, turn.belt, window, first, passages, close_by)
+  pulse = jets.fire(turn.valve, window.open_at, window.close_at, items)
+  _ = @review(jets, turn)
+  pulse
 }
 
 // Gives a pulse to the target that it was chosen for and to each that should get enough air from
@@ -305,10 +348,6 @@ fn Lane.assign(
   items
 }
 
-fn limits_of(jets: Jets, valve: Size, now: Reading) -> Limits {
-  Limits { now: now.time, ready_at: jets.ready_at(valve), close_by: jets.close_by(valve) }
-}
-
 // Whether a target is as it was, except that its first obstacle and its first fault in timing have
 // been noted. A note is never overwritten, and is only made for the shot that calls for it.
 spec fn is_noted(before: Target, after: Target, shot: Shot) -> Bool {
@@ -325,22 +364,43 @@ spec fn is_noted(before: Target, after: Target, shot: Shot) -> Bool {
     and after == Target { ..before, obstacle: after.obstacle, bad_timing: after.bad_timing }
 }
 
-// Returns the target whose pulse opens first, with that pulse, and notes what holds up the others.
-fn Lane.first_shot(
-  edit self,
-  jets: Jets,
-  valve: Size,
-  belt: BeltState,
-  passages: [Window],
-) -> (Size, Window)? {
-  proved require jets.reading == belt.reading and passages.size == @near.size
-  proved require every passage in passages { passage.open_at < passage.close_at }
-  spec shots = passages.map(passage => {
-    aim.choose_shot(jets.line, passage, limits_of(jets, valve, belt.reading))
-  })
-
+// Notes what holds up each waiting item, and returns whether any could have a pulse now.
+pub fn Lane.review(edit self, jets: Jets, turn: Turn) -> Bool {
+  proved require jets.reading == turn.belt.reading
+  spec shots = (old @near).map(target => turn.shot(jets, target.item))
   claim every id: ItemId { @has_pulse_for(id) == (old self).has_pulse_for(id) }
+  claim every id: ItemId { @holds(id) == (old self).holds(id) }
   claim identical(@coming, old @coming) and @near.size == old @near.size
+  claim every at in 0..@near.size { is_noted((old @near)[at], @near[at], shots[at]) }
+  claim every at in 0..@near.size {
+    if @near[at].pulse is none and shots[at] is :take_it(_) { result }
+  }
+
+  var is_due = false
+  for edit target in @near {
+    if target.pulse is not none { continue }
+    match turn.shot(jets, target.item) {
+      :take_it(_) => is_due = true
+      :not_yet => {}
+      :too_late => target.bad_timing = target.bad_timing else surprise(turn.belt)
+      :recovering => target.obstacle = target.obstacle else :recovering
+      :unsafe => {
+        // A miss is never put down to protection unless there's an item to protect.
+        prove jets.next_protected(turn.valve) is not none
+        blocker =
+          jets.next_protected(turn.valve) else panic("a Line leaves room for the shortest pulse")
+        target.obstacle = target.obstacle else :protected(blocker)
+      }
+    }
+  }
+
+  is_due
+}
+
+// Returns the target whose pulse opens first, with that pulse. A tie goes to the one that's farther
+// ahead.
+fn Lane.first_shot(self, jets: Jets, turn: Turn) -> (Size, Window)? {
+  spec shots = @near.map(target => turn.shot(jets, target.item))
   claim if result is some((winner, window)) {
     winner < @near.size and @near[winner].pulse is none and shots[winner] == :take_it(window)
   }
@@ -359,45 +419,14 @@ fn Lane.first_shot(
     }
   }
 
-  claim every at in 0..@near.size { is_noted((old @near)[at], @near[at], shots[at]) }
-
-  limits = limits_of(jets, valve, belt.reading)
-  var first: (Size, Window)? = none, first_front = 0
-  for at, edit target in @near {
-    invariant if first is some((winner, _)) {
-      winner < at and first_front == @near[winner].item.front
-    }
-
-    // The best so far beats or equals each item so far.
-    invariant every done in 0..at {
-      if @near[done].pulse is none and shots[done] is :take_it(own) {
-        first is some((_, best))
-          and (best.open_at < own.open_at
-            or best.open_at == own.open_at and first_front <= @near[done].item.front)
-      }
-    }
-
+  var first: (Size, Window)? = none
+  for at, target in @near {
     if target.pulse is not none { continue }
-    match aim.choose_shot(jets.line, passages[at], limits) {
-      :take_it(window) => {
-        is_first = first is not some((_, best))
-          or window.open_at < best.open_at
-          or window.open_at == best.open_at and target.item.front < first_front
-        if is_first {
-          first = (at, window)
-          first_front = target.item.front
-        }
-      }
-      :not_yet => {}
-      :too_late => target.bad_timing = target.bad_timing else surprise(belt)
-      :recovering => target.obstacle = target.obstacle else :recovering
-      :unsafe => {
-        // A miss is never put down to protection unless there's an item to protect.
-        prove jets.next_protected(valve) is not none
-        blocker = jets.next_protected(valve) else panic("a Line leaves room for the shortest pulse")
-        target.obstacle = target.obstacle else :protected(blocker)
-      }
-    }
+    :take_it(window) = turn.shot(jets, target.item) else continue
+    is_first = first is not some((winner, best))
+      or window.open_at < best.open_at
+      or window.open_at == best.open_at and target.item.front < @near[winner].item.front
+    if is_first { first = (at, window) }
   }
 
   first

@@ -59,7 +59,7 @@ pub spec fn Ledger.unsettled(self, id: ItemId) -> Int {
 }
 
 // Whether a valve has said that it fired on this item, which is still waiting for others.
-pub spec fn Ledger.has_fired_on(self, id: ItemId) -> Bool {
+pub fn Ledger.has_fired_on(self, id: ItemId) -> Bool {
   @entries.get(id) is some(entry) and entry.fired > 0
 }
 

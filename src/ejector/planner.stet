@@ -4,9 +4,10 @@
 // does no input or output, so the same events always give the same plan.
 import ./belt { Belt, Motion, Reading, is_bad_tick }
 import ./jets { Jets, Pulse, Warning, could_hit, has_strayed, names }
-import ./lane { Lane }
+import ./lane { Lane, Turn }
 import ./ledger { Ledger, Report, reports_fired, times_reported }
 import ./line { Item, ItemId, Line, Timestamp }
+import ./turns
 
 // What a tick produces.
 pub data Plan {
@@ -157,7 +158,12 @@ pub fn Planner.tick(edit self, time: Timestamp, count: Int) -> Plan fails belt.T
   }
 
   // These are all the pulses that the jets' rules about length and recovery speak of.
-  claim if succeeds { @jets.all_pulses == old @jets.all_pulses + result.pulses }
+  claim if succeeds {
+    before = (old @jets.all_pulses).size
+    @jets.all_pulses.size == before + result.pulses.size
+      and @jets.all_pulses[..before] == old @jets.all_pulses
+      and is_permutation(@jets.all_pulses[before..], result.pulses)
+  }
 
   // An item stops waiting just when it's reported, and only an item that was waiting is reported.
   claim if succeeds {
@@ -194,6 +200,7 @@ pub fn Planner.tick(edit self, time: Timestamp, count: Int) -> Plan fails belt.T
   @jets.advance(state.reading)
 
   var plan = Plan { pulses: [], reports: [], motion: state.motion, warning }
+  var due = List<Size>()
   for valve, edit lane in @lanes {
     // The valves that are left have only the pulses of earlier ticks, and so do the reports.
     invariant every at in valve..@lanes.size {
@@ -207,7 +214,14 @@ pub fn Planner.tick(edit self, time: Timestamp, count: Int) -> Plan fails belt.T
     }
 
     @ledger.settle_all(valve, lane.advance(line, state), edit plan.reports)
-    if state.motion is :moving(speed) { plan.pulses += lane.fire(edit @jets, valve, state, speed) }
+    if state.motion is :moving(speed) and lane.review(@jets, Turn { valve, belt: state, speed }) {
+      due.push(valve)
+    }
+  }
+
+  if state.motion is :moving(speed) and not due.is_empty() {
+    plan.pulses = turns.hand_out(edit @lanes, edit @jets, @ledger, due, state, speed)
+    plan.pulses.sort_by(pulse => pulse.valve)
   }
 
   @aimed_at = proof_only(@aimed_at + plan.pulses.flat_map(pulse => pulse.items))
