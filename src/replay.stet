@@ -86,6 +86,7 @@ fn describe(reason: MissReason) -> Text {
   match reason {
     :protected(id) => "protected by={id}"
     :recovering => "recovering"
+    :no_air => "no_air"
     :out_of_reach => "out_of_reach"
     :detected_late => "detected_late"
     :too_fast => "too_fast"

@@ -96,13 +96,14 @@ pub fn choose_shot(line: Line, passage: Window, limits: Limits) -> Shot {
 }
 
 // Lengthens a pulse over each later item that would otherwise find the valve recovering, if the
-// item's whole pulse fits in within the length limit and `close_by`.
-pub fn merge(line: Line, first: Window, passages: [Window], close_by: Int) -> Window {
-  require first.length() <= line.max_pulse and first.close_at <= close_by
-  claim result.open_at == first.open_at and first.close_at <= result.close_at <= close_by
+// item's whole pulse fits in within the length limit and `end`. The items' own pulses are aimed by
+// `close_by`, and `end` is sooner than that if the air supply runs out first.
+pub fn merge(line: Line, first: Window, passages: [Window], close_by: Int, end: Int) -> Window {
+  require first.length() <= line.max_pulse and first.close_at <= end
+  claim result.open_at == first.open_at and first.close_at <= result.close_at <= end
   claim result.length() <= line.max_pulse
 
-  limit = min(first.open_at + line.max_pulse, close_by)
+  limit = min(first.open_at + line.max_pulse, end)
   var wanted = passages.map(passage => ideal_pulse(line, passage, close_by))
   wanted.sort_by(next => next.open_at)
 

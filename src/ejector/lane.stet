@@ -210,9 +210,26 @@ fn Turn.limits(self, jets: Jets) -> Limits {
   }
 }
 
-// What the valve can do for an item now.
+// What the valve could do for an item now, if it had all the air that it wanted.
 fn Turn.shot(self, jets: Jets, item: Item) -> Shot {
   aim.choose_shot(jets.line, @passage(jets.line, item), @limits(jets))
+}
+
+fn Turn.wanted(self, jets: Jets, item: Item) -> Window? {
+  if @shot(jets, item) is :take_it(pulse) { pulse } else { none }
+}
+
+// The pulse that's wanted, put off until there's air for it as it would be for a recovery. It may
+// still have to be cut short. A pulse that's this late gives its item enough air within min_pulse,
+// if it ever does.
+fn Turn.fitted(self, jets: Jets, item: Item) -> Window? {
+  wanted = try @wanted(jets, item)
+  ready_at = jets.air_from(wanted.open_at)
+  if ready_at == wanted.open_at { return wanted }
+
+  limits = Limits { ..@limits(jets), ready_at }
+  shot = aim.choose_shot(jets.line, @passage(jets.line, item), limits)
+  if shot is :take_it(pulse) { pulse } else { none }
 }
 
 // The next pulse that a valve puts forward, with all that ranks it among the other valves' pulses.
@@ -225,7 +242,7 @@ pub data Bid {
 }
 
 pub fn Lane.bid(self, jets: Jets, turn: Turn, served: Set<ItemId>) -> Bid? {
-  (first, shot) = try @first_shot(jets, turn)
+  (first, shot) = try @first_shot(item => turn.fitted(jets, item))
   item = @near[first].item
   Bid {
     is_extra: served.has(item.id),
@@ -276,7 +293,8 @@ pub fn Lane.fire(edit self, edit jets: Jets, turn: Turn) -> Pulse {
   claim jets.all_protected == old jets.all_protected
   claim jets.line == old jets.line and jets.reading == old jets.reading
 
-  (first, shot) = @first_shot(jets, turn) else panic("only a valve that has a bid fires")
+  chosen = @first_shot(item => turn.fitted(jets, item))
+  (first, shot) = chosen else panic("only a valve that has a bid fires")
   passages = @near.map(target => turn.passage(jets.line, target.item))
   close_by = jets.close_by(turn.valve)
   var waiting = List<Window>()
@@ -284,7 +302,16 @@ pub fn Lane.fire(edit self, edit jets: Jets, turn: Turn) -> Pulse {
     if target.pulse is none { waiting.push(passages[at]) }
   }
 
-  window = aim.merge(jets.line, shot, waiting, close_by)
+  whole = aim.merge(jets.line, shot, waiting, close_by, close_by)
+  end = jets.air_until(whole)
+  cut = Window { ..shot, close_at: min(shot.close_at, end) }
+  window = aim.merge(jets.line, cut, waiting, close_by, end)
+
+  // If the valve does just what it would with no limit, the limit has held nothing back.
+  if window != whole or chosen != @first_shot(item => turn.wanted(jets, item)) {
+    @note_no_air(jets, turn)
+  }
+
   items = @assign(jets.line, turn.belt, window, first, passages, close_by)
   pulse = jets.fire(turn.valve, window.open_at, window.close_at, items)
   _ = @review(jets, turn)
@@ -397,24 +424,34 @@ pub fn Lane.review(edit self, jets: Jets, turn: Turn) -> Bool {
   is_due
 }
 
+// Notes the waiting items whose pulses the limit puts off or rules out.
+pub fn Lane.note_no_air(edit self, jets: Jets, turn: Turn) {
+  for edit target in @near {
+    if target.pulse is not none or target.obstacle is not none { continue }
+    if turn.fitted(jets, target.item) != turn.wanted(jets, target.item) {
+      target.obstacle = :no_air
+    }
+  }
+}
+
 // Returns the target whose pulse opens first, with that pulse. A tie goes to the one that's farther
 // ahead.
-fn Lane.first_shot(self, jets: Jets, turn: Turn) -> (Size, Window)? {
-  spec shots = @near.map(target => turn.shot(jets, target.item))
+fn Lane.first_shot(self, pulse_for: pure fn(Item) -> Window?) -> (Size, Window)? {
+  spec shots = @near.map(target => pulse_for(target.item))
   claim if result is some((winner, window)) {
-    winner < @near.size and @near[winner].pulse is none and shots[winner] == :take_it(window)
+    winner < @near.size and @near[winner].pulse is none and shots[winner] == window
   }
 
   // No item that could have a pulse is passed over, except for one that opens at least as soon.
   claim every at in 0..@near.size {
-    if @near[at].pulse is none and shots[at] is :take_it(own) {
+    if @near[at].pulse is none and shots[at] is some(own) {
       result is some((_, window)) and window.open_at <= own.open_at
     }
   }
 
   // Of those that could open just as soon, none is farther ahead than the winner.
   claim every at in 0..@near.size {
-    if @near[at].pulse is none and shots[at] is :take_it(own) and result is some((winner, window)) {
+    if @near[at].pulse is none and shots[at] is some(own) and result is some((winner, window)) {
       window.open_at < own.open_at or @near[winner].item.front <= @near[at].item.front
     }
   }
@@ -422,7 +459,7 @@ fn Lane.first_shot(self, jets: Jets, turn: Turn) -> (Size, Window)? {
   var first: (Size, Window)? = none
   for at, target in @near {
     if target.pulse is not none { continue }
-    :take_it(window) = turn.shot(jets, target.item) else continue
+    window = pulse_for(target.item) else continue
     is_first = first is not some((winner, best))
       or window.open_at < best.open_at
       or window.open_at == best.open_at and target.item.front < @near[winner].item.front

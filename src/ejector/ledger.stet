@@ -5,6 +5,7 @@ import ./line { ItemId, ValveRange }
 pub type MissReason =
   | protected(ItemId)  // a pulse could have hit this protected item
   | recovering         // the valve was blowing or resting, and the item couldn't share that pulse
+  | no_air             // too many valves were open for its pulse to fit
   | out_of_reach       // no valve's lane overlaps the item
   | detected_late      // the item was nearly at the jets, or past them, when it was detected
   | too_fast           // the belt was above max_speed, where no pulse is known to be safe

@@ -1,4 +1,5 @@
 // Hands out a tick's pulses one at a time, since each leaves less air for the rest.
+import ./aim { Window }
 import ./belt { BeltState, MicrometersPerSecond }
 import ./jets { Jets, Pulse, could_hit, names }
 import ./lane { Bid, Lane, Turn }
@@ -37,13 +38,23 @@ pub fn hand_out(
     }
 
     changed.clear()
-    winner = queue.pop(beats) else return pulses
+    winner = queue.pop(beats) else break
     turn = Turn { valve: winner.valve, belt, speed }
     if lanes[turn.valve].bid(jets, turn, served) != winner { continue }
 
     pulse = lanes[turn.valve].fire(edit jets, turn)
     over = lanes[turn.valve].serve(jets.line, turn.valve, edit served)
-    for valve in over.first..over.end { changed.push(valve) }
+    if jets.air_until(Window { open_at: pulse.open_at, close_at: pulse.close_at })
+        < pulse.close_at {
+      queue.clear()
+      changed.extend(due)
+    } else {
+      for valve in over.first..over.end { changed.push(valve) }
+    }
+
     pulses.push(pulse)
   }
+
+  for valve in due { lanes[valve].note_no_air(jets, Turn { valve, belt, speed }) }
+  pulses
 }
