@@ -280,6 +280,25 @@ test "an item's first pulse beats another's extra one" with scenarios {
   expect_replay(input, lines, line_with(`"max_open": 2`))
 }
 
+test "the reserve is kept from extra pulses" with scenarios {
+  input = """
+    eject 1 0 1000 25000 28000
+    eject 2 10000 32000 10000 6000
+    {steady_ticks(170, 260)}
+    """
+  lines = [
+    "pulse valve=0 open=198000 close=223000 items=1",
+    "pulse valve=1 open=198000 close=223000 items=1",
+    "pulse valve=3 open=208000 close=218000 items=2",
+    "fired item=2 valves=1/1",
+    "fired item=1 valves=2/3",
+    "air peak=3 open_time=60000",
+    "total pulses=3 fired=2 missed=0 exposed=0",
+  ]
+
+  expect_replay(input, lines, line_with(`"max_open": 3, "reserve": 1`))
+}
+
 test "a pulse is cut short where it would stop fitting" with scenarios {
   input = """
     eject 1 3000 4000 20000 14000
@@ -352,6 +371,21 @@ fn expect_refused(settings: Str, name: Str) {
 
 test "a bad max_open is refused by name" with scenarios {
   expect_refused("\"max_open\": {each("0", "-1", "100001", "1.5", "null", `"2"`)}", "max_open")
+}
+
+test "a reserve is refused by name unless it's 0, or has a max_open above it" with scenarios {
+  settings = each(
+    `"max_open": 2, "reserve": 2`,
+    `"max_open": 2, "reserve": 3`,
+    `"max_open": 2, "reserve": -1`,
+    `"reserve": 1`,
+  )
+
+  expect_refused(settings, "reserve")
+}
+
+test "a reserve of 0 needs no max_open" with scenarios {
+  expect_replay("", ["total pulses=0 fired=0 missed=0 exposed=0"], line_with(`"reserve": 0`))
 }
 
 // The item reaches the jets when the count is 2,000.

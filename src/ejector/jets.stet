@@ -263,13 +263,13 @@ pub fn Jets.close_by(self, valve: Size) -> Int {
 }
 
 // The earliest moment, no sooner than `from`, at which there's air for the shortest pulse.
-pub fn Jets.air_from(self, from: Int) -> Int {
-  @supply.first_room(from, @line.min_pulse, @line.max_open else return from)
+pub fn Jets.air_from(self, from: Int, is_extra: Bool) -> Int {
+  @supply.first_room(from, @line.min_pulse, @line.open_limit(is_extra) else return from)
 }
 
 // The first moment of the window at which there's no air for another valve, or else its end.
-pub fn Jets.air_until(self, window: Window) -> Int {
-  @supply.room_until(window, @line.max_open else return window.close_at)
+pub fn Jets.air_until(self, window: Window, is_extra: Bool) -> Int {
+  @supply.room_until(window, @line.open_limit(is_extra) else return window.close_at)
 }
 
 pub fn Jets.fire(
@@ -283,7 +283,7 @@ pub fn Jets.fire(
   require @reading is some(now) and now.time <= open_at
   require @ready_at(valve) <= open_at < close_at <= @close_by(valve)
   require @line.min_pulse <= close_at - open_at <= @line.max_pulse
-  require @air_until(Window { open_at, close_at }) == close_at
+  require @air_until(Window { open_at, close_at }, is_extra: false) == close_at
 
   // The planner is proved never to trip those checks, so its safety doesn't rest on a panic.
   proved require @reading is some(now) and now.time <= open_at

@@ -222,9 +222,9 @@ fn Turn.wanted(self, jets: Jets, item: Item) -> Window? {
 // The pulse that's wanted, put off until there's air for it as it would be for a recovery. It may
 // still have to be cut short. A pulse that's this late gives its item enough air within min_pulse,
 // if it ever does.
-fn Turn.fitted(self, jets: Jets, item: Item) -> Window? {
+fn Turn.fitted(self, jets: Jets, item: Item, served: Set<ItemId>) -> Window? {
   wanted = try @wanted(jets, item)
-  ready_at = jets.air_from(wanted.open_at)
+  ready_at = jets.air_from(wanted.open_at, is_extra: served.has(item.id))
   if ready_at == wanted.open_at { return wanted }
 
   limits = Limits { ..@limits(jets), ready_at }
@@ -242,7 +242,7 @@ pub data Bid {
 }
 
 pub fn Lane.bid(self, jets: Jets, turn: Turn, served: Set<ItemId>) -> Bid? {
-  (first, shot) = try @first_shot(item => turn.fitted(jets, item))
+  (first, shot) = try @first_shot(item => turn.fitted(jets, item, served))
   item = @near[first].item
   Bid {
     is_extra: served.has(item.id),
@@ -277,7 +277,7 @@ pub fn Lane.serve(self, line: Line, valve: Size, edit served: Set<ItemId>) -> Va
 }
 
 // Hands out the pulse that the valve has put forward, merged with those that it can take in.
-pub fn Lane.fire(edit self, edit jets: Jets, turn: Turn) -> Pulse {
+pub fn Lane.fire(edit self, edit jets: Jets, turn: Turn, served: Set<ItemId>) -> Pulse {
   require turn.valve < jets.line.valves and jets.reading == turn.belt.reading
   claim every item in jets.all_protected { not could_hit(jets.line, result, item) }
   claim result.planned_at == turn.belt.reading
@@ -293,7 +293,7 @@ pub fn Lane.fire(edit self, edit jets: Jets, turn: Turn) -> Pulse {
   claim jets.all_protected == old jets.all_protected
   claim jets.line == old jets.line and jets.reading == old jets.reading
 
-  chosen = @first_shot(item => turn.fitted(jets, item))
+  chosen = @first_shot(item => turn.fitted(jets, item, served))
   (first, shot) = chosen else panic("only a valve that has a bid fires")
   passages = @near.map(target => turn.passage(jets.line, target.item))
   close_by = jets.close_by(turn.valve)
@@ -303,13 +303,13 @@ pub fn Lane.fire(edit self, edit jets: Jets, turn: Turn) -> Pulse {
   }
 
   whole = aim.merge(jets.line, shot, waiting, close_by, close_by)
-  end = jets.air_until(whole)
+  end = jets.air_until(whole, is_extra: served.has(@near[first].item.id))
   cut = Window { ..shot, close_at: min(shot.close_at, end) }
   window = aim.merge(jets.line, cut, waiting, close_by, end)
 
   // If the valve does just what it would with no limit, the limit has held nothing back.
   if window != whole or chosen != @first_shot(item => turn.wanted(jets, item)) {
-    @note_no_air(jets, turn)
+    @note_no_air(jets, turn, served)
   }
 
   items = @assign(jets.line, turn.belt, window, first, passages, close_by)
@@ -425,10 +425,10 @@ pub fn Lane.review(edit self, jets: Jets, turn: Turn) -> Bool {
 }
 
 // Notes the waiting items whose pulses the limit puts off or rules out.
-pub fn Lane.note_no_air(edit self, jets: Jets, turn: Turn) {
+pub fn Lane.note_no_air(edit self, jets: Jets, turn: Turn, served: Set<ItemId>) {
   for edit target in @near {
     if target.pulse is not none or target.obstacle is not none { continue }
-    if turn.fitted(jets, target.item) != turn.wanted(jets, target.item) {
+    if turn.fitted(jets, target.item, served) != turn.wanted(jets, target.item) {
       target.obstacle = :no_air
     }
   }

@@ -40,8 +40,11 @@ pub data Line {
   speed_window: Period = 10_000,
   // The most valves that the air supply can keep open at once, if there's a limit.
   max_open: ValveCount? = none,
+  // How many of those are kept for items that have no air yet.
+  reserve: Size = 0,
 }
   where min_pulse <= max_pulse, "min_pulse is above max_pulse",
+    reserve == 0 or reserve < (max_open else 0), "reserve needs a max_open above it",
     // Otherwise even the shortest pulse could hit something that the camera has yet to report.
     max_speed * (lookahead + valve_delay + min_pulse) + nanometers_per_count + 2_000
       <= (camera_to_jets - detection_lag - clearance) * 1000,
@@ -58,6 +61,12 @@ pub fn Line.max_travel(self, time: Int) -> Int {
   require 0 <= time <= 2_000_000_000_000
 
   (time * @max_speed).ceil_div(1000)
+}
+
+// How many valves may be open during a pulse, counting its own. A pulse is extra if another already
+// counts for the item that it's chosen for.
+pub fn Line.open_limit(self, is_extra: Bool) -> Int? {
+  (try @max_open) - if is_extra { @reserve } else { 0 }
 }
 
 // An item's bounding box.

@@ -1,4 +1,5 @@
 import ./ledger { MissReason, Outcome }
+import ./line { ValveCount }
 import ./samples { item, sample_line }
 
 // A planner on a belt that the test drives, with all that it has returned.
@@ -383,5 +384,29 @@ test "an id can't be used again until it has been reported" {
   rig.run(300)
   rig.eject(item(1, 300_000, 10_000))
   rig.run(300)
+  expect rig.outcomes() == [:fired(1, 1), :fired(1, 1)]
+}
+
+fn limited(max_open: ValveCount, reserve: Size = 0) -> Line {
+  Line { ..sample_line, max_open, reserve }
+}
+
+test "an item's pulses stay extra after the valve that fired on it is done with it" {
+  // Valve 1 is done with item 1 at 245 ms, and the protected item keeps valve 0 off it until 251.
+  good = item(9, -5_000, 55_000, side: 0, width: 1_000)
+  bad = [item(1, 0, 60_000, width: 17_000), item(2, 48_000, 20_000, side: 32_000)]
+  var rig = Rig(bad, [good], limited(2, reserve: 1))
+  rig.run(400)
+  expect rig.windows() == [(1, 213_000, 243_000), (3, 246_000, 266_000)]
+}
+
+test "an item whose pulse is ruled out may use the reserve again" {
+  // Item 1 stops just short of its pulse, and its next has to fit beside item 2's.
+  var rig = Rig([item(1, 0, 10_000)], line: limited(2, reserve: 1))
+  rig.run(197)
+  rig.run(500, counts_per_tick: 0)
+  rig.eject(item(2, -1_000, 10_000, side: 12_000))
+  rig.run(100, counts_per_tick: 2)
+  expect rig.windows() == [(0, 198_000, 208_000), (1, 715_000, 745_000), (0, 720_000, 750_000)]
   expect rig.outcomes() == [:fired(1, 1), :fired(1, 1)]
 }

@@ -42,10 +42,12 @@ pub fn hand_out(
     turn = Turn { valve: winner.valve, belt, speed }
     if lanes[turn.valve].bid(jets, turn, served) != winner { continue }
 
-    pulse = lanes[turn.valve].fire(edit jets, turn)
+    pulse = lanes[turn.valve].fire(edit jets, turn, served)
     over = lanes[turn.valve].serve(jets.line, turn.valve, edit served)
-    if jets.air_until(Window { open_at: pulse.open_at, close_at: pulse.close_at })
-        < pulse.close_at {
+
+    // A pulse that uses up the air can change any bid, and another only those for its items.
+    window = Window { open_at: pulse.open_at, close_at: pulse.close_at }
+    if jets.air_until(window, is_extra: true) < window.close_at {
       queue.clear()
       changed.extend(due)
     } else {
@@ -55,6 +57,9 @@ pub fn hand_out(
     pulses.push(pulse)
   }
 
-  for valve in due { lanes[valve].note_no_air(jets, Turn { valve, belt, speed }) }
+  for valve in due {
+    lanes[valve].note_no_air(jets, Turn { valve, belt, speed }, served)
+  }
+
   pulses
 }
