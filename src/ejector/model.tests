@@ -1,0 +1,261 @@
+// A slow, plain planner that shares out the air just as the rules are worded. It takes what a valve
+// would do with no limit from the library, and works everything else out afresh for each pulse.
+import random
+import ./aim { Limits, Window }
+import ./air { Air }
+import ./belt { Belt, BeltState, MicrometersPerSecond }
+import ./jets { Jets, Pulse }
+import ./ledger { MissReason, Report }
+import ./line { Item, Line }
+import ./planner { Planner }
+import ./world { Stretch, World, between, jerky_belt, random_line }
+
+// One valve's dealings with one item.
+data Job {
+  valve: Size,
+  item: Item,
+  own: Air? = none,
+  others: List<Air> = [],
+  obstacle: MissReason? = none,
+  is_done: Bool = false,
+  passage: Window = Window { open_at: 0, close_at: 1 },  // as the latest tick expects it
+}
+
+fn Job.has_air(self) -> Bool { @own is not none or not @others.is_empty() }
+fn Job.is_waiting(self) -> Bool { not @is_done and @own is none }
+
+fn Job.judge(edit self, line: Line, belt: BeltState) {
+  @own = @own.map(air => air.after(line, belt, @item))
+  for edit air in @others {
+    if air.verdict is :pending { air = air.after(line, belt, @item) }
+  }
+
+  if @own?.verdict is some(:ruled_out) or @others.any(air => air.verdict is :ruled_out) {
+    @obstacle = none
+  }
+
+  if @own?.verdict is some(:ruled_out) { @own = none }
+  @others.retain(air => air.verdict is not :ruled_out)
+  @is_done = @own?.verdict is some(:met) or @item.back() + line.camera_to_jets < belt.reading.travel
+}
+
+// `jets` knows of no limit, and is only asked about protection and recovery.
+type Model { line: Line, belt: Belt, jets: Jets, jobs: List<Job> = [], open: List<Window> = [] }
+
+fn Model.is_extra(self, job: Job) -> Bool {
+  @jobs.any(other => other.item.id == job.item.id and other.has_air())
+}
+
+// The first moment of the window at which a pulse for this job wouldn't fit, or else its end.
+fn Model.fits_until(self, job: Job, window: Window) -> Int {
+  limit = (@line.max_open else @line.valves) - if @is_extra(job) { @line.reserve } else { 0 }
+  moments = @open.map(other => max(other.open_at, window.open_at)) + [window.close_at]
+  full = moments.filter(at => @open.count(other => other.open_at <= at < other.close_at) >= limit)
+  min(full.min() else window.close_at, window.close_at)
+}
+
+fn Model.shot(self, job: Job, now: Int) -> aim.Shot {
+  limits = Limits { now, ready_at: @jets.ready_at(job.valve), close_by: @jets.close_by(job.valve) }
+  aim.choose_shot(@line, job.passage, limits)
+}
+
+fn Model.pulse_for(self, job: Job, now: Int, is_limited: Bool) -> Window? {
+  if not job.is_waiting() { return none }
+  :take_it(wanted) = @shot(job, now) else return none
+  if not is_limited { return wanted }
+
+  // Air only comes free when a pulse closes.
+  later = @open.map(other => other.close_at).filter(at => at > wanted.open_at).sorted()
+  for open_at in [wanted.open_at] + later {
+    length = (job.passage.close_at - open_at).clamp(@line.min_pulse, @line.max_pulse)
+    safe = Window { open_at, close_at: min(open_at + length, @jets.close_by(job.valve)) }
+    pulse = Window { open_at, close_at: @fits_until(job, safe) }
+    if pulse.length() >= @line.min_pulse and aim.covers(@line, pulse, job.passage) {
+      return if open_at <= now + @line.lookahead { pulse } else { none }
+    }
+  }
+
+  none
+}
+
+data Choice { job: Job, pulse: Window }
+
+// The pulse that the valve puts forward, once it's merged.
+fn Model.next_pulse(self, valve: Size, now: Int, is_limited: Bool) -> Choice? {
+  jobs = @jobs.filter(job => job.valve == valve and job.is_waiting())
+  choices =
+    jobs.filter_map(job => @pulse_for(job, now, is_limited).map(pulse => Choice { job, pulse }))
+  var best = copy try choices.min_by(choice => (choice.pulse.open_at, choice.job.item.front))
+  close_by = @jets.close_by(valve)
+  wanted = jobs.map(job => aim.ideal_pulse(@line, job.passage, close_by))
+  for next in wanted.sorted_by(pulse => pulse.open_at) {
+    longer = Window { ..best.pulse, close_at: max(best.pulse.close_at, next.close_at) }
+    if next.open_at < best.pulse.close_at + @line.recovery
+        and longer.length() <= @line.max_pulse
+        and longer.close_at <= close_by
+        and (not is_limited or @fits_until(best.job, longer) == longer.close_at) {
+      best.pulse = longer
+    }
+  }
+
+  best
+}
+
+fn Model.obstacle(self, job: Job, now: Int) -> MissReason? {
+  match @shot(job, now) {
+    :recovering => :recovering
+    :unsafe => :protected(try @jets.next_protected(job.valve))
+    :take_it(wanted) if @pulse_for(job, now, true)?.open_at != wanted.open_at => {
+      limited = @next_pulse(job.valve, now, true)
+      if limited == @next_pulse(job.valve, now, false) { none } else { :no_air }
+    }
+    else => none
+  }
+}
+
+fn Model.winner(edit self, now: Int) -> Choice? {
+  for at in 0..@jobs.size {
+    if @jobs[at].is_waiting() {
+      @jobs[at].obstacle = @jobs[at].obstacle else @obstacle(@jobs[at], now)
+    }
+  }
+
+  choices = List.filled_by(@line.valves, valve => @next_pulse(valve, now, true))
+  choices.filter_map(choice => choice).min_by(choice => {
+    job = choice.job
+    off_middle = (job.valve - @line.middle_valve(job.item)).abs()
+    (@is_extra(job), choice.pulse.open_at, job.item.front, off_middle, job.valve)
+  })
+}
+
+fn Model.hand_out(edit self, choice: Choice, belt: BeltState) -> Pulse {
+  valve = choice.job.valve
+  close_by = @jets.close_by(valve)
+  var items = List<Int>()
+  for edit job in @jobs {
+    if job.valve != valve or job.is_done { continue }
+    if not aim.covers(@line, choice.pulse, job.passage) { continue }
+    air = Air.new(@line, belt, job.item, choice.pulse)
+    is_own = job.item == choice.job.item or aim.shares(@line, choice.pulse, job.passage, close_by)
+    if job.own is none { items.push(job.item.id) }
+    if job.own is none and is_own { job.own = air } else { job.others.push(air) }
+  }
+
+  @open.push(choice.pulse)
+  @jets.fire(valve, choice.pulse.open_at, choice.pulse.close_at, items)
+}
+
+fn Model.tick(edit self, time: Int, count: Int) -> List<Pulse> {
+  belt = @belt.tick(@line, time, count)
+  @jets.advance(belt.reading)
+  @open.retain(window => window.close_at > time)
+  for edit job in @jobs {
+    if not job.is_done { job.judge(@line, belt) }
+  }
+
+  var pulses = List<Pulse>()
+  :moving(speed) = belt.motion else return pulses
+  for edit job in @jobs {
+    job.passage = aim.passage(@line, belt.reading, speed, job.item)
+  }
+
+  while @winner(time) is some(choice) { pulses.push(@hand_out(choice, belt)) }
+  pulses.sorted_by(pulse => (pulse.valve, pulse.open_at))
+}
+
+fn Model.expect_report(self, report: Report) {
+  jobs = @jobs.filter(job => job.item.id == report.item)
+  fired = jobs.count(job => job.has_air())
+  expect jobs.all(job => job.is_done)
+  match report.outcome {
+    :fired(valves, out_of) => expect valves == fired and out_of == jobs.size
+    :missed(reason) => {
+      middle = jobs.first_where(job => job.valve == @line.middle_valve(job.item))
+      is_obstacle = reason is :no_air | :recovering | :protected(_)
+      expect fired == 0 and middle?.obstacle == if is_obstacle { reason } else { none }
+    }
+  }
+}
+
+fn summary(pulses: [Pulse]) -> List<(Int, Int, Int, List<Int>)> {
+  pulses.map(pulse => (Int(pulse.valve), pulse.open_at, pulse.close_at, pulse.items.sorted()))
+}
+
+// Items that are crowded together, on a coarse grid so that they often tie. No two in one lane have
+// the same front, since either of those may win.
+fn crowd(edit rng: random.Rng, line: Line) -> List<Item> {
+  var items = List<Item>()
+  for id in 0..between(edit rng, 2, 16) {
+    item = Item {
+      id,
+      front: rng.below(30) * 2_000,
+      side: rng.below(line.valves * line.valve_pitch),
+      length: between(edit rng, 1, [5, 40][rng.below(2)]) * 1_000,
+      width: between(edit rng, 1, [1, 4][rng.below(2)] * line.valve_pitch),
+    }
+
+    over = line.valves_over(item, 0)
+    is_twin = items.any(other => {
+      lanes = line.valves_over(other, 0)
+      other.front == item.front and lanes.first < over.end and over.first < lanes.end
+    })
+
+    if not is_twin { items.push(item) }
+  }
+
+  items
+}
+
+fn expect_same_as_model(seed: u64, is_steady: Bool) {
+  var rng = random.new(seed)
+  max_open = between(edit rng, 1, 4)
+  line = Line {
+    ..random_line(edit rng),
+    valves: between(edit rng, 2, 7),
+    camera_to_jets: 120_000,
+    nanometers_per_count: 1_000,
+    max_speed: between(edit rng, 1_000, 1_500),
+    lookahead: between(edit rng, 2_000, 20_000),
+    max_open,
+    reserve: rng.below(2) * rng.below(max_open),
+  }
+
+  steady = [Stretch { time: 0, travel: 0, speed: 1_000 }]
+  stretches = if is_steady { copy steady[..] } else { jerky_belt(edit rng, line, is_unruly: true) }
+  world = World { line, stretches }
+  var planner = Planner.new(line)
+  var model = Model {
+    line,
+    belt: Belt.new(),
+    jets: Jets.new(Line { ..line, max_open: none, reserve: 0 }),
+  }
+
+  for item in crowd(edit rng, line) {
+    if rng.below(8) == 0 {
+      expect planner.protect(item) is :safe and model.jets.protect(item)
+    } else {
+      expect planner.eject(item) is none
+      over = line.valves_over(item, 0)
+      for valve in over.first..over.end { model.jobs.push(Job { valve, item }) }
+    }
+  }
+
+  var time = 0
+  while model.jobs.any(job => not job.is_done) {
+    count = world.travel_at(time).floor_div(1_000)
+    plan = planner.tick(time, count)
+    expect summary(plan.pulses) == summary(model.tick(time, count))
+    for report in plan.reports { model.expect_report(report) }
+    time += between(edit rng, line.lookahead / 2, line.lookahead)
+  }
+
+  expect planner.finish().is_empty()
+}
+
+test "on a steady belt, the air is shared out as the model does it" (seed: u64) {
+  expect_same_as_model(seed, is_steady: true)
+}
+
+test "on an unruly belt, the air is shared out as the model does it" (seed: u64) {
+  expect_same_as_model(seed, is_steady: false)
+}
