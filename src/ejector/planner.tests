@@ -410,3 +410,29 @@ test "an item whose pulse is ruled out may use the reserve again" {
   expect rig.windows() == [(0, 198_000, 208_000), (1, 715_000, 745_000), (0, 720_000, 750_000)]
   expect rig.outcomes() == [:fired(1, 1), :fired(1, 1)]
 }
+
+test "an item that would have lost its valve anyway isn't missed for no_air" {
+  max_open = each<ValveCount?>(none, 1)
+  line = Line { ..sample_line, lookahead: 10_000, max_pulse: 10_000, max_open }
+  var rig = Rig([item(1, 2_000, 10_000, side: 12_000)], line: line)
+  rig.run(190)
+
+  // Item 3's pulse wouldn't fit beside item 1's, but it's too far behind item 2's to merge.
+  rig.eject(item(2, -5_000, 3_000))
+  rig.eject(item(3, 2_500, 3_000))
+  rig.tick(2_000, 20)
+  rig.run(30)
+  expect rig.windows() == [(1, 200_000, 210_000), (0, 193_000, 196_000)]
+  expect rig.outcomes() == [:fired(1, 1), :fired(1, 1), :missed(:recovering)]
+}
+
+test "a pulse that has missed still takes its share of the air" {
+  // The belt stops 12 mm short of item 1, so its pulse is ruled out while the valve is still open.
+  var rig = Rig([item(1, 0, 30_000)], line: Line { ..limited(1), lookahead: 10_000 })
+  rig.run(188)
+  rig.run(34, counts_per_tick: 0)
+  rig.eject(item(2, -11_000, 2_000, side: 12_000))
+  rig.run(1)
+  expect rig.windows() == [(0, 198_000, 228_000), (1, 228_000, 241_000)]
+  expect rig.planner.finish().last() == Report { item: 1, outcome: :missed(:unfinished) }
+}

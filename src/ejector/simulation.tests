@@ -3,10 +3,10 @@
 import random
 import ./jets { Pulse }
 import ./ledger { Report }
-import ./line { Item, Line }
+import ./line { Item, Line, ValveCount }
 import ./planner { Planner }
 import ./verdicts
-import ./world { Stretch, World, between, jerky_belt, random_line }
+import ./world { Stretch, World, between, jerky_belt, limited_line, random_line }
 
 // The user is warned at each tick that shows the belt to be where a pulse wasn't checked for, up to
 // the first tick after that pulse's air.
@@ -117,6 +117,35 @@ test "on a steady belt, every report is true" (seed: u64) {
   for report in world.reports { world.expect_true_report(report, speed) }
 }
 
+test "the rules hold with too little air, however the belt runs and the camera reports" (
+  seed: u64,
+) {
+  var rng = random.new(seed)
+  line = limited_line(edit rng)
+  var world = World { line, stretches: jerky_belt(edit rng, line, is_unruly: rng.below(2) == 0) }
+  overdue = rng.below(2) * rng.below(line.camera_to_jets)
+  world.run(edit rng, max_gap: line.lookahead * between(edit rng, 1, 4), overdue: overdue)
+  world.expect_rules_kept()
+  verdicts.expect_true_reports(world)
+}
+
+fn unruly_run(line: Line, seed: u64) -> World {
+  var rng = random.new(seed)
+  var world = World { line, stretches: jerky_belt(edit rng, line, is_unruly: true) }
+  world.run(edit rng, max_gap: line.lookahead)
+  world
+}
+
+test "a limit that only just leaves room for every pulse changes nothing" (seed: u64) {
+  var rng = random.new(seed)
+  line = Line { ..random_line(edit rng), lookahead: between(edit rng, 200, 4_000) }
+  free = unruly_run(line, seed)
+  reserve = rng.below(2)
+  limited = unruly_run(Line { ..line, max_open: max(free.peak(), 1) + reserve, reserve }, seed)
+  expect limited.pulses == free.pulses and limited.reports == free.reports
+  expect limited.reported_after == free.reported_after
+}
+
 // A number from `low` to `high` that's often at one end, and otherwise of any magnitude.
 fn extreme(edit rng: random.Rng, low: Int, high: Int) -> Int {
   [low, high, min(low + rng.below(10.pow(rng.below(18))), high)][min(rng.below(5), 2)]
@@ -154,7 +183,8 @@ fn extreme_line(edit rng: random.Rng) -> Line {
 
 test "nothing overflows at the ends of the ranges, and every item is reported" (seed: u64) {
   var rng = random.new(seed)
-  line = extreme_line(edit rng)
+  (max_open, reserve) = each<(ValveCount?, Size)>((none, 0), (1, 0), (100_000, 99_999))
+  line = Line { ..extreme_line(edit rng), max_open, reserve }
   var planner = Planner.new(line), unwanted = List<Int>(), reports = List<Report>()
   var time = extreme(edit rng, 0, 900_000_000_000_000_000)
   var travel = extreme(edit rng, 0, 8_000_000_000_000_000) * (1 - 2 * rng.below(2))

@@ -3,7 +3,7 @@
 import ./jets { Pulse }
 import ./ledger { MissReason, Report }
 import ./line { Item }
-import ./world { Stretch, Tick, World }
+import ./world { Stretch, Tick, World, open_at_once }
 
 pub fn expect_true_reports(world: World) {
   for report in world.reports { world.expect_true(report) }
@@ -146,6 +146,7 @@ fn World.hindrances(self, item: Item, valve: Int) -> List<MissReason> {
     }
 
     if @is_busy(valve, tick.time) { reasons.push_unique(:recovering) }
+    if @is_air_short(item, valve, tick.time) { reasons.push_unique(:no_air) }
     for good in @protected {
       margin = @line.clearance
       if @is_under(valve, good, margin)
@@ -174,5 +175,18 @@ fn World.has_speed_changed(self, from: Int, to: Int) -> Bool {
 fn World.is_busy(self, valve: Int, time: Int) -> Bool {
   @pulses.any(pulse => {
     pulse.valve == valve and pulse.planned_at.time <= time < pulse.close_at + @line.recovery
+  })
+}
+
+// Whether the other valves' pulses so far left no air at some moment of a shortest pulse that could
+// be handed out at this time. The reserve only counts if some pulse had been aimed at the item.
+fn World.is_air_short(self, item: Item, valve: Int, time: Int) -> Bool {
+  most = @line.max_open else return false
+  so_far = @pulses.filter(pulse => pulse.planned_at.time <= time)
+  limit = if so_far.any(pulse => pulse.items.has(item.id)) { most - @line.reserve } else { most }
+  others = so_far.filter(pulse => pulse.valve != valve)
+  others.any(pulse => {
+    moment = max(pulse.open_at, time)
+    moment < time + @line.lookahead + @line.min_pulse and open_at_once(others, moment) >= limit
   })
 }

@@ -51,6 +51,13 @@ pub fn random_line(edit rng: random.Rng) -> Line {
   }
 }
 
+// A random line whose air supply can't keep all of its valves open.
+pub fn limited_line(edit rng: random.Rng) -> Line {
+  max_open = between(edit rng, 1, 3)
+  valves = max_open + between(edit rng, 1, 4)
+  Line { ..random_line(edit rng), valves, max_open, reserve: rng.below(max_open) }
+}
+
 // A belt that jumps without warning between stopped, top speed and any speed between. If it's
 // unruly, it also rolls back and goes above its top speed.
 pub fn jerky_belt(edit rng: random.Rng, line: Line, is_unruly: Bool = false) -> List<Stretch> {
@@ -127,6 +134,10 @@ pub fn World.run(edit self, edit rng: random.Rng, max_gap: Int, overdue: Int = 0
     time += between(edit rng, max_gap / 2, max_gap)
   }
 
+  if @line.max_open is some(most) {
+    expect planner.jets.supply.peak == @peak() and @peak() <= most
+  }
+
   expect planner.finish().is_empty()
   expect @exposed.is_empty() or overdue > 0
 }
@@ -161,6 +172,15 @@ pub fn World.pulses_for(self, item: Item, valve: Int) -> List<Pulse> {
 
 pub fn World.pulses_over(self, item: Item, valve: Int) -> List<Pulse> {
   @expected.get((valve, item.id)) else []
+}
+
+pub fn open_at_once(pulses: [Pulse], moment: Int) -> Int {
+  pulses.count(pulse => pulse.open_at <= moment < pulse.close_at)
+}
+
+// The most valves that were open at once.
+pub fn World.peak(self) -> Int {
+  @pulses.map(pulse => open_at_once(@pulses, pulse.open_at)).max() else 0
 }
 
 // Whether the belt kept to what protection takes for granted, from the pulse's tick to the end of
