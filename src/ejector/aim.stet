@@ -95,6 +95,15 @@ pub fn choose_shot(line: Line, passage: Window, limits: Limits) -> Shot {
   :take_it(pulse)
 }
 
+// The last moment that an item's pulse could be put off to at this tick.
+pub fn latest_opening(line: Line, passage: Window, limits: Limits) -> Int {
+  least_air = min(line.min_pulse, passage.length().ceil_div(2))
+  min(
+    min(limits.now + line.lookahead, limits.close_by - line.min_pulse),
+    passage.close_at - least_air,
+  )
+}
+
 // Lengthens a pulse over each later item that would otherwise find the valve recovering, if the
 // item's whole pulse fits in within the length limit and `end`. The items' own pulses are aimed by
 // `close_by`, and `end` is sooner than that if the air supply runs out first.

@@ -232,25 +232,28 @@ fn Turn.fitted(self, jets: Jets, item: Item, served: Set<ItemId>) -> Window? {
   if shot is :take_it(pulse) { pulse } else { none }
 }
 
-// The next pulse that a valve puts forward, with all that ranks it among the other valves' pulses.
-pub data Bid {
-  is_extra: Bool,  // whether a pulse already counts for its item
+// A waiting item's pulse, which the valve could open at any moment from `open_at` to `last_open` if
+// there were air for it.
+pub data Request {
   open_at: Int,
+  last_open: Int,
+  is_extra: Bool,
   front: Int,
-  off_middle: Int,  // how many valves it is from the one over its item's middle
-  valve: Size,
+  off_middle: Int,  // how many valves it is from the one over the item's middle
 }
 
-pub fn Lane.bid(self, jets: Jets, turn: Turn, served: Set<ItemId>) -> Bid? {
-  (first, shot) = try @first_shot(item => turn.fitted(jets, item, served))
-  item = @near[first].item
-  Bid {
-    is_extra: served.has(item.id),
-    open_at: shot.open_at,
-    front: item.front,
-    off_middle: (turn.valve - jets.line.middle_valve(item)).abs(),
-    valve: turn.valve,
-  }
+pub fn Lane.requests(self, jets: Jets, turn: Turn, served: Set<ItemId>) -> List<Request> {
+  @near.filter_map(target => {
+    if target.pulse is not none { return none }
+    item = target.item
+    Request {
+      open_at: (try turn.wanted(jets, item)).open_at,
+      last_open: aim.latest_opening(jets.line, turn.passage(jets.line, item), turn.limits(jets)),
+      is_extra: served.has(item.id),
+      front: item.front,
+      off_middle: (turn.valve - jets.line.middle_valve(item)).abs(),
+    }
+  })
 }
 
 // Adds this valve's items that a pulse counts for, whether it's this valve's or that of one which
@@ -276,25 +279,31 @@ pub fn Lane.serve(self, line: Line, valve: Size, edit served: Set<ItemId>) -> Va
   ValveRange { first, end }
 }
 
-// Hands out the pulse that the valve has put forward, merged with those that it can take in.
-pub fn Lane.fire(edit self, edit jets: Jets, turn: Turn, served: Set<ItemId>) -> Pulse {
+// Hands out the valve's next pulse, if it has one, merged with those that it can take in.
+pub fn Lane.fire(edit self, edit jets: Jets, turn: Turn, served: Set<ItemId>) -> Pulse? {
   require turn.valve < jets.line.valves and jets.reading == turn.belt.reading
-  claim every item in jets.all_protected { not could_hit(jets.line, result, item) }
-  claim result.planned_at == turn.belt.reading
-  claim turn.belt.reading.time <= result.open_at <= turn.belt.reading.time + jets.line.lookahead
+  claim if result is some(pulse) {
+    every item in jets.all_protected { not could_hit(jets.line, pulse, item) }
+  }
+
+  claim if result is some(pulse) {
+    pulse.planned_at == turn.belt.reading
+      and turn.belt.reading.time <= pulse.open_at <= turn.belt.reading.time + jets.line.lookahead
+  }
 
   // An item comes to have a pulse just when a pulse names it.
   claim every id: ItemId {
-    @has_pulse_for(id) == ((old self).has_pulse_for(id) or result.items.has(id))
+    @has_pulse_for(id)
+      == ((old self).has_pulse_for(id) or result is some(pulse) and pulse.items.has(id))
   }
 
   claim every id: ItemId { @holds(id) == (old self).holds(id) }
-  claim jets.all_pulses == old jets.all_pulses + [result]
+  claim jets.all_pulses == old jets.all_pulses + if result is some(pulse) { [pulse] } else { [] }
   claim jets.all_protected == old jets.all_protected
   claim jets.line == old jets.line and jets.reading == old jets.reading
 
   chosen = @first_shot(item => turn.fitted(jets, item, served))
-  (first, shot) = chosen else panic("only a valve that has a bid fires")
+  (first, shot) = try chosen
   passages = @near.map(target => turn.passage(jets.line, target.item))
   close_by = jets.close_by(turn.valve)
   var waiting = List<Window>()
@@ -305,7 +314,11 @@ pub fn Lane.fire(edit self, edit jets: Jets, turn: Turn, served: Set<ItemId>) ->
   whole = aim.merge(jets.line, shot, waiting, close_by, close_by)
   end = jets.air_until(whole, is_extra: served.has(@near[first].item.id))
   cut = Window { ..shot, close_at: min(shot.close_at, end) }
-  window = aim.merge(jets.line, cut, waiting, close_by, end)
+  window = if end == whole.close_at {
+    whole
+  } else {
+    aim.merge(jets.line, cut, waiting, close_by, end)
+  }
 
   // If the valve does just what it would with no limit, the limit has held nothing back.
   if window != whole or chosen != @first_shot(item => turn.wanted(jets, item)) {
@@ -313,6 +326,8 @@ pub fn Lane.fire(edit self, edit jets: Jets, turn: Turn, served: Set<ItemId>) ->
   }
 
   items = @assign(jets.line, turn.belt, window, first, passages, close_by)
+
+  // allow(slow-guard): the jets check each pulse's air, which only looks at the pulses beside it.
   pulse = jets.fire(turn.valve, window.open_at, window.close_at, items)
   _ = @review(jets, turn)
   pulse

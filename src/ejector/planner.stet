@@ -200,7 +200,7 @@ pub fn Planner.tick(edit self, time: Timestamp, count: Int) -> Plan fails belt.T
   @jets.advance(state.reading)
 
   var plan = Plan { pulses: [], reports: [], motion: state.motion, warning }
-  var due = List<Size>()
+  var due = List<Turn>()
   for valve, edit lane in @lanes {
     // The valves that are left have only the pulses of earlier ticks, and so do the reports.
     invariant every at in valve..@lanes.size {
@@ -214,13 +214,14 @@ pub fn Planner.tick(edit self, time: Timestamp, count: Int) -> Plan fails belt.T
     }
 
     @ledger.settle_all(valve, lane.advance(line, state), edit plan.reports)
-    if state.motion is :moving(speed) and lane.review(@jets, Turn { valve, belt: state, speed }) {
-      due.push(valve)
+    if state.motion is :moving(speed) {
+      turn = Turn { valve, belt: state, speed }
+      if lane.review(@jets, turn) { due.push(turn) }
     }
   }
 
-  if state.motion is :moving(speed) and not due.is_empty() {
-    plan.pulses = turns.hand_out(edit @lanes, edit @jets, @ledger, due, state, speed)
+  if not due.is_empty() {
+    plan.pulses = turns.hand_out(edit @lanes, edit @jets, @ledger, due)
     plan.pulses.sort_by(pulse => pulse.valve)
   }
 

@@ -1,65 +1,148 @@
 // Hands out a tick's pulses one at a time, since each leaves less air for the rest.
+//
+// This only decides whose turn it is. The valve then works out its own pulse, so no rule about
+// safety rests on the bids.
 import ./aim { Window }
-import ./belt { BeltState, MicrometersPerSecond }
 import ./jets { Jets, Pulse, could_hit, names }
-import ./lane { Bid, Lane, Turn }
+import ./lane { Lane, Request, Turn }
 import ./ledger { Ledger }
-import ./line { ItemId, ValveRange }
+import ./line { ItemId }
+
+// The moments from `first` to `last`, including both.
+data Span { first: Int, last: Int }
+
+// When the air supply lets a first pulse open at this tick, and when an extra one.
+data Openings { first: List<Span>, extra: List<Span> }
+
+fn Openings.new(jets: Jets, now: Int) -> Openings {
+  Openings { first: spans(jets, now, is_extra: false), extra: spans(jets, now, is_extra: true) }
+}
+
+fn spans(jets: Jets, now: Int, is_extra: Bool) -> List<Span> {
+  last_open = now + jets.line.lookahead
+  var found = List<Span>(), open_at = jets.air_from(now, is_extra)
+  while open_at <= last_open {
+    end = jets.air_until(Window { open_at, close_at: last_open + jets.line.min_pulse }, is_extra)
+    found.push(Span { first: open_at, last: end - jets.line.min_pulse })
+    open_at = jets.air_from(end, is_extra)
+  }
+
+  found
+}
+
+fn Openings.earliest(self, request: Request) -> Int? {
+  allowed = if request.is_extra { @extra[..] } else { @first[..] }
+  span = try allowed.first_where(span => request.open_at <= span.last)
+  open_at = max(request.open_at, span.first)
+  if open_at <= request.last_open { open_at } else { none }
+}
+
+// The next pulse that a valve puts forward, with all that ranks it among the other valves' pulses.
+// `place` is the valve's among those that are due, which are in order of number.
+data Bid { is_extra: Bool, open_at: Int, front: Int, off_middle: Int, place: Size }
 
 // Whether one valve's pulse is handed out before another's.
 fn beats(a: Bid, b: Bid) -> Bool {
-  (a.is_extra, a.open_at, a.front, a.off_middle, a.valve)
-    < (b.is_extra, b.open_at, b.front, b.off_middle, b.valve)
+  (a.is_extra, a.open_at, a.front, a.off_middle, a.place)
+    < (b.is_extra, b.open_at, b.front, b.off_middle, b.place)
 }
 
-// `due` has the valves that could have a pulse at this tick. Returns the pulses in the order that
-// they were chosen.
+// The valve's requests compete as its items do, whether they're first or extra.
+fn bid(place: Size, requests: [Request], openings: Openings) -> Bid? {
+  var best: Bid? = none
+  for request in requests {
+    open_at = openings.earliest(request) else continue
+    if best is some(rival) and (rival.open_at, rival.front) <= (open_at, request.front) { continue }
+    Request { is_extra, front, off_middle, .. } = request
+    best = Bid { is_extra, open_at, front, off_middle, place }
+  }
+
+  best
+}
+
+// The valves' bids, which are only worked out again when they may have changed.
+type Contest {
+  requests: List<List<Request>>,  // by place
+  openings: Openings,
+  queue: Heap<Bid> = Heap(),  // every current bid, and older ones that are skipped as they come up
+}
+
+fn Contest.set_openings(edit self, take openings: Openings) {
+  @openings = openings
+  var bids = List<Bid>()
+  bids.reserve(@requests.size)
+  for place, requests in @requests {
+    if bid(place, requests, @openings) is some(next) { bids.push(next) }
+  }
+
+  @queue = Heap.of(bids, beats)
+}
+
+fn Contest.set_requests(edit self, place: Size, take requests: List<Request>) {
+  if bid(place, requests, @openings) is some(next) { @queue.push(next, beats) }
+  @requests[place] = requests
+}
+
+// Returns the place of the valve whose turn it is.
+fn Contest.winner(edit self) -> Size? {
+  loop {
+    best = try @queue.pop(beats)
+    if bid(best.place, @requests[best.place], @openings) == best { return best.place }
+  }
+}
+
+// `due` has a turn for each valve that could have a pulse at this tick, in order of number. Returns
+// the pulses in the order that they were chosen.
 pub fn hand_out(
   edit lanes: List<Lane>,
   edit jets: Jets,
   ledger: Ledger,
-  due: [Size],
-  belt: BeltState,
-  speed: MicrometersPerSecond,
+  due: [Turn],
 ) -> List<Pulse> {
-  require lanes.size == jets.line.valves and jets.reading == belt.reading
-
   // The items that a pulse counts for, from any valve.
-  var served = Set<ItemId>()
-  for lane in lanes { lane.list_served(ledger, edit served) }
+  var served = Set<ItemId>(), pulses = List<Pulse>()
 
-  // Each valve's latest bid is in the queue, where older ones are left to be skipped.
-  var queue = Heap<Bid>(), pulses = List<Pulse>(), changed = copy due
-  loop {
-    for valve in changed {
-      if lanes[valve].bid(jets, Turn { valve, belt, speed }, served) is some(bid) {
-        queue.push(bid, beats)
-      }
+  // With no limit, the order makes no difference.
+  if jets.line.max_open is none {
+    for turn in due {
+      while lanes[turn.valve].fire(edit jets, turn, served) is some(pulse) { pulses.push(pulse) }
     }
 
-    changed.clear()
-    winner = queue.pop(beats) else break
-    turn = Turn { valve: winner.valve, belt, speed }
-    if lanes[turn.valve].bid(jets, turn, served) != winner { continue }
-
-    pulse = lanes[turn.valve].fire(edit jets, turn, served)
-    over = lanes[turn.valve].serve(jets.line, turn.valve, edit served)
-
-    // A pulse that uses up the air can change any bid, and another only those for its items.
-    window = Window { open_at: pulse.open_at, close_at: pulse.close_at }
-    if jets.air_until(window, is_extra: true) < window.close_at {
-      queue.clear()
-      changed.extend(due)
-    } else {
-      for valve in over.first..over.end { changed.push(valve) }
-    }
-
-    pulses.push(pulse)
+    return pulses
   }
 
-  for valve in due {
-    lanes[valve].note_no_air(jets, Turn { valve, belt, speed }, served)
+  // A busy line spends many ticks with no air for any pulse, whether first or extra.
+  now = (jets.reading else never).time
+  if jets.air_from(now, is_extra: false) <= now + jets.line.lookahead {
+    for lane in lanes { lane.list_served(ledger, edit served) }
+    pulses = share_air(edit lanes, edit jets, due, edit served)
   }
 
+  for turn in due { lanes[turn.valve].note_no_air(jets, turn, served) }
   pulses
+}
+
+fn share_air(
+  edit lanes: List<Lane>,
+  edit jets: Jets,
+  due: [Turn],
+  edit served: Set<ItemId>,
+) -> List<Pulse> {
+  now = (jets.reading else never).time
+  requests = due.map(turn => lanes[turn.valve].requests(jets, turn, served))
+  var contest = Contest { requests, openings: Openings { first: [], extra: [] } }
+  var pulses = List<Pulse>()
+  loop {
+    openings = Openings.new(jets, now)
+    if openings != contest.openings { contest.set_openings(openings) }
+    turn = due[contest.winner() else return pulses]
+    pulses.push(lanes[turn.valve].fire(edit jets, turn, served) else panic("a bid can be fired"))
+
+    // The pulse changes its own valve's requests, and makes the others for its items extra.
+    over = lanes[turn.valve].serve(jets.line, turn.valve, edit served)
+    first = due.partition_point(other => other.valve < over.first)
+    for place in first..due.partition_point(other => other.valve < over.end) {
+      contest.set_requests(place, lanes[due[place].valve].requests(jets, due[place], served))
+    }
+  }
 }
