@@ -21,11 +21,11 @@ awk 'BEGIN {
   }
 }' > events.txt
 
-# Every unwanted item is reported once, and no valve is overworked.
+# Every unwanted item is reported once, a miss has one of these reasons, and no valve is overworked.
 check() {
   test "$(grep -E '^(fired|missed) ' out | cut -d ' ' -f 2 | sort -u | wc -l)" -eq 75000
   test "$(grep -cE '^(fired|missed) ' out)" -eq 75000
-  test "$(grep '^missed ' out | grep -cvE 'reason=(protected|recovering)')" -eq 0
+  test "$(grep '^missed ' out | grep -cvE "reason=($1)")" -eq 0
   tail -n 1 out | grep -q 'exposed=0$'
   awk -F '[ =]' '$1 == "pulse" {
     if ($7 - $5 > 20000 || $5 < ready[$3]) { print "bad pulse: " $0; exit 1 }
@@ -34,11 +34,33 @@ check() {
 }
 
 "$PROGRAM" line.json events.txt > out
-check
+check 'protected|recovering'
+cp out unlimited
 
 # The totals are the same if every detection comes first, in reverse.
 { grep -v '^tick' events.txt | sort -k 2,2nr; grep '^tick' events.txt; } > early.txt
 tail -n 1 out > totals
 "$PROGRAM" line.json early.txt > out
-check
+check 'protected|recovering'
 tail -n 1 out | diff - totals
+
+# The air line is right, going by the pulses alone. Closings sort before openings at one moment.
+check_air() {
+  awk -F '[ =]' '$1 == "pulse" { print $5, 1; print $7, -1 }' out | sort -k 1,1n -k 2,2n | awk '
+    { time += open * ($1 - last); last = $1; open += $2; if (open > peak) peak = open }
+    END { printf "air peak=%d open_time=%.0f\n", peak, time }' > air
+  tail -n 2 out | head -n 1 | diff - air
+}
+
+# A limit that's never in the way only adds the air line.
+sed 's/"valves"/"max_open": 128, &/' line.json > ample.json
+"$PROGRAM" ample.json events.txt > out
+check_air
+grep -v '^air ' out | cmp - unlimited
+
+# One that's in the way all the time is kept.
+sed 's/"valves"/"max_open": 8, "reserve": 2, &/' line.json > scarce.json
+"$PROGRAM" scarce.json events.txt > out
+check 'protected|recovering|no_air'
+check_air
+grep -q '^air peak=8 ' air
