@@ -66,6 +66,11 @@ pub fn choose_shot(line: Line, passage: Window, limits: Limits) -> Shot {
       and is_enough_air(line, passage, pulse.open_at, pulse.close_at)
   }
 
+  // The pulse would still count if it were cut short to min_pulse.
+  claim if result is :take_it(pulse) {
+    is_enough_air(line, passage, pulse.open_at, pulse.open_at + line.min_pulse)
+  }
+
   // Each answer that isn't a pulse is true.
   claim (result is :too_late) == is_gone_by(line, passage, limits.now)
   claim if result is :recovering { is_gone_by(line, passage, limits.ready_at) }
@@ -102,6 +107,19 @@ pub fn latest_opening(line: Line, passage: Window, limits: Limits) -> Int {
     min(limits.now + line.lookahead, limits.close_by - line.min_pulse),
     passage.close_at - least_air,
   )
+}
+
+// A pulse can be put off to any moment up to `latest_opening`, as if by a recovery, and no later.
+pub proof fn can_be_put_off(line: Line, passage: Window, limits: Limits, ready_at: Int) {
+  require passage.open_at < passage.close_at
+  claim if choose_shot(line, passage, limits) is :take_it(wanted) and wanted.open_at <= ready_at {
+    shot = choose_shot(line, passage, Limits { ..limits, ready_at })
+    if ready_at <= latest_opening(line, passage, limits) {
+      shot is :take_it(pulse) and pulse.open_at == ready_at
+    } else {
+      shot is not :take_it(_)
+    }
+  }
 }
 
 // Lengthens a pulse over each later item that would otherwise find the valve recovering, if the

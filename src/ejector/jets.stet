@@ -21,6 +21,11 @@ pub spec fn names(pulses: [Pulse], id: Int) -> Bool {
   any pulse in pulses { pulse.items.has(id) }
 }
 
+// How many of these pulses have their valves open at this moment.
+pub spec fn open_at_once(pulses: [Pulse], moment: Int) -> Int {
+  pulses.count(pulse => pulse.open_at <= moment < pulse.close_at)
+}
+
 // Whether any belt that keeps to max_speed could bring the item within the clearance of this
 // pulse's air. It works in nanometers, in which a millimeter per second is one per microsecond.
 pub spec fn could_hit(line: Line, pulse: Pulse, item: Item) -> Bool {
@@ -128,6 +133,16 @@ pub type Jets {
         @all_pulses[earlier].close_at < @all_pulses[later].open_at
       }
     }
+  }
+  // No more than max_open valves are ever open at once.
+  claim every moment: Int {
+    if @line.max_open is some(most) { open_at_once(@all_pulses, moment) <= most }
+  }
+  // The supply knows of every pulse that a new one could overlap.
+  claim every moment: Int {
+    @line.max_open is none
+      or @reading is some(now) and moment < now.time
+      or @supply.open_at(moment) == open_at_once(@all_pulses, moment)
   }
   // Each valve remembers enough of its pulses.
   claim every pulse in @all_pulses {
@@ -262,13 +277,28 @@ pub fn Jets.close_by(self, valve: Size) -> Int {
   now.time + max(room, 0) * 1000 / @line.max_speed - @line.valve_delay
 }
 
+// Whether a pulse fits in the air supply, counting itself and all that have been handed out.
+pub spec fn Jets.fits(self, open_at: Int, close_at: Int, is_extra: Bool) -> Bool {
+  @line.max_open is not some(most) or every moment in open_at..close_at {
+    open_at_once(@all_pulses, moment) + 1 <= if is_extra { most - @line.reserve } else { most }
+  }
+}
+
 // The earliest moment, no sooner than `from`, at which there's air for the shortest pulse.
 pub fn Jets.air_from(self, from: Int, is_extra: Bool) -> Int {
+  proved require @reading is some(now) and now.time <= from
+  claim from <= result and @fits(result, result + @line.min_pulse, is_extra)
+  claim every sooner in from..result { not @fits(sooner, sooner + @line.min_pulse, is_extra) }
+
   @supply.first_room(from, @line.min_pulse, @line.open_limit(is_extra) else return from)
 }
 
 // The first moment of the window at which there's no air for another valve, or else its end.
 pub fn Jets.air_until(self, window: Window, is_extra: Bool) -> Int {
+  proved require @reading is some(now) and now.time <= window.open_at < window.close_at
+  claim window.open_at <= result <= window.close_at and @fits(window.open_at, result, is_extra)
+  claim result == window.close_at or not @fits(result, result + 1, is_extra)
+
   @supply.room_until(window, @line.open_limit(is_extra) else return window.close_at)
 }
 
@@ -283,12 +313,14 @@ pub fn Jets.fire(
   require @reading is some(now) and now.time <= open_at
   require @ready_at(valve) <= open_at < close_at <= @close_by(valve)
   require @line.min_pulse <= close_at - open_at <= @line.max_pulse
-  require @air_until(Window { open_at, close_at }, is_extra: false) == close_at
 
   // The planner is proved never to trip those checks, so its safety doesn't rest on a panic.
   proved require @reading is some(now) and now.time <= open_at
   proved require @ready_at(valve) <= open_at < close_at <= @close_by(valve)
   proved require @line.min_pulse <= close_at - open_at <= @line.max_pulse
+
+  // Nor does it ever ask for more air than there is.
+  proved require @fits(open_at, close_at, is_extra: false)
 
   // The pulse can't hit any item that was ever protected.
   claim every item in @all_protected { not could_hit(@line, result, item) }

@@ -210,6 +210,11 @@ fn Turn.limits(self, jets: Jets) -> Limits {
   }
 }
 
+// Whether the turn is one of these jets' valves, at their latest tick.
+pub spec fn Turn.is_for(self, jets: Jets) -> Bool {
+  @valve < jets.line.valves and jets.reading == @belt.reading
+}
+
 // What the valve could do for an item now, if it had all the air that it wanted.
 fn Turn.shot(self, jets: Jets, item: Item) -> Shot {
   aim.choose_shot(jets.line, @passage(jets.line, item), @limits(jets))
@@ -219,10 +224,43 @@ fn Turn.wanted(self, jets: Jets, item: Item) -> Window? {
   if @shot(jets, item) is :take_it(pulse) { pulse } else { none }
 }
 
+// Whether the limit puts off or rules out a pulse that the valve could otherwise hand out now.
+spec fn Turn.is_held_back(self, jets: Jets, item: Item, is_extra: Bool) -> Bool {
+  @shot(jets, item) is :take_it(pulse)
+    and not jets.fits(pulse.open_at, pulse.open_at + jets.line.min_pulse, is_extra)
+}
+
 // The pulse that's wanted, put off until there's air for it as it would be for a recovery. It may
-// still have to be cut short. A pulse that's this late gives its item enough air within min_pulse,
-// if it ever does.
+// still have to be cut short, but min_pulse of it is enough for its item.
 fn Turn.fitted(self, jets: Jets, item: Item, served: Set<ItemId>) -> Window? {
+  proved require @is_for(jets)
+  spec line = jets.line
+  spec is_extra = served.has(item.id)
+  claim (result != @wanted(jets, item)) == @is_held_back(jets, item, is_extra)
+  claim if result is some(pulse) {
+    max(@belt.reading.time, jets.ready_at(@valve)) <= pulse.open_at
+      and pulse.open_at <= @belt.reading.time + line.lookahead
+      and pulse.close_at <= jets.close_by(@valve)
+      and line.min_pulse <= pulse.length() <= line.max_pulse
+      and jets.fits(pulse.open_at, pulse.open_at + line.min_pulse, is_extra)
+      and aim.is_enough_air(
+        line,
+        @passage(line, item),
+        pulse.open_at,
+        pulse.open_at + line.min_pulse,
+      )
+  }
+
+  // It opens as soon as it fits, and is only given up if it can't be put off for that long.
+  spec latest = aim.latest_opening(line, @passage(line, item), @limits(jets))
+  claim if @wanted(jets, item) is some(wanted) {
+    every moment in wanted.open_at..=latest {
+      if jets.fits(moment, moment + line.min_pulse, is_extra) {
+        result is some(pulse) and wanted.open_at <= pulse.open_at <= moment
+      }
+    }
+  }
+
   wanted = try @wanted(jets, item)
   ready_at = jets.air_from(wanted.open_at, is_extra: served.has(item.id))
   if ready_at == wanted.open_at { return wanted }
@@ -230,6 +268,41 @@ fn Turn.fitted(self, jets: Jets, item: Item, served: Set<ItemId>) -> Window? {
   limits = Limits { ..@limits(jets), ready_at }
   shot = aim.choose_shot(jets.line, @passage(jets.line, item), limits)
   if shot is :take_it(pulse) { pulse } else { none }
+}
+
+// The valve's pulse for an item, with the limit or as if there were none.
+fn Turn.offer(self, jets: Jets, item: Item, served: Set<ItemId>, is_limited: Bool) -> Window? {
+  proved require @is_for(jets)
+
+  if is_limited { @fitted(jets, item, served) } else { @wanted(jets, item) }
+}
+
+// `whole` is the shot merged with no thought of the air. Returns it if it fits, and otherwise cuts
+// the shot short or merges less.
+fn Turn.within_air(
+  self,
+  jets: Jets,
+  shot: Window,
+  whole: Window,
+  waiting: [Window],
+  is_extra: Bool,
+) -> Window {
+  spec shortest = shot.open_at + jets.line.min_pulse
+  proved require @is_for(jets) and @belt.reading.time <= shot.open_at == whole.open_at
+  proved require shortest <= shot.close_at <= whole.close_at
+  proved require jets.fits(shot.open_at, shortest, is_extra)
+  claim result.open_at == shot.open_at and shortest <= result.close_at <= whole.close_at
+  claim jets.fits(result.open_at, result.close_at, is_extra)
+
+  // It's only cut short where it would stop fitting.
+  claim result.close_at >= shot.close_at
+    or not jets.fits(shot.open_at, result.close_at + 1, is_extra)
+  claim if jets.fits(whole.open_at, whole.close_at, is_extra) { result == whole }
+
+  end = jets.air_until(whole, is_extra)
+  if end == whole.close_at { return whole }
+  cut = Window { ..shot, close_at: min(shot.close_at, end) }
+  aim.merge(jets.line, cut, waiting, jets.close_by(@valve), end)
 }
 
 // A waiting item's pulse, which the valve could open at any moment from `open_at` to `last_open` if
@@ -243,6 +316,8 @@ pub data Request {
 }
 
 pub fn Lane.requests(self, jets: Jets, turn: Turn, served: Set<ItemId>) -> List<Request> {
+  proved require turn.is_for(jets)
+
   @near.filter_map(target => {
     if target.pulse is not none { return none }
     item = target.item
@@ -281,7 +356,7 @@ pub fn Lane.serve(self, line: Line, valve: Size, edit served: Set<ItemId>) -> Va
 
 // Hands out the valve's next pulse, if it has one, merged with those that it can take in.
 pub fn Lane.fire(edit self, edit jets: Jets, turn: Turn, served: Set<ItemId>) -> Pulse? {
-  require turn.valve < jets.line.valves and jets.reading == turn.belt.reading
+  proved require turn.is_for(jets)
   claim if result is some(pulse) {
     every item in jets.all_protected { not could_hit(jets.line, pulse, item) }
   }
@@ -289,6 +364,25 @@ pub fn Lane.fire(edit self, edit jets: Jets, turn: Turn, served: Set<ItemId>) ->
   claim if result is some(pulse) {
     pulse.planned_at == turn.belt.reading
       and turn.belt.reading.time <= pulse.open_at <= turn.belt.reading.time + jets.line.lookahead
+  }
+
+  // Even once it's cut short or merged, a pulse gives enough air to a waiting item by whose limit
+  // it fits. So it only uses the reserve for an item that isn't served.
+  claim if result is some(pulse) {
+    any target in old @near {
+      passage = turn.passage(jets.line, target.item)
+      target.pulse is none
+        and aim.is_enough_air(jets.line, passage, pulse.open_at, pulse.close_at)
+        and (old jets).fits(pulse.open_at, pulse.close_at, served.has(target.item.id))
+    }
+  }
+
+  // An item only meets no_air if its pulse didn't fit beside those that were handed out before.
+  claim @near.size == old @near.size
+  claim every at, before in old @near {
+    if @near[at].obstacle is some(:no_air) and before.obstacle is not some(:no_air) {
+      turn.is_held_back(old jets, before.item, served.has(before.item.id))
+    }
   }
 
   // An item comes to have a pulse just when a pulse names it.
@@ -302,7 +396,7 @@ pub fn Lane.fire(edit self, edit jets: Jets, turn: Turn, served: Set<ItemId>) ->
   claim jets.all_protected == old jets.all_protected
   claim jets.line == old jets.line and jets.reading == old jets.reading
 
-  chosen = @first_shot(item => turn.fitted(jets, item, served))
+  chosen = @first_shot(jets, turn, served, is_limited: true)
   (first, shot) = try chosen
   passages = @near.map(target => turn.passage(jets.line, target.item))
   close_by = jets.close_by(turn.valve)
@@ -312,22 +406,14 @@ pub fn Lane.fire(edit self, edit jets: Jets, turn: Turn, served: Set<ItemId>) ->
   }
 
   whole = aim.merge(jets.line, shot, waiting, close_by, close_by)
-  end = jets.air_until(whole, is_extra: served.has(@near[first].item.id))
-  cut = Window { ..shot, close_at: min(shot.close_at, end) }
-  window = if end == whole.close_at {
-    whole
-  } else {
-    aim.merge(jets.line, cut, waiting, close_by, end)
-  }
+  window = turn.within_air(jets, shot, whole, waiting, is_extra: served.has(@near[first].item.id))
 
   // If the valve does just what it would with no limit, the limit has held nothing back.
-  if window != whole or chosen != @first_shot(item => turn.wanted(jets, item)) {
+  if window != whole or chosen != @first_shot(jets, turn, served, is_limited: false) {
     @note_no_air(jets, turn, served)
   }
 
   items = @assign(jets.line, turn.belt, window, first, passages, close_by)
-
-  // allow(slow-guard): the jets check each pulse's air, which only looks at the pulses beside it.
   pulse = jets.fire(turn.valve, window.open_at, window.close_at, items)
   _ = @review(jets, turn)
   pulse
@@ -374,6 +460,8 @@ fn Lane.assign(
       and every air in before.caught_by { @near[at].caught_by.has(air) }
   }
 
+  claim every at, before in old @near { @near[at].obstacle == before.obstacle }
+
   var items = List<ItemId>()
   for at, edit target in @near {
     if at != first and not aim.covers(line, window, passages[at]) { continue }
@@ -408,14 +496,13 @@ spec fn is_noted(before: Target, after: Target, shot: Shot) -> Bool {
 
 // Notes what holds up each waiting item, and returns whether any could have a pulse now.
 pub fn Lane.review(edit self, jets: Jets, turn: Turn) -> Bool {
-  proved require jets.reading == turn.belt.reading
-  spec shots = (old @near).map(target => turn.shot(jets, target.item))
+  proved require turn.is_for(jets)
   claim every id: ItemId { @has_pulse_for(id) == (old self).has_pulse_for(id) }
   claim every id: ItemId { @holds(id) == (old self).holds(id) }
   claim identical(@coming, old @coming) and @near.size == old @near.size
-  claim every at in 0..@near.size { is_noted((old @near)[at], @near[at], shots[at]) }
-  claim every at in 0..@near.size {
-    if @near[at].pulse is none and shots[at] is :take_it(_) { result }
+  claim every at, before in old @near { is_noted(before, @near[at], turn.shot(jets, before.item)) }
+  claim every before in old @near {
+    if before.pulse is none and turn.shot(jets, before.item) is :take_it(_) { result }
   }
 
   var is_due = false
@@ -441,6 +528,19 @@ pub fn Lane.review(edit self, jets: Jets, turn: Turn) -> Bool {
 
 // Notes the waiting items whose pulses the limit puts off or rules out.
 pub fn Lane.note_no_air(edit self, jets: Jets, turn: Turn, served: Set<ItemId>) {
+  proved require turn.is_for(jets)
+  claim every id: ItemId { @has_pulse_for(id) == (old self).has_pulse_for(id) }
+  claim every id: ItemId { @holds(id) == (old self).holds(id) }
+  claim identical(@coming, old @coming) and @near.size == old @near.size
+
+  // It's noted just for those that are really held back, and never over an earlier obstacle.
+  claim every at, before in old @near {
+    is_met = before.pulse is none
+      and before.obstacle is none
+      and turn.is_held_back(jets, before.item, served.has(before.item.id))
+    @near[at] == if is_met { Target { ..before, obstacle: :no_air } } else { before }
+  }
+
   for edit target in @near {
     if target.pulse is not none or target.obstacle is not none { continue }
     if turn.fitted(jets, target.item, served) != turn.wanted(jets, target.item) {
@@ -451,30 +551,56 @@ pub fn Lane.note_no_air(edit self, jets: Jets, turn: Turn, served: Set<ItemId>) 
 
 // Returns the target whose pulse opens first, with that pulse. A tie goes to the one that's farther
 // ahead.
-fn Lane.first_shot(self, pulse_for: pure fn(Item) -> Window?) -> (Size, Window)? {
-  spec shots = @near.map(target => pulse_for(target.item))
+fn Lane.first_shot(
+  self,
+  jets: Jets,
+  turn: Turn,
+  served: Set<ItemId>,
+  is_limited: Bool,
+) -> (Size, Window)? {
+  proved require turn.is_for(jets)
   claim if result is some((winner, window)) {
-    winner < @near.size and @near[winner].pulse is none and shots[winner] == window
+    winner < @near.size
+      and @near[winner].pulse is none
+      and turn.offer(jets, @near[winner].item, served, is_limited) == window
   }
 
   // No item that could have a pulse is passed over, except for one that opens at least as soon.
-  claim every at in 0..@near.size {
-    if @near[at].pulse is none and shots[at] is some(own) {
+  claim every target in @near {
+    if target.pulse is none and turn.offer(jets, target.item, served, is_limited) is some(own) {
       result is some((_, window)) and window.open_at <= own.open_at
     }
   }
 
   // Of those that could open just as soon, none is farther ahead than the winner.
-  claim every at in 0..@near.size {
-    if @near[at].pulse is none and shots[at] is some(own) and result is some((winner, window)) {
-      window.open_at < own.open_at or @near[winner].item.front <= @near[at].item.front
+  claim every target in @near {
+    if target.pulse is none
+        and turn.offer(jets, target.item, served, is_limited) is some(own)
+        and result is some((winner, window)) {
+      window.open_at < own.open_at or @near[winner].item.front <= target.item.front
     }
   }
 
   var first: (Size, Window)? = none
   for at, target in @near {
+    invariant if first is some((winner, best)) {
+      winner < at
+        and @near[winner].pulse is none
+        and turn.offer(jets, @near[winner].item, served, is_limited) == best
+    }
+
+    // The best so far beats or equals each item so far.
+    invariant every done in 0..at {
+      if @near[done].pulse is none
+          and turn.offer(jets, @near[done].item, served, is_limited) is some(own) {
+        first is some((winner, best))
+          and (best.open_at < own.open_at
+            or best.open_at == own.open_at and @near[winner].item.front <= @near[done].item.front)
+      }
+    }
+
     if target.pulse is not none { continue }
-    window = pulse_for(target.item) else continue
+    window = turn.offer(jets, target.item, served, is_limited) else continue
     is_first = first is not some((winner, best))
       or window.open_at < best.open_at
       or window.open_at == best.open_at and target.item.front < @near[winner].item.front

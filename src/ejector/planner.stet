@@ -7,7 +7,7 @@ import ./jets { Jets, Pulse, Warning, could_hit, has_strayed, names }
 import ./lane { Lane, Turn }
 import ./ledger { Ledger, Report, reports_fired, times_reported }
 import ./line { Item, ItemId, Line, Timestamp }
-import ./turns
+import ./turns { queued }
 
 // What a tick produces.
 pub data Plan {
@@ -44,8 +44,6 @@ pub unique type Planner {
       if lane.has_pulse_for(id) { @aimed_at.has(id) }
     }
   }
-
-spec fn queued(lanes: [Lane], id: Int) -> Int { lanes.sum(lane => lane.holds(id)) }
 
 pub fn Planner.new(line: Line) -> Planner {
   claim result.jets.line == line and result.jets.reading is none and result.aimed_at == []
@@ -202,8 +200,10 @@ pub fn Planner.tick(edit self, time: Timestamp, count: Int) -> Plan fails belt.T
   var plan = Plan { pulses: [], reports: [], motion: state.motion, warning }
   var due = List<Turn>()
   for valve, edit lane in @lanes {
-    // The valves that are left have only the pulses of earlier ticks, and so do the reports.
-    invariant every at in valve..@lanes.size {
+    invariant every turn in due { turn.is_for(@jets) and state.motion is :moving(_) }
+
+    // The valves have only the pulses of earlier ticks, and so do the reports.
+    invariant every at in 0..@lanes.size {
       every id: ItemId {
         if @lanes[at].has_pulse_for(id) { @aimed_at.has(id) }
       }

@@ -15,10 +15,14 @@ data Span { first: Int, last: Int }
 data Openings { first: List<Span>, extra: List<Span> }
 
 fn Openings.new(jets: Jets, now: Int) -> Openings {
+  proved require jets.reading?.time == now
+
   Openings { first: spans(jets, now, is_extra: false), extra: spans(jets, now, is_extra: true) }
 }
 
 fn spans(jets: Jets, now: Int, is_extra: Bool) -> List<Span> {
+  proved require jets.reading?.time == now
+
   last_open = now + jets.line.lookahead
   var found = List<Span>(), open_at = jets.air_from(now, is_extra)
   while open_at <= last_open {
@@ -91,6 +95,36 @@ fn Contest.winner(edit self) -> Size? {
   }
 }
 
+// How many times the item is in these queues.
+pub spec fn queued(lanes: [Lane], id: Int) -> Int { lanes.sum(lane => lane.holds(id)) }
+
+// Whether the lanes and the jets have only changed by handing out these pulses, which are safe and
+// timely.
+pub spec fn is_handed_out(
+  pulses: [Pulse],
+  old_lanes: [Lane],
+  lanes: [Lane],
+  old_jets: Jets,
+  jets: Jets,
+) -> Bool {
+  jets.line == old_jets.line
+    and jets.reading == old_jets.reading
+    and jets.all_protected == old_jets.all_protected
+    and jets.all_pulses == old_jets.all_pulses + pulses
+    and lanes.size == old_lanes.size
+    and every id: ItemId { queued(lanes, id) == queued(old_lanes, id) }
+    and every at, lane in lanes {
+      every id: ItemId {
+        if lane.has_pulse_for(id) { old_lanes[at].has_pulse_for(id) or names(pulses, id) }
+      }
+    }
+    and every pulse in pulses {
+      jets.reading == pulse.planned_at
+        and pulse.planned_at.time <= pulse.open_at <= pulse.planned_at.time + jets.line.lookahead
+        and every item in jets.all_protected { not could_hit(jets.line, pulse, item) }
+    }
+}
+
 // `due` has a turn for each valve that could have a pulse at this tick, in order of number. Returns
 // the pulses in the order that they were chosen.
 pub fn hand_out(
@@ -99,13 +133,23 @@ pub fn hand_out(
   ledger: Ledger,
   due: [Turn],
 ) -> List<Pulse> {
+  proved require lanes.size == jets.line.valves and due.size > 0
+  proved require every turn in due { turn.is_for(jets) }
+  claim is_handed_out(result, old lanes, lanes, old jets, jets)
+
   // The items that a pulse counts for, from any valve.
   var served = Set<ItemId>(), pulses = List<Pulse>()
 
   // With no limit, the order makes no difference.
   if jets.line.max_open is none {
     for turn in due {
-      while lanes[turn.valve].fire(edit jets, turn, served) is some(pulse) { pulses.push(pulse) }
+      invariant is_handed_out(pulses, old lanes, lanes, old jets, jets)
+
+      while lanes[turn.valve].fire(edit jets, turn, served) is some(pulse) {
+        invariant is_handed_out(pulses, old lanes, lanes, old jets, jets)
+
+        pulses.push(pulse)
+      }
     }
 
     return pulses
@@ -118,7 +162,12 @@ pub fn hand_out(
     pulses = share_air(edit lanes, edit jets, due, edit served)
   }
 
-  for turn in due { lanes[turn.valve].note_no_air(jets, turn, served) }
+  for turn in due {
+    invariant is_handed_out(pulses, old lanes, lanes, old jets, jets)
+
+    lanes[turn.valve].note_no_air(jets, turn, served)
+  }
+
   pulses
 }
 
@@ -128,11 +177,17 @@ fn share_air(
   due: [Turn],
   edit served: Set<ItemId>,
 ) -> List<Pulse> {
+  proved require lanes.size == jets.line.valves and due.size > 0
+  proved require every turn in due { turn.is_for(jets) }
+  claim is_handed_out(result, old lanes, lanes, old jets, jets)
+
   now = (jets.reading else never).time
   requests = due.map(turn => lanes[turn.valve].requests(jets, turn, served))
   var contest = Contest { requests, openings: Openings { first: [], extra: [] } }
   var pulses = List<Pulse>()
   loop {
+    invariant is_handed_out(pulses, old lanes, lanes, old jets, jets)
+
     openings = Openings.new(jets, now)
     if openings != contest.openings { contest.set_openings(openings) }
     turn = due[contest.winner() else return pulses]
