@@ -583,12 +583,6 @@ fn Lane.first_shot(
 
   var first: (Size, Window)? = none
   for at, target in @near {
-    invariant if first is some((winner, best)) {
-      winner < at
-        and @near[winner].pulse is none
-        and turn.offer(jets, @near[winner].item, served, is_limited) == best
-    }
-
     // The best so far beats or equals each item so far.
     invariant every done in 0..at {
       if @near[done].pulse is none

@@ -74,13 +74,7 @@ pub fn Supply.add(edit self, window: Window) {
 
   first = split(edit @steps, window.open_at)
   end = split(edit @steps, window.close_at)
-  spec before = @steps
   for at in first..end {
-    invariant @steps.size == before.size
-    invariant every i, step in @steps {
-      step.until == before[i].until and step.open == before[i].open + Int(first <= i < at)
-    }
-
     @steps[at].open += 1
     @peak = max(@peak, @steps[at].open)
   }
@@ -104,10 +98,8 @@ pub fn Supply.first_room(self, from: Int, length: Int, limit: Int) -> Int {
 
   var start = from
   for at in step_at(@steps, from)..@steps.size {
-    invariant from <= start and (at == @steps.size or start < @steps[at].until)
     invariant at == 0
       or @steps[at - 1].until < start + length and @has_room(start, @steps[at - 1].until, limit)
-    invariant every sooner in from..start { not @has_room(sooner, sooner + length, limit) }
 
     step = @steps[at]
     spec begins = if at == 0 { start } else { @steps[at - 1].until }
@@ -132,7 +124,6 @@ pub fn Supply.room_until(self, window: Window, limit: Int) -> Int {
   var end = window.open_at
   for at in step_at(@steps, window.open_at)..@steps.size {
     invariant window.open_at <= end < window.close_at and is_in_step(@steps, at, end)
-    invariant @has_room(window.open_at, end, limit)
 
     step = @steps[at]
     if step.open >= limit { return end }

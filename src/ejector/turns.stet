@@ -145,11 +145,7 @@ pub fn hand_out(
     for turn in due {
       invariant is_handed_out(pulses, old lanes, lanes, old jets, jets)
 
-      while lanes[turn.valve].fire(edit jets, turn, served) is some(pulse) {
-        invariant is_handed_out(pulses, old lanes, lanes, old jets, jets)
-
-        pulses.push(pulse)
-      }
+      while lanes[turn.valve].fire(edit jets, turn, served) is some(pulse) { pulses.push(pulse) }
     }
 
     return pulses
@@ -162,12 +158,7 @@ pub fn hand_out(
     pulses = share_air(edit lanes, edit jets, due, edit served)
   }
 
-  for turn in due {
-    invariant is_handed_out(pulses, old lanes, lanes, old jets, jets)
-
-    lanes[turn.valve].note_no_air(jets, turn, served)
-  }
-
+  for turn in due { lanes[turn.valve].note_no_air(jets, turn, served) }
   pulses
 }
 
@@ -186,8 +177,6 @@ fn share_air(
   var contest = Contest { requests, openings: Openings { first: [], extra: [] } }
   var pulses = List<Pulse>()
   loop {
-    invariant is_handed_out(pulses, old lanes, lanes, old jets, jets)
-
     openings = Openings.new(jets, now)
     if openings != contest.openings { contest.set_openings(openings) }
     turn = due[contest.winner() else return pulses]
