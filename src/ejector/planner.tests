@@ -436,3 +436,10 @@ test "a pulse that has missed still takes its share of the air" {
   expect rig.windows() == [(0, 198_000, 228_000), (1, 228_000, 241_000)]
   expect rig.planner.finish().last() == Report { item: 1, outcome: :missed(:unfinished) }
 }
+
+test "a pulse that's put off is handed out at the first tick whose lookahead reaches it" {
+  var rig = Rig([item(1, 0, 10_000), item(2, 4_000, 20_000, side: 12_000)], line: limited(1))
+  rig.run(400)
+  expect rig.windows() == [(0, 198_000, 208_000), (1, 208_000, 222_000)]
+  expect rig.pulses[1].planned_at.time == 207_000
+}

@@ -51,7 +51,7 @@ fn beats(a: Bid, b: Bid) -> Bool {
     < (b.is_extra, b.open_at, b.front, b.off_middle, b.place)
 }
 
-// The valve's requests compete as its items do, whether they're first or extra.
+// The requests compete just as their items do in Lane.first_shot, whether they're first or extra.
 fn bid(place: Size, requests: [Request], openings: Openings) -> Bid? {
   var best: Bid? = none
   for request in requests {
