@@ -155,12 +155,22 @@ pub fn Planner.tick(edit self, time: Timestamp, count: Int) -> Plan fails belt.T
     @jets.reading is some(now) and now.travel == max(shown, (old @jets).reading?.travel else shown)
   }
 
-  // These are all the pulses that the jets' rules about length and recovery speak of.
+  // These are all the pulses that the jets' rules about length, recovery and air speak of.
   claim if succeeds {
     before = (old @jets.all_pulses).size
     @jets.all_pulses.size == before + result.pulses.size
       and @jets.all_pulses[..before] == old @jets.all_pulses
       and is_permutation(@jets.all_pulses[before..], result.pulses)
+  }
+
+  // They're in order of valve, and then of time.
+  claim if succeeds {
+    every later, pulse in result.pulses {
+      every earlier in result.pulses[..later] {
+        earlier.valve < pulse.valve
+          or earlier.valve == pulse.valve and earlier.open_at <= pulse.open_at
+      }
+    }
   }
 
   // An item stops waiting just when it's reported, and only an item that was waiting is reported.
@@ -222,7 +232,7 @@ pub fn Planner.tick(edit self, time: Timestamp, count: Int) -> Plan fails belt.T
 
   if not due.is_empty() {
     plan.pulses = turns.hand_out(edit @lanes, edit @jets, @ledger, due)
-    plan.pulses.sort_by(pulse => pulse.valve)
+    plan.pulses.sort_by(pulse => (pulse.valve, pulse.open_at))
   }
 
   @aimed_at = proof_only(@aimed_at + plan.pulses.flat_map(pulse => pulse.items))
