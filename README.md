@@ -1,9 +1,9 @@
 # Conveyor ejection queue
 
 A Stet library that turns a camera's detections and an encoder's ticks into timed pulses for a row
-of air jets. It never blows at a protected item, merges pulses where it safely can, and reports
-every unwanted item as fired on or missed, with the reason. A small command replays event files
-through it.
+of air jets. It never blows at a protected item, merges pulses where it safely can, keeps within the
+air supply, and reports every unwanted item as fired on or missed, with the reason. A small command
+replays event files through it.
 
 ## Replaying events
 
@@ -21,6 +21,10 @@ prints
 
 A pulse names each waiting item that should get enough air from it. So an item that's caught by
 another's pulse, and then gets its own, is named in both. `valves=` counts each valve once.
+
+If `max_open` is set, `air peak=N open_time=T` comes just before the totals. N is the most valves
+that were open at once, and T is the sum of all the pulses' lengths. To see how much air a line would
+use with no limit, set `max_open` to its number of valves.
 
 With no second file it reads standard input. It exits with 1 at the first bad event, after reporting
 the items so far, with 2 for bad settings or a file that can't be read, and with 3 if output is lost.
@@ -50,12 +54,15 @@ camera. SIDE is the distance from the outer edge of valve 0's lane to the item's
 | `min_pulse`, `max_pulse` | The shortest useful pulse, and the longest allowed |
 | `recovery` | The rest from a valve's closing to its next opening. It has to be at least 1 |
 | `lookahead` | How early a pulse may be handed out. Make it the longest usual gap between ticks |
-| `speed_window` | The time that speed is averaged over. With only a few counts in it, the speed is rough and small items can be missed. It's the only optional one, and is 10,000 by default |
+| `speed_window` | The time that speed is averaged over. With only a few counts in it, the speed is rough and small items can be missed. It's optional, and is 10,000 by default |
+| `max_open` | The most valves that may be open at once, from 1 to 100000. It's optional, and without it there's no limit |
+| `reserve` | How many of those are kept for items that have no air yet. It's optional, and is 0 by default. Unless it's 0, it needs a `max_open` above it |
 
 | Reason for a miss | Meaning |
 |-|-|
 | `protected by=ID` | The pulse could have hit that item |
 | `recovering` | The valve was blowing or resting, and the item couldn't share that pulse |
+| `no_air` | Too many valves were open, so its pulse was put off or ruled out |
 | `out_of_reach` | No jet's lane overlaps the item |
 | `detected_late` | It was nearly at the jets, or past them, when it was reported |
 | `too_fast` | The belt was above `max_speed` |
@@ -89,8 +96,9 @@ it on time.
 
 Items wait by their place on the belt, and are timed afresh at each tick, so they can wait out any
 stop. The measured speed is only used to aim. Each pulse has to be safe whether the belt then stops
-dead or runs at `max_speed`, and is shortened or dropped until it is. [NOTES.md](NOTES.md) has the
-finer rules.
+dead or runs at `max_speed`, and is shortened or dropped until it is. One that doesn't fit within
+`max_open` is put off or cut short, and among the valves an item's first pulse comes before another's
+extra ones. [NOTES.md](NOTES.md) has the finer rules.
 
 ## What's proved, and what's tested
 
@@ -105,6 +113,7 @@ Proved of the planner, for every call that returns:
   the lookahead.
 - A valve rests for at least `recovery` between any two pulses, so its air never runs for longer
   than `max_pulse` without a break.
+- No more than `max_open` valves are ever open at once, whatever the belt does.
 - Each unwanted item that's accepted is reported exactly once, at the latest by `finish`.
 - A tick is refused just when it's earlier than the last, or its count is too large.
 - An item is only reported as fired on if a pulse has named it. A pulse for an earlier item with the
@@ -114,11 +123,16 @@ The jets also check each pulse's length, rest and closing time as it's made. The
 never to fail those checks.
 
 Proved of each single decision that a valve makes, given when it expects the item, when it will have
-recovered and when its air has to stop:
-- The item that a pulse is chosen for gets enough air to count. An item is only turned down if too
-  little of it is left, now or after the recovery, or if a protected item is in the lane and not even
-  the shortest pulse would stop in time. It's only put off if it will still be there after the
-  lookahead.
+recovered, when its air has to stop and which items already have air:
+- The item that a pulse is chosen for gets enough air to count. Apart from the air supply, an item is
+  only turned down if too little of it is left, now or after the recovery, or if a protected item is
+  in the lane and not even the shortest pulse would stop in time. It's only put off if it will still
+  be there after the lookahead.
+- The air supply puts a pulse off no further than the first moment from which `min_pulse` of it fits,
+  and only cuts it short where it would stop fitting. A pulse only uses the `reserve` if it gives
+  enough air to an item that has none.
+- An item only meets `no_air` if the valve had a pulse for it at that tick, and not even `min_pulse`
+  of that pulse fitted beside those that had been handed out.
 - Of the items that could have a pulse now, the one whose pulse opens first is chosen. A tie goes to
   the one whose front is farther ahead.
 - A pulse names each waiting item that's expected to get enough air from it. A valve doesn't miss an
@@ -143,8 +157,15 @@ with the rest:
   - On a belt with an exact encoder, no item may wait a microsecond while it could have a pulse. For
     items whose passage lasts from `min_pulse` to `max_pulse`, every merge that's due has to happen,
     and a miss has to give the first obstacle. An item that gets enough air can't be missed.
+- Which valve gets the air, which items already have some, and that a merge is made if it fits. On
+  steady and unruly belts, every pulse and every obstacle has to match those of a slow model.
+- That a limit which is never in the way changes no pulse and no report.
 - That after a rollback, speed is measured from where the belt turned around.
 - That a belt which keeps to its limits gives no warning.
 - That every call returns. Overflow is checked at run time, and tried at the ends of every range.
-- The replay command's reading and printing. A minute of a line with 128 valves, 600,000 ticks and
-  300,000 items replays in about 3 seconds.
+- The replay command's reading and printing, including the `air` line.
+
+A minute of a line with 128 valves, 600,000 ticks and 300,000 items replays in 4 to 5 seconds, with
+or without a limit. A line that's always short of air takes two to four times as long as it would with
+no limit. The cost of one tick grows with the square of the number of separate items that compete at
+it, so 10,000 of those take half a second, and 100,000 take half a minute.
