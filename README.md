@@ -166,6 +166,6 @@ with the rest:
 - The replay command's reading and printing, including the `air` line.
 
 A minute of a line with 128 valves, 600,000 ticks and 300,000 items replays in 4 to 5 seconds, with
-or without a limit. A line that's always short of air takes two to four times as long as it would with
+or without a limit. A line that's always short of air takes up to four times as long as it would with
 no limit. The cost of one tick grows with the square of the number of separate items that compete at
 it, so 10,000 of those take half a second, and 100,000 take half a minute.
