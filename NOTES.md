@@ -1,8 +1,10 @@
 # Notes
 
 ## Open questions
-- **Is an item missed for `no_air` if the limit only stopped it from merging into another's pulse?** It isn't, unless its own pulse was held back too. It's `recovering`, as it is when a protected item stops a merge.
-- **Does an item meet `no_air` if its pulse wouldn't fit, but it loses the valve to the very pulse that would have won with no limit?** It doesn't, since the valve couldn't have handed its pulse out anyway. Otherwise a limit that changed no pulse could change a report.
+- **May a purge use the `reserve`?** It may not, since that's kept for items that have no air yet. It has to fit as an extra pulse does.
+- **Does a purge work on a belt that has rolled back, and stopped there?** It waits until the belt is past where it was, as every pulse does, since a protected item that had passed may be back under the jets. So a belt that settles back by a count as it stops holds purges up until it runs again.
+- **Does a purge count for an unwanted item that it happens to blow on?** It does if the belt is moving and the item is expected to get enough air, or rule 6 would break. So an item can be fired on though no pulse names it. On a stopped belt there's no speed to expect anything by, and it doesn't count.
+- **Should the message for an unknown event list `purge`?** It's still "expected tick, eject or protect", since a replay with no purge has to print what it did before.
 
 ## Rules that must always hold
 1. No pulse hits a protected item, even if that lets a bad neighbor through.
@@ -14,6 +16,8 @@
 7. No more than `max_open` valves are ever open at once, whatever the belt does.
 8. An item is missed for `no_air` only if the limit really held back its pulse.
 9. A limit that's never in the way changes no pulse and no report.
+10. Each waiting purge is handed out exactly once, or else reported as unpurged.
+11. A replay with no purge prints what it did before there were purges, and is no slower.
 
 ## Other rules
 - An item's position is the belt's travel when its front passed the camera, however long the camera takes to report it.
@@ -35,10 +39,17 @@
 - A pulse is cut short where it would stop fitting. A merge is made only if the whole lengthened pulse fits, by the limit for the item that it was chosen for.
 - At a tick, pulses are chosen one at a time. Each valve puts forward the winner among its own items, by the openings that fit. Among the valves, a first pulse beats an extra one. Then it goes by the earlier opening, the front that's farther ahead, the valve that's fewer valves from the one over its item's middle, and the lower valve number. The rest are then worked out again.
 - A valve meets `no_air` when the limit puts off or rules out a pulse that it could otherwise have handed out at that tick. A pulse that's only cut short doesn't meet it.
+- An item that the limit only stops from merging into another's pulse is `recovering`, as it is when a protected item stops a merge. It's only `no_air` if its own pulse was held back too.
+- An item doesn't meet `no_air` if it loses the valve to the very pulse that would have won with no limit, since the valve couldn't have handed its pulse out anyway.
+- A purge is one pulse of `min_pulse`, aimed at no item, that opens at a tick's own time. At a tick, the pulses for items are chosen first, and then the purges, lowest valve first. Asking again for one that's still waiting adds nothing.
+- A purge goes at the first tick at which it can't hit a protected item, its valve has recovered, and all of it fits within `max_open` less `reserve`. One that has to wait doesn't hold up the others.
+- A purge may go ahead of a pulse that its valve has already been given, if the valve recovers in between.
+- A purge doesn't give way to an item whose pulse is still to be handed out, so that item can be missed as `recovering` or for `no_air`.
+- A purge names no item. But on a moving belt it counts for one that's expected to get enough air from it, as another item's pulse would, and the item still waits for its own.
 - "Fired on" means that a pulse was expected to give the item enough air, and a belt within `max_speed` could have taken it through that air, given the ticks. A sudden change of speed between two ticks can go unseen.
 - A doubtful pulse counts as fired on. So an item counts if a change of speed leaves it only grazed, if the belt stops with it less than a count short of the jets, or if the events end before its air is over.
 - A miss gives the reason of the valve over the item's middle, or the nearest valve if that's beside the row. That's the first protected item, recovery or lack of air that got in the way, or failing those, the first fault in timing. A pulse that's shown to have missed, whether the item's own or another's, clears what came before it, and counts as a `speed_change`.
-- Nothing is planned before the second tick, while the belt is stopped or above `max_speed` (both judged over `speed_window`), or after it rolls back until it's past where it was. Its speed is then measured from where it turned around.
+- Nothing is planned while the belt is above `max_speed`, or after it rolls back until it's past where it was. Its speed is then measured from where it turned around. Only a purge is planned before the second tick, or while the belt is stopped. Stopped and too fast are both judged over `speed_window`.
 - If the ticks within `speed_window` span less than half of it, speed is measured from the tick before them, unless the belt moved no more than a count in that gap, which is taken for a stop.
 - Whether an item was reported late, or has passed the jets, is judged by the farthest that the belt has been, even if it has since rolled back.
 - The replay prints a warning once for each run of ticks that give it. It doesn't change the exit code.
