@@ -35,5 +35,5 @@ fn main() {
     for report in plan.reports { Console.print("{report}") }
   }
 
-  for report in planner.finish() { Console.print("{report}") }
+  for report in planner.finish().reports { Console.print("{report}") }
 }

@@ -55,7 +55,7 @@ pub fn Replay.finish(take self) -> Text {
   var output = "", totals = take @totals
   has_limit = @planner.jets.line.max_open is not none
   peak = @planner.jets.supply.peak
-  for report in (take @planner).finish() { output.add(totals.add_report(report)) }
+  for report in (take @planner).finish().reports { output.add(totals.add_report(report)) }
 
   if has_limit { output.add("air peak={peak} open_time={totals.open_time}\n") }
   output.add("total pulses={totals.pulses} fired={totals.fired} ")

@@ -16,9 +16,13 @@ pub data BeltState {
   // What the encoder shows now, which is less if the belt has rolled back.
   shown_travel: Position,
   motion: Motion,
+  is_rolled_back: Bool,  // and not yet past where it was
   // True if no earlier tick could plan for this moment, being too long ago or the very first.
   is_after_gap: Bool,
 }
+
+// Whether the belt is doing what protection takes for granted, as far as the ticks show.
+pub fn BeltState.is_within_limits(self) -> Bool { not @is_rolled_back and @motion is not :too_fast }
 
 pub table TickError | message: Str {
   time_went_back    | "the tick is earlier than the one before"
@@ -79,7 +83,13 @@ pub fn Belt.tick(edit self, line: Line, time: Timestamp, count: Int) -> BeltStat
   previous = @recent.last() else {
     @recent.push_back(shown)
     @farthest = travel
-    return BeltState { reading: shown, shown_travel: travel, motion: :stopped, is_after_gap: true }
+    return BeltState {
+      reading: shown,
+      shown_travel: travel,
+      motion: :stopped,
+      is_rolled_back: false,
+      is_after_gap: true,
+    }
   }
 
   if time < previous.time { fail TickError.time_went_back }
@@ -104,6 +114,7 @@ pub fn Belt.tick(edit self, line: Line, time: Timestamp, count: Int) -> BeltStat
     reading: Reading { time, travel: @farthest },
     shown_travel: travel,
     motion: if @is_rolled_back { :stopped } else { @motion(line, shown) },
+    is_rolled_back: @is_rolled_back,
     is_after_gap,
   }
 }

@@ -12,7 +12,7 @@ pub type Pulse {
   pub readonly valve: Size,
   pub readonly open_at: Int,
   pub readonly close_at: Int,
-  pub readonly items: List<ItemId>,  // the unwanted items that it's aimed at
+  pub readonly items: List<ItemId>,  // the unwanted items that it's aimed at, or none for a purge
   pub readonly planned_at: Reading,
 }
 
@@ -345,4 +345,16 @@ pub fn Jets.fire(
   pulse = Pulse { valve, open_at, close_at, items, planned_at }
   @all_pulses = proof_only(@all_pulses + [pulse])
   pulse
+}
+
+// Opens the valve now, for the shortest pulse and at no item, if the rules allow that. The reserve
+// is kept for items, so a purge has to fit as an extra pulse does.
+pub fn Jets.purge(edit self, valve: Size) -> Pulse? {
+  require valve < @line.valves
+
+  open_at = (try @reading).time
+  close_at = open_at + @line.min_pulse
+  if open_at < @ready_at(valve) or close_at > @close_by(valve) { return none }
+  if @air_until(Window { open_at, close_at }, is_extra: true) < close_at { return none }
+  @fire(valve, open_at, close_at, [])
 }

@@ -249,7 +249,7 @@ fn expect_same_as_model(seed: u64, is_steady: Bool) {
     time += between(edit rng, line.lookahead / 2, line.lookahead)
   }
 
-  expect planner.finish().is_empty()
+  expect planner.finish().reports.is_empty()
 }
 
 test "on a steady belt, the air is shared out as the model does it" (seed: u64) {

@@ -7,6 +7,7 @@ import ./jets { Jets, Pulse, Warning, could_hit, has_strayed, names }
 import ./lane { Lane, Turn }
 import ./ledger { Ledger, Report, reports_fired, times_reported }
 import ./line { Item, ItemId, Line, Timestamp }
+import ./purges { Purges }
 import ./turns { queued }
 
 // What a tick produces.
@@ -18,17 +19,25 @@ pub data Plan {
   warning: Warning?,
 }
 
+// What's left when the run ends.
+pub data Ending {
+  reports: List<Report>,
+  unpurged: List<Size>,  // the valves whose purges were still waiting, lowest first
+}
+
 pub type Protection =
   | safe
   | exposed  // a pulse that was handed out before the item was detected may hit it
 
 pub data DuplicateItem { id: ItemId }
+pub data NoSuchValve { valve: Int }
 
 pub unique type Planner {
   belt: Belt,
   pub readonly jets: Jets,
   lanes: List<Lane>,
   pub readonly ledger: Ledger,
+  pub readonly purges: Purges,
   // The ids that a pulse has named since they were last given to `eject`.
   pub readonly aimed_at: ProofOnly<List<ItemId>>,
 } where lanes.size == jets.line.valves
@@ -54,6 +63,7 @@ pub fn Planner.new(line: Line) -> Planner {
     jets: Jets.new(line),
     lanes: List.filled_by(line.valves, _ => Lane.new()),
     ledger: Ledger.new(),
+    purges: Purges.new(),
     aimed_at: proof_only([]),
   }
 }
@@ -119,6 +129,13 @@ pub fn Planner.eject(edit self, item: Item) -> Report? fails DuplicateItem {
   }
 
   none
+}
+
+// Asks for one pulse of min_pulse on the valve, aimed at no item. It comes from the first tick at
+// which it can be had, and until then asking again adds nothing.
+pub fn Planner.purge(edit self, valve: Int) fails NoSuchValve {
+  if not (0 <= valve < @jets.line.valves) { fail NoSuchValve { valve } }
+  @purges.add(valve)
 }
 
 // Takes the encoder's running count at a moment. Every pulse that's returned is final, and opens
@@ -232,18 +249,23 @@ pub fn Planner.tick(edit self, time: Timestamp, count: Int) -> Plan fails belt.T
 
   if not due.is_empty() {
     plan.pulses = turns.hand_out(edit @lanes, edit @jets, @ledger, due)
-    plan.pulses.sort_by(pulse => (pulse.valve, pulse.open_at))
   }
+
+  if not @purges.is_empty() and state.is_within_limits() {
+    plan.pulses += @purges.hand_out(edit @jets)
+  }
+
+  plan.pulses.sort_by(pulse => (pulse.valve, pulse.open_at))
 
   @aimed_at = proof_only(@aimed_at + plan.pulses.flat_map(pulse => pulse.items))
   plan
 }
 
-// Ends the run, and reports every item that hasn't been reported yet.
-pub fn Planner.finish(take self) -> List<Report> {
-  claim every id: ItemId { times_reported(result, id) == (old @ledger).owed(id) }
+// Ends the run, and reports every item that hasn't been reported yet, and every waiting purge.
+pub fn Planner.finish(take self) -> Ending {
+  claim every id: ItemId { times_reported(result.reports, id) == (old @ledger).owed(id) }
   claim every id: ItemId {
-    if reports_fired(result, id) { (old @aimed_at).has(id) }
+    if reports_fired(result.reports, id) { (old @aimed_at).has(id) }
   }
 
   var reports = List<Report>()
@@ -259,5 +281,5 @@ pub fn Planner.finish(take self) -> List<Report> {
     @ledger.settle_all(valve, lane.settle_early(), edit reports)
   }
 
-  reports + @ledger.close()
+  Ending { unpurged: @purges.waiting(), reports: reports + @ledger.close() }
 }

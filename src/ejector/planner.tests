@@ -118,7 +118,7 @@ test "an item that has been caught by a pulse is fired on if the run ends before
   var rig = Rig([item(1, 0, 20_000), item(2, 10_000, 120_000)])
   rig.run(each(197, 225))
   expect rig.pulses.map(pulse => pulse.items) == [[1, 2]]
-  expect rig.planner.finish().last() == Report { item: 2, outcome: :fired(1, 1) }
+  expect rig.planner.finish().reports.last() == Report { item: 2, outcome: :fired(1, 1) }
 }
 
 test "a pulse that should have caught an item doesn't count if the item outruns it" {
@@ -375,7 +375,8 @@ test "an item that passes between two ticks is missed" {
 test "finishing reports the items that are still on the belt" {
   var rig = Rig([item(1, 0, 10_000), item(2, 50_000, 10_000)])
   rig.run(197)
-  expect rig.planner.finish().map(report => report.outcome) == [:fired(1, 1), :missed(:unfinished)]
+  expect rig.planner.finish().reports.map(report => report.outcome)
+    == [:fired(1, 1), :missed(:unfinished)]
 }
 
 test "an id can't be used again until it has been reported" {
@@ -434,7 +435,7 @@ test "a pulse that has missed still takes its share of the air" {
   rig.eject(item(2, -11_000, 2_000, side: 12_000))
   rig.run(1)
   expect rig.windows() == [(0, 198_000, 228_000), (1, 228_000, 241_000)]
-  expect rig.planner.finish().last() == Report { item: 1, outcome: :missed(:unfinished) }
+  expect rig.planner.finish().reports.last() == Report { item: 1, outcome: :missed(:unfinished) }
 }
 
 test "a pulse that's put off is handed out at the first tick whose lookahead reaches it" {
@@ -442,4 +443,108 @@ test "a pulse that's put off is handed out at the first tick whose lookahead rea
   rig.run(400)
   expect rig.windows() == [(0, 198_000, 208_000), (1, 208_000, 222_000)]
   expect rig.pulses[1].planned_at.time == 207_000
+}
+
+test "a purge opens at the next tick, even the first, and whether or not the belt moves" {
+  var rig = Rig { planner: Planner.new(sample_line) }
+  rig.planner.purge(2)
+  rig.tick(500, 0)
+  rig.planner.purge(0)
+  rig.run(20, counts_per_tick: each(0, 10))
+  expect rig.windows() == [(2, 500, 2_500), (0, 1_500, 3_500)]
+  expect rig.pulses.all(pulse => pulse.items.is_empty()) and rig.planner.finish().unpurged == []
+}
+
+test "asking twice gives one purge, and the next waits for the valve to recover" {
+  var rig = Rig([])
+  for valve in [1, 1] { rig.planner.purge(valve) }
+  rig.run(1)
+  for valve in [1, 1] { rig.planner.purge(valve) }
+  rig.run(50)
+  expect rig.windows() == [(1, 1_000, 3_000), (1, 11_000, 13_000)]
+}
+
+test "a valve that isn't in the row is refused, and finishing lists the waiting purges" {
+  var planner = Planner.new(sample_line)
+  for valve in [3, 0, 3] { planner.purge(valve) }
+  valve = each(-1, 4, Int.min_value(), Int.max_value())
+  expect planner.purge(valve) fails NoSuchValve { valve }
+  expect planner.finish() == Ending { reports: [], unpurged: [0, 3] }
+}
+
+test "an item's pulse is chosen before a purge of its valve" {
+  var rig = Rig([item(1, 0, 10_000)])
+  rig.run(196)
+  rig.planner.purge(0)
+  rig.run(50)
+  expect rig.windows() == [(0, 198_000, 208_000), (0, 216_000, 218_000)]
+}
+
+test "an item that finds its valve recovering from a purge is missed for that" {
+  var rig = Rig([item(1, 0, 5_000)])
+  rig.run(195)
+  rig.planner.purge(0)
+  rig.run(50)
+  expect rig.windows() == [(0, 196_000, 198_000)] and rig.outcomes() == [:missed(:recovering)]
+}
+
+test "a purge waits for a protected item that it could hit, and doesn't hold up the others" {
+  // At top speed the belt covers 5,000 before the air stops. Add the clearance and the
+  // encoder's 101.
+  (front, open_at) = each((101, 194_000), (100, 212_000))
+  var rig = Rig([], [item(9, front, 10_000)])
+  rig.run(193)
+  for valve in [0, 1] { rig.planner.purge(valve) }
+  rig.run(50)
+  expect rig.windows().sorted() == [(0, open_at, open_at + 2_000), (1, 194_000, 196_000)]
+}
+
+test "a purge is never had while a protected item is stopped under its valve" {
+  var rig = Rig([], [item(9, 0, 10_000)])
+  rig.run(205)
+  rig.planner.purge(0)
+  rig.run(500, counts_per_tick: 0)
+  expect rig.pulses.is_empty() and rig.planner.finish().unpurged == [0]
+}
+
+test "a purge waits until a belt that has rolled back is past where it was" {
+  // The protected item passes the jets, and comes back under them.
+  var rig = Rig([], [item(9, 0, 10_000)])
+  rig.run(215)
+  rig.run(1, counts_per_tick: -100)
+  rig.planner.purge(0)
+  rig.run(50, counts_per_tick: 0)
+  rig.run(50)
+  expect rig.windows() == [(0, 277_000, 279_000)]
+}
+
+test "a purge waits while the belt is too fast" {
+  var rig = Rig([])
+  rig.planner.purge(0)
+  rig.run(20, counts_per_tick: 20)
+  rig.tick(10_000, 100)
+  expect rig.windows() == [(0, 30_000, 32_000)]
+}
+
+test "a purge gives the same warnings as any other pulse" {
+  var rig = Rig([])
+  rig.planner.purge(0)
+  rig.run(1)
+  expect rig.planner.protect(item(9, -198_000, 5_000)) is :exposed
+  expect rig.planner.tick(2_000, 9).warning == :rolled_back
+}
+
+test "purges take turns for the air, lowest valve first, and leave the reserve" {
+  var rig = Rig([], line: each(limited(2), limited(3, reserve: 1)))
+  for valve in [3, 1, 2] { rig.planner.purge(valve) }
+  rig.run(10)
+  expect rig.windows() == [(1, 1_000, 3_000), (2, 1_000, 3_000), (3, 3_000, 5_000)]
+}
+
+test "a purge waits unless all of it fits beside the items' pulses" {
+  var rig = Rig([item(1, 0, 10_000, side: 32_000)], line: limited(1))
+  rig.run(196)
+  rig.planner.purge(0)
+  rig.run(50)
+  expect rig.windows() == [(3, 198_000, 208_000), (0, 208_000, 210_000)]
 }

@@ -209,5 +209,5 @@ test "nothing overflows at the ends of the ranges, and every item is reported" (
     reports += planner.tick(time, travel * 1000 / line.nanometers_per_count).reports
   }
 
-  expect (reports + planner.finish()).map(report => report.item).sorted() == unwanted
+  expect (reports + planner.finish().reports).map(report => report.item).sorted() == unwanted
 }

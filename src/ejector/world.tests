@@ -138,7 +138,7 @@ pub fn World.run(edit self, edit rng: random.Rng, max_gap: Int, overdue: Int = 0
     expect planner.jets.supply.peak == @peak() and @peak() <= most
   }
 
-  expect planner.finish().is_empty()
+  expect planner.finish().reports.is_empty()
   expect @exposed.is_empty() or overdue > 0
 }
 
