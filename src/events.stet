@@ -1,16 +1,24 @@
 // Reads one line of an event file.
 import ./ejector/line { Extent, Item, Offset, Position, Timestamp }
 
-pub type Event = tick(time: Timestamp, count: Int) | eject(Item) | protect(Item)
+pub type Event = tick(time: Timestamp, count: Int) | eject(Item) | protect(Item) | purge(valve: Int)
 
-pub type ParseError = stray_return | unknown_event | bad_tick | bad_item | bad_number(field: Text)
+pub type ParseError =
+  | stray_return
+  | unknown_event
+  | bad_tick
+  | bad_item
+  | bad_purge
+  | bad_number(field: Text)
 
 pub fn ParseError.message(self) -> Text {
   match self {
     :stray_return => "a carriage return may only come at the end of a line"
+    // This leaves out purge, since a replay with no purge has to print what it always has.
     :unknown_event => "expected tick, eject or protect"
     :bad_tick => "expected TIME COUNT"
     :bad_item => "expected ID FRONT SIDE LENGTH WIDTH"
+    :bad_purge => "expected VALVE"
     :bad_number(field) => "{field} isn't a whole number within its range"
   }
 }
@@ -25,6 +33,7 @@ pub fn parse(text: [u8]) -> Event? fails ParseError {
   if kind == "tick" { return parse_tick(words[1..]) }
   if kind == "eject" { return :eject(parse_item(words[1..])) }
   if kind == "protect" { return :protect(parse_item(words[1..])) }
+  if kind == "purge" { return parse_purge(words[1..]) }
   fail :unknown_event
 }
 
@@ -42,6 +51,11 @@ fn parse_item(words: [[u8]]) -> Item fails ParseError {
     length: Extent.of(number(length, "LENGTH")) else fail :bad_number("LENGTH"),
     width: Extent.of(number(width, "WIDTH")) else fail :bad_number("WIDTH"),
   }
+}
+
+fn parse_purge(words: [[u8]]) -> Event fails ParseError {
+  [valve] = words else fail :bad_purge
+  :purge(number(valve, "VALVE"))
 }
 
 fn number(word: [u8], field: Str) -> Int fails ParseError {

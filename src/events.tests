@@ -14,6 +14,8 @@ test "a bad line says what's wrong with it" {
   expect parse("keep 1 2 3 4 5") fails ParseError.unknown_event
   expect parse(each("tick 1", "tick 1 2 3")) fails ParseError.bad_tick
   expect parse("eject 1 2 3 4") fails ParseError.bad_item
+  expect parse(each("purge", "purge 1 2000")) fails ParseError.bad_purge
+  expect parse(each("purge one", "purge 1.0")) fails ParseError.bad_number("VALVE")
   expect parse(each("tick -1 0", "tick 1.5 0")) fails ParseError.bad_number("TIME")
   expect parse("protect 1 2 3 0 5") fails ParseError.bad_number("LENGTH")
   expect parse("eject 1 99999999999999999999 3 4 5") fails ParseError.bad_number("FRONT")

@@ -361,6 +361,107 @@ test "no_air stays the reason for a miss when a protected item follows it" with 
   expect_replay(input, lines, line_with(`"max_open": 1`))
 }
 
+test "a purge opens at the next tick" with scenarios {
+  expect_replay("{steady_ticks(160, 170)}purge 2\n{steady_ticks(180, 200)}", [
+    "pulse valve=2 open=180000 close=182000 items=",
+    "total pulses=1 fired=0 missed=0 exposed=0",
+  ])
+}
+
+test "a purge works at the first tick, and on a stopped belt" with scenarios {
+  input = """
+    purge 3
+    purge 0
+    tick 0 0
+    tick 10000 0
+    tick 20000 0
+    purge 1 # the belt is stopped
+    tick 30000 0
+    tick 40000 0
+    """
+  expect_replay(input, [
+    "pulse valve=0 open=0 close=2000 items=",
+    "pulse valve=3 open=0 close=2000 items=",
+    "pulse valve=1 open=30000 close=32000 items=",
+    "total pulses=3 fired=0 missed=0 exposed=0",
+  ])
+}
+
+test "purges are printed among the tick's pulses, and count in the air line" with scenarios {
+  input = """
+    eject 1 0 12000 10000 6000
+    {steady_ticks(170, 180)}
+    purge 3
+    purge 0
+    {steady_ticks(190, 260)}
+    """
+  lines = [
+    "pulse valve=0 open=190000 close=192000 items=",
+    "pulse valve=1 open=198000 close=208000 items=1",
+    "pulse valve=3 open=190000 close=192000 items=",
+    "fired item=1 valves=1/1",
+    "air peak=2 open_time=14000",
+    "total pulses=3 fired=1 missed=0 exposed=0",
+  ]
+
+  expect_replay(input, lines, line_with(`"max_open": 4`))
+}
+
+test "asking again only gives another purge once the first has been handed out" with scenarios {
+  input = """
+    eject 1 0 2000 10000 6000
+    {steady_ticks(100, 110)}
+    purge 0
+    purge 0
+    {steady_ticks(120, 140)}
+    purge 0
+    {steady_ticks(150, 260)}
+    """
+  expect_replay(input, [
+    "pulse valve=0 open=120000 close=122000 items=",
+    "pulse valve=0 open=150000 close=152000 items=",
+    "pulse valve=0 open=198000 close=208000 items=1",
+    "fired item=1 valves=1/1",
+    "total pulses=3 fired=1 missed=0 exposed=0",
+  ])
+}
+
+test "purges that are still waiting come between the last reports and the air line" with scenarios {
+  input = "eject 7 0 2000 10000 6000\n{steady_ticks(0, 10)}purge 3\npurge 1\npurge 3\n"
+  lines = [
+    "missed item=7 reason=unfinished",
+    "unpurged valve=1",
+    "unpurged valve=3",
+    "air peak=0 open_time=0",
+    "total pulses=0 fired=0 missed=1 exposed=0",
+  ]
+
+  expect_replay(input, lines, line_with(`"max_open": 4`))
+}
+
+test "a valve that isn't in the row is a bad event, and earlier purges are reported"
+    with scenarios {
+  valve = each(4, -1)
+  with_tool(() => {
+    expect run_command("line.json", input: "purge 3\npurge {valve}\ntick 0 0\n") == CommandResult {
+      exit_code: 1,
+      stdout: "unpurged valve=3\ntotal pulses=0 fired=0 missed=0 exposed=0\n",
+      stderr: "replay: line 2: there's no valve {valve}\n",
+    }
+  })
+}
+
+test "a purge with an extra field is a bad event" with scenarios {
+  input = "purge 1\ntick 0 0\npurge 1 2000\ntick 50000 0\n"
+  with_tool(() => {
+    expect run_command("line.json", input: input) == CommandResult {
+      exit_code: 1,
+      stdout: "pulse valve=1 open=0 close=2000 items=\ntotal pulses=1 fired=0 missed=0 exposed=0\n",
+      stderr: "replay: line 3: expected VALVE\n",
+    }
+  })
+}
+
 fn expect_refused(settings: Str, name: Str) {
   with_tool(() => {
     write_file("bad.json", line_with(settings))

@@ -45,17 +45,22 @@ pub fn Replay.feed(edit self, text: [u8]) -> Text fails BadEvent {
       @totals.exposed += 1
       output.add("exposed item={item.id}\n")
     }
+    :purge(valve) => @planner.purge(valve) catch e {
+      fail BadEvent { message: "there's no valve {e.valve}" }
+    }
   }
 
   output
 }
 
-// Returns the last reports, and a summary.
+// Returns the last reports, the purges that are still waiting, and a summary.
 pub fn Replay.finish(take self) -> Text {
   var output = "", totals = take @totals
   has_limit = @planner.jets.line.max_open is not none
   peak = @planner.jets.supply.peak
-  for report in (take @planner).finish().reports { output.add(totals.add_report(report)) }
+  ending = (take @planner).finish()
+  for report in ending.reports { output.add(totals.add_report(report)) }
+  for valve in ending.unpurged { output.add("unpurged valve={valve}\n") }
 
   if has_limit { output.add("air peak={peak} open_time={totals.open_time}\n") }
   output.add("total pulses={totals.pulses} fired={totals.fired} ")
