@@ -81,6 +81,7 @@ data UnderWay { planned_at: Reading, close_at: Int }
 type Valve {
   protected: Heap<Item> = Heap(),   // those in or near its lane that haven't passed, nearest first
   ready_at: Int = 0,                // when it has recovered from its last pulse
+  booked: List<Window> = [],        // its pulses, apart from some that it has recovered from
   swept_to: Int = Int.min_value(),  // no pulse so far can reach this place on the belt
 }
   claim is_heap(@protected.items(), is_nearer)
@@ -118,11 +119,13 @@ pub type Jets {
   claim every pulse in @all_pulses {
     @line.min_pulse <= pulse.close_at - pulse.open_at <= @line.max_pulse
   }
-  // A valve always gets its rest between two pulses.
+  // A valve always gets its rest between two pulses. Only a purge can go ahead of an earlier one.
   claim every later in 0..@all_pulses.size {
     every earlier in 0..later {
       if @all_pulses[earlier].valve == @all_pulses[later].valve {
         @all_pulses[earlier].close_at + @line.recovery <= @all_pulses[later].open_at
+          or @all_pulses[later].items.is_empty()
+            and @all_pulses[later].close_at + @line.recovery <= @all_pulses[earlier].open_at
       }
     }
   }
@@ -131,6 +134,7 @@ pub type Jets {
     every earlier in 0..later {
       if @all_pulses[earlier].valve == @all_pulses[later].valve {
         @all_pulses[earlier].close_at < @all_pulses[later].open_at
+          or @all_pulses[later].close_at < @all_pulses[earlier].open_at
       }
     }
   }
@@ -246,11 +250,21 @@ pub fn Jets.advance(edit self, now: Reading) {
   for edit valve in @valves { valve.forget_passed(place) }
 }
 
-// The first moment at which the valve may open.
+// The first moment at which the valve has recovered from all of its pulses.
 pub fn Jets.ready_at(self, valve: Size) -> Int {
   require valve < @line.valves
 
   @valves[valve].ready_at
+}
+
+// Whether a pulse would leave the valve its rest, both after its earlier pulses and before any that
+// have been handed out for later.
+pub fn Jets.is_free(self, valve: Size, open_at: Int, close_at: Int) -> Bool {
+  require valve < @line.valves
+
+  @valves[valve].booked.all(other => {
+    other.close_at + @line.recovery <= open_at or close_at + @line.recovery <= other.open_at
+  })
 }
 
 // The protected item that's under the valve, or else the next one to come.
@@ -311,12 +325,15 @@ pub fn Jets.fire(
 ) -> Pulse {
   require valve < @line.valves
   require @reading is some(now) and now.time <= open_at
-  require @ready_at(valve) <= open_at < close_at <= @close_by(valve)
+  require @ready_at(valve) <= open_at or items.is_empty() and @is_free(valve, open_at, close_at)
+  require open_at < close_at <= @close_by(valve)
   require @line.min_pulse <= close_at - open_at <= @line.max_pulse
 
   // The planner is proved never to trip those checks, so its safety doesn't rest on a panic.
   proved require @reading is some(now) and now.time <= open_at
-  proved require @ready_at(valve) <= open_at < close_at <= @close_by(valve)
+  proved require @ready_at(valve) <= open_at
+    or items.is_empty() and @is_free(valve, open_at, close_at)
+  proved require open_at < close_at <= @close_by(valve)
   proved require @line.min_pulse <= close_at - open_at <= @line.max_pulse
 
   // Nor does it ever ask for more air than there is.
@@ -338,7 +355,9 @@ pub fn Jets.fire(
   travel = @line.max_travel(close_at + @line.valve_delay - planned_at.time)
   reach = planned_at.travel - @line.camera_to_jets + @line.encoder_error() + travel
   @valves[valve].swept_to = max(@valves[valve].swept_to, reach)
-  @valves[valve].ready_at = close_at + @line.recovery
+  @valves[valve].ready_at = max(@valves[valve].ready_at, close_at + @line.recovery)
+  @valves[valve].booked.retain(other => planned_at.time < other.close_at + @line.recovery)
+  @valves[valve].booked.push(Window { open_at, close_at })
   @under_way.push(UnderWay { planned_at, close_at })
   if @line.max_open is not none { @supply.add(Window { open_at, close_at }) }
 
@@ -354,7 +373,7 @@ pub fn Jets.purge(edit self, valve: Size) -> Pulse? {
 
   open_at = (try @reading).time
   close_at = open_at + @line.min_pulse
-  if open_at < @ready_at(valve) or close_at > @close_by(valve) { return none }
+  if not @is_free(valve, open_at, close_at) or close_at > @close_by(valve) { return none }
   if @air_until(Window { open_at, close_at }, is_extra: true) < close_at { return none }
   @fire(valve, open_at, close_at, [])
 }

@@ -548,3 +548,26 @@ test "a purge waits unless all of it fits beside the items' pulses" {
   rig.run(50)
   expect rig.windows() == [(3, 198_000, 208_000), (0, 208_000, 210_000)]
 }
+
+test "a purge goes ahead of a pulse that's been handed out, if the valve recovers in between" {
+  (front, purge_at) = each((0, 188_000), (-1, 216_000))
+  var rig = Rig([item(1, front, 10_000)], line: Line { ..sample_line, lookahead: 20_000 })
+  rig.run(187)
+  rig.planner.purge(0)
+  rig.run(50)
+  expect rig.windows() == [(0, 198_000 + front, 208_000 + front), (0, purge_at, purge_at + 2_000)]
+}
+
+test "a purge that goes ahead of a pulse doesn't shorten the recovery after that one" {
+  var rig = Rig([item(1, 0, 10_000)], line: Line { ..sample_line, lookahead: 20_000 })
+  rig.run(179)
+  for _ in 0..2 {
+    rig.planner.purge(0)
+    rig.run(1)
+  }
+
+  rig.eject(item(2, 12_000, 4_000))
+  rig.run(50)
+  expect rig.windows() == [(0, 198_000, 208_000), (0, 180_000, 182_000), (0, 216_000, 218_000)]
+  expect rig.outcomes() == [:fired(1, 1), :missed(:recovering)]
+}
