@@ -13,7 +13,7 @@ type Target {
   item: Item,
   // Its own pulse, until the ticks show whether it met that air. Without one, it's waiting.
   pulse: Air? = none,
-  // Other items' pulses that should give it enough air too, until the ticks show whether they did.
+  // Other pulses that should give it enough air too, until the ticks show whether they did.
   caught_by: List<Air> = [],
   was_caught: Bool = false,  // whether it has met one of those
   // The first thing that stopped a pulse which was otherwise possible.
@@ -476,6 +476,15 @@ fn Lane.assign(
   }
 
   items
+}
+
+// Counts a purge for each item that should get enough air from it, though it's aimed at none.
+pub fn Lane.count_purge(edit self, line: Line, turn: Turn, window: Window) {
+  for edit target in @near {
+    if aim.covers(line, window, turn.passage(line, target.item)) {
+      target.caught_by.push(Air.new(line, turn.belt, target.item, window))
+    }
+  }
 }
 
 // Whether a target is as it was, except that its first obstacle and its first fault in timing have

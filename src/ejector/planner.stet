@@ -252,7 +252,7 @@ pub fn Planner.tick(edit self, time: Timestamp, count: Int) -> Plan fails belt.T
   }
 
   if not @purges.is_empty() and state.is_within_limits() {
-    plan.pulses += @purges.hand_out(edit @jets)
+    plan.pulses += @purges.hand_out(edit @lanes, edit @jets, state)
   }
 
   plan.pulses.sort_by(pulse => (pulse.valve, pulse.open_at))

@@ -571,3 +571,34 @@ test "a purge that goes ahead of a pulse doesn't shorten the recovery after that
   expect rig.windows() == [(0, 198_000, 208_000), (0, 180_000, 182_000), (0, 216_000, 218_000)]
   expect rig.outcomes() == [:fired(1, 1), :missed(:recovering)]
 }
+
+test "an item that a purge gives enough air isn't missed, though the purge doesn't name it" {
+  // The item's own pulse would be centered on it, and by then a protected item is beside it.
+  (purge_ms, outcome) = each((198, Outcome.fired(1, 1)), (197, Outcome.missed(:protected(9))))
+  var rig = Rig([item(1, 1, 100_000)])
+  rig.run(purge_ms)
+  rig.planner.purge(0)
+  rig.run(1)
+  expect rig.planner.protect(item(9, 10_000, 100_000, side: 9_000, width: 500)) is :safe
+  rig.run(200)
+  expect rig.pulses.map(pulse => pulse.items) == [[]] and rig.outcomes() == [outcome]
+}
+
+test "an item that a purge gives enough air still gets its own pulse" {
+  var rig = Rig([item(1, 0, 100_000)])
+  rig.run(199)
+  rig.planner.purge(0)
+  rig.run(200)
+  expect rig.windows() == [(0, 200_000, 202_000), (0, 233_000, 263_000)]
+  expect rig.pulses.map(pulse => pulse.items) == [[], [1]] and rig.outcomes() == [:fired(1, 1)]
+}
+
+test "a purge on a stopped belt counts for no item" {
+  var rig = Rig([item(1, 0, 100_000)])
+  rig.run(205)
+  rig.run(20, counts_per_tick: 0)
+  rig.planner.purge(0)
+  rig.run(20, counts_per_tick: 0)
+  expect rig.windows() == [(0, 226_000, 228_000)]
+  expect rig.planner.finish().reports == [Report { item: 1, outcome: :missed(:unfinished) }]
+}
