@@ -1,5 +1,6 @@
-// A slow, plain planner that shares out the air just as the rules are worded. It takes what a valve
-// would do with no limit from the library, and works everything else out afresh for each pulse.
+// A slow, plain planner that shares out the air and purges just as the rules are worded. It takes
+// what a valve would do for an item with no limit from the library, and works everything else out
+// afresh for each pulse.
 import random
 import ./aim { Limits, Window }
 import ./air { Air }
@@ -7,7 +8,7 @@ import ./belt { Belt, BeltState, MicrometersPerSecond }
 import ./jets { Jets, Pulse }
 import ./ledger { MissReason, Report }
 import ./line { Item, Line }
-import ./planner { Planner }
+import ./planner { Ending, Planner }
 import ./world { Stretch, World, between, jerky_belt, random_line }
 
 // One valve's dealings with one item.
@@ -40,7 +41,15 @@ fn Job.judge(edit self, line: Line, belt: BeltState) {
 }
 
 // `jets` knows of no limit, and is only asked about protection and recovery.
-type Model { line: Line, belt: Belt, jets: Jets, jobs: List<Job> = [], open: List<Window> = [] }
+type Model {
+  line: Line,
+  belt: Belt,
+  jets: Jets,
+  jobs: List<Job> = [],
+  open: List<Window> = [],
+  pulses: List<Pulse> = [],  // all that have been handed out
+  purges: List<Size> = [],   // the valves that are waiting for one
+}
 
 fn Model.is_extra(self, job: Job) -> Bool {
   @jobs.any(other => other.item.id == job.item.id and other.has_air())
@@ -141,8 +150,46 @@ fn Model.hand_out(edit self, choice: Choice, belt: BeltState) -> Pulse {
     if job.own is none and is_own { job.own = air } else { job.others.push(air) }
   }
 
-  @open.push(choice.pulse)
-  @jets.fire(valve, choice.pulse.open_at, choice.pulse.close_at, items)
+  @fire(valve, choice.pulse, items)
+}
+
+fn Model.fire(edit self, valve: Size, window: Window, items: [Int]) -> Pulse {
+  pulse = @jets.fire(valve, window.open_at, window.close_at, items)
+  @open.push(window)
+  @pulses.push(pulse)
+  pulse
+}
+
+fn Model.can_purge(self, valve: Size, purge: Window) -> Bool {
+  limit = (@line.max_open else @line.valves) - @line.reserve
+  moments = @open.map(other => other.open_at).filter(at => purge.open_at < at < purge.close_at)
+  is_too_near = @pulses.any(other => {
+    gap = max(other.open_at, purge.open_at) - min(other.close_at, purge.close_at)
+    other.valve == valve and gap < @line.recovery
+  })
+
+  not is_too_near
+    and purge.close_at <= @jets.close_by(valve)
+    and (moments + [purge.open_at]).all(at => world.open_at_once(@pulses, at) < limit)
+}
+
+fn Model.hand_out_purges(edit self, belt: BeltState) -> List<Pulse> {
+  var pulses = List<Pulse>()
+  if belt.is_rolled_back or belt.motion is :too_fast { return pulses }
+  purge = Window { open_at: belt.reading.time, close_at: belt.reading.time + @line.min_pulse }
+  for valve in 0..@line.valves {
+    if not @purges.has(valve) or not @can_purge(valve, purge) { continue }
+    @purges.retain(other => other != valve)
+    pulses.push(@fire(valve, purge, []))
+    for edit job in @jobs {
+      if job.valve != valve or job.is_done or belt.motion is :stopped { continue }
+      if aim.covers(@line, purge, job.passage) {
+        job.others.push(Air.new(@line, belt, job.item, purge))
+      }
+    }
+  }
+
+  pulses
 }
 
 fn Model.tick(edit self, time: Int, count: Int) -> List<Pulse> {
@@ -154,12 +201,15 @@ fn Model.tick(edit self, time: Int, count: Int) -> List<Pulse> {
   }
 
   var pulses = List<Pulse>()
-  :moving(speed) = belt.motion else return pulses
-  for edit job in @jobs {
-    job.passage = aim.passage(@line, belt.reading, speed, job.item)
+  if belt.motion is :moving(speed) {
+    for edit job in @jobs {
+      job.passage = aim.passage(@line, belt.reading, speed, job.item)
+    }
+
+    while @winner(time) is some(choice) { pulses.push(@hand_out(choice, belt)) }
   }
 
-  while @winner(time) is some(choice) { pulses.push(@hand_out(choice, belt)) }
+  pulses += @hand_out_purges(belt)
   pulses.sorted_by(pulse => (pulse.valve, pulse.open_at))
 }
 
@@ -206,7 +256,7 @@ fn crowd(edit rng: random.Rng, line: Line) -> List<Item> {
   items
 }
 
-fn expect_same_as_model(seed: u64, is_steady: Bool) {
+fn expect_same_as_model(seed: u64, is_steady: Bool, has_purges: Bool = false) {
   var rng = random.new(seed)
   max_open = between(edit rng, 1, 4)
   line = Line {
@@ -242,6 +292,12 @@ fn expect_same_as_model(seed: u64, is_steady: Bool) {
 
   var time = 0
   while model.jobs.any(job => not job.is_done) {
+    while has_purges and rng.below(3) == 0 {
+      valve = rng.below(line.valves)
+      planner.purge(valve)
+      model.purges.push_unique(valve)
+    }
+
     count = world.travel_at(time).floor_div(1_000)
     plan = planner.tick(time, count)
     expect summary(plan.pulses) == summary(model.tick(time, count))
@@ -249,7 +305,7 @@ fn expect_same_as_model(seed: u64, is_steady: Bool) {
     time += between(edit rng, line.lookahead / 2, line.lookahead)
   }
 
-  expect planner.finish().reports.is_empty()
+  expect planner.finish() == Ending { reports: [], unpurged: model.purges.sorted() }
 }
 
 test "on a steady belt, the air is shared out as the model does it" (seed: u64) {
@@ -258,4 +314,8 @@ test "on a steady belt, the air is shared out as the model does it" (seed: u64) 
 
 test "on an unruly belt, the air is shared out as the model does it" (seed: u64) {
   expect_same_as_model(seed, is_steady: false)
+}
+
+test "on any belt, purges go when the model has them go" (seed: u64, is_steady: Bool) {
+  expect_same_as_model(seed, is_steady, has_purges: true)
 }

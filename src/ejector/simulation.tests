@@ -34,14 +34,24 @@ fn World.expect_rules_kept(self) {
 
     @expect_warnings(pulse)
     expect @line.min_pulse <= pulse.close_at - pulse.open_at <= @line.max_pulse
-    if @pulses[..at].last_where(earlier => earlier.valve == pulse.valve) is some(earlier) {
+    for earlier in @pulses[..at].filter(earlier => earlier.valve == pulse.valve) {
       expect pulse.open_at - earlier.close_at >= @line.recovery
+        or @has_purges
+          and pulse.items.is_empty()
+          and earlier.open_at - pulse.close_at >= @line.recovery
     }
   }
 
   expect @reports.map(report => report.item).sorted() == @unwanted.map(item => item.id).sorted()
   for report in @reports {
-    if report.outcome is :fired(_, _) { expect @pulses.any(pulse => pulse.items.has(report.item)) }
+    if report.outcome is :fired(_, _) {
+      item = @unwanted_item(report.item)
+      expect @pulses.any(pulse => {
+        pulse.items.has(item.id)
+          or @has_purges and pulse.items.is_empty() and @pulses_over(item, pulse.valve).has(pulse)
+      })
+    }
+
     if report.outcome == :missed(:too_fast) {
       expect @stretches.any(stretch => stretch.speed > @line.max_speed)
     }
@@ -129,9 +139,20 @@ test "the rules hold with too little air, however the belt runs and the camera r
   verdicts.expect_true_reports(world)
 }
 
-fn unruly_run(line: Line, seed: u64) -> World {
+test "the rules hold with purges, however the belt runs and the camera reports" (seed: u64) {
   var rng = random.new(seed)
-  var world = World { line, stretches: jerky_belt(edit rng, line, is_unruly: true) }
+  line = if rng.below(2) == 0 { limited_line(edit rng) } else { random_line(edit rng) }
+  stretches = jerky_belt(edit rng, line, is_unruly: rng.below(2) == 0)
+  var world = World { line, stretches, has_purges: true }
+  overdue = rng.below(2) * rng.below(line.camera_to_jets)
+  world.run(edit rng, max_gap: line.lookahead * between(edit rng, 1, 4), overdue: overdue)
+  world.expect_rules_kept()
+  verdicts.expect_true_reports(world)
+}
+
+fn unruly_run(line: Line, seed: u64, has_purges: Bool) -> World {
+  var rng = random.new(seed)
+  var world = World { line, stretches: jerky_belt(edit rng, line, is_unruly: true), has_purges }
   world.run(edit rng, max_gap: line.lookahead)
   world
 }
@@ -139,9 +160,11 @@ fn unruly_run(line: Line, seed: u64) -> World {
 test "a limit that only just leaves room for every pulse changes nothing" (seed: u64) {
   var rng = random.new(seed)
   line = Line { ..random_line(edit rng), lookahead: between(edit rng, 200, 4_000) }
-  free = unruly_run(line, seed)
+  has_purges = each(false, true)
+  free = unruly_run(line, seed, has_purges)
   reserve = rng.below(2)
-  limited = unruly_run(Line { ..line, max_open: max(free.peak(), 1) + reserve, reserve }, seed)
+  limited =
+    unruly_run(Line { ..line, max_open: max(free.peak(), 1) + reserve, reserve }, seed, has_purges)
   expect limited.pulses == free.pulses and limited.reports == free.reports
   expect limited.reported_after == free.reported_after
 }
@@ -184,6 +207,7 @@ fn extreme_line(edit rng: random.Rng) -> Line {
 test "nothing overflows at the ends of the ranges, and every item is reported" (seed: u64) {
   var rng = random.new(seed)
   (max_open, reserve) = each<(ValveCount?, Size)>((none, 0), (1, 0), (100_000, 99_999))
+  has_purges = each(false, true)
   line = Line { ..extreme_line(edit rng), max_open, reserve }
   var planner = Planner.new(line), unwanted = List<Int>(), reports = List<Report>()
   var time = extreme(edit rng, 0, 900_000_000_000_000_000)
@@ -204,6 +228,7 @@ test "nothing overflows at the ends of the ranges, and every item is reported" (
       if planner.eject(item) is some(report) { reports.push(report) }
     }
 
+    if has_purges and id % 3 == 0 { planner.purge(id % 2) }
     time += extreme(edit rng, 0, 1_000_000_000_000_000)
     travel += extreme(edit rng, 0, 1_000_000_000) - rng.below(2)
     reports += planner.tick(time, travel * 1000 / line.nanometers_per_count).reports

@@ -41,7 +41,8 @@ fn World.expect_true(self, report: Report) {
 fn World.judge_pulses(self, item: Item, valve: Int) -> Bool {
   named = @pulses_for(item, valve)
   over = @pulses_over(item, valve)
-  expect named.all(pulse => over.has(pulse)) and named.first() == over.first()
+  expect named.all(pulse => over.has(pulse))
+  expect named.first() == over.first_where(pulse => not pulse.items.is_empty())
 
   var has_fired = false
   for pulse in over {
@@ -179,11 +180,17 @@ fn World.is_busy(self, valve: Int, time: Int) -> Bool {
 }
 
 // Whether the other valves' pulses so far left no air at some moment of a shortest pulse that could
-// be handed out at this time. The reserve only counts if some pulse had been aimed at the item.
+// be handed out at this time. The reserve only counts if some pulse had been aimed at the item,
+// or was a purge that should have given it enough air.
 fn World.is_air_short(self, item: Item, valve: Int, time: Int) -> Bool {
   most = @line.max_open else return false
   so_far = @pulses.filter(pulse => pulse.planned_at.time <= time)
-  limit = if so_far.any(pulse => pulse.items.has(item.id)) { most - @line.reserve } else { most }
+  has_air = so_far.any(pulse => {
+    pulse.items.has(item.id)
+      or pulse.items.is_empty() and @pulses_over(item, pulse.valve).has(pulse)
+  })
+
+  limit = if has_air { most - @line.reserve } else { most }
   others = so_far.filter(pulse => pulse.valve != valve)
   others.any(pulse => {
     moment = max(pulse.open_at, time)

@@ -4,7 +4,7 @@ import random
 import ./jets { Pulse }
 import ./ledger { Report }
 import ./line { Item, Line }
-import ./planner { Planner }
+import ./planner { Ending, Planner }
 
 // From `time` on, the belt runs at `speed` nanometers a microsecond from `travel` nanometers.
 pub data Stretch { time: Int, travel: Int, speed: Int }
@@ -16,6 +16,7 @@ pub data Tick { time: Int, travel: Int, farthest: Int }
 pub data World {
   line: Line,
   stretches: List<Stretch>,
+  has_purges: Bool = false,  // whether they're asked for now and then
   unwanted: List<Item> = [],
   protected: List<Item> = [],
   exposed: List<Item> = [],  // those of the protected that the planner said came too late
@@ -102,7 +103,7 @@ pub fn World.run(edit self, edit rng: random.Rng, max_gap: Int, overdue: Int = 0
 
   unseen.sort_by(item => -item.front)
   lag = @line.detection_lag + overdue
-  var planner = Planner.new(@line), time = 0
+  var planner = Planner.new(@line), time = 0, purges = Set<Size>()
   while @travel_at(time) < 700_000_000 {
     travel = @travel_at(time)
     while unseen.last() is some(item) and (item.front + lag) * 1000 < travel {
@@ -118,12 +119,23 @@ pub fn World.run(edit self, edit rng: random.Rng, max_gap: Int, overdue: Int = 0
       unseen.pop()
     }
 
+    if @has_purges and rng.below(10) == 0 {
+      valve = rng.below(@line.valves)
+      planner.purge(valve)
+      purges.add(valve)
+    }
+
     count = travel.floor_div(@line.nanometers_per_count)
     shown = count * @line.nanometers_per_count
     @ticks.push(Tick { time, travel: shown, farthest: max(shown, @ticks.last()?.farthest else 0) })
     plan = planner.tick(time, count)
     expect plan.pulses.all(pulse => time <= pulse.open_at <= time + @line.lookahead)
     expect plan.pulses.is_empty() or shown == @ticks[@ticks.size - 1].farthest
+    for pulse in plan.pulses.filter(pulse => pulse.items.is_empty()) {
+      expect purges.swap_remove(pulse.valve)
+      expect pulse.open_at == time and pulse.close_at == time + @line.min_pulse
+    }
+
     if plan.warning is not none { @warned_at.push(time) }
     for report in plan.reports { @add_report(report) }
     if plan.motion is :moving(speed) {
@@ -138,7 +150,7 @@ pub fn World.run(edit self, edit rng: random.Rng, max_gap: Int, overdue: Int = 0
     expect planner.jets.supply.peak == @peak() and @peak() <= most
   }
 
-  expect planner.finish().reports.is_empty()
+  expect planner.finish() == Ending { reports: [], unpurged: purges.keys().sorted() }
   expect @exposed.is_empty() or overdue > 0
 }
 
