@@ -65,6 +65,11 @@ pub fn Belt.tick(edit self, line: Line, time: Timestamp, count: Int) -> BeltStat
     result.reading == Reading { time, travel: (count * line.nanometers_per_count).floor_div(1000) }
   }
 
+  // Its travel is only ahead of what the encoder shows while it counts as rolled back.
+  claim if succeeds {
+    result.is_rolled_back or result.reading.travel == result.shown_travel
+  }
+
   claim if succeeds {
     result.shown_travel == (count * line.nanometers_per_count).floor_div(1000)
       and result.reading.travel

@@ -16,9 +16,23 @@ pub type Pulse {
   pub readonly planned_at: Reading,
 }
 
+pub fn Pulse.window(self) -> Window { Window { open_at: @open_at, close_at: @close_at } }
+
 // Whether one of these pulses is aimed at the item.
 pub spec fn names(pulses: [Pulse], id: Int) -> Bool {
   any pulse in pulses { pulse.items.has(id) }
+}
+
+// Whether a pulse is aimed at no item, and opens at its tick's own time for min_pulse.
+pub spec fn is_purge(line: Line, pulse: Pulse) -> Bool {
+  pulse.items.is_empty()
+    and pulse.open_at == pulse.planned_at.time
+    and pulse.close_at == pulse.open_at + line.min_pulse
+}
+
+// How many of these pulses are purges of the valve.
+pub spec fn times_purged(pulses: [Pulse], valve: Int) -> Int {
+  pulses.count(pulse => pulse.valve == valve and pulse.items.is_empty())
 }
 
 // How many of these pulses have their valves open at this moment.
@@ -89,7 +103,7 @@ type Valve {
 fn is_nearer(a: Item, b: Item) -> Bool { a.front < b.front }
 
 fn Valve.protect(edit self, item: Item) {
-  claim @ready_at == old @ready_at and @swept_to == old @swept_to
+  claim @ready_at == old @ready_at and @booked == old @booked and @swept_to == old @swept_to
   claim @protected.items().has(item)
   claim every other in (old self).protected.items() { @protected.items().has(other) }
 
@@ -98,7 +112,7 @@ fn Valve.protect(edit self, item: Item) {
 
 // Forgets the protected items that are wholly ahead of `place`.
 fn Valve.forget_passed(edit self, place: Int) {
-  claim @ready_at == old @ready_at and @swept_to == old @swept_to
+  claim @ready_at == old @ready_at and @booked == old @booked and @swept_to == old @swept_to
   claim every item in (old self).protected.items() {
     item.back() < place or @protected.items().has(item)
   }
@@ -153,6 +167,16 @@ pub type Jets {
     pulse.valve < @valves.size
       and pulse.close_at + @line.recovery <= @valves[pulse.valve].ready_at
       and farthest(@line, pulse) <= @valves[pulse.valve].swept_to * 1000
+  }
+  // A valve has booked every pulse that it has yet to recover from, and only its own pulses.
+  claim every pulse in @all_pulses {
+    pulse.valve < @valves.size and @valves[pulse.valve].booked.has(pulse.window())
+      or @reading is some(now) and pulse.close_at + @line.recovery <= now.time
+  }
+  claim every at, valve in @valves {
+    every window in valve.booked {
+      any pulse in @all_pulses { pulse.valve == at and pulse.window() == window }
+    }
   }
   // A pulse is watched until a tick shows that its air has stopped.
   claim every pulse in @all_pulses {
@@ -370,6 +394,28 @@ pub fn Jets.fire(
 // is kept for items, so a purge has to fit as an extra pulse does.
 pub fn Jets.purge(edit self, valve: Size) -> Pulse? {
   require valve < @line.valves
+  claim if result is some(pulse) {
+    pulse.valve == valve
+      and is_purge(@line, pulse)
+      and @reading == pulse.planned_at
+      and (old self).fits(pulse.open_at, pulse.close_at, is_extra: true)
+      and every item in @all_protected { not could_hit(@line, pulse, item) }
+  }
+
+  // It's only held up by a protected item, by another pulse of this valve or by the air supply.
+  claim if result is none and @reading is some(now) {
+    end = now.time + @line.min_pulse
+    @next_protected(valve) is not none and end > @close_by(valve)
+      or not @fits(now.time, end, is_extra: true)
+      or any other in @all_pulses {
+        other.valve == valve
+          and now.time < other.close_at + @line.recovery
+          and other.open_at < end + @line.recovery
+      }
+  }
+
+  claim @all_pulses == old @all_pulses + if result is some(pulse) { [pulse] } else { [] }
+  claim @all_protected == old @all_protected and @reading == old @reading and @line == old @line
 
   open_at = (try @reading).time
   close_at = open_at + @line.min_pulse

@@ -139,6 +139,13 @@ pub spec fn Lane.has_pulse_for(self, id: Int) -> Bool {
   any target in @near { target.item.id == id and target.has_air() }
 }
 
+// The items in this queue that have such a pulse.
+pub spec fn Lane.ids_with_air(self) -> [ItemId] {
+  claim every id: ItemId { result.has(id) == @has_pulse_for(id) }
+
+  @near.filter(target => target.has_air()).map(target => target.item.id)
+}
+
 spec fn times_among(targets: [Target], id: Int) -> Int {
   targets.count(target => target.item.id == id)
 }
@@ -366,6 +373,9 @@ pub fn Lane.fire(edit self, edit jets: Jets, turn: Turn, served: Set<ItemId>) ->
       and turn.belt.reading.time <= pulse.open_at <= turn.belt.reading.time + jets.line.lookahead
   }
 
+  // It names an item, so it can't be taken for a purge.
+  claim if result is some(pulse) { not pulse.items.is_empty() }
+
   // Even once it's cut short or merged, a pulse gives enough air to a waiting item by whose limit
   // it fits. So it only uses the reserve for an item that isn't served.
   claim if result is some(pulse) {
@@ -480,6 +490,21 @@ fn Lane.assign(
 
 // Counts a purge for each item that should get enough air from it, though it's aimed at none.
 pub fn Lane.count_purge(edit self, line: Line, turn: Turn, window: Window) {
+  claim every id: ItemId { @holds(id) == (old self).holds(id) }
+  claim identical(@coming, old @coming) and @near.size == old @near.size
+
+  // It counts for just those items, and changes nothing else.
+  claim every at, before in old @near {
+    passage = turn.passage(line, before.item)
+    if aim.is_enough_air(line, passage, window.open_at, window.close_at) {
+      air = Air.new(line, turn.belt, before.item, window)
+      @near[at].caught_by == before.caught_by + [air]
+        and @near[at] == Target { ..before, caught_by: @near[at].caught_by }
+    } else {
+      @near[at] == before
+    }
+  }
+
   for edit target in @near {
     if aim.covers(line, window, turn.passage(line, target.item)) {
       target.caught_by.push(Air.new(line, turn.belt, target.item, window))

@@ -3,11 +3,11 @@
 // Give a Planner each detection as it arrives, and each tick as it happens. It uses no clock and
 // does no input or output, so the same events always give the same plan.
 import ./belt { Belt, Motion, Reading, is_bad_tick }
-import ./jets { Jets, Pulse, Warning, could_hit, has_strayed, names }
+import ./jets { Jets, Pulse, Warning, could_hit, has_strayed, is_purge, names, times_purged }
 import ./lane { Lane, Turn }
 import ./ledger { Ledger, Report, reports_fired, times_reported }
 import ./line { Item, ItemId, Line, Timestamp }
-import ./purges { Purges }
+import ./purges { Purges, is_purged_over }
 import ./turns { queued }
 
 // What a tick produces.
@@ -38,13 +38,17 @@ pub unique type Planner {
   lanes: List<Lane>,
   pub readonly ledger: Ledger,
   pub readonly purges: Purges,
-  // The ids that a pulse has named since they were last given to `eject`.
+  // The ids that a pulse has named, or a purge may have counted for, since they were last given to
+  // `eject`.
   pub readonly aimed_at: ProofOnly<List<ItemId>>,
 } where lanes.size == jets.line.valves
   claim @jets.reading?.travel == @belt.travel() and @jets.reading?.time == @belt.time()
   // The ledger waits for just the valves that still have the item in their queues.
   claim every id: ItemId { queued(@lanes, id) == @ledger.unsettled(id) }
-  // Only an item that a pulse has named is on its way to being reported as fired on.
+  claim every valve: Size {
+    if @purges.is_waiting(valve) { valve < @jets.line.valves }
+  }
+  // Only one of those items is on its way to being reported as fired on.
   claim every id: ItemId {
     if @ledger.has_fired_on(id) { @aimed_at.has(id) }
   }
@@ -57,6 +61,7 @@ pub unique type Planner {
 pub fn Planner.new(line: Line) -> Planner {
   claim result.jets.line == line and result.jets.reading is none and result.aimed_at == []
   claim every id: ItemId { result.ledger.owed(id) == 0 }
+  claim every valve: Size { not result.purges.is_waiting(valve) }
 
   Planner {
     belt: Belt.new(),
@@ -81,7 +86,7 @@ pub fn Planner.protect(edit self, item: Item) -> Protection {
 
   claim @jets.all_pulses == old @jets.all_pulses and @jets.line == old @jets.line
   claim @jets.reading == old @jets.reading and identical(@ledger, old @ledger)
-  claim @aimed_at == old @aimed_at
+  claim @aimed_at == old @aimed_at and identical(@purges, old @purges)
 
   if @jets.protect(item) { :safe } else { :exposed }
 }
@@ -108,7 +113,7 @@ pub fn Planner.eject(edit self, item: Item) -> Report? fails DuplicateItem {
     }
   }
 
-  claim identical(@jets, old @jets)
+  claim identical(@jets, old @jets) and identical(@purges, old @purges)
 
   if @ledger.is_waiting(item.id) { fail DuplicateItem { id: item.id } }
   @aimed_at = proof_only(@aimed_at.filter(id => id != item.id))
@@ -134,6 +139,17 @@ pub fn Planner.eject(edit self, item: Item) -> Report? fails DuplicateItem {
 // Asks for one pulse of min_pulse on the valve, aimed at no item. It comes from the first tick at
 // which it can be had, and until then asking again adds nothing.
 pub fn Planner.purge(edit self, valve: Int) fails NoSuchValve {
+  claim fails == (valve < 0 or valve >= @jets.line.valves)
+  claim if fails { identical(self, old self) }
+  claim if succeeds {
+    every other: Size {
+      @purges.is_waiting(other) == ((old @purges).is_waiting(other) or other == valve)
+    }
+  }
+
+  claim identical(@jets, old @jets) and identical(@ledger, old @ledger)
+  claim @aimed_at == old @aimed_at
+
   if not (0 <= valve < @jets.line.valves) { fail NoSuchValve { valve } }
   @purges.add(valve)
 }
@@ -197,7 +213,23 @@ pub fn Planner.tick(edit self, time: Timestamp, count: Int) -> Plan fails belt.T
     }
   }
 
-  // An item is only reported as fired on if a pulse that an earlier tick returned named it.
+  // A purge stops waiting just when it's handed out, and only one that was waiting is handed out.
+  claim if succeeds {
+    every valve: Size {
+      times_purged(result.pulses, valve) + @purges.owed(valve) == (old @purges).owed(valve)
+    }
+  }
+
+  claim if succeeds {
+    every pulse in result.pulses {
+      if pulse.items.is_empty() {
+        is_purge(@jets.line, pulse) and result.motion is not :too_fast
+      }
+    }
+  }
+
+  // An item is only reported as fired on if a pulse that an earlier tick returned named it, or was
+  // a purge of a valve that it was waiting for, on a moving belt.
   claim if succeeds {
     every id: ItemId {
       if reports_fired(result.reports, id) { (old @aimed_at).has(id) }
@@ -206,7 +238,11 @@ pub fn Planner.tick(edit self, time: Timestamp, count: Int) -> Plan fails belt.T
 
   claim if succeeds {
     every id: ItemId {
-      @aimed_at.has(id) == ((old @aimed_at).has(id) or names(result.pulses, id))
+      if (old @aimed_at).has(id) or names(result.pulses, id) {
+        @aimed_at.has(id)
+      } else if @aimed_at.has(id) {
+        result.motion is :moving(_) and is_purged_over(@lanes, result.pulses, id)
+      }
     }
   }
 
@@ -251,13 +287,29 @@ pub fn Planner.tick(edit self, time: Timestamp, count: Int) -> Plan fails belt.T
     plan.pulses = turns.hand_out(edit @lanes, edit @jets, @ledger, due)
   }
 
+  @aimed_at = proof_only(@aimed_at + plan.pulses.flat_map(pulse => pulse.items))
+  spec for_items = plan.pulses
+  spec named = @aimed_at
+  prove every id: ItemId {
+    named.has(id) == ((old @aimed_at).has(id) or names(for_items, id))
+  }
+
   if not @purges.is_empty() and state.is_within_limits() {
-    plan.pulses += @purges.hand_out(edit @lanes, edit @jets, state)
+    plan.pulses += @purges.hand_out(edit @lanes, edit @jets, state, edit @aimed_at)
+  }
+
+  spec unsorted = plan.pulses
+  prove every id: ItemId { names(unsorted, id) == names(for_items, id) }
+  prove every id: ItemId {
+    if @aimed_at.has(id) and not named.has(id) { is_purged_over(@lanes, unsorted, id) }
   }
 
   plan.pulses.sort_by(pulse => (pulse.valve, pulse.open_at))
+  prove every id: ItemId { names(plan.pulses, id) == names(unsorted, id) }
+  prove every id: ItemId {
+    if is_purged_over(@lanes, unsorted, id) { is_purged_over(@lanes, plan.pulses, id) }
+  }
 
-  @aimed_at = proof_only(@aimed_at + plan.pulses.flat_map(pulse => pulse.items))
   plan
 }
 
@@ -267,6 +319,12 @@ pub fn Planner.finish(take self) -> Ending {
   claim every id: ItemId {
     if reports_fired(result.reports, id) { (old @aimed_at).has(id) }
   }
+
+  claim every valve: Size {
+    result.unpurged.count(other => other == valve) == (old @purges).owed(valve)
+  }
+
+  claim result.unpurged.is_sorted()
 
   var reports = List<Report>()
   for valve, lane in @lanes {

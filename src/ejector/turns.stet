@@ -98,8 +98,8 @@ fn Contest.winner(edit self) -> Size? {
 // How many times the item is in these queues.
 pub spec fn queued(lanes: [Lane], id: Int) -> Int { lanes.sum(lane => lane.holds(id)) }
 
-// Whether the lanes and the jets have only changed by handing out these pulses, which are safe and
-// timely.
+// Whether the lanes and the jets have only changed by handing out these pulses, which are for
+// items, safe and timely.
 pub spec fn is_handed_out(
   pulses: [Pulse],
   old_lanes: [Lane],
@@ -119,7 +119,8 @@ pub spec fn is_handed_out(
       }
     }
     and every pulse in pulses {
-      jets.reading == pulse.planned_at
+      not pulse.items.is_empty()
+        and jets.reading == pulse.planned_at
         and pulse.planned_at.time <= pulse.open_at <= pulse.planned_at.time + jets.line.lookahead
         and every item in jets.all_protected { not could_hit(jets.line, pulse, item) }
     }
