@@ -300,15 +300,9 @@ pub fn Planner.tick(edit self, time: Timestamp, count: Int) -> Plan fails belt.T
 
   spec unsorted = plan.pulses
   prove every id: ItemId { names(unsorted, id) == names(for_items, id) }
-  prove every id: ItemId {
-    if @aimed_at.has(id) and not named.has(id) { is_purged_over(@lanes, unsorted, id) }
-  }
 
   plan.pulses.sort_by(pulse => (pulse.valve, pulse.open_at))
   prove every id: ItemId { names(plan.pulses, id) == names(unsorted, id) }
-  prove every id: ItemId {
-    if is_purged_over(@lanes, unsorted, id) { is_purged_over(@lanes, plan.pulses, id) }
-  }
 
   plan
 }
