@@ -64,3 +64,24 @@ sed 's/"valves"/"max_open": 8, "reserve": 2, &/' line.json > scarce.json
 check 'protected|recovering|no_air'
 check_air
 grep -q '^air peak=8 ' air
+
+# Purges keep all of that. Each valve is asked for once a second, which is time enough to get it.
+awk '{ print } $1 == "tick" && $2 % 1000000 == 0 { for (v = 0; v < 128; v++) print "purge", v }' \
+  events.txt > purges.txt
+"$PROGRAM" ample.json purges.txt > out
+check 'protected|recovering'
+check_air
+test "$(grep -c 'items=$' out)" -eq $((61 * 128))
+
+# The longest row is purged from its far end, as fast as the air allows, until the events end.
+sed 's/"valves": 128/"max_open": 1001, "reserve": 1, "valves": 100000/' line.json > long.json
+{ seq 99999 -1 0 | sed 's/^/purge /'; seq 0 1000 98000 | sed 's/.*/tick & 0/'; } > long.txt
+"$PROGRAM" long.json long.txt > out
+awk 'BEGIN {
+  for (v = 0; v < 99000; v++) {
+    printf "pulse valve=%d open=%d close=%d items=\n", v, v - v % 1000, v - v % 1000 + 1000
+  }
+  for (; v < 100000; v++) printf "unpurged valve=%d\n", v
+  print "air peak=1000 open_time=99000000"
+  print "total pulses=99000 fired=0 missed=0 exposed=0"
+}' | cmp - out
