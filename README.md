@@ -22,12 +22,16 @@ prints
 A pulse names each waiting item that should get enough air from it. So an item that's caught by
 another's pulse, and then gets its own, is named in both. `valves=` counts each valve once.
 
+A purge is a pulse with nothing after `items=`. When the events end, each purge that's still waiting
+prints `unpurged valve=N`, after the last reports on items.
+
 If `max_open` is set, `air peak=N open_time=T` comes just before the totals. N is the most valves
 that were open at once, and T is the sum of all the pulses' lengths. To see how much air a line would
 use with no limit, set `max_open` to its number of valves.
 
 With no second file it reads standard input. It exits with 1 at the first bad event, after reporting
-the items so far, with 2 for bad settings or a file that can't be read, and with 3 if output is lost.
+the items and purges so far, with 2 for bad settings or a file that can't be read, and with 3 if
+output is lost.
 
 All numbers are whole. **Lengths are in micrometers, and times in microseconds.** An event file has
 one event to a line, in the order that they arrived, and `#` starts a comment. Lines end in LF or
@@ -38,6 +42,7 @@ CRLF. A carriage return anywhere but at the end of a line is a bad event, even i
 | `tick TIME COUNT` | The encoder's running count at that time. Send one for each count, or at regular times |
 | `eject ID FRONT SIDE LENGTH WIDTH` | An unwanted item |
 | `protect ID FRONT SIDE LENGTH WIDTH` | An item that no pulse may hit |
+| `purge VALVE` | Asks for one pulse of `min_pulse` on that valve, to blow its nozzle clear. Valves count from 0 |
 
 FRONT is the belt's travel (the count times its length) when the item's front edge was under the
 camera. SIDE is the distance from the outer edge of valve 0's lane to the item's nearer side.
@@ -88,8 +93,9 @@ start from [example/demo.stet](example/demo.stet).
 | `Planner.new(line)` | A planner for those settings |
 | `planner.eject(item)` | A report if no jet can reach the item, and otherwise none |
 | `planner.protect(item)` | `:safe` or `:exposed` |
+| `planner.purge(valve)` | Nothing, since a tick returns the pulse, with no items. It fails for a valve that isn't in the row |
 | `planner.tick(time, count)` | The pulses to schedule, the reports that are now final, the belt's motion and any warning |
-| `planner.finish()` | The remaining reports |
+| `planner.finish()` | The remaining `reports`, and the valves that are still `unpurged` |
 
 A pulse is final once it's returned, and may be due at once. If you open a valve late, still close
 it on time.
@@ -98,7 +104,11 @@ Items wait by their place on the belt, and are timed afresh at each tick, so the
 stop. The measured speed is only used to aim. Each pulse has to be safe whether the belt then stops
 dead or runs at `max_speed`, and is shortened or dropped until it is. One that doesn't fit within
 `max_open` is put off or cut short, and among the valves an item's first pulse comes before another's
-extra ones. [NOTES.md](NOTES.md) has the finer rules.
+extra ones.
+
+A purge opens at a tick's own time, and needs no speed. It keeps the same rules as any pulse, so it
+waits for a protected item, for its valve's recovery and for air outside the `reserve`, and while the
+belt is too fast or has rolled back. [NOTES.md](NOTES.md) has the finer rules.
 
 ## What's proved, and what's tested
 
@@ -116,8 +126,12 @@ Proved of the planner, for every call that returns:
 - No more than `max_open` valves are ever open at once, whatever the belt does.
 - Each unwanted item that's accepted is reported exactly once, at the latest by `finish`.
 - A tick is refused just when it's earlier than the last, or its count is too large.
-- An item is only reported as fired on if a pulse has named it. A pulse for an earlier item with the
-  same id doesn't count.
+- An item is only reported as fired on if a pulse has named it, or a valve that it was waiting for
+  was purged on a moving belt. A pulse for an earlier item with the same id doesn't count.
+- Each waiting purge is handed out exactly once, or else listed by `finish`, lowest valve first. No
+  other purge is handed out. Each opens at its tick's own time and lasts `min_pulse`, and all that's
+  said above of pulses goes for it too.
+- A purge is refused just when its valve isn't in the row, and then nothing changes.
 
 The jets also check each pulse's length, rest and closing time as it's made. The planner is proved
 never to fail those checks.
@@ -135,8 +149,11 @@ recovered, when its air has to stop and which items already have air:
   of that pulse fitted beside those that had been handed out.
 - Of the items that could have a pulse now, the one whose pulse opens first is chosen. A tie goes to
   the one whose front is farther ahead.
-- A pulse names each waiting item that's expected to get enough air from it. A valve doesn't miss an
-  item while any pulse that was expected to give it enough air still stands.
+- A pulse that's chosen for an item names each waiting item that's expected to get enough air from
+  it. A purge on a moving belt counts for just such items, without naming them. A valve doesn't miss
+  an item while any pulse that was expected to give it enough air still stands.
+- A purge never uses the `reserve`. A valve only turns one down for a protected item, for want of a
+  rest before or after another of its pulses, or because it doesn't fit.
 - The first obstacle that an item meets is kept until a pulse for it is written off, which clears it
   and counts as a `speed_change`. An obstacle comes before any fault in timing. An item in a valve's
   queue is only missed once it has passed the jets.
@@ -159,6 +176,8 @@ with the rest:
     and a miss has to give the first obstacle. An item that gets enough air can't be missed.
 - Which valve gets the air, which items already have some, and that a merge is made if it fits. On
   steady and unruly belts, every pulse and every obstacle has to match those of a slow model.
+- That a purge goes at the first tick at which it can, after the items' pulses and lowest valve
+  first. That's matched with the same model.
 - That a limit which is never in the way changes no pulse and no report.
 - That after a rollback, speed is measured from where the belt turned around.
 - That a belt which keeps to its limits gives no warning.
@@ -168,4 +187,5 @@ with the rest:
 A minute of a line with 128 valves, 600,000 ticks and 300,000 items replays in 4 to 5 seconds, with
 or without a limit. A line that's always short of air takes up to four times as long as it would with
 no limit. The cost of one tick grows with the square of the number of separate items that compete at
-it, so 10,000 of those take half a second, and 100,000 take half a minute.
+it, so 10,000 of those take half a second, and 100,000 take half a minute. Purging
+99,000 valves over 99 ticks takes a quarter of a second.
