@@ -113,56 +113,68 @@ belt is too fast or has rolled back. [NOTES.md](NOTES.md) has the finer rules.
 ## What's proved, and what's tested
 
 Proved of the planner, for every call that returns:
-- No pulse's air comes within the clearance of a protected item, unless that item was answered with
-  `:exposed`, which never happens to one that's reported within `detection_lag`. This takes the
-  settings and the detections to be true, and the belt neither to exceed `max_speed` nor to roll
-  back between the tick that returns a pulse and the end of its air.
-- If a tick shows the belt to be where a pulse wasn't checked for, by rolling back or going too fast,
-  it gives a warning. That goes for every tick up to the first one after the pulse's air.
+- No pulse's air comes within the clearance of a protected item that the planner has been told of,
+  unless that item was answered with `:exposed`. This takes the settings, ticks and detections to be
+  true. It also takes the belt neither to exceed `max_speed` nor to roll back, from the tick that
+  returns a pulse to the end of its air.
+- An item is never `:exposed` if it's reported within `detection_lag`, going by the farthest that the
+  belt has been.
+- A tick gives a warning if it shows the belt behind where it was when a pulse was handed out, or
+  farther on than `max_speed` and the encoder's error allow. That goes for every tick up to the first
+  one after the pulse's air. What the belt does between two ticks can go unseen.
 - Every pulse, merged or not, lasts from `min_pulse` to `max_pulse`, and opens between its tick and
   the lookahead.
 - A valve rests for at least `recovery` between any two pulses, so its air never runs for longer
   than `max_pulse` without a break.
 - No more than `max_open` valves are ever open at once, whatever the belt does.
 - Each unwanted item that's accepted is reported exactly once, at the latest by `finish`.
-- A tick is refused just when it's earlier than the last, or its count is too large.
 - An item is only reported as fired on if a pulse has named it, or a valve that it was waiting for
   was purged on a moving belt. A pulse for an earlier item with the same id doesn't count.
-- Each waiting purge is handed out exactly once, or else listed by `finish`, lowest valve first. No
-  other purge is handed out. Each opens at its tick's own time and lasts `min_pulse`, and all that's
-  said above of pulses goes for it too.
-- A purge is refused just when its valve isn't in the row, and then nothing changes.
+- Each waiting purge is handed out exactly once, or else is in the list from `finish`, which has the
+  lowest valve first. No purge is handed out unless it was asked for.
+- A purge opens at its tick's own time and lasts `min_pulse`. All that's said above of pulses goes for
+  purges too.
+- A tick is refused just when it's earlier than the last, or its count is too large. A purge is
+  refused just when its valve isn't in the row. Neither refusal changes anything.
 
 The jets also check each pulse's length, rest and closing time as it's made. The planner is proved
 never to fail those checks.
 
-Proved of each single decision that a valve makes, given when it expects the item, when it will have
-recovered, when its air has to stop and which items already have air:
-- The item that a pulse is chosen for gets enough air to count. Apart from the air supply, an item is
-  only turned down if too little of it is left, now or after the recovery, or if a protected item is
-  in the lane and not even the shortest pulse would stop in time. It's only put off if it will still
-  be there after the lookahead.
+None of that says that an item or a purge ever gets its pulse. For that, each single decision that a
+valve makes is proved. These proofs take some things as given, and working them out is only tested:
+which items are near enough to consider, when each is expected, which already have air, when the valve
+will have recovered, and when its air has to stop to spare a protected item.
+- The item that a pulse is chosen for is expected to get enough air to count.
+- Apart from the air supply, an item is only turned down for one of three reasons. Too little of it is
+  left. Or too little will be left once the valve has recovered from its last pulse, even if that
+  pulse is still to come. Or a protected item is in the lane, and not even the shortest pulse would
+  stop in time.
+- Apart from the air supply, an item is only left for a later tick if it will still be there after
+  the lookahead.
 - The air supply puts a pulse off no further than the first moment from which `min_pulse` of it fits,
   and only cuts it short where it would stop fitting. A pulse only uses the `reserve` if it gives
   enough air to an item that has none.
-- An item only meets `no_air` if the valve had a pulse for it at that tick, and not even `min_pulse`
-  of that pulse fitted beside those that had been handed out.
-- Of the items that could have a pulse now, the one whose pulse opens first is chosen. A tie goes to
-  the one whose front is farther ahead.
+- `no_air` is only noted for an item if the valve had a pulse for it at that tick, and not even
+  `min_pulse` of that pulse fitted beside those that had been handed out.
+- Of the valve's items that could have a pulse now, the one whose pulse opens first is chosen. A tie
+  goes to the one whose front is farther ahead.
 - A pulse that's chosen for an item names each waiting item that's expected to get enough air from
-  it. A purge on a moving belt counts for just such items, without naming them. A valve doesn't miss
-  an item while any pulse that was expected to give it enough air still stands.
+  it. A purge on a moving belt counts for just such items, without naming them.
+- A valve doesn't miss an item while a pulse that counts for it still stands. A pulse can only count
+  for an item that was detected before it was handed out.
 - A purge never uses the `reserve`. A valve only turns one down for a protected item, for want of a
-  rest before or after another of its pulses, or because it doesn't fit.
-- The first obstacle that an item meets is kept until a pulse for it is written off, which clears it
-  and counts as a `speed_change`. An obstacle comes before any fault in timing. An item in a valve's
-  queue is only missed once it has passed the jets.
-- A pulse is only written off if a tick shows that, even at `max_speed`, the item had gone before
-  its air or can't reach the jets by the end of it. It doesn't count if the item had gone, or has
-  stayed short of the jets and can't reach them, allowing for the encoder's error.
+  rest before or after another of its pulses, or for want of air. While the belt is too fast or has
+  rolled back, the valve isn't asked, and the purge waits.
+- A pulse is only written off for an item if a tick shows that, even at `max_speed`, the item had gone
+  before the air or can't reach the jets by its end. It's always written off if the item had gone, or
+  has stayed short of the jets and can't reach them, allowing for the encoder's error.
+- A valve's reason for a miss is the first obstacle that it noted (a protected item, a recovery or
+  lack of air), ahead of any fault in timing. Writing a pulse off clears that obstacle, and counts as
+  a `speed_change`.
+- Until the events end, a valve only misses an item once it has passed the jets.
 
-Those proofs stop at the decision. That the decisions add up to a true report is only tested, along
-with the rest:
+Those proofs stop at the decision. That the decisions add up to a true report is only tested, and
+[REVIEWS.md](REVIEWS.md) has two cases where they don't. These are only tested too:
 - That speed and arrival times are worked out rightly, that a valve is held back no more than it has
   to be, that pulses land on their items and merge when they should, which protected item a miss
   names, how many valves a report counts, and that reports are timely.
