@@ -462,6 +462,29 @@ test "a purge with an extra field is a bad event" with scenarios {
   })
 }
 
+test "air stays off a protected item that's nearly a step behind its FRONT" with scenarios {
+  // Item 1 really passed the camera at 2,400, so it's still at the jets at 840 ms.
+  input = """
+    protect 1 0 2000 8900 16000
+    eject 2 10000 2000 6000 6000
+    tick 820000 82
+    tick 830000 83
+    purge 1
+    tick 840000 84
+    tick 850000 85
+    tick 860000 86
+    tick 870000 87
+    """
+  lines = [
+    "pulse valve=0 open=850000 close=862000 items=2",
+    "pulse valve=1 open=850000 close=852000 items=",
+    "fired item=2 valves=1/1",
+    "total pulses=2 fired=1 missed=0 exposed=0",
+  ]
+
+  expect_replay(input, lines, line_file.replace(": 100000", ": 2500000"))
+}
+
 fn expect_refused(settings: Str, name: Str) {
   with_tool(() => {
     write_file("bad.json", line_with(settings))
