@@ -41,11 +41,12 @@ pub spec fn open_at_once(pulses: [Pulse], moment: Int) -> Int {
 }
 
 // Whether any belt that keeps to max_speed could bring the item within the clearance of this
-// pulse's air. It works in nanometers, in which a millimeter per second is one per microsecond.
+// pulse's air, wherever in its count the item is. It works in nanometers, in which a millimeter per
+// second is one per microsecond.
 pub spec fn could_hit(line: Line, pulse: Pulse, item: Item) -> Bool {
   nearest = (pulse.planned_at.travel - line.camera_to_jets) * 1000
   is_in_lane(line, pulse.valve, item, line.clearance)
-    and nearest <= (item.front + item.length + line.clearance) * 1000
+    and nearest < (item.front + item.length + line.clearance + 1) * 1000 + line.nanometers_per_count
     and (item.front - line.clearance) * 1000 < farthest(line, pulse)
 }
 
@@ -59,22 +60,27 @@ pub spec fn farthest(line: Line, pulse: Pulse) -> Int {
 // What `could_hit` means on the real belt. Its true travel, in nanometers, was `at_tick` when the
 // encoder showed `count`, and is `later` at some `moment` before the air stops. However it got
 // there, short of going backward or too fast, the item isn't within the clearance of the jets.
+// The item is really at `true_front`, and was reported by the count at that place, `front_count`.
 pub proof fn air_misses(
   line: Line,
   pulse: Pulse,
   item: Item,
+  front_count: Int,
+  true_front: Int,
   count: Int,
   at_tick: Int,
   moment: Int,
   later: Int,
 ) {
   require not could_hit(line, pulse, item) and is_in_lane(line, pulse.valve, item, line.clearance)
+  require item.front == (front_count * line.nanometers_per_count).floor_div(1000)
+  require 0 <= true_front - front_count * line.nanometers_per_count <= line.nanometers_per_count
   require pulse.planned_at.travel == (count * line.nanometers_per_count).floor_div(1000)
   require count * line.nanometers_per_count <= at_tick < (count + 1) * line.nanometers_per_count
   require pulse.planned_at.time <= moment <= pulse.close_at + line.valve_delay
   require at_tick <= later <= at_tick + line.max_speed * (moment - pulse.planned_at.time)
-  claim later < (item.front - line.clearance + line.camera_to_jets) * 1000
-    or later > (item.front + item.length + line.clearance + line.camera_to_jets) * 1000
+  claim later < true_front + (line.camera_to_jets - line.clearance) * 1000
+    or later > true_front + (line.camera_to_jets + item.length + line.clearance) * 1000
 }
 
 // The belt has done what protection takes it never to do, so a protected item may have been hit.

@@ -26,7 +26,7 @@ fn World.expect_rules_kept(self) {
     expect @warned_at.is_empty()
   }
 
-  safe = @protected.filter(item => not @exposed.has(item))
+  safe = @protected.filter(item => not @exposed.has(item)).map(item => @whereabouts(item))
   for at, pulse in @pulses {
     if @behaves_during(pulse) {
       expect not safe.any(item => @hits(pulse, item, @line.clearance, @line.clearance))
@@ -148,6 +148,19 @@ test "the rules hold with purges, however the belt runs and the camera reports" 
   world.run(edit rng, max_gap: line.lookahead * between(edit rng, 1, 4), overdue: overdue)
   world.expect_rules_kept()
   verdicts.expect_true_reports(world)
+}
+
+test "the rules hold with an encoder whose step is far above the clearance" (seed: u64) {
+  var rng = random.new(seed)
+  line = Line {
+    ..random_line(edit rng),
+    nanometers_per_count: between(edit rng, 100_000, 5_000_000),
+  }
+
+  stretches = jerky_belt(edit rng, line, is_unruly: rng.below(2) == 0)
+  var world = World { line, stretches, has_purges: true }
+  world.run(edit rng, max_gap: line.lookahead)
+  world.expect_rules_kept()
 }
 
 fn unruly_run(line: Line, seed: u64, has_purges: Bool) -> World {

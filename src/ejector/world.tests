@@ -220,6 +220,11 @@ pub fn World.hits(self, pulse: Pulse, item: Item, margin: Int = 0, reach: Int = 
     and (item.front - reach) * 1000 <= to
 }
 
+// All the belt that a protected item could be on, since it can be up to a step behind its front.
+pub fn World.whereabouts(self, good: Item) -> Item {
+  Item { ..good, length: good.length + @line.nanometers_per_count.ceil_div(1000) }
+}
+
 pub fn World.valves_over(self, item: Item) -> List<Int> {
   List.filled_by(@line.valves, valve => valve).filter(valve => @is_under(valve, item, 0))
 }
