@@ -7,7 +7,7 @@
 - **Should the message for an unknown event list `purge`?** It's still "expected tick, eject or protect", since a replay with no purge has to print what it did before.
 
 ## Rules that must always hold
-1. No pulse hits a protected item, even if that lets a bad neighbor through.
+1. No pulse or purge hits a protected item whose FRONT came from the count, even if that lets a bad neighbor through.
 2. No valve's air runs for longer than `max_pulse` without a break, whether its pulses are merged or not.
 3. A valve never fires while it's recovering.
 4. Every unwanted item is reported exactly once, as fired on or as missed with the reason.
@@ -17,10 +17,10 @@
 8. An item is missed for `no_air` only if the limit really held back its pulse.
 9. A limit that's never in the way changes no pulse and no report.
 10. Each waiting purge is handed out exactly once, or else reported as unpurged.
-11. A replay with no purge prints what it did before there were purges, and is no slower.
 
 ## Other rules
 - An item's position is the belt's travel when its front passed the camera, however long the camera takes to report it.
+- An item can be up to one step of the encoder behind its FRONT. Air keeps the whole clearance from anywhere that a protected item could be, with the step rounded up to a micrometer. An unwanted item is aimed at, and judged, by its FRONT alone.
 - The user gives a top speed. Below it the belt may do anything, including stop dead, except roll back while a pulse is under way. If a tick shows that it went too fast or rolled back, there's a warning, but the pulse can't be recalled.
 - No pulse comes near belt that may still hold an item which the camera has yet to report, going by `detection_lag`. A protected item that's later than that, and may be hit, is reported as exposed. So is one that's reported after the air has reached belt behind it, even if it passed the jets untouched.
 - Every valve whose lane overlaps an unwanted item aims at it. The item is fired on if any of them fires, and the report says how many did.

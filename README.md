@@ -44,8 +44,9 @@ CRLF. A carriage return anywhere but at the end of a line is a bad event, even i
 | `protect ID FRONT SIDE LENGTH WIDTH` | An item that no pulse may hit |
 | `purge VALVE` | Asks for one pulse of `min_pulse` on that valve, to blow its nozzle clear. Valves count from 0 |
 
-FRONT is the belt's travel (the count times its length) when the item's front edge was under the
-camera. SIDE is the distance from the outer edge of valve 0's lane to the item's nearer side.
+FRONT is the belt's travel (the count times its length, rounded down) when the item's front edge was
+under the camera. The item can be up to one step behind that, and protection allows for it. SIDE is
+the distance from the outer edge of valve 0's lane to the item's nearer side.
 
 | Setting | Meaning |
 |-|-|

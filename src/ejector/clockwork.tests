@@ -51,7 +51,7 @@ fn World.could_reach(self, place: Int, time: Int, close_at: Int) -> Bool {
 fn World.blockers(self, valve: Int, time: Int, close_at: Int) -> List<Item> {
   @protected.filter(good => {
     @is_under(valve, good, @line.clearance)
-      and time - @line.camera_to_jets <= good.front + good.length + @line.clearance
+      and time - @line.camera_to_jets <= @whereabouts(good).back() + @line.clearance
       and @could_reach(good.front, time, close_at)
   })
 }

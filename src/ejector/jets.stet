@@ -4,7 +4,7 @@
 // anywhere from stopped dead to running at max_speed, and a pulse has to be safe in every case.
 import ./aim { Window }
 import ./belt { Reading, is_too_fast }
-import ./line { Item, ItemId, Line, is_in_lane }
+import ./line { Item, ItemId, Line, Position, is_in_lane }
 import ./supply { Supply }
 
 // The times are those of the commands to the valve. The air follows each by the valve's delay.
@@ -116,6 +116,12 @@ fn Valve.protect(edit self, item: Item) {
   @protected.push(item, is_nearer)
 }
 
+// A protected item has cleared the jets at this travel if its back is ahead of this place, even
+// though it may be a step behind where it was reported.
+fn cleared_to(line: Line, travel: Position) -> Int {
+  travel - line.camera_to_jets - line.clearance - line.step()
+}
+
 // Forgets the protected items that are wholly ahead of `place`.
 fn Valve.forget_passed(edit self, place: Int) {
   claim @ready_at == old @ready_at and @booked == old @booked and @swept_to == old @swept_to
@@ -194,8 +200,7 @@ pub type Jets {
     every valve in 0..@valves.size {
       if is_in_lane(@line, valve, item, @line.clearance) {
         @valves[valve].protected.items().has(item)
-          or @reading is some(now)
-            and item.back() + @line.clearance < now.travel - @line.camera_to_jets
+          or @reading is some(now) and item.back() < cleared_to(@line, now.travel)
       }
     }
   }
@@ -276,7 +281,7 @@ pub fn Jets.advance(edit self, now: Reading) {
   @reading = now
   @under_way.retain(pulse => now.time - @line.valve_delay < pulse.close_at)
   @supply.forget_before(now.time)
-  place = now.travel - @line.camera_to_jets - @line.clearance
+  place = cleared_to(@line, now.travel)
   for edit valve in @valves { valve.forget_passed(place) }
 }
 

@@ -28,8 +28,9 @@ test "a protected item holds back the lanes within its clearance" {
 }
 
 test "a valve is held back until the encoder shows that a protected item has passed" {
+  // Its back may be a step of 100 behind -1,100, which is just within the clearance.
   var jets = jets_at_zero()
-  expect jets.protect(item(1, -5_000, 4_000))
+  expect jets.protect(item(1, -5_000, 3_900))
   expect jets.close_by(0) < 1_000_000
   jets.advance(Reading { time: 1_000_001, travel: 200_001 })
   expect jets.next_protected(0) is none

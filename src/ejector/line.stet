@@ -52,9 +52,12 @@ pub data Line {
 
 Line is Json { null_is_none = false }
 
+// The length of one count, rounded up.
+pub fn Line.step(self) -> Extent { @nanometers_per_count.ceil_div(1000) }
+
 // The most that the belt can be ahead of what the encoder shows: one count, and what rounding to
 // micrometers loses.
-pub fn Line.encoder_error(self) -> Extent { @nanometers_per_count.ceil_div(1000) + 1 }
+pub fn Line.encoder_error(self) -> Extent { @step() + 1 }
 
 // The farthest that the belt can move in this time.
 pub fn Line.max_travel(self, time: Int) -> Int {
@@ -72,7 +75,8 @@ pub fn Line.open_limit(self, is_extra: Bool) -> Int? {
 // An item's bounding box.
 pub data Item {
   id: ItemId,
-  // The belt's travel at the moment when the item's front edge was under the camera.
+  // The belt's travel at the moment when the item's front edge was under the camera. It comes
+  // from the count, so the item can be up to a step behind it.
   front: Position,
   // The distance from the outer edge of valve 0's lane to the item's nearer side.
   side: Offset,

@@ -152,7 +152,7 @@ fn World.hindrances(self, item: Item, valve: Int) -> List<MissReason> {
       margin = @line.clearance
       if @is_under(valve, good, margin)
           and @is_within(tick, good.front - margin, warning)
-          and @under_jets(tick.farthest) <= (good.front + good.length + margin) * 1000 {
+          and @under_jets(tick.farthest) <= (@whereabouts(good).back() + margin) * 1000 {
         reasons.push_unique(:protected(good.id))
       }
     }
