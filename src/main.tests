@@ -485,6 +485,42 @@ test "air stays off a protected item that's nearly a step behind its FRONT" with
   expect_replay(input, lines, line_file.replace(": 100000", ": 2500000"))
 }
 
+test "with pulses of one length, an item gets one before a count can rule it out" with scenarios {
+  input = """
+    eject 1 0 2000 40000 6000
+    protect 2 15000 8500 30000 6000
+    tick 198800 1988
+    tick 208800 2088
+    tick 208850 2088
+    tick 208900 2089
+    tick 208950 2089
+    tick 209000 2090
+    tick 250000 2500
+    """
+  lines = [
+    "pulse valve=0 open=208850 close=210850 items=1",
+    "fired item=1 valves=1/1",
+    "total pulses=1 fired=1 missed=0 exposed=0",
+  ]
+
+  expect_replay(input, lines, line_file.replace(": 30000", ": 2000").replace(`d": 10000`, `d": 50`))
+}
+
+test "a short item gets a slightly early pulse if its own wouldn't be safe" with scenarios {
+  input = """
+    eject 1 0 2000 2000 6000
+    protect 2 4000 2000 10000 6000
+    tick 187800 1878
+    tick 197800 1978
+    tick 207800 2078
+    """
+  expect_replay(input, [
+    "pulse valve=0 open=197879 close=199879 items=1",
+    "fired item=1 valves=1/1",
+    "total pulses=1 fired=1 missed=0 exposed=0",
+  ])
+}
+
 fn expect_refused(settings: Str, name: Str) {
   with_tool(() => {
     write_file("bad.json", line_with(settings))
