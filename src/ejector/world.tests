@@ -17,6 +17,7 @@ pub data World {
   line: Line,
   stretches: List<Stretch>,
   has_purges: Bool = false,  // whether they're asked for now and then
+  item_lengths: (Int, Int) = (3_000, 40_000),  // the least and the most
   unwanted: List<Item> = [],
   protected: List<Item> = [],
   exposed: List<Item> = [],  // those of the protected that the planner said came too late
@@ -97,7 +98,7 @@ pub fn World.run(edit self, edit rng: random.Rng, max_gap: Int, overdue: Int = 0
     id,
     front: rng.below(400_000),
     side: between(edit rng, -10_000, @line.valves * @line.valve_pitch),
-    length: between(edit rng, 3_000, 40_000),
+    length: between(edit rng, @item_lengths.0, @item_lengths.1),
     width: between(edit rng, 1, 20_000),
   })
 
