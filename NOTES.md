@@ -25,6 +25,8 @@
 - No pulse comes near belt that may still hold an item which the camera has yet to report, going by `detection_lag`. A protected item that's later than that, and may be hit, is reported as exposed. So is one that's reported after the air has reached belt behind it, even if it passed the jets untouched.
 - Every valve whose lane overlaps an unwanted item aims at it. The item is fired on if any of them fires, and the report says how many did.
 - A valve's pulse runs from the item's front to its back. If the limits on a pulse don't allow that, it's centered on the item, or comes earlier to stay off a protected item.
+- If an item would get no pulse from a valve at a tick, and its last safe opening could be gone by another tick within the lookahead, it gets `min_pulse` now. That opens as late as safety and the lookahead allow, provided that it gives enough air. Recovery, the air supply and competition apply as usual, and the pulse is only lengthened for other items.
+- The last safe opening is the last one ahead of the next protected item. It could be gone if it would fall within the lookahead with the belt one count farther on.
 - A pulse that's cut short still counts if the item gets `min_pulse` of air, or air for half of its passage. An item that a pulse is expected only to graze isn't named in it.
 - When items compete for a valve, the one whose pulse can open first wins, whatever their sizes. If their pulses could open at the same moment, the one whose front is farther ahead wins, whichever was detected first. With equal fronts either may win.
 - A later item merges into a pulse if the valve couldn't recover in time for it, and the whole of its own pulse fits. Otherwise it gets what's left after the recovery.

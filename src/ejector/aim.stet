@@ -37,7 +37,18 @@ pub fn ideal_pulse(line: Line, passage: Window, close_by: Int) -> Window {
 }
 
 // What limits one valve at a tick.
-pub data Limits { now: Int, ready_at: Int, close_by: Int }
+pub data Limits {
+  now: Int,
+  ready_at: Int,
+  close_by: Int,
+  // Whether the last opening could be gone by another tick within the lookahead.
+  is_last_chance: Bool = false,
+}
+
+// The latest that a pulse which is handed out now can open.
+fn Limits.last_opening(self, line: Line) -> Int {
+  min(@now + line.lookahead, @close_by - line.min_pulse)
+}
 
 pub type Shot =
   | take_it(Window)
@@ -75,7 +86,7 @@ pub fn choose_shot(line: Line, passage: Window, limits: Limits) -> Shot {
   claim (result is :too_late) == is_gone_by(line, passage, limits.now)
   claim if result is :recovering { is_gone_by(line, passage, limits.ready_at) }
 
-  // Not even the shortest pulse closes in time, though it opens as early as is any use.
+  // Not even the shortest pulse closes in time, if it opens as early as it can without losing air.
   spec soonest =
     max(max(limits.now, limits.ready_at), min(passage.open_at, passage.close_at - line.min_pulse))
 
@@ -86,6 +97,25 @@ pub fn choose_shot(line: Line, passage: Window, limits: Limits) -> Shot {
   // An item is only put off if it's still there for a tick that comes within the lookahead.
   claim if result is :not_yet { not is_gone_by(line, passage, limits.now + line.lookahead) }
 
+  // At its last chance, an item gets a pulse if any shortest one within the limits would count.
+  claim if limits.is_last_chance and result is not :take_it(_) {
+    every open_at in max(limits.now, limits.ready_at)..=limits.now + line.lookahead {
+      open_at + line.min_pulse > limits.close_by
+        or not is_enough_air(line, passage, open_at, open_at + line.min_pulse)
+    }
+  }
+
+  shot = aimed_shot(line, passage, limits)
+  if shot is :take_it(_) or not limits.is_last_chance { return shot }
+
+  open_at = limits.last_opening(line)
+  last = Window { open_at, close_at: open_at + line.min_pulse }
+  is_ready = max(limits.now, limits.ready_at) <= open_at
+  if is_ready and covers(line, last, passage) { :take_it(last) } else { shot }
+}
+
+// The ideal pulse, put off until the valve is ready and cut short to close in time.
+fn aimed_shot(line: Line, passage: Window, limits: Limits) -> Shot {
   last_open = limits.now + line.lookahead
   earliest = max(ideal_pulse(line, passage, limits.close_by).open_at, limits.now)
   if earliest > last_open { return :not_yet }
@@ -103,10 +133,7 @@ pub fn choose_shot(line: Line, passage: Window, limits: Limits) -> Shot {
 // The last moment that an item's pulse could be put off to at this tick.
 pub fn latest_opening(line: Line, passage: Window, limits: Limits) -> Int {
   least_air = min(line.min_pulse, passage.length().ceil_div(2))
-  min(
-    min(limits.now + line.lookahead, limits.close_by - line.min_pulse),
-    passage.close_at - least_air,
-  )
+  min(limits.last_opening(line), passage.close_at - least_air)
 }
 
 // A pulse can be put off to any moment up to `latest_opening`, as if by a recovery, and no later.

@@ -42,3 +42,16 @@ test "a short item needs air for half of its passage" {
   expect shot(window(0, 1_000), now: 500) == :take_it(window(500, 2_500))
   expect shot(window(0, 1_000), now: 501) == :too_late
 }
+
+test "at its last chance, an item gets the latest shortest pulse, if that counts and the valve is ready" {
+  (ready_at, close_by, expected) = each(
+    (0, 2_500, Shot.take_it(window(500, 2_500))),
+    (0, 3_050, Shot.take_it(window(1_000, 3_000))),
+    (500, 2_500, Shot.take_it(window(500, 2_500))),
+    (501, 2_500, Shot.not_yet),
+    (0, 2_499, Shot.not_yet),
+  )
+
+  limits = Limits { now: 0, ready_at, close_by, is_last_chance: true }
+  expect choose_shot(sample_line, window(1_500, 3_500), limits) == expected
+}

@@ -322,8 +322,24 @@ pub fn Jets.close_by(self, valve: Size) -> Int {
   now = @reading else return 0
   var edge = now.travel - @line.detection_lag
   if @valves[valve].protected.peek() is some(item) { edge = min(edge, item.front) }
-  room = edge - @line.clearance - (now.travel - @line.camera_to_jets + @line.encoder_error())
-  now.time + max(room, 0) * 1000 / @line.max_speed - @line.valve_delay
+  now.time + max(room_before(@line, now, edge), 0) * 1000 / @line.max_speed - @line.valve_delay
+}
+
+// How far the belt can surely go before this place comes within the clearance of the jets.
+fn room_before(line: Line, now: Reading, place: Int) -> Int {
+  place - line.clearance - (now.travel - line.camera_to_jets + line.encoder_error())
+}
+
+// Whether the valve's last safe opening could be gone by another tick within the lookahead. One
+// more count can bring it forward at any moment. Unreported belt doesn't matter here, since it
+// never gets any nearer.
+pub fn Jets.is_last_chance(self, valve: Size) -> Bool {
+  require valve < @line.valves
+
+  now = @reading else return false
+  item = @valves[valve].protected.peek() else return false
+  room_before(@line, now, item.front) - @line.encoder_error()
+    < @line.max_travel(@line.lookahead + @line.valve_delay + @line.min_pulse)
 }
 
 // Whether a pulse fits in the air supply, counting itself and all that have been handed out.

@@ -214,6 +214,7 @@ fn Turn.limits(self, jets: Jets) -> Limits {
     now: @belt.reading.time,
     ready_at: jets.ready_at(@valve),
     close_by: jets.close_by(@valve),
+    is_last_chance: jets.is_last_chance(@valve),
   }
 }
 
@@ -412,7 +413,7 @@ pub fn Lane.fire(edit self, edit jets: Jets, turn: Turn, served: Set<ItemId>) ->
   close_by = jets.close_by(turn.valve)
   var waiting = List<Window>()
   for at, target in @near {
-    if target.pulse is none { waiting.push(passages[at]) }
+    if at != first and target.pulse is none { waiting.push(passages[at]) }
   }
 
   whole = aim.merge(jets.line, shot, waiting, close_by, close_by)

@@ -46,6 +46,7 @@ type Model {
   belt: Belt,
   jets: Jets,
   jobs: List<Job> = [],
+  protected: List<Item> = [],
   open: List<Window> = [],
   pulses: List<Pulse> = [],  // all that have been handed out
   purges: List<Size> = [],   // the valves that are waiting for one
@@ -65,7 +66,33 @@ fn Model.fits_until(self, job: Job, window: Window) -> Int {
 
 fn Model.shot(self, job: Job, now: Int) -> aim.Shot {
   limits = Limits { now, ready_at: @jets.ready_at(job.valve), close_by: @jets.close_by(job.valve) }
-  aim.choose_shot(@line, job.passage, limits)
+  shot = aim.choose_shot(@line, job.passage, limits)
+  if shot is :take_it(_) or not @could_lose_opening(job.valve) { return shot }
+
+  open_at = min(limits.close_by - @line.min_pulse, now + @line.lookahead)
+  last = Window { open_at, close_at: open_at + @line.min_pulse }
+  is_possible = open_at >= now and open_at >= limits.ready_at
+  if is_possible and aim.covers(@line, last, job.passage) { :take_it(last) } else { shot }
+}
+
+// The protected items in the valve's lane that haven't surely passed the jets at this travel.
+fn Model.protected_from(self, valve: Size, travel: Int) -> List<Item> {
+  @protected.filter(good => {
+    lanes = @line.valves_over(good, @line.clearance)
+    past_by = travel - @line.camera_to_jets - good.back() - @line.clearance
+    lanes.first <= valve < lanes.end and past_by * 1000 <= @line.nanometers_per_count
+  })
+}
+
+// Whether a tick within the lookahead could show a protected item too near for any pulse.
+fn Model.could_lose_opening(self, valve: Size) -> Bool {
+  travel = @jets.reading?.travel else return false
+  later = travel + @line.encoder_error()
+  time = @line.lookahead + @line.valve_delay + @line.min_pulse
+  @protected_from(valve, travel).any(good => {
+    to_go = good.front - @line.clearance + @line.camera_to_jets - later - @line.encoder_error()
+    to_go * 1000 < time * @line.max_speed
+  })
 }
 
 fn Model.pulse_for(self, job: Job, now: Int, is_limited: Bool) -> Window? {
@@ -96,7 +123,8 @@ fn Model.next_pulse(self, valve: Size, now: Int, is_limited: Bool) -> Choice? {
     jobs.filter_map(job => @pulse_for(job, now, is_limited).map(pulse => Choice { job, pulse }))
   var best = copy try choices.min_by(choice => (choice.pulse.open_at, choice.job.item.front))
   close_by = @jets.close_by(valve)
-  wanted = jobs.map(job => aim.ideal_pulse(@line, job.passage, close_by))
+  others = jobs.filter(job => job.item != best.job.item)
+  wanted = others.map(job => aim.ideal_pulse(@line, job.passage, close_by))
   for next in wanted.sorted_by(pulse => pulse.open_at) {
     longer = Window { ..best.pulse, close_at: max(best.pulse.close_at, next.close_at) }
     if next.open_at < best.pulse.close_at + @line.recovery
@@ -283,6 +311,7 @@ fn expect_same_as_model(seed: u64, is_steady: Bool, has_purges: Bool = false) {
   for item in crowd(edit rng, line) {
     if rng.below(8) == 0 {
       expect planner.protect(item) is :safe and model.jets.protect(item)
+      model.protected.push(item)
     } else {
       expect planner.eject(item) is none
       over = line.valves_over(item, 0)

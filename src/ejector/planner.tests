@@ -80,6 +80,17 @@ test "an item beside a protected one is missed, or fired on by its other valves"
   expect steady([item(1, 0, 10_000, width: 15_000)], [good]).outcomes() == [:fired(1, 2)]
 }
 
+test "a last-chance pulse is the shortest, even if the rest of its item would be safe" {
+  rig = steady([item(1, 20, 2_000)], [item(2, 4_400, 5_000)])
+  expect rig.windows() == [(0, 198_000, 200_000)] and rig.outcomes() == [:fired(1, 1)]
+}
+
+test "a camera that's as near as it can be doesn't hurry a pulse" {
+  var rig = Rig([item(1, 500, 2_000)], line: Line { ..sample_line, detection_lag: 192_648 })
+  rig.run(400)
+  expect rig.windows() == [(0, 198_500, 200_500)]
+}
+
 test "a recovering valve fires late, or not at all" {
   first = item(1, 0, 30_000)
   expect steady([first, item(2, 31_000, 10_000)]).windows()
@@ -425,6 +436,14 @@ test "an item that would have lost its valve anyway isn't missed for no_air" {
   rig.run(30)
   expect rig.windows() == [(1, 200_000, 210_000), (0, 193_000, 196_000)]
   expect rig.outcomes() == [:fired(1, 1), :fired(1, 1), :missed(:recovering)]
+}
+
+test "a last-chance pulse has to fit in the air supply" {
+  (max_open, outcome) = each((2, Outcome.fired(1, 1)), (1, Outcome.missed(:no_air)))
+  bad = [item(1, 0, 2_000), item(2, -5_000, 20_000, side: 22_000)]
+  var rig = Rig(bad, [item(9, 4_000, 10_000)], limited(max_open))
+  rig.run(400)
+  expect rig.outcomes() == [outcome, :fired(1, 1)]
 }
 
 test "a pulse that has missed still takes its share of the air" {

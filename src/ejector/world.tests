@@ -16,7 +16,7 @@ pub data Tick { time: Int, travel: Int, farthest: Int }
 pub data World {
   line: Line,
   stretches: List<Stretch>,
-  has_purges: Bool = false,  // whether they're asked for now and then
+  has_purges: Bool = false,                    // whether they're asked for now and then
   item_lengths: (Int, Int) = (3_000, 40_000),  // the least and the most
   unwanted: List<Item> = [],
   protected: List<Item> = [],
