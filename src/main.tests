@@ -521,6 +521,48 @@ test "a short item gets a slightly early pulse if its own wouldn't be safe" with
   ])
 }
 
+test "a belt that has rolled back is purged once it has stood for the speed_window" with scenarios {
+  input = """
+    tick 0 1000
+    tick 10000 1100
+    tick 20000 1150
+    tick 30000 1149
+    purge 0
+    tick 39999 1149
+    tick 40000 1149
+    tick 41000 1149
+    tick 50000 1149
+    tick 60000 1150
+    purge 1
+    tick 70000 1150
+    tick 60000000 1150
+    """
+  expect_replay(input, [
+    "pulse valve=0 open=40000 close=42000 items=",
+    "pulse valve=1 open=70000 close=72000 items=",
+    "total pulses=2 fired=0 missed=0 exposed=0",
+  ])
+}
+
+test "a purge waits for a protected item that has rolled back under its valve" with scenarios {
+  input = """
+    protect 1 0 2000 10000 6000
+    tick 200000 2000
+    tick 210000 2100
+    tick 220000 2150
+    tick 230000 2090
+    purge 0
+    purge 2
+    tick 240000 2090
+    tick 60000000 2090
+    """
+  expect_replay(input, [
+    "pulse valve=2 open=240000 close=242000 items=",
+    "unpurged valve=0",
+    "total pulses=1 fired=0 missed=0 exposed=0",
+  ])
+}
+
 fn expect_refused(settings: Str, name: Str) {
   with_tool(() => {
     write_file("bad.json", line_with(settings))
