@@ -2,12 +2,11 @@
 
 ## Open questions
 - **May a purge use the `reserve`?** It may not, since that's kept for items that have no air yet. It has to fit as an extra pulse does.
-- **Does a purge work on a belt that has rolled back, and stopped there?** It waits until the belt is past where it was, as every pulse does, since a protected item that had passed may be back under the jets. So a belt that settles back by a count as it stops holds purges up until it runs again.
 - **Does a purge count for an unwanted item that it happens to blow on?** It does if the belt is moving and the item is expected to get enough air, or rule 6 would break. So an item can be fired on though no pulse names it. On a stopped belt there's no speed to expect anything by, and it doesn't count.
 - **Should the message for an unknown event list `purge`?** It's still "expected tick, eject or protect", since a replay with no purge has to print what it did before.
 
 ## Rules that must always hold
-1. No pulse or purge hits a protected item whose FRONT came from the count, even if that lets a bad neighbor through.
+1. No pulse or purge hits a protected item whose FRONT came from the count, even one that has rolled back under the jets, and even if that lets a bad neighbor through.
 2. No valve's air runs for longer than `max_pulse` without a break, whether its pulses are merged or not.
 3. A valve never fires while it's recovering.
 4. Every unwanted item is reported exactly once, as fired on or as missed with the reason.
@@ -45,13 +44,14 @@
 - An item doesn't meet `no_air` if it loses the valve to the very pulse that would have won with no limit, since the valve couldn't have handed its pulse out anyway.
 - A purge is one pulse of `min_pulse`, aimed at no item, that opens at a tick's own time. At a tick, the pulses for items are chosen first, and then the purges, lowest valve first. Asking again for one that's still waiting adds nothing.
 - A purge goes at the first tick at which it can't hit a protected item, its valve has recovered, and all of it fits within `max_open` less `reserve`. One that has to wait doesn't hold up the others.
+- A belt that has rolled back may be purged once the ticks have shown one unchanged count for at least `speed_window`. The purge still waits if it could hit a protected item with the belt anywhere from where it stands to the farthest it has been. Its warnings go by where the belt stands, so standing still gives none. Whether a late item is exposed goes by the farthest.
 - A purge may go ahead of a pulse that its valve has already been given, if the valve recovers in between.
 - A purge doesn't give way to an item whose pulse is still to be handed out, so that item can be missed as `recovering` or for `no_air`.
 - A purge names no item. But on a moving belt it counts for one that's expected to get enough air from it, as another item's pulse would, and the item still waits for its own.
 - "Fired on" means that a pulse was expected to give the item enough air, and a belt within `max_speed` could have taken it through that air, given the ticks. A sudden change of speed between two ticks can go unseen.
 - A doubtful pulse counts as fired on. So an item counts if a change of speed leaves it only grazed, if the belt stops with it less than a count short of the jets, or if the events end before its air is over.
 - A miss gives the reason of the valve over the item's middle, or the nearest valve if that's beside the row. That's the first protected item, recovery or lack of air that got in the way, or failing those, the first fault in timing. A pulse that's shown to have missed, whether the item's own or another's, clears what came before it, and counts as a `speed_change`.
-- Nothing is planned while the belt is above `max_speed`, or after it rolls back until it's past where it was. Its speed is then measured from where it turned around. Only a purge is planned before the second tick, or while the belt is stopped. Stopped and too fast are both judged over `speed_window`.
+- Nothing is planned while the belt is above `max_speed`, and no item's pulse after it rolls back until it's past where it was. Its speed is then measured from where it turned around. Only a purge is planned before the second tick, or while the belt is stopped. Stopped and too fast are both judged over `speed_window`.
 - If the ticks within `speed_window` span less than half of it, speed is measured from the tick before them, unless the belt moved no more than a count in that gap, which is taken for a stop.
 - Whether an item was reported late, or has passed the jets, is judged by the farthest that the belt has been, even if it has since rolled back.
 - The replay prints a warning once for each run of ticks that give it. It doesn't change the exit code.

@@ -109,7 +109,9 @@ extra ones.
 
 A purge opens at a tick's own time, and needs no speed. It keeps the same rules as any pulse, so it
 waits for a protected item, for its valve's recovery and for air outside the `reserve`, and while the
-belt is too fast or has rolled back. [NOTES.md](NOTES.md) has the finer rules.
+belt is too fast. A belt that has rolled back first has to show one count for the `speed_window`, and
+the purge has to be safe from there to the farthest that the belt has been.
+[NOTES.md](NOTES.md) has the finer rules.
 
 ## What's proved, and what's tested
 
@@ -164,8 +166,8 @@ will have recovered, and when its air has to stop to spare a protected item.
 - A valve doesn't miss an item while a pulse that counts for it still stands. A pulse can only count
   for an item that was detected before it was handed out.
 - A purge never uses the `reserve`. A valve only turns one down for a protected item, for want of a
-  rest before or after another of its pulses, or for want of air. While the belt is too fast or has
-  rolled back, the valve isn't asked, and the purge waits.
+  rest before or after another of its pulses, or for want of air. While the belt is too fast, or has
+  rolled back and isn't yet standing, the valve isn't asked, and the purge waits.
 - A pulse is only written off for an item if a tick shows that, even at `max_speed`, the item had gone
   before the air or can't reach the jets by its end. It's always written off if the item had gone, or
   has stayed short of the jets and can't reach them, allowing for the encoder's error.

@@ -17,12 +17,15 @@ pub data BeltState {
   shown_travel: Position,
   motion: Motion,
   is_rolled_back: Bool,  // and not yet past where it was
+  is_standing: Bool,     // the ticks have shown one count for at least the speed_window
   // True if no earlier tick could plan for this moment, being too long ago or the very first.
   is_after_gap: Bool,
 }
 
 // Whether the belt is doing what protection takes for granted, as far as the ticks show.
-pub fn BeltState.is_within_limits(self) -> Bool { not @is_rolled_back and @motion is not :too_fast }
+pub fn BeltState.is_within_limits(self) -> Bool {
+  (not @is_rolled_back or @is_standing) and @motion is not :too_fast
+}
 
 pub table TickError | message: Str {
   time_went_back    | "the tick is earlier than the one before"
@@ -35,6 +38,8 @@ pub type Belt {
   has_speed: Bool = false,
   farthest: Position = 0,
   is_rolled_back: Bool = false,
+  count: Int = 0,
+  count_since: Timestamp = 0,  // every tick from this time on has shown that count
 }
 
 // The farthest that the encoder has shown the belt to be, or none before the first tick.
@@ -88,11 +93,14 @@ pub fn Belt.tick(edit self, line: Line, time: Timestamp, count: Int) -> BeltStat
   previous = @recent.last() else {
     @recent.push_back(shown)
     @farthest = travel
+    @count = count
+    @count_since = time
     return BeltState {
       reading: shown,
       shown_travel: travel,
       motion: :stopped,
       is_rolled_back: false,
+      is_standing: false,
       is_after_gap: true,
     }
   }
@@ -113,6 +121,9 @@ pub fn Belt.tick(edit self, line: Line, time: Timestamp, count: Int) -> BeltStat
   @recent.push_back(shown)
   @has_speed = true
 
+  if count != @count { @count_since = time }
+  @count = count
+
   if travel != @farthest { @is_rolled_back = travel < @farthest }
   @farthest = max(@farthest, travel)
   BeltState {
@@ -120,6 +131,7 @@ pub fn Belt.tick(edit self, line: Line, time: Timestamp, count: Int) -> BeltStat
     shown_travel: travel,
     motion: if @is_rolled_back { :stopped } else { @motion(line, shown) },
     is_rolled_back: @is_rolled_back,
+    is_standing: time - @count_since >= line.speed_window,
     is_after_gap,
   }
 }

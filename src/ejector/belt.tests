@@ -75,6 +75,14 @@ test "a belt that only quivers where it stopped isn't moving" {
   expect after([(0, 10), (1_000, 9), (2_000, 10), (3_000, 10)]).motion == :stopped
 }
 
+test "a belt isn't standing if its count has changed, even by less than a micrometer" {
+  line = Line { ..sample_line, nanometers_per_count: 100 }
+  var belt = Belt.new()
+  for (time, count, is_standing) in [(0, 5, false), (10_000, 5, true), (20_000, 4, false)] {
+    expect belt.tick(line, time, count).is_standing == is_standing
+  }
+}
+
 test "one count too many is put down to the encoder, and two are too fast" {
   expect after([(0, 0), (8_000, 101)]).motion == :moving(1_250_000)
   expect after([(0, 0), (8_000, 102)]).motion == :too_fast

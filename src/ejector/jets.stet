@@ -100,6 +100,7 @@ data UnderWay { planned_at: Reading, close_at: Int }
 
 type Valve {
   protected: Heap<Item> = Heap(),   // those in or near its lane that haven't passed, nearest first
+  last_passed: Item? = none,        // of those that have passed, the one whose back is hindmost
   ready_at: Int = 0,                // when it has recovered from its last pulse
   booked: List<Window> = [],        // its pulses, apart from some that it has recovered from
   swept_to: Int = Int.min_value(),  // no pulse so far can reach this place on the belt
@@ -122,25 +123,38 @@ fn cleared_to(line: Line, travel: Position) -> Int {
   travel - line.camera_to_jets - line.clearance - line.step()
 }
 
-// Forgets the protected items that are wholly ahead of `place`.
+// Forgets the protected items that are wholly ahead of `place`, apart from the first that a
+// rollback would bring under the jets.
 fn Valve.forget_passed(edit self, place: Int) {
   claim @ready_at == old @ready_at and @booked == old @booked and @swept_to == old @swept_to
   claim every item in (old self).protected.items() {
-    item.back() < place or @protected.items().has(item)
+    @protected.items().has(item) or item.back() < place and @has_passed(item)
   }
 
-  while @protected.peek() is some(item) and item.back() < place { @protected.pop(is_nearer) }
+  claim if old @last_passed is some(item) { @has_passed(item) }
+
+  while @protected.peek() is some(item) and item.back() < place {
+    if @last_passed is not some(last) or last.back() < item.back() { @last_passed = item }
+    @protected.pop(is_nearer)
+  }
+}
+
+spec fn Valve.has_passed(self, item: Item) -> Bool {
+  @last_passed is some(last) and item.back() <= last.back()
 }
 
 pub type Jets {
   pub readonly line: Line,
-  pub readonly reading: Reading?,
+  pub readonly reading: Reading?,  // with the farthest travel so far
+  pub readonly shown: Reading?,    // with what the encoder shows, which is less after a rollback
   valves: List<Valve>,
   under_way: List<UnderWay>,
   pub readonly supply: Supply,  // which only counts pulses if the line has a max_open
   pub readonly all_protected: ProofOnly<List<Item>>,
   pub readonly all_pulses: ProofOnly<List<Pulse>>,
 } where valves.size == line.valves
+  claim @shown?.time == @reading?.time
+  claim if @shown is some(shown) and @reading is some(now) { shown.travel <= now.travel }
   // No pulse is too long or too short.
   claim every pulse in @all_pulses {
     @line.min_pulse <= pulse.close_at - pulse.open_at <= @line.max_pulse
@@ -199,9 +213,13 @@ pub type Jets {
   claim every item in @all_protected {
     every valve in 0..@valves.size {
       if is_in_lane(@line, valve, item, @line.clearance) {
-        @valves[valve].protected.items().has(item)
-          or @reading is some(now) and item.back() < cleared_to(@line, now.travel)
+        @valves[valve].protected.items().has(item) or @valves[valve].has_passed(item)
       }
+    }
+  }
+  claim every valve in @valves {
+    if valve.last_passed is some(item) {
+      @reading is some(now) and item.back() < cleared_to(@line, now.travel)
     }
   }
   // No pulse has come near belt that the camera may still report on.
@@ -215,6 +233,7 @@ pub fn Jets.new(line: Line) -> Jets {
   Jets {
     line,
     reading: none,
+    shown: none,
     valves: List.filled_by(line.valves, _ => Valve {}),
     under_way: [],
     supply: Supply.new(),
@@ -271,14 +290,17 @@ pub spec fn Jets.was_under_way(self, pulse: Pulse) -> Bool {
   @reading is some(now) and now.time < pulse.close_at + @line.valve_delay
 }
 
-pub fn Jets.advance(edit self, now: Reading) {
+pub fn Jets.advance(edit self, now: Reading, shown_travel: Position) {
   require @reading is not some(before) or before.travel <= now.travel
   proved require @reading is not some(before) or before.travel <= now.travel
   proved require @reading is not some(before) or before.time <= now.time
+  proved require shown_travel <= now.travel
   claim @reading == now and @line == old @line
+  claim @shown == Reading { time: now.time, travel: shown_travel }
   claim @all_pulses == old @all_pulses and @all_protected == old @all_protected
 
   @reading = now
+  @shown = Reading { time: now.time, travel: shown_travel }
   @under_way.retain(pulse => now.time - @line.valve_delay < pulse.close_at)
   @supply.forget_before(now.time)
   place = cleared_to(@line, now.travel)
@@ -307,6 +329,15 @@ pub fn Jets.next_protected(self, valve: Size) -> ItemId? {
   require valve < @line.valves
 
   @valves[valve].protected.peek()?.id
+}
+
+// Whether the belt has rolled back so far that a protected item which had passed no longer has.
+pub fn Jets.is_protected_back(self, valve: Size) -> Bool {
+  require valve < @line.valves
+
+  @shown is some(shown)
+    and @valves[valve].last_passed is some(item)
+    and item.back() >= cleared_to(@line, shown.travel)
 }
 
 // The last moment at which a pulse that's planned now may close. Its air has to stop short of the
@@ -377,14 +408,14 @@ pub fn Jets.fire(
   require valve < @line.valves
   require @reading is some(now) and now.time <= open_at
   require @ready_at(valve) <= open_at or items.is_empty() and @is_free(valve, open_at, close_at)
-  require open_at < close_at <= @close_by(valve)
+  require open_at < close_at <= @close_by(valve) and not @is_protected_back(valve)
   require @line.min_pulse <= close_at - open_at <= @line.max_pulse
 
   // The planner is proved never to trip those checks, so its safety doesn't rest on a panic.
   proved require @reading is some(now) and now.time <= open_at
   proved require @ready_at(valve) <= open_at
     or items.is_empty() and @is_free(valve, open_at, close_at)
-  proved require open_at < close_at <= @close_by(valve)
+  proved require open_at < close_at <= @close_by(valve) and not @is_protected_back(valve)
   proved require @line.min_pulse <= close_at - open_at <= @line.max_pulse
 
   // Nor does it ever ask for more air than there is.
@@ -393,18 +424,27 @@ pub fn Jets.fire(
   // The pulse can't hit any item that was ever protected.
   claim every item in @all_protected { not could_hit(@line, result, item) }
 
+  // Nor could it from anywhere up to the farthest that the belt has been.
+  claim every travel: Position {
+    if @reading is some(now) and result.planned_at.travel <= travel <= now.travel {
+      moved = Pulse { ..result, planned_at: Reading { time: now.time, travel } }
+      every item in @all_protected { not could_hit(@line, moved, item) }
+    }
+  }
+
   claim result.valve == valve and result.open_at == open_at and result.close_at == close_at
-  claim @reading == result.planned_at and result.items == old items
+  claim @shown == result.planned_at and result.items == old items
   claim @all_pulses == old @all_pulses + [result]
   claim @all_protected == old @all_protected and @reading == old @reading and @line == old @line
 
-  planned_at = @reading else never
+  now = @reading else never
+  planned_at = @shown else never
 
   // To stop short of the nearest protected item is to stop short of them all.
   proof heap_root_is_minimum(@valves[valve].protected.items(), is_nearer)
 
   travel = @line.max_travel(close_at + @line.valve_delay - planned_at.time)
-  reach = planned_at.travel - @line.camera_to_jets + @line.encoder_error() + travel
+  reach = now.travel - @line.camera_to_jets + @line.encoder_error() + travel
   @valves[valve].swept_to = max(@valves[valve].swept_to, reach)
   @valves[valve].ready_at = max(@valves[valve].ready_at, close_at + @line.recovery)
   @valves[valve].booked.retain(other => planned_at.time < other.close_at + @line.recovery)
@@ -424,7 +464,7 @@ pub fn Jets.purge(edit self, valve: Size) -> Pulse? {
   claim if result is some(pulse) {
     pulse.valve == valve
       and is_purge(@line, pulse)
-      and @reading == pulse.planned_at
+      and @shown == pulse.planned_at
       and (old self).fits(pulse.open_at, pulse.close_at, is_extra: true)
       and every item in @all_protected { not could_hit(@line, pulse, item) }
   }
@@ -433,6 +473,7 @@ pub fn Jets.purge(edit self, valve: Size) -> Pulse? {
   claim if result is none and @reading is some(now) {
     end = now.time + @line.min_pulse
     @next_protected(valve) is not none and end > @close_by(valve)
+      or @is_protected_back(valve)
       or not @fits(now.time, end, is_extra: true)
       or any other in @all_pulses {
         other.valve == valve
@@ -446,7 +487,8 @@ pub fn Jets.purge(edit self, valve: Size) -> Pulse? {
 
   open_at = (try @reading).time
   close_at = open_at + @line.min_pulse
-  if not @is_free(valve, open_at, close_at) or close_at > @close_by(valve) { return none }
+  if not @is_free(valve, open_at, close_at) { return none }
+  if close_at > @close_by(valve) or @is_protected_back(valve) { return none }
   if @air_until(Window { open_at, close_at }, is_extra: true) < close_at { return none }
   @fire(valve, open_at, close_at, [])
 }

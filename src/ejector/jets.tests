@@ -3,7 +3,7 @@ import ./samples { item, sample_line }
 // Jets at a tick when the place 0 on the belt is under them.
 fn jets_at_zero() -> Jets {
   var jets = Jets.new(sample_line)
-  jets.advance(Reading { time: 1_000_000, travel: 200_000 })
+  jets.advance(Reading { time: 1_000_000, travel: 200_000 }, 200_000)
   jets
 }
 
@@ -32,7 +32,7 @@ test "a valve is held back until the encoder shows that a protected item has pas
   var jets = jets_at_zero()
   expect jets.protect(item(1, -5_000, 3_900))
   expect jets.close_by(0) < 1_000_000
-  jets.advance(Reading { time: 1_000_001, travel: 200_001 })
+  jets.advance(Reading { time: 1_000_001, travel: 200_001 }, 200_001)
   expect jets.next_protected(0) is none
 }
 
@@ -66,7 +66,7 @@ test "a rollback gives no warning once a tick has shown the air to be over" {
   (time, is_warned) = each((1_007_999, true), (1_008_000, false))
   var jets = jets_at_zero()
   _ = jets.fire(0, 1_000_000, 1_006_000, [7])
-  jets.advance(Reading { time, travel: 200_000 })
+  jets.advance(Reading { time, travel: 200_000 }, 200_000)
   expect (jets.warning(Reading { time: 1_009_000, travel: 190_000 }) is not none) == is_warned
 }
 

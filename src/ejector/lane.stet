@@ -218,9 +218,9 @@ fn Turn.limits(self, jets: Jets) -> Limits {
   }
 }
 
-// Whether the turn is one of these jets' valves, at their latest tick.
+// Whether the turn is one of these jets' valves, at their latest tick, and not rolled back.
 pub spec fn Turn.is_for(self, jets: Jets) -> Bool {
-  @valve < jets.line.valves and jets.reading == @belt.reading
+  @valve < jets.line.valves and jets.reading == @belt.reading and jets.shown == @belt.reading
 }
 
 // What the valve could do for an item now, if it had all the air that it wanted.
@@ -405,7 +405,9 @@ pub fn Lane.fire(edit self, edit jets: Jets, turn: Turn, served: Set<ItemId>) ->
   claim every id: ItemId { @holds(id) == (old self).holds(id) }
   claim jets.all_pulses == old jets.all_pulses + if result is some(pulse) { [pulse] } else { [] }
   claim jets.all_protected == old jets.all_protected
-  claim jets.line == old jets.line and jets.reading == old jets.reading
+  claim jets.line == old jets.line
+    and jets.reading == old jets.reading
+    and jets.shown == old jets.shown
 
   chosen = @first_shot(jets, turn, served, is_limited: true)
   (first, shot) = try chosen

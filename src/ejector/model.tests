@@ -47,6 +47,7 @@ type Model {
   jets: Jets,
   jobs: List<Job> = [],
   protected: List<Item> = [],
+  ticks: List<(Int, Int)> = [],  // each one's time and count
   open: List<Window> = [],
   pulses: List<Pulse> = [],  // all that have been handed out
   purges: List<Size> = [],   // the valves that are waiting for one
@@ -201,12 +202,20 @@ fn Model.can_purge(self, valve: Size, purge: Window) -> Bool {
     and (moments + [purge.open_at]).all(at => world.open_at_once(@pulses, at) < limit)
 }
 
+fn Model.has_stood(self) -> Bool {
+  (now, count) = @ticks[@ticks.size - 1]
+  changed = @ticks.find_last_where(tick => tick.1 != count) else -1
+  now - @ticks[changed + 1].0 >= @line.speed_window
+}
+
 fn Model.hand_out_purges(edit self, belt: BeltState) -> List<Pulse> {
   var pulses = List<Pulse>()
-  if belt.is_rolled_back or belt.motion is :too_fast { return pulses }
+  if belt.is_rolled_back and not @has_stood() or belt.motion is :too_fast { return pulses }
   purge = Window { open_at: belt.reading.time, close_at: belt.reading.time + @line.min_pulse }
   for valve in 0..@line.valves {
     if not @purges.has(valve) or not @can_purge(valve, purge) { continue }
+    to_come = @protected_from(valve, belt.reading.travel)
+    if @protected_from(valve, belt.shown_travel) != to_come { continue }
     @purges.retain(other => other != valve)
     pulses.push(@fire(valve, purge, []))
     for edit job in @jobs {
@@ -222,7 +231,8 @@ fn Model.hand_out_purges(edit self, belt: BeltState) -> List<Pulse> {
 
 fn Model.tick(edit self, time: Int, count: Int) -> List<Pulse> {
   belt = @belt.tick(@line, time, count)
-  @jets.advance(belt.reading)
+  @ticks.push((time, count))
+  @jets.advance(belt.reading, belt.shown_travel)
   @open.retain(window => window.close_at > time)
   for edit job in @jobs {
     if not job.is_done { job.judge(@line, belt) }

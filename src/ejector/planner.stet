@@ -258,7 +258,7 @@ pub fn Planner.tick(edit self, time: Timestamp, count: Int) -> Plan fails belt.T
     @jets.warning(Reading { time, travel: state.shown_travel })
   }
 
-  @jets.advance(state.reading)
+  @jets.advance(state.reading, state.shown_travel)
 
   var plan = Plan { pulses: [], reports: [], motion: state.motion, warning }
   var due = List<Turn>()

@@ -526,7 +526,7 @@ test "a purge is never had while a protected item is stopped under its valve" {
   expect rig.pulses.is_empty() and rig.planner.finish().unpurged == [0]
 }
 
-test "a purge waits until a belt that has rolled back is past where it was" {
+test "a purge waits for a protected item that has rolled back, and then for the belt to make that up" {
   // The protected item passes the jets, and comes back under them.
   var rig = Rig([], [item(9, 0, 10_000)])
   rig.run(215)
@@ -535,6 +535,17 @@ test "a purge waits until a belt that has rolled back is past where it was" {
   rig.run(50, counts_per_tick: 0)
   rig.run(50)
   expect rig.windows() == [(0, 277_000, 279_000)]
+}
+
+test "a purge on a belt that has rolled back is watched from where the belt stands" {
+  (count, warning) = each<(Int, Warning?)>((99, :rolled_back), (100, none), (114, :too_fast))
+  var rig = Rig([])
+  rig.run(20)
+  rig.tick(1_000, -100)
+  rig.planner.purge(0)
+  rig.tick(10_000, 0)
+  expect rig.windows() == [(0, 31_000, 33_000)]
+  expect rig.planner.tick(32_000, count).warning == warning
 }
 
 test "a purge waits while the belt is too fast" {

@@ -56,13 +56,15 @@ pub fn Purges.hand_out(
   claim every pulse in result {
     pulse.valve < lanes.size
       and is_purge(jets.line, pulse)
-      and jets.reading == pulse.planned_at
+      and jets.shown == pulse.planned_at
       and every item in jets.all_protected { not could_hit(jets.line, pulse, item) }
   }
 
   claim jets.all_pulses == old jets.all_pulses + result
   claim jets.all_protected == old jets.all_protected
-  claim jets.line == old jets.line and jets.reading == old jets.reading
+  claim jets.line == old jets.line
+    and jets.reading == old jets.reading
+    and jets.shown == old jets.shown
 
   // No item leaves a queue, and a purge only counts for one in its own valve's, on a moving belt.
   claim lanes.size == old lanes.size
@@ -90,7 +92,12 @@ pub fn Purges.hand_out(
       times_purged(pulses, other) + @owed(other) == (old self).owed(other)
     }
 
+    prove @is_waiting(valve)
     pulse = jets.purge(valve) else continue
+    prove every other: Size {
+      times_purged(pulses + [pulse], other) == times_purged(pulses, other) + Int(other == valve)
+    }
+
     if belt.motion is :moving(speed) {
       lanes[valve].count_purge(jets.line, Turn { valve, belt, speed }, pulse.window())
       aimed_at = proof_only(aimed_at + lanes[valve].ids_with_air())

@@ -131,7 +131,10 @@ pub fn World.run(edit self, edit rng: random.Rng, max_gap: Int, overdue: Int = 0
     @ticks.push(Tick { time, travel: shown, farthest: max(shown, @ticks.last()?.farthest else 0) })
     plan = planner.tick(time, count)
     expect plan.pulses.all(pulse => time <= pulse.open_at <= time + @line.lookahead)
-    expect plan.pulses.is_empty() or shown == @ticks[@ticks.size - 1].farthest
+    if shown < @ticks[@ticks.size - 1].farthest {
+      expect plan.pulses.all(pulse => pulse.items.is_empty() and @has_stood())
+    }
+
     for pulse in plan.pulses.filter(pulse => pulse.items.is_empty()) {
       expect purges.swap_remove(pulse.valve)
       expect pulse.open_at == time and pulse.close_at == time + @line.min_pulse
@@ -153,6 +156,13 @@ pub fn World.run(edit self, edit rng: random.Rng, max_gap: Int, overdue: Int = 0
 
   expect planner.finish() == Ending { reports: [], unpurged: purges.keys().sorted() }
   expect @exposed.is_empty() or overdue > 0
+}
+
+// Whether the latest ticks have shown one count for the speed_window.
+fn World.has_stood(self) -> Bool {
+  now = @ticks[@ticks.size - 1]
+  changed = @ticks.find_last_where(tick => tick.travel != now.travel) else -1
+  now.time - @ticks[changed + 1].time >= @line.speed_window
 }
 
 // The speed is in micrometers a second, and an item's passage is rounded outward to a microsecond.
