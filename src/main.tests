@@ -563,6 +563,52 @@ test "a purge waits for a protected item that has rolled back under its valve" w
   ])
 }
 
+test "a late item's pulse goes ahead of one that its valve has been given" with scenarios {
+  input = """
+    eject 2 40000 2000 5000 6000
+    tick 180000 1800
+    tick 190000 1900
+    eject 1 20000 2000 15000 6000
+    tick 200000 2000
+    tick 210000 2100
+    tick 220000 2200
+    tick 230000 2300
+    tick 240000 2400
+    tick 250000 2500
+    """
+  lines = [
+    "pulse valve=0 open=238000 close=243000 items=2",
+    "pulse valve=0 open=218000 close=230000 items=1",
+    "fired item=1 valves=1/1",
+    "fired item=2 valves=1/1",
+    "total pulses=2 fired=2 missed=0 exposed=0",
+  ]
+
+  expect_replay(input, lines, line_file.replace(`d": 10000`, `d": 50000`))
+}
+
+test "after a pause, an item's second pulse goes ahead of another's first" with scenarios {
+  input = """
+    eject 1 0 2000 5000 6000
+    eject 2 40000 2000 5000 6000
+    {steady_ticks(180, 190)}
+    tick 205000 1900
+    tick 215000 2000
+    tick 225000 2100
+    """
+  lines = [
+    "pulse valve=0 open=198000 close=203000 items=1",
+    "pulse valve=0 open=238000 close=243000 items=2",
+    "pulse valve=0 open=215000 close=218000 items=1",
+    "pulse valve=0 open=253000 close=258000 items=2",
+    "fired item=1 valves=1/1",
+    "fired item=2 valves=1/1",
+    "total pulses=4 fired=2 missed=0 exposed=0",
+  ]
+
+  expect_replay(input, lines, line_file.replace(`d": 10000`, `d": 50000`))
+}
+
 fn expect_refused(settings: Str, name: Str) {
   with_tool(() => {
     write_file("bad.json", line_with(settings))
