@@ -74,3 +74,12 @@ test "no item loses its pulse to a count that's longer than the lookahead" (seed
   // The aim is out by up to a count, and by as much again from the rough speed.
   world.expect_no_chance_lost(spare: 1_000)
 }
+
+test "no item is missed for being reported out of order, if its valve had room for it" (seed: u64) {
+  var rng = random.new(seed)
+  var world = steady_world(edit rng, 1_000, lookahead: between(edit rng, 10_000, 70_000))
+  world.item_lengths = each((200, 4_000), (200, 40_000))
+  world.straggle = world.line.camera_to_jets
+  world.run(edit rng, max_gap: between(edit rng, 1_000, 10_000))
+  world.expect_no_chance_lost()
+}

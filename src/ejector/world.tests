@@ -16,8 +16,9 @@ pub data Tick { time: Int, travel: Int, farthest: Int }
 pub data World {
   line: Line,
   stretches: List<Stretch>,
-  has_purges: Bool = false,                    // whether they're asked for now and then
+  has_purges: Bool = false,  // whether they're asked for now and then
   item_lengths: (Int, Int) = (3_000, 40_000),  // the least and the most
+  straggle: Int = 0,  // an unwanted item is reported up to this much farther on than is usual
   unwanted: List<Item> = [],
   protected: List<Item> = [],
   exposed: List<Item> = [],  // those of the protected that the planner said came too late
@@ -102,14 +103,19 @@ pub fn World.run(edit self, edit rng: random.Rng, max_gap: Int, overdue: Int = 0
     width: between(edit rng, 1, 20_000),
   })
 
-  unseen.sort_by(item => -item.front)
-  lag = @line.detection_lag + overdue
+  is_good = unseen.map(_ => rng.below(3) == 0)
+  due = unseen.map(item => {
+    straggle = if is_good[item.id] { 0 } else { between(edit rng, 0, @straggle) }
+    item.front + @line.detection_lag + overdue + straggle
+  })
+
+  unseen.sort_by(item => -due[item.id])
   var planner = Planner.new(@line), time = 0, purges = Set<Size>()
   while @travel_at(time) < 700_000_000 {
     travel = @travel_at(time)
-    while unseen.last() is some(item) and (item.front + lag) * 1000 < travel {
+    while unseen.last() is some(item) and due[item.id] * 1000 < travel {
       @detected_after[item.id] = @ticks.size
-      if rng.below(3) == 0 {
+      if is_good[item.id] {
         @protected.push(item)
         if planner.protect(item) is :exposed { @exposed.push(item) }
       } else {
