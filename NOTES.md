@@ -8,7 +8,7 @@
 ## Rules that must always hold
 1. No pulse or purge hits a protected item whose FRONT came from the count, even one that has rolled back under the jets, and even if that lets a bad neighbor through.
 2. No valve's air runs for longer than `max_pulse` without a break, whether its pulses are merged or not.
-3. A valve never fires while it's recovering.
+3. A valve never fires while it's recovering. It rests for `recovery` between any two pulses, in whichever order they were handed out.
 4. Every unwanted item is reported exactly once, as fired on or as missed with the reason.
 5. An item isn't missed if nothing is in the way, and the reason given for a miss is true.
 6. An item isn't reported as missed if a pulse was expected to give it enough air, unless the ticks rule that air out.
@@ -29,6 +29,7 @@
 - A pulse that's cut short still counts if the item gets `min_pulse` of air, or air for half of its passage. An item that a pulse is expected only to graze isn't named in it.
 - When items compete for a valve, the one whose pulse can open first wins, whatever their sizes. If their pulses could open at the same moment, the one whose front is farther ahead wins, whichever was detected first. With equal fronts either may win.
 - A later item merges into a pulse if the valve couldn't recover in time for it, and the whole of its own pulse fits. Otherwise it gets what's left after the recovery.
+- An item's pulse may go ahead of one that its valve has already been given, if the valve recovers in between. It's cut short or brought earlier as for a protected item, so long as it gives enough air. It takes the first gap between the valve's pulses that has room and air for it, but never goes ahead of a pulse that already counts for the item.
 - A pulse isn't lengthened for part of an item, even where a slightly longer blast would be safe and give it `min_pulse` of air.
 - An item that's waiting for a valve, and is expected to get enough air from another's pulse, is named in that pulse, which counts as the valve firing on it. If a pulse for the rest of it is already known to be safe, it still waits for that one, and is named in both. The valve counts once, and the report waits until the valve has no more to do for the item.
 - An item that already has its own pulse from a valve isn't named in a later one. That later air still counts for it, if its own pulse is then ruled out.

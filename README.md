@@ -99,7 +99,8 @@ start from [example/demo.stet](example/demo.stet).
 | `planner.finish()` | The remaining `reports`, and the valves that are still `unpurged` |
 
 A pulse is final once it's returned, and may be due at once. If you open a valve late, still close
-it on time.
+it on time. A later tick can return a pulse that opens before one that the same valve already has, so
+schedule pulses by their times, and not in the order that they came.
 
 Items wait by their place on the belt, and are timed afresh at each tick, so they can wait out any
 stop. The measured speed is only used to aim. Each pulse has to be safe whether the belt then stops

@@ -68,6 +68,11 @@ pub spec fn is_gone_by(line: Line, passage: Window, moment: Int) -> Bool {
   not is_enough_air(line, passage, moment, passage.close_at)
 }
 
+// Whether a shortest pulse at the end of the lookahead would be over before the item came.
+pub fn is_far_off(line: Line, passage: Window, now: Int) -> Bool {
+  now + line.lookahead + line.min_pulse <= passage.open_at
+}
+
 pub fn choose_shot(line: Line, passage: Window, limits: Limits) -> Shot {
   proved require passage.open_at < passage.close_at
   claim if result is :take_it(pulse) {
@@ -96,6 +101,7 @@ pub fn choose_shot(line: Line, passage: Window, limits: Limits) -> Shot {
 
   // An item is only put off if it's still there for a tick that comes within the lookahead.
   claim if result is :not_yet { not is_gone_by(line, passage, limits.now + line.lookahead) }
+  claim if is_far_off(line, passage, limits.now) { result is :not_yet }
 
   // At its last chance, an item gets a pulse if any shortest one within the limits would count.
   claim if limits.is_last_chance and result is not :take_it(_) {
@@ -173,15 +179,15 @@ pub fn merge(line: Line, first: Window, passages: [Window], close_by: Int, end: 
 
 // Whether a pulse that was chosen for another item is this one's pulse too. It isn't if it only
 // catches the start of an item whose own pulse, after the recovery, is already known to be safe.
-pub fn shares(line: Line, pulse: Window, passage: Window, close_by: Int) -> Bool {
+// `close_by` is this pulse's limit, and `later` has those of that own pulse.
+pub fn shares(line: Line, pulse: Window, passage: Window, close_by: Int, later: Limits) -> Bool {
   proved require passage.open_at < passage.close_at
   claim if result { is_enough_air(line, passage, pulse.open_at, pulse.close_at) }
 
   if not covers(line, pulse, passage) { return false }
   if ideal_pulse(line, passage, close_by).close_at <= pulse.close_at { return true }
 
-  ready_at = pulse.close_at + line.recovery
-  match choose_shot(line, passage, Limits { now: ready_at, ready_at, close_by }) {
+  match aimed_shot(line, passage, Limits { ..later, now: later.ready_at }) {
     :take_it(_) | :not_yet => false
     :too_late | :recovering | :unsafe => true
   }

@@ -2,7 +2,7 @@
 //
 // Nothing here uses the belt's measured speed. From the latest tick on, the belt is taken to be
 // anywhere from stopped dead to running at max_speed, and a pulse has to be safe in every case.
-import ./aim { Window }
+import ./aim { Window, covers, is_enough_air }
 import ./belt { Reading, is_too_fast }
 import ./line { Item, ItemId, Line, Position, is_in_lane }
 import ./supply { Supply }
@@ -102,7 +102,7 @@ type Valve {
   protected: Heap<Item> = Heap(),   // those in or near its lane that haven't passed, nearest first
   last_passed: Item? = none,        // of those that have passed, the one whose back is hindmost
   ready_at: Int = 0,                // when it has recovered from its last pulse
-  booked: List<Window> = [],        // its pulses, apart from some that it has recovered from
+  booked: List<Window> = [],        // its pulses in order, less some that it has recovered from
   swept_to: Int = Int.min_value(),  // no pulse so far can reach this place on the belt
 }
   claim is_heap(@protected.items(), is_nearer)
@@ -143,6 +143,18 @@ spec fn Valve.has_passed(self, item: Item) -> Bool {
   @last_passed is some(last) and item.back() <= last.back()
 }
 
+spec fn Valve.is_in_order(self, line: Line) -> Bool {
+  @ready_at == (if @booked.last() is some(last) { last.close_at + line.recovery } else { 0 })
+    and every later, pulse in @booked {
+      pulse.open_at < pulse.close_at
+        and every earlier in 0..later { @booked[earlier].close_at + line.recovery <= pulse.open_at }
+    }
+}
+
+// A time in which a valve may blow. It has recovered by `ready_at`, and if it has been given a
+// pulse for later, it has to close by `close_by` to recover for that.
+pub data Gap { ready_at: Int, close_by: Int? }
+
 pub type Jets {
   pub readonly line: Line,
   pub readonly reading: Reading?,  // with the farthest travel so far
@@ -159,13 +171,12 @@ pub type Jets {
   claim every pulse in @all_pulses {
     @line.min_pulse <= pulse.close_at - pulse.open_at <= @line.max_pulse
   }
-  // A valve always gets its rest between two pulses. Only a purge can go ahead of an earlier one.
+  // A valve always gets its rest between two pulses, in whichever order they were handed out.
   claim every later in 0..@all_pulses.size {
     every earlier in 0..later {
       if @all_pulses[earlier].valve == @all_pulses[later].valve {
         @all_pulses[earlier].close_at + @line.recovery <= @all_pulses[later].open_at
-          or @all_pulses[later].items.is_empty()
-            and @all_pulses[later].close_at + @line.recovery <= @all_pulses[earlier].open_at
+          or @all_pulses[later].close_at + @line.recovery <= @all_pulses[earlier].open_at
       }
     }
   }
@@ -204,6 +215,7 @@ pub type Jets {
       any pulse in @all_pulses { pulse.valve == at and pulse.window() == window }
     }
   }
+  claim every valve in @valves { valve.is_in_order(@line) }
   // A pulse is watched until a tick shows that its air has stopped.
   claim every pulse in @all_pulses {
     @under_way.has(UnderWay { planned_at: pulse.planned_at, close_at: pulse.close_at })
@@ -316,12 +328,56 @@ pub fn Jets.ready_at(self, valve: Size) -> Int {
 
 // Whether a pulse would leave the valve its rest, both after its earlier pulses and before any that
 // have been handed out for later.
-pub fn Jets.is_free(self, valve: Size, open_at: Int, close_at: Int) -> Bool {
+pub spec fn Jets.is_rested(self, valve: Size, open_at: Int, close_at: Int) -> Bool {
+  valve < @valves.size and every other in @valves[valve].booked {
+    other.close_at + @line.recovery <= open_at or close_at + @line.recovery <= other.open_at
+  }
+}
+
+fn Jets.is_free(self, valve: Size, open_at: Int, close_at: Int) -> Bool {
   require valve < @line.valves
+  claim result == @is_rested(valve, open_at, close_at)
 
   @valves[valve].booked.all(other => {
     other.close_at + @line.recovery <= open_at or close_at + @line.recovery <= other.open_at
   })
+}
+
+// The valve's first gap, from this moment on, with room for a pulse that counts for the passage. If
+// there's none between its pulses, that's the time after them all.
+pub fn Jets.gap_for(self, valve: Size, passage: Window, from: Int) -> Gap {
+  require valve < @line.valves
+  proved require passage.open_at < passage.close_at and from >= 0
+  spec shortest = @line.min_pulse
+  claim from <= result.ready_at
+  claim @is_rested(valve, result.ready_at, result.close_by else Int.max_value())
+  claim if result.close_by is some(end) {
+    result.ready_at + shortest <= end
+      and is_enough_air(@line, passage, result.ready_at, end)
+      and not @is_rested(valve, result.ready_at, end + 1)
+  }
+
+  // No sooner pulse would both count and leave the valve its rest.
+  claim every sooner in from..result.ready_at {
+    not (@is_rested(valve, sooner, sooner + shortest)
+      and is_enough_air(@line, passage, sooner, sooner + shortest))
+  }
+
+  after_all = Gap { ready_at: max(from, @ready_at(valve)), close_by: none }
+  booked = @valves[valve].booked
+  start = max(from, passage.open_at)
+  if booked.last() is not some(last) or last.open_at <= start { return after_all }
+
+  for at in booked.partition_point(pulse => pulse.open_at <= start)..booked.size {
+    ready_at = if at == 0 { from } else { max(from, booked[at - 1].close_at + @line.recovery) }
+    if ready_at >= passage.close_at { break }
+    room = Window { open_at: ready_at, close_at: booked[at].open_at - @line.recovery }
+    if room.length() >= @line.min_pulse and covers(@line, room, passage) {
+      return Gap { ready_at, close_by: room.close_at }
+    }
+  }
+
+  after_all
 }
 
 // The protected item that's under the valve, or else the next one to come.
@@ -407,14 +463,13 @@ pub fn Jets.fire(
 ) -> Pulse {
   require valve < @line.valves
   require @reading is some(now) and now.time <= open_at
-  require @ready_at(valve) <= open_at or items.is_empty() and @is_free(valve, open_at, close_at)
+  require @is_free(valve, open_at, close_at)
   require open_at < close_at <= @close_by(valve) and not @is_protected_back(valve)
   require @line.min_pulse <= close_at - open_at <= @line.max_pulse
 
   // The planner is proved never to trip those checks, so its safety doesn't rest on a panic.
   proved require @reading is some(now) and now.time <= open_at
-  proved require @ready_at(valve) <= open_at
-    or items.is_empty() and @is_free(valve, open_at, close_at)
+  proved require @is_rested(valve, open_at, close_at)
   proved require open_at < close_at <= @close_by(valve) and not @is_protected_back(valve)
   proved require @line.min_pulse <= close_at - open_at <= @line.max_pulse
 
@@ -448,7 +503,8 @@ pub fn Jets.fire(
   @valves[valve].swept_to = max(@valves[valve].swept_to, reach)
   @valves[valve].ready_at = max(@valves[valve].ready_at, close_at + @line.recovery)
   @valves[valve].booked.retain(other => planned_at.time < other.close_at + @line.recovery)
-  @valves[valve].booked.push(Window { open_at, close_at })
+  place = @valves[valve].booked.partition_point(other => other.open_at < open_at)
+  @valves[valve].booked.insert(place, Window { open_at, close_at })
   @under_way.push(UnderWay { planned_at, close_at })
   if @line.max_open is not none { @supply.add(Window { open_at, close_at }) }
 

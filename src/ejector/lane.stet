@@ -5,7 +5,7 @@
 import ./aim { Limits, Shot, Window }
 import ./air { Air }
 import ./belt { BeltState, MicrometersPerSecond, Reading }
-import ./jets { Jets, Pulse, could_hit, names }
+import ./jets { Gap, Jets, Pulse, could_hit, names }
 import ./ledger { Ledger, MissReason, Settled, says_fired, times_settled }
 import ./line { Item, ItemId, Line, ValveRange }
 
@@ -209,13 +209,26 @@ fn Turn.passage(self, line: Line, item: Item) -> Window {
   aim.passage(line, @belt.reading, @speed, item)
 }
 
-fn Turn.limits(self, jets: Jets) -> Limits {
+// A pulse that ends the gap limits this one as a protected item does. It opens within the
+// lookahead, so the gap may be gone by the next tick.
+fn Turn.limits(self, jets: Jets, gap: Gap) -> Limits {
+  safe_until = jets.close_by(@valve)
   Limits {
     now: @belt.reading.time,
-    ready_at: jets.ready_at(@valve),
-    close_by: jets.close_by(@valve),
-    is_last_chance: jets.is_last_chance(@valve),
+    ready_at: gap.ready_at,
+    close_by: min(safe_until, gap.close_by else safe_until),
+    is_last_chance: gap.close_by is not none or jets.is_last_chance(@valve),
   }
+}
+
+// The valve's first gap with room for the target. One that other pulses have caught is waiting for
+// a pulse for the rest of it, so it doesn't go ahead of those.
+fn Turn.first_gap(self, jets: Jets, target: Target, passage: Window) -> Gap {
+  proved require passage.open_at < passage.close_at
+
+  now = @belt.reading.time
+  caught_until = target.caught_by.max_by(air => air.pulse.close_at)?.pulse.close_at
+  jets.gap_for(@valve, passage, max(now, caught_until else now))
 }
 
 // Whether the turn is one of these jets' valves, at their latest tick, and not rolled back.
@@ -224,44 +237,53 @@ pub spec fn Turn.is_for(self, jets: Jets) -> Bool {
 }
 
 // What the valve could do for an item now, if it had all the air that it wanted.
-fn Turn.shot(self, jets: Jets, item: Item) -> Shot {
-  aim.choose_shot(jets.line, @passage(jets.line, item), @limits(jets))
+fn Turn.shot(self, jets: Jets, target: Target) -> Shot {
+  passage = @passage(jets.line, target.item)
+
+  // Most items are far off, and it's slow to work out their limits.
+  if aim.is_far_off(jets.line, passage, @belt.reading.time) { return :not_yet }
+  aim.choose_shot(jets.line, passage, @limits(jets, @first_gap(jets, target, passage)))
 }
 
-fn Turn.wanted(self, jets: Jets, item: Item) -> Window? {
-  if @shot(jets, item) is :take_it(pulse) { pulse } else { none }
+fn Turn.wanted(self, jets: Jets, target: Target) -> Window? {
+  if @shot(jets, target) is :take_it(pulse) { pulse } else { none }
 }
 
 // Whether the limit puts off or rules out a pulse that the valve could otherwise hand out now.
-spec fn Turn.is_held_back(self, jets: Jets, item: Item, is_extra: Bool) -> Bool {
-  @shot(jets, item) is :take_it(pulse)
+spec fn Turn.is_held_back(self, jets: Jets, target: Target, is_extra: Bool) -> Bool {
+  @shot(jets, target) is :take_it(pulse)
     and not jets.fits(pulse.open_at, pulse.open_at + jets.line.min_pulse, is_extra)
+}
+
+// Whether a pulse keeps every rule but the air supply's, and min_pulse of it is enough for its
+// item.
+spec fn Turn.is_allowed(self, jets: Jets, passage: Window, pulse: Window) -> Bool {
+  line = jets.line
+  @belt.reading.time <= pulse.open_at <= @belt.reading.time + line.lookahead
+    and jets.is_rested(@valve, pulse.open_at, pulse.close_at)
+    and pulse.close_at <= jets.close_by(@valve)
+    and line.min_pulse <= pulse.close_at - pulse.open_at <= line.max_pulse
+    and aim.is_enough_air(line, passage, pulse.open_at, pulse.open_at + line.min_pulse)
 }
 
 // The pulse that's wanted, put off until there's air for it as it would be for a recovery. It may
 // still have to be cut short, but min_pulse of it is enough for its item.
-fn Turn.fitted(self, jets: Jets, item: Item, served: Set<ItemId>) -> Window? {
+fn Turn.fitted(self, jets: Jets, target: Target, served: Set<ItemId>) -> Window? {
   proved require @is_for(jets)
   spec line = jets.line
-  spec is_extra = served.has(item.id)
-  claim (result != @wanted(jets, item)) == @is_held_back(jets, item, is_extra)
+  spec is_extra = served.has(target.item.id)
+  spec expected = @passage(line, target.item)
+  claim (result != @wanted(jets, target)) == @is_held_back(jets, target, is_extra)
   claim if result is some(pulse) {
-    max(@belt.reading.time, jets.ready_at(@valve)) <= pulse.open_at
-      and pulse.open_at <= @belt.reading.time + line.lookahead
-      and pulse.close_at <= jets.close_by(@valve)
-      and line.min_pulse <= pulse.length() <= line.max_pulse
+    @is_allowed(jets, expected, pulse)
       and jets.fits(pulse.open_at, pulse.open_at + line.min_pulse, is_extra)
-      and aim.is_enough_air(
-        line,
-        @passage(line, item),
-        pulse.open_at,
-        pulse.open_at + line.min_pulse,
-      )
   }
 
-  // It opens as soon as it fits, and is only given up if it can't be put off for that long.
-  spec latest = aim.latest_opening(line, @passage(line, item), @limits(jets))
-  claim if @wanted(jets, item) is some(wanted) {
+  // It opens as soon as it fits, and only leaves its first gap if it can't wait for that long
+  // there.
+  spec limits = @limits(jets, @first_gap(jets, target, expected))
+  spec latest = aim.latest_opening(line, expected, limits)
+  claim if @wanted(jets, target) is some(wanted) {
     every moment in wanted.open_at..=latest {
       if jets.fits(moment, moment + line.min_pulse, is_extra) {
         result is some(pulse) and wanted.open_at <= pulse.open_at <= moment
@@ -269,20 +291,35 @@ fn Turn.fitted(self, jets: Jets, item: Item, served: Set<ItemId>) -> Window? {
     }
   }
 
-  wanted = try @wanted(jets, item)
-  ready_at = jets.air_from(wanted.open_at, is_extra: served.has(item.id))
-  if ready_at == wanted.open_at { return wanted }
+  var pulse = try @wanted(jets, target)
+  spec first = pulse
+  loop {
+    invariant first.open_at <= pulse.open_at and @is_allowed(jets, expected, pulse)
+    invariant pulse == first
+      or not jets.fits(first.open_at, first.open_at + line.min_pulse, is_extra)
+    invariant every moment in first.open_at..=latest {
+      if jets.fits(moment, moment + line.min_pulse, is_extra) { pulse.open_at <= moment }
+    }
 
-  limits = Limits { ..@limits(jets), ready_at }
-  shot = aim.choose_shot(jets.line, @passage(jets.line, item), limits)
-  if shot is :take_it(pulse) { pulse } else { none }
+    ready_at = jets.air_from(pulse.open_at, is_extra: served.has(target.item.id))
+    if ready_at == pulse.open_at { return pulse }
+
+    passage = @passage(jets.line, target.item)
+    gap = jets.gap_for(@valve, passage, ready_at)
+    prove if ready_at <= latest { jets.is_rested(@valve, ready_at, ready_at + line.min_pulse) }
+    prove if ready_at <= latest { gap.ready_at == ready_at }
+    prove if ready_at <= latest { @limits(jets, gap).close_by == limits.close_by }
+    :take_it(later) = aim.choose_shot(jets.line, passage, @limits(jets, gap)) else return none
+    prove if ready_at <= latest { later.open_at == ready_at }
+    pulse = later
+  }
 }
 
 // The valve's pulse for an item, with the limit or as if there were none.
-fn Turn.offer(self, jets: Jets, item: Item, served: Set<ItemId>, is_limited: Bool) -> Window? {
+fn Turn.offer(self, jets: Jets, target: Target, served: Set<ItemId>, is_limited: Bool) -> Window? {
   proved require @is_for(jets)
 
-  if is_limited { @fitted(jets, item, served) } else { @wanted(jets, item) }
+  if is_limited { @fitted(jets, target, served) } else { @wanted(jets, target) }
 }
 
 // `whole` is the shot merged with no thought of the air. Returns it if it fits, and otherwise cuts
@@ -293,6 +330,7 @@ fn Turn.within_air(
   shot: Window,
   whole: Window,
   waiting: [Window],
+  close_by: Int,
   is_extra: Bool,
 ) -> Window {
   spec shortest = shot.open_at + jets.line.min_pulse
@@ -310,7 +348,7 @@ fn Turn.within_air(
   end = jets.air_until(whole, is_extra)
   if end == whole.close_at { return whole }
   cut = Window { ..shot, close_at: min(shot.close_at, end) }
-  aim.merge(jets.line, cut, waiting, jets.close_by(@valve), end)
+  aim.merge(jets.line, cut, waiting, close_by, end)
 }
 
 // A waiting item's pulse, which the valve could open at any moment from `open_at` to `last_open` if
@@ -323,20 +361,32 @@ pub data Request {
   off_middle: Int,  // how many valves it is from the one over the item's middle
 }
 
+// An item makes a request for each gap that has room for it.
 pub fn Lane.requests(self, jets: Jets, turn: Turn, served: Set<ItemId>) -> List<Request> {
   proved require turn.is_for(jets)
 
-  @near.filter_map(target => {
-    if target.pulse is not none { return none }
+  var requests = List<Request>()
+  for target in @near {
+    if target.pulse is not none { continue }
     item = target.item
-    Request {
-      open_at: (try turn.wanted(jets, item)).open_at,
-      last_open: aim.latest_opening(jets.line, turn.passage(jets.line, item), turn.limits(jets)),
-      is_extra: served.has(item.id),
-      front: item.front,
-      off_middle: (turn.valve - jets.line.middle_valve(item)).abs(),
+    passage = turn.passage(jets.line, item)
+    var gap = turn.first_gap(jets, target, passage)
+    loop {
+      limits = turn.limits(jets, gap)
+      :take_it(wanted) = aim.choose_shot(jets.line, passage, limits) else break
+      requests.push(Request {
+        open_at: wanted.open_at,
+        last_open: aim.latest_opening(jets.line, passage, limits),
+        is_extra: served.has(item.id),
+        front: item.front,
+        off_middle: (turn.valve - jets.line.middle_valve(item)).abs(),
+      })
+
+      gap = jets.gap_for(turn.valve, passage, gap.close_by else break)
     }
-  })
+  }
+
+  requests
 }
 
 // Adds this valve's items that a pulse counts for, whether it's this valve's or that of one which
@@ -392,7 +442,7 @@ pub fn Lane.fire(edit self, edit jets: Jets, turn: Turn, served: Set<ItemId>) ->
   claim @near.size == old @near.size
   claim every at, before in old @near {
     if @near[at].obstacle is some(:no_air) and before.obstacle is not some(:no_air) {
-      turn.is_held_back(old jets, before.item, served.has(before.item.id))
+      turn.is_held_back(old jets, before, served.has(before.item.id))
     }
   }
 
@@ -412,39 +462,53 @@ pub fn Lane.fire(edit self, edit jets: Jets, turn: Turn, served: Set<ItemId>) ->
   chosen = @first_shot(jets, turn, served, is_limited: true)
   (first, shot) = try chosen
   passages = @near.map(target => turn.passage(jets.line, target.item))
-  close_by = jets.close_by(turn.valve)
+  gap = jets.gap_for(turn.valve, passages[first], shot.open_at)
+  prove jets.is_rested(turn.valve, shot.open_at, shot.open_at + jets.line.min_pulse)
+  prove gap.ready_at == shot.open_at
+  close_by = turn.limits(jets, gap).close_by
+  prove shot.close_at <= close_by and jets.is_rested(turn.valve, shot.open_at, close_by)
   var waiting = List<Window>()
   for at, target in @near {
     if at != first and target.pulse is none { waiting.push(passages[at]) }
   }
 
   whole = aim.merge(jets.line, shot, waiting, close_by, close_by)
-  window = turn.within_air(jets, shot, whole, waiting, is_extra: served.has(@near[first].item.id))
+  is_extra = served.has(@near[first].item.id)
+  window = turn.within_air(jets, shot, whole, waiting, close_by, is_extra)
 
   // If the valve does just what it would with no limit, the limit has held nothing back.
-  if window != whole or chosen != @first_shot(jets, turn, served, is_limited: false) {
+  if jets.line.max_open is not none
+      and (window != whole or chosen != @first_shot(jets, turn, served, is_limited: false)) {
     @note_no_air(jets, turn, served)
   }
 
-  items = @assign(jets.line, turn.belt, window, first, passages, close_by)
+  items = @assign(jets, turn, window, first, passages, close_by)
   pulse = jets.fire(turn.valve, window.open_at, window.close_at, items)
   _ = @review(jets, turn)
   pulse
+}
+
+// Whether a pulse that's about to be handed out for another item is this one's pulse too.
+fn Turn.shares(self, jets: Jets, pulse: Window, passage: Window, close_by: Int) -> Bool {
+  proved require passage.open_at < passage.close_at and pulse.close_at >= 0
+
+  later = jets.gap_for(@valve, passage, pulse.close_at + jets.line.recovery)
+  aim.shares(jets.line, pulse, passage, close_by, @limits(jets, later))
 }
 
 // Gives a pulse to the target that it was chosen for and to each that should get enough air from
 // it, and returns the ids of those that were waiting.
 fn Lane.assign(
   edit self,
-  line: Line,
-  belt: BeltState,
+  jets: Jets,
+  turn: Turn,
   window: Window,
   first: Size,
   passages: [Window],
   close_by: Int,
 ) -> List<ItemId> {
   proved require every passage in passages { passage.open_at < passage.close_at }
-  proved require passages.size == @near.size
+  proved require passages.size == @near.size and window.close_at >= 0
   claim @near.size == old @near.size
   claim every id: ItemId { @holds(id) == (old self).holds(id) }
   claim every id: ItemId {
@@ -454,14 +518,14 @@ fn Lane.assign(
   // Each item that's waiting, and is expected to get enough air, is named.
   claim every at, target in old @near {
     if target.pulse is none
-        and aim.is_enough_air(line, passages[at], window.open_at, window.close_at) {
+        and aim.is_enough_air(jets.line, passages[at], window.open_at, window.close_at) {
       result.has(target.item.id)
     }
   }
 
   // That air counts for it, and for an item whose own pulse may yet be ruled out.
   claim every at, target in @near {
-    if aim.is_enough_air(line, passages[at], window.open_at, window.close_at) {
+    if aim.is_enough_air(jets.line, passages[at], window.open_at, window.close_at) {
       target.pulse?.pulse == window or any air in target.caught_by { air.pulse == window }
     }
   }
@@ -477,11 +541,11 @@ fn Lane.assign(
 
   var items = List<ItemId>()
   for at, edit target in @near {
-    if at != first and not aim.covers(line, window, passages[at]) { continue }
-    air = Air.new(line, belt, target.item, window)
+    if at != first and not aim.covers(jets.line, window, passages[at]) { continue }
+    air = Air.new(jets.line, turn.belt, target.item, window)
     is_waiting = target.pulse is none
     if is_waiting { items.push(target.item.id) }
-    if is_waiting and (at == first or aim.shares(line, window, passages[at], close_by)) {
+    if is_waiting and (at == first or turn.shares(jets, window, passages[at], close_by)) {
       target.pulse = air
     } else {
       target.caught_by.push(air)
@@ -537,15 +601,15 @@ pub fn Lane.review(edit self, jets: Jets, turn: Turn) -> Bool {
   claim every id: ItemId { @has_pulse_for(id) == (old self).has_pulse_for(id) }
   claim every id: ItemId { @holds(id) == (old self).holds(id) }
   claim identical(@coming, old @coming) and @near.size == old @near.size
-  claim every at, before in old @near { is_noted(before, @near[at], turn.shot(jets, before.item)) }
+  claim every at, before in old @near { is_noted(before, @near[at], turn.shot(jets, before)) }
   claim every before in old @near {
-    if before.pulse is none and turn.shot(jets, before.item) is :take_it(_) { result }
+    if before.pulse is none and turn.shot(jets, before) is :take_it(_) { result }
   }
 
   var is_due = false
   for edit target in @near {
     if target.pulse is not none { continue }
-    match turn.shot(jets, target.item) {
+    match turn.shot(jets, target) {
       :take_it(_) => is_due = true
       :not_yet => {}
       :too_late => target.bad_timing = target.bad_timing else surprise(turn.belt)
@@ -574,15 +638,13 @@ pub fn Lane.note_no_air(edit self, jets: Jets, turn: Turn, served: Set<ItemId>) 
   claim every at, before in old @near {
     is_met = before.pulse is none
       and before.obstacle is none
-      and turn.is_held_back(jets, before.item, served.has(before.item.id))
+      and turn.is_held_back(jets, before, served.has(before.item.id))
     @near[at] == if is_met { Target { ..before, obstacle: :no_air } } else { before }
   }
 
   for edit target in @near {
     if target.pulse is not none or target.obstacle is not none { continue }
-    if turn.fitted(jets, target.item, served) != turn.wanted(jets, target.item) {
-      target.obstacle = :no_air
-    }
+    if turn.fitted(jets, target, served) != turn.wanted(jets, target) { target.obstacle = :no_air }
   }
 }
 
@@ -599,12 +661,12 @@ fn Lane.first_shot(
   claim if result is some((winner, window)) {
     winner < @near.size
       and @near[winner].pulse is none
-      and turn.offer(jets, @near[winner].item, served, is_limited) == window
+      and turn.offer(jets, @near[winner], served, is_limited) == window
   }
 
   // No item that could have a pulse is passed over, except for one that opens at least as soon.
   claim every target in @near {
-    if target.pulse is none and turn.offer(jets, target.item, served, is_limited) is some(own) {
+    if target.pulse is none and turn.offer(jets, target, served, is_limited) is some(own) {
       result is some((_, window)) and window.open_at <= own.open_at
     }
   }
@@ -612,7 +674,7 @@ fn Lane.first_shot(
   // Of those that could open just as soon, none is farther ahead than the winner.
   claim every target in @near {
     if target.pulse is none
-        and turn.offer(jets, target.item, served, is_limited) is some(own)
+        and turn.offer(jets, target, served, is_limited) is some(own)
         and result is some((winner, window)) {
       window.open_at < own.open_at or @near[winner].item.front <= target.item.front
     }
@@ -623,7 +685,7 @@ fn Lane.first_shot(
     // The best so far beats or equals each item so far.
     invariant every done in 0..at {
       if @near[done].pulse is none
-          and turn.offer(jets, @near[done].item, served, is_limited) is some(own) {
+          and turn.offer(jets, @near[done], served, is_limited) is some(own) {
         first is some((winner, best))
           and (best.open_at < own.open_at
             or best.open_at == own.open_at and @near[winner].item.front <= @near[done].item.front)
@@ -631,7 +693,7 @@ fn Lane.first_shot(
     }
 
     if target.pulse is not none { continue }
-    window = turn.offer(jets, target.item, served, is_limited) else continue
+    window = turn.offer(jets, target, served, is_limited) else continue
     is_first = first is not some((winner, best))
       or window.open_at < best.open_at
       or window.open_at == best.open_at and target.item.front < @near[winner].item.front

@@ -40,7 +40,7 @@ fn Job.judge(edit self, line: Line, belt: BeltState) {
   @is_done = @own?.verdict is some(:met) or @item.back() + line.camera_to_jets < belt.reading.travel
 }
 
-// `jets` knows of no limit, and is only asked about protection and recovery.
+// `jets` knows of no limit, and is only asked about protection.
 type Model {
   line: Line,
   belt: Belt,
@@ -65,15 +65,43 @@ fn Model.fits_until(self, job: Job, window: Window) -> Int {
   min(full.min() else window.close_at, window.close_at)
 }
 
-fn Model.shot(self, job: Job, now: Int) -> aim.Shot {
-  limits = Limits { now, ready_at: @jets.ready_at(job.valve), close_by: @jets.close_by(job.valve) }
-  shot = aim.choose_shot(@line, job.passage, limits)
-  if shot is :take_it(_) or not @could_lose_opening(job.valve) { return shot }
+// The times between the valve's pulses in which it's rested and will be again, from a moment on.
+fn Model.gaps(self, valve: Size, from: Int) -> List<Window> {
+  var gaps = List<Window>(), open_at = from
+  for pulse in @pulses.filter(pulse => pulse.valve == valve).sorted_by(pulse => pulse.open_at) {
+    close_at = pulse.open_at - @line.recovery
+    if open_at < close_at { gaps.push(Window { open_at, close_at }) }
+    open_at = max(open_at, pulse.close_at + @line.recovery)
+  }
 
-  open_at = min(limits.close_by - @line.min_pulse, now + @line.lookahead)
+  gaps + [Window { open_at, close_at: Int.max_value() }]
+}
+
+fn Model.gaps_for(self, job: Job, now: Int) -> List<Window> {
+  @gaps(job.valve, max(now, job.others.map(air => air.pulse.close_at).max() else now))
+}
+
+fn Model.shot_in(self, job: Job, now: Int, gap: Window, is_protecting: Bool = true) -> aim.Shot {
+  close_by = if is_protecting { min(gap.close_at, @jets.close_by(job.valve)) } else { gap.close_at }
+  shot = aim.choose_shot(@line, job.passage, Limits { now, ready_at: gap.open_at, close_by })
+  could_be_gone =
+    gap.close_at - @line.min_pulse < now + @line.lookahead or @could_lose_opening(job.valve)
+  if shot is :take_it(_) or not could_be_gone { return shot }
+
+  open_at = min(close_by - @line.min_pulse, now + @line.lookahead)
   last = Window { open_at, close_at: open_at + @line.min_pulse }
-  is_possible = open_at >= now and open_at >= limits.ready_at
-  if is_possible and aim.covers(@line, last, job.passage) { :take_it(last) } else { shot }
+  if open_at >= gap.open_at and aim.covers(@line, last, job.passage) {
+    :take_it(last)
+  } else {
+    shot
+  }
+}
+
+// The valve is only to blame if it has no gap in which the job could otherwise have a pulse.
+fn Model.shot(self, job: Job, now: Int) -> aim.Shot {
+  gaps = @gaps_for(job, now)
+  roomy = gaps.first_where(gap => @shot_in(job, now, gap, is_protecting: false) is :take_it(_))
+  @shot_in(job, now, roomy else gaps[gaps.size - 1])
 }
 
 // The protected items in the valve's lane that haven't surely passed the jets at this travel.
@@ -96,16 +124,16 @@ fn Model.could_lose_opening(self, valve: Size) -> Bool {
   })
 }
 
-fn Model.pulse_for(self, job: Job, now: Int, is_limited: Bool) -> Window? {
-  if not job.is_waiting() { return none }
-  :take_it(wanted) = @shot(job, now) else return none
+fn Model.pulse_in(self, job: Job, now: Int, gap: Window, is_limited: Bool) -> Window? {
+  :take_it(wanted) = @shot_in(job, now, gap) else return none
   if not is_limited { return wanted }
 
   // Air only comes free when a pulse closes.
   later = @open.map(other => other.close_at).filter(at => at > wanted.open_at).sorted()
+  close_by = min(gap.close_at, @jets.close_by(job.valve))
   for open_at in [wanted.open_at] + later {
     length = (job.passage.close_at - open_at).clamp(@line.min_pulse, @line.max_pulse)
-    safe = Window { open_at, close_at: min(open_at + length, @jets.close_by(job.valve)) }
+    safe = Window { open_at, close_at: min(open_at + length, close_by) }
     pulse = Window { open_at, close_at: @fits_until(job, safe) }
     if pulse.length() >= @line.min_pulse and aim.covers(@line, pulse, job.passage) {
       return if open_at <= now + @line.lookahead { pulse } else { none }
@@ -115,15 +143,23 @@ fn Model.pulse_for(self, job: Job, now: Int, is_limited: Bool) -> Window? {
   none
 }
 
-data Choice { job: Job, pulse: Window }
+data Choice { job: Job, pulse: Window, close_by: Int }
+
+fn Model.choice_for(self, job: Job, now: Int, is_limited: Bool) -> Choice? {
+  for gap in @gaps_for(job, now) {
+    pulse = @pulse_in(job, now, gap, is_limited) else continue
+    return Choice { job, pulse, close_by: min(gap.close_at, @jets.close_by(job.valve)) }
+  }
+
+  none
+}
 
 // The pulse that the valve puts forward, once it's merged.
 fn Model.next_pulse(self, valve: Size, now: Int, is_limited: Bool) -> Choice? {
   jobs = @jobs.filter(job => job.valve == valve and job.is_waiting())
-  choices =
-    jobs.filter_map(job => @pulse_for(job, now, is_limited).map(pulse => Choice { job, pulse }))
+  choices = jobs.filter_map(job => @choice_for(job, now, is_limited))
   var best = copy try choices.min_by(choice => (choice.pulse.open_at, choice.job.item.front))
-  close_by = @jets.close_by(valve)
+  close_by = best.close_by
   others = jobs.filter(job => job.item != best.job.item)
   wanted = others.map(job => aim.ideal_pulse(@line, job.passage, close_by))
   for next in wanted.sorted_by(pulse => pulse.open_at) {
@@ -143,7 +179,7 @@ fn Model.obstacle(self, job: Job, now: Int) -> MissReason? {
   match @shot(job, now) {
     :recovering => :recovering
     :unsafe => :protected(try @jets.next_protected(job.valve))
-    :take_it(wanted) if @pulse_for(job, now, true)?.open_at != wanted.open_at => {
+    :take_it(wanted) if @choice_for(job, now, true)?.pulse.open_at != wanted.open_at => {
       limited = @next_pulse(job.valve, now, true)
       if limited == @next_pulse(job.valve, now, false) { none } else { :no_air }
     }
@@ -168,13 +204,19 @@ fn Model.winner(edit self, now: Int) -> Choice? {
 
 fn Model.hand_out(edit self, choice: Choice, belt: BeltState) -> Pulse {
   valve = choice.job.valve
-  close_by = @jets.close_by(valve)
+  later = @gaps(valve, choice.pulse.close_at + @line.recovery).map(gap => Limits {
+    now: gap.open_at,
+    ready_at: gap.open_at,
+    close_by: min(gap.close_at, @jets.close_by(valve)),
+  })
+
   var items = List<Int>()
   for edit job in @jobs {
     if job.valve != valve or job.is_done { continue }
     if not aim.covers(@line, choice.pulse, job.passage) { continue }
     air = Air.new(@line, belt, job.item, choice.pulse)
-    is_own = job.item == choice.job.item or aim.shares(@line, choice.pulse, job.passage, close_by)
+    is_own = job.item == choice.job.item
+      or later.all(limits => aim.shares(@line, choice.pulse, job.passage, choice.close_by, limits))
     if job.own is none { items.push(job.item.id) }
     if job.own is none and is_own { job.own = air } else { job.others.push(air) }
   }
@@ -294,16 +336,21 @@ fn crowd(edit rng: random.Rng, line: Line) -> List<Item> {
   items
 }
 
-fn expect_same_as_model(seed: u64, is_steady: Bool, has_purges: Bool = false) {
+fn expect_same_as_model(
+  seed: u64,
+  is_steady: Bool,
+  has_purges: Bool = false,
+  has_stragglers: Bool = false,
+) {
   var rng = random.new(seed)
   max_open = between(edit rng, 1, 4)
   line = Line {
     ..random_line(edit rng),
     valves: between(edit rng, 2, 7),
-    camera_to_jets: 120_000,
+    camera_to_jets: if has_stragglers { 160_000 } else { 120_000 },
     nanometers_per_count: 1_000,
     max_speed: between(edit rng, 1_000, 1_500),
-    lookahead: between(edit rng, 2_000, 20_000),
+    lookahead: between(edit rng, 2_000, 20_000) + if has_stragglers { 40_000 } else { 0 },
     max_open,
     reserve: rng.below(2) * rng.below(max_open),
   }
@@ -318,14 +365,14 @@ fn expect_same_as_model(seed: u64, is_steady: Bool, has_purges: Bool = false) {
     jets: Jets.new(Line { ..line, max_open: none, reserve: 0 }),
   }
 
+  var unseen = List<(Item, Int)>()  // each with the travel at which it's reported
   for item in crowd(edit rng, line) {
     if rng.below(8) == 0 {
       expect planner.protect(item) is :safe and model.jets.protect(item)
       model.protected.push(item)
     } else {
-      expect planner.eject(item) is none
-      over = line.valves_over(item, 0)
-      for valve in over.first..over.end { model.jobs.push(Job { valve, item }) }
+      early_by = if has_stragglers { rng.below(80_000) } else { 1_000_000 }
+      unseen.push((item, item.front + line.camera_to_jets - early_by))
     }
   }
 
@@ -338,10 +385,19 @@ fn expect_same_as_model(seed: u64, is_steady: Bool, has_purges: Bool = false) {
     }
 
     count = world.travel_at(time).floor_div(1_000)
+    for (item, due) in unseen {
+      if due > count { continue }
+      expect planner.eject(item) is none
+      over = line.valves_over(item, 0)
+      for valve in over.first..over.end { model.jobs.push(Job { valve, item }) }
+    }
+
+    unseen.retain(((_, due)) => due > count)
     plan = planner.tick(time, count)
     expect summary(plan.pulses) == summary(model.tick(time, count))
     for report in plan.reports { model.expect_report(report) }
     time += between(edit rng, line.lookahead / 2, line.lookahead)
+      / if has_stragglers { 5 } else { 1 }
   }
 
   expect planner.finish() == Ending { reports: [], unpurged: model.purges.sorted() }
@@ -357,4 +413,12 @@ test "on an unruly belt, the air is shared out as the model does it" (seed: u64)
 
 test "on any belt, purges go when the model has them go" (seed: u64, is_steady: Bool) {
   expect_same_as_model(seed, is_steady, has_purges: true)
+}
+
+test "with items reported out of order, pulses go ahead of others as in the model" (
+  seed: u64,
+  is_steady: Bool,
+  has_purges: Bool,
+) {
+  expect_same_as_model(seed, is_steady, has_purges, has_stragglers: true)
 }

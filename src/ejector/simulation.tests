@@ -36,9 +36,7 @@ fn World.expect_rules_kept(self) {
     expect @line.min_pulse <= pulse.close_at - pulse.open_at <= @line.max_pulse
     for earlier in @pulses[..at].filter(earlier => earlier.valve == pulse.valve) {
       expect pulse.open_at - earlier.close_at >= @line.recovery
-        or @has_purges
-          and pulse.items.is_empty()
-          and earlier.open_at - pulse.close_at >= @line.recovery
+        or earlier.open_at - pulse.close_at >= @line.recovery
     }
   }
 
@@ -161,6 +159,17 @@ test "the rules hold with an encoder whose step is far above the clearance" (see
   var world = World { line, stretches, has_purges: true }
   world.run(edit rng, max_gap: line.lookahead)
   world.expect_rules_kept()
+}
+
+test "the rules hold with a long lookahead, and items reported out of order" (seed: u64) {
+  var rng = random.new(seed)
+  drawn = if rng.below(2) == 0 { limited_line(edit rng) } else { random_line(edit rng) }
+  line = Line { ..drawn, camera_to_jets: 200_000, lookahead: between(edit rng, 10_000, 40_000) }
+  stretches = jerky_belt(edit rng, line, is_unruly: rng.below(2) == 0)
+  var world = World { line, stretches, has_purges: rng.below(2) == 0, straggle: 200_000 }
+  world.run(edit rng, max_gap: between(edit rng, 2_000, 10_000))
+  world.expect_rules_kept()
+  verdicts.expect_true_reports(world)
 }
 
 fn unruly_run(line: Line, seed: u64, has_purges: Bool) -> World {
