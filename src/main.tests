@@ -609,6 +609,21 @@ test "after a pause, an item's second pulse goes ahead of another's first" with 
   expect_replay(input, lines, line_file.replace(`d": 10000`, `d": 50000`))
 }
 
+test "an item that's past the jets when it's reported after the last tick was detected late"
+    with scenarios {
+  input = """
+    tick 0 0
+    tick 300000 3000
+    eject 1 0 2000 10000 6000
+    eject 2 95000 2000 10000 6000
+    """
+  expect_replay(input, [
+    "missed item=1 reason=detected_late",
+    "missed item=2 reason=unfinished",
+    "total pulses=0 fired=0 missed=2 exposed=0",
+  ])
+}
+
 fn expect_refused(settings: Str, name: Str) {
   with_tool(() => {
     write_file("bad.json", line_with(settings))
