@@ -390,6 +390,32 @@ test "finishing reports the items that are still on the belt" {
     == [:fired(1, 1), :missed(:unfinished)]
 }
 
+type Nudge = Int where -20 <= it <= 40
+
+// At each step the belt moves, and an item is reported with its back a few micrometers from the
+// jets.
+fn with_late_items(steps: [(Nudge, Nudge)]) -> Rig {
+  var rig = Rig([])
+  for id, (counts, back) in steps {
+    rig.tick(5_000, counts)
+    rig.eject(item(id, rig.count * 100 - 201_000 + back, 1_000, width: 15_000))
+  }
+
+  rig
+}
+
+test "finishing gives the reasons that repeating the last tick would" (
+  steps: List<(Nudge, Nudge)>,
+) {
+  var again = with_late_items(steps)
+  again.tick(0, 0)
+  ended = with_late_items(steps)
+  for report in ended.planner.finish().reports {
+    settled = again.reports.first_where(other => other.item == report.item)
+    expect report.outcome == (settled?.outcome else :missed(:unfinished))
+  }
+}
+
 test "an id can't be used again until it has been reported" {
   var rig = Rig([item(1, 0, 10_000)])
   expect rig.eject(item(1, 300_000, 10_000)) fails DuplicateItem { id: 1 }
