@@ -41,6 +41,11 @@ fn is_imminent(line: Line, now: Reading, item: Item) -> Bool {
   item.front < now.travel - line.camera_to_jets + line.max_travel(line.valve_delay + line.lookahead)
 }
 
+// Whether all of the item is past the jets.
+pub fn has_passed(line: Line, now: Reading, item: Item) -> Bool {
+  item.back() < now.travel - line.camera_to_jets
+}
+
 // Returns what the valve did about the item, once this tick makes that final.
 fn Target.advance(edit self, line: Line, belt: BeltState) -> Settled? {
   proved require not @is_settled
@@ -99,8 +104,7 @@ fn Target.advance(edit self, line: Line, belt: BeltState) -> Settled? {
     @bad_timing = @bad_timing else :too_fast
   }
 
-  has_passed = @item.back() < now.travel - line.camera_to_jets
-  if not has_passed { return none }
+  if not has_passed(line, now, @item) { return none }
   @settle(if @has_air() { none } else { @obstacle else @bad_timing else surprise(belt) })
 }
 

@@ -27,7 +27,7 @@ type Entry {
   middle: Size,  // the valve whose reason a miss is given
   settled: Size = 0,
   fired: Size = 0,
-  reason: MissReason = :unfinished,
+  reason: MissReason,
 }
 
 fn Entry.outcome(self) -> Outcome {
@@ -80,7 +80,8 @@ pub spec fn times_reported(reports: [Report], id: Int) -> Int {
   reports.count(report => report.item == id)
 }
 
-pub fn Ledger.add(edit self, id: ItemId, valves: ValveRange, middle: Size) {
+// `reason` is given for a miss if the run ends before the middle valve has given its own.
+pub fn Ledger.add(edit self, id: ItemId, valves: ValveRange, middle: Size, reason: MissReason) {
   require not @is_waiting(id) and valves.size() > 0
   proved require valves.first <= middle < valves.end
   claim every other: ItemId {
@@ -93,7 +94,7 @@ pub fn Ledger.add(edit self, id: ItemId, valves: ValveRange, middle: Size) {
 
   claim every other: ItemId { @has_fired_on(other) == (old self).has_fired_on(other) }
 
-  @entries[id] = Entry { valves, middle }
+  @entries[id] = Entry { valves, middle, reason }
 }
 
 // Records that one valve has fired on an item, or missed it for a reason. After the item's last

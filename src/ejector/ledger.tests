@@ -1,6 +1,6 @@
 fn ledger_with_wide_item() -> Ledger {
   var ledger = Ledger.new()
-  ledger.add(7, ValveRange { first: 1, end: 4 }, middle: 2)
+  ledger.add(7, ValveRange { first: 1, end: 4 }, middle: 2, reason: :unfinished)
   ledger
 }
 
@@ -21,7 +21,7 @@ test "a miss has the reason of the middle valve" {
 
 test "closing reports what's left in order of id, and keeps what has been fired" {
   var ledger = ledger_with_wide_item()
-  ledger.add(6, ValveRange { first: 0, end: 1 }, middle: 0)
+  ledger.add(6, ValveRange { first: 0, end: 1 }, middle: 0, reason: :unfinished)
   _ = ledger.settle(7, 1, none)
   expect ledger.close() == [
     Report { item: 6, outcome: :missed(:unfinished) },

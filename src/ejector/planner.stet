@@ -4,8 +4,8 @@
 // does no input or output, so the same events always give the same plan.
 import ./belt { Belt, Motion, Reading, is_bad_tick }
 import ./jets { Jets, Pulse, Warning, could_hit, has_strayed, is_purge, names, times_purged }
-import ./lane { Lane, Turn }
-import ./ledger { Ledger, Report, reports_fired, times_reported }
+import ./lane { Lane, Turn, has_passed }
+import ./ledger { Ledger, MissReason, Report, reports_fired, times_reported }
 import ./line { Item, ItemId, Line, Timestamp }
 import ./purges { Purges, is_purged_over }
 import ./turns { queued }
@@ -122,7 +122,9 @@ pub fn Planner.eject(edit self, item: Item) -> Report? fails DuplicateItem {
     return Report { item: item.id, outcome: :missed(:out_of_reach) }
   }
 
-  @ledger.add(item.id, valves, @jets.line.middle_valve(item))
+  is_past = @jets.reading is some(now) and has_passed(@jets.line, now, item)
+  reason: MissReason = if is_past { :detected_late } else { :unfinished }
+  @ledger.add(item.id, valves, @jets.line.middle_valve(item), reason)
   for valve in valves.first..valves.end {
     // The item has joined one queue for each valve so far.
     invariant every id: ItemId {

@@ -1,4 +1,4 @@
-import ./ledger { MissReason, Outcome }
+import ./ledger { Outcome }
 import ./line { ValveCount }
 import ./samples { item, sample_line }
 
