@@ -3,7 +3,6 @@
 ## Open questions
 - **May a purge use the `reserve`?** It may not, since that's kept for items that have no air yet. It has to fit as an extra pulse does.
 - **Does a purge count for an unwanted item that it happens to blow on?** It does if the belt is moving and the item is expected to get enough air, or rule 6 would break. So an item can be fired on though no pulse names it. On a stopped belt there's no speed to expect anything by, and it doesn't count.
-- **Should the message for an unknown event list `purge`?** It's still "expected tick, eject or protect", since a replay with no purge has to print what it did before.
 
 ## Rules that must always hold
 1. No pulse or purge hits a protected item whose FRONT came from the count, even one that has rolled back under the jets, and even if that lets a bad neighbor through.

@@ -14,8 +14,7 @@ pub type ParseError =
 pub fn ParseError.message(self) -> Text {
   match self {
     :stray_return => "a carriage return may only come at the end of a line"
-    // This leaves out purge, since a replay with no purge has to print what it always has.
-    :unknown_event => "expected tick, eject or protect"
+    :unknown_event => "expected tick, eject, protect or purge"
     :bad_tick => "expected TIME COUNT"
     :bad_item => "expected ID FRONT SIDE LENGTH WIDTH"
     :bad_purge => "expected VALVE"

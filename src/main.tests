@@ -671,7 +671,7 @@ test "each fault in reach or timing is printed by its name" with scenarios {
 }
 
 table Mistake | event: Str         | message: Str {
-  unknown     | "keep 2"           | "expected tick, eject or protect"
+  unknown     | "keep 2"           | "expected tick, eject, protect or purge"
   early       | "tick 4 0"         | "the tick is earlier than the one before"
   duplicate   | "eject 1 50 0 9 9" | "item 1 is already waiting to be ejected"
 }
