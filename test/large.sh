@@ -85,3 +85,14 @@ awk 'BEGIN {
   print "air peak=1000 open_time=99000000"
   print "total pulses=99000 fired=0 missed=0 exposed=0"
 }' | cmp - out
+
+# A valve is given 1,000 pulses at one tick, and at the next gets another ahead of each.
+sed 's/: 400000/: 90000000/; s/"lookahead": 200/"lookahead": 20000000/' line.json > far.json
+awk 'BEGIN {
+  print "tick 0 1780000"
+  for (id = 0; id < 2000; id++) {
+    printf "eject %d %d 2000 6000 6000\n", id, id % 1000 * 36000 - int(id / 1000) * 18000
+    if (id % 1000 == 999) printf "tick %d %d\n", (id + 1) * 10, 1780000 + (id + 1) * 3 / 5
+  }
+}' | "$PROGRAM" far.json > out
+tail -n 1 out | grep -qx 'total pulses=2000 fired=2000 missed=0 exposed=0'

@@ -161,7 +161,7 @@ test "the rules hold with an encoder whose step is far above the clearance" (see
   world.expect_rules_kept()
 }
 
-test "the rules hold with a long lookahead, and items reported out of order" (seed: u64) {
+fn expect_rules_kept_out_of_order(seed: u64) {
   var rng = random.new(seed)
   drawn = if rng.below(2) == 0 { limited_line(edit rng) } else { random_line(edit rng) }
   line = Line { ..drawn, camera_to_jets: 200_000, lookahead: between(edit rng, 10_000, 40_000) }
@@ -170,6 +170,14 @@ test "the rules hold with a long lookahead, and items reported out of order" (se
   world.run(edit rng, max_gap: between(edit rng, 2_000, 10_000))
   world.expect_rules_kept()
   verdicts.expect_true_reports(world)
+}
+
+test "the rules hold with a long lookahead, and items reported out of order" (seed: u64) {
+  expect_rules_kept_out_of_order(seed)
+}
+
+test "the rules hold when a pulse that had no air goes ahead of another from the same tick" {
+  expect_rules_kept_out_of_order(6_102_602)
 }
 
 fn unruly_run(line: Line, seed: u64, has_purges: Bool) -> World {

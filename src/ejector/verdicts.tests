@@ -42,7 +42,11 @@ fn World.judge_pulses(self, item: Item, valve: Int) -> Bool {
   named = @pulses_for(item, valve)
   over = @pulses_over(item, valve)
   expect named.all(pulse => over.has(pulse))
-  expect named.first() == over.first_where(pulse => not pulse.items.is_empty())
+
+  // The first to be chosen names it. Where air is short, that needn't be its tick's first to open.
+  first = over.first_where(pulse => not pulse.items.is_empty())
+  expect named.first() == first
+    or @line.max_open is not none and named.first()?.planned_at == first?.planned_at
 
   var has_fired = false
   for pulse in over {
