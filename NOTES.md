@@ -1,8 +1,9 @@
 # Notes
 
 ## Open questions
-- **May a purge use the `reserve`?** It may not, since that's kept for items that have no air yet. It has to fit as an extra pulse does.
-- **Does a purge count for an unwanted item that it happens to blow on?** It does if the belt is moving and the item is expected to get enough air, or rule 6 would break. So an item can be fired on though no pulse names it. On a stopped belt there's no speed to expect anything by, and it doesn't count.
+- **Should a first tick that's sent twice still give `tick_gap`?** An item that passes before the next tick is missed as `speed_change`, against rule 5. That's bug 6 in REVIEWS.md. It stays, since the owner's list of faults left it out and keeps all other answers.
+- **Should an item go ahead of a pulse if it could also have what's left after it?** It does, as it would for a protected item. But if that pulse already counts for the item, it waits for what's left.
+- **Should a last-chance pulse give way when it would cost another item its pulse?** It doesn't. With a lookahead far above the gap between ticks, a short item can take one where a later tick would have had a safe pulse for it and its neighbor together.
 
 ## Rules that must always hold
 1. No pulse or purge hits a protected item whose FRONT came from the count, even one that has rolled back under the jets, and even if that lets a bad neighbor through.
@@ -31,7 +32,7 @@
 - An item's pulse may go ahead of one that its valve has already been given, if the valve recovers in between. It's cut short or brought earlier as for a protected item, so long as it gives enough air. It takes the first gap between the valve's pulses that has room and air for it, but never goes ahead of a pulse that already counts for the item.
 - A pulse isn't lengthened for part of an item, even where a slightly longer blast would be safe and give it `min_pulse` of air.
 - An item that's waiting for a valve, and is expected to get enough air from another's pulse, is named in that pulse, which counts as the valve firing on it. If a pulse for the rest of it is already known to be safe, it still waits for that one, and is named in both. The valve counts once, and the report waits until the valve has no more to do for the item.
-- An item that already has its own pulse from a valve isn't named in a later one. That later air still counts for it, if its own pulse is then ruled out.
+- An item that already has its own pulse from a valve isn't named in one that's chosen later. That air still counts for it, if its own pulse is then ruled out.
 - A pulse doesn't count for an unwanted item that's detected after it was handed out, so that item can be reported as missed though the air met it.
 - An item gets one pulse of its own from each valve, however long it is. But if the ticks show that it's short of the jets for all of that air, even at `max_speed`, because the belt slowed, stopped or rolled back, it gets another.
 - A valve is open from its pulse's `open` up to, but not including, its `close`. Every pulse that's been handed out uses the air supply, even if it misses.
@@ -43,20 +44,21 @@
 - An item that the limit only stops from merging into another's pulse is `recovering`, as it is when a protected item stops a merge. It's only `no_air` if its own pulse was held back too.
 - An item doesn't meet `no_air` if it loses the valve to the very pulse that would have won with no limit, since the valve couldn't have handed its pulse out anyway.
 - A purge is one pulse of `min_pulse`, aimed at no item, that opens at a tick's own time. At a tick, the pulses for items are chosen first, and then the purges, lowest valve first. Asking again for one that's still waiting adds nothing.
-- A purge goes at the first tick at which it can't hit a protected item, its valve has recovered, and all of it fits within `max_open` less `reserve`. One that has to wait doesn't hold up the others.
+- A purge keeps out of the `reserve`. It goes at the first tick at which it can't hit a protected item, its valve has recovered, and all of it fits within `max_open` less `reserve`. One that has to wait doesn't hold up the others.
 - A belt that has rolled back may be purged once the ticks have shown one unchanged count for at least `speed_window`. The purge still waits if it could hit a protected item with the belt anywhere from where it stands to the farthest it has been. Its warnings go by where the belt stands, so standing still gives none. Whether a late item is exposed goes by the farthest.
 - A purge may go ahead of a pulse that its valve has already been given, if the valve recovers in between.
 - A purge doesn't give way to an item whose pulse is still to be handed out, so that item can be missed as `recovering` or for `no_air`.
-- A purge names no item. But on a moving belt it counts for one that's expected to get enough air from it, as another item's pulse would, and the item still waits for its own.
+- A purge names no item. But on a moving belt it counts for one that's expected to get enough air from it, as another item's pulse would, and the item still waits for its own. So an item can be fired on though no pulse names it. On a belt that has stopped or rolled back, it counts for none.
 - "Fired on" means that a pulse was expected to give the item enough air, and a belt within `max_speed` could have taken it through that air, given the ticks. A sudden change of speed between two ticks can go unseen.
 - A doubtful pulse counts as fired on. So an item counts if a change of speed leaves it only grazed, if the belt stops with it less than a count short of the jets, or if the events end before its air is over.
 - A miss gives the reason of the valve over the item's middle, or the nearest valve if that's beside the row. That's the first protected item, recovery or lack of air that got in the way, or failing those, the first fault in timing. A pulse that's shown to have missed, whether the item's own or another's, clears what came before it, and counts as a `speed_change`.
 - Nothing is planned while the belt is above `max_speed`, and no item's pulse after it rolls back until it's past where it was. Its speed is then measured from where it turned around. Only a purge is planned before the second tick, or while the belt is stopped. Stopped and too fast are both judged over `speed_window`.
 - If the ticks within `speed_window` span less than half of it, speed is measured from the tick before them, unless the belt moved no more than a count in that gap, which is taken for a stop.
 - Whether an item was reported late, or has passed the jets, is judged by the farthest that the belt has been, even if it has since rolled back.
+- An item that's reported after the last tick is missed as `detected_late` if it's wholly past the jets, and otherwise as `unfinished`. Either way it's reported when the events end.
 - The replay prints a warning once for each run of ticks that give it. It doesn't change the exit code.
 - A line that ends in two carriage returns is a bad event.
-- A tick is refused if it's earlier than the last, or if its travel doesn't fit in 64 bits of nanometers. A counter that wraps has to be unwrapped by the caller.
+- A tick is refused if it's earlier than the last, or if its travel doesn't fit in 64 bits of nanometers.
 - An unwanted item is refused if another with its id hasn't been reported yet. Protected items' ids are only labels.
 - Settings are refused if the jets are too near the camera for even the shortest pulse to stay off belt that hasn't been reported on.
 - A `max_open` of `null` is a bad value. For no limit, leave it out.

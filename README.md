@@ -27,7 +27,8 @@ prints `unpurged valve=N`, after the last reports on items.
 
 If `max_open` is set, `air peak=N open_time=T` comes just before the totals. N is the most valves
 that were open at once, and T is the sum of all the pulses' lengths. To see how much air a line would
-use with no limit, set `max_open` to its number of valves.
+use with no limit, set `max_open` to its number of valves and `reserve` to 0. With a `reserve` left
+set, the figures can read low.
 
 With no second file it reads standard input. It exits with 1 at the first bad event, after reporting
 the items and purges so far, with 2 for bad settings or a file that can't be read, and with 3 if
@@ -111,25 +112,37 @@ extra ones.
 A purge opens at a tick's own time, and needs no speed. It keeps the same rules as any pulse, so it
 waits for a protected item, for its valve's recovery and for air outside the `reserve`, and while the
 belt is too fast. A belt that has rolled back first has to show one count for the `speed_window`, and
-the purge has to be safe from there to the farthest that the belt has been.
-[NOTES.md](NOTES.md) has the finer rules.
+the purge has to be safe from there to the farthest that the belt has been. [NOTES.md](NOTES.md) has
+the finer rules.
+
+## Limits
+
+- A new planner knows nothing of the items that are already between the camera and the jets, so its
+  purge can hit them. After a restart, report them again or let them pass before you purge.
+- A coarse encoder gives a rough speed and place, so a small item can be reported as `fired` though
+  it got no air, even on a steady belt.
+- A miss gives only its first obstacle, and the item might have been missed without that one too. So
+  counting `no_air` can understate what more air would save.
+- The caller has to unwrap a counter that wraps. Otherwise the belt seems to have rolled back, and
+  items get no pulses, perhaps with no warning.
 
 ## What's proved, and what's tested
 
 Proved of the planner, for every call that returns:
 - No pulse's air comes within the clearance of a protected item that the planner has been told of,
-  unless that item was answered with `:exposed`. This takes the settings, ticks and detections to be
-  true. It also takes the belt neither to exceed `max_speed` nor to roll back, from the tick that
-  returns a pulse to the end of its air.
-- An item is never `:exposed` if it's reported within `detection_lag`, going by the farthest that the
-  belt has been.
+  unless that item was answered with `:exposed`. That holds for an item that's up to a step behind
+  its FRONT, and for one that had rolled back under the jets. It takes the settings, ticks and
+  detections to be otherwise true. It also takes the belt neither to exceed `max_speed` nor to roll
+  back, from the tick that returns a pulse to the end of its air.
+- An item is never `:exposed` if it's reported within `detection_lag` of its FRONT, going by the
+  farthest that the belt has been.
 - A tick gives a warning if it shows the belt behind where it was when a pulse was handed out, or
   farther on than `max_speed` and the encoder's error allow. That goes for every tick up to the first
   one after the pulse's air. What the belt does between two ticks can go unseen.
 - Every pulse, merged or not, lasts from `min_pulse` to `max_pulse`, and opens between its tick and
   the lookahead.
-- A valve rests for at least `recovery` between any two pulses, so its air never runs for longer
-  than `max_pulse` without a break.
+- A valve rests for at least `recovery` between any two pulses, in whichever order they were handed
+  out. So its air never runs for longer than `max_pulse` without a break.
 - No more than `max_open` valves are ever open at once, whatever the belt does.
 - Each unwanted item that's accepted is reported exactly once, at the latest by `finish`.
 - An item is only reported as fired on if a pulse has named it, or a valve that it was waiting for
@@ -146,18 +159,21 @@ never to fail those checks.
 
 None of that says that an item or a purge ever gets its pulse. For that, each single decision that a
 valve makes is proved. These proofs take some things as given, and working them out is only tested:
-which items are near enough to consider, when each is expected, which already have air, when the valve
-will have recovered, and when its air has to stop to spare a protected item.
+which items are near enough to consider, when each is expected, which already have air, when the air
+has to stop to spare a protected item, and whether this tick is the last chance to open in time.
 - The item that a pulse is chosen for is expected to get enough air to count.
 - Apart from the air supply, an item is only turned down for one of three reasons. Too little of it is
-  left. Or too little will be left once the valve has recovered from its last pulse, even if that
-  pulse is still to come. Or a protected item is in the lane, and not even the shortest pulse would
-  stop in time.
+  left. Or no pulse that would count leaves the valve its rest, before or after its other pulses. Or a
+  protected item is in the lane, and the shortest pulse wouldn't stop in time unless it came so early
+  as to lose air. An item isn't considered for a pulse ahead of one that already counts for it.
+- Apart from the air supply, an item gets a pulse at its last chance if any shortest one that's safe,
+  rested and within the lookahead would count, however early.
 - Apart from the air supply, an item is only left for a later tick if it will still be there after
   the lookahead.
 - The air supply puts a pulse off no further than the first moment from which `min_pulse` of it fits,
-  and only cuts it short where it would stop fitting. A pulse only uses the `reserve` if it gives
-  enough air to an item that has none.
+  and only cuts it short where it would stop fitting. Finding that moment beyond another of the
+  valve's pulses is only tested. A pulse only uses the `reserve` if it gives enough air to an item
+  that has none.
 - `no_air` is only noted for an item if the valve had a pulse for it at that tick, and not even
   `min_pulse` of that pulse fitted beside those that had been handed out.
 - Of the valve's items that could have a pulse now, the one whose pulse opens first is chosen. A tie
@@ -178,7 +194,7 @@ will have recovered, and when its air has to stop to spare a protected item.
 - Until the events end, a valve only misses an item once it has passed the jets.
 
 Those proofs stop at the decision. That the decisions add up to a true report is only tested, and
-[REVIEWS.md](REVIEWS.md) has two cases where they don't. These are only tested too:
+[REVIEWS.md](REVIEWS.md) has one case where they still don't, its bug 6. These are only tested too:
 - That speed and arrival times are worked out rightly, that a valve is held back no more than it has
   to be, that pulses land on their items and merge when they should, which protected item a miss
   names, how many valves a report counts, and that reports are timely.
@@ -190,13 +206,18 @@ Those proofs stop at the decision. That the decisions add up to a true report is
   - On a belt with an exact encoder, no item may wait a microsecond while it could have a pulse. For
     items whose passage lasts from `min_pulse` to `max_pulse`, every merge that's due has to happen,
     and a miss has to give the first obstacle. An item that gets enough air can't be missed.
+  - On steady belts, a search of every tick has to find no safe, shortest pulse that a valve could
+    have given an item that it missed. That covers short items, pulses of one length, and items that
+    are reported out of order.
 - Which valve gets the air, which items already have some, and that a merge is made if it fits. On
   steady and unruly belts, every pulse and every obstacle has to match those of a slow model.
 - That a purge goes at the first tick at which it can, after the items' pulses and lowest valve
-  first. That's matched with the same model.
+  first. That's matched with the same model, which also judges when a belt that has rolled back is
+  standing.
 - That a limit which is never in the way changes no pulse and no report.
 - That after a rollback, speed is measured from where the belt turned around.
-- That a belt which keeps to its limits gives no warning.
+- That a belt which keeps to its limits gives no warning, and nor does one that stands still under a
+  purge.
 - That every call returns. Overflow is checked at run time, and tried at the ends of every range.
 - The replay command's reading and printing, including the `air` line.
 

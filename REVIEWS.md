@@ -1,5 +1,7 @@
 # Reviews
 
+Bugs 1 to 5 are fixed, and the owner has settled the nine questions. Bug 6 still stands.
+
 ## 2027-01-06, at f1159c6
 
 Two bugs, both of them misses with a false reason. No fault was found in safety or in purging. The
