@@ -139,6 +139,7 @@ fn Valve.forget_passed(edit self, place: Int) {
   }
 }
 
+// Whether a rollback can't bring the item back without bringing `last_passed` back too.
 spec fn Valve.has_passed(self, item: Item) -> Bool {
   @last_passed is some(last) and item.back() <= last.back()
 }
@@ -215,6 +216,7 @@ pub type Jets {
       any pulse in @all_pulses { pulse.valve == at and pulse.window() == window }
     }
   }
+  // They're in order of time, with a rest after each.
   claim every valve in @valves { valve.is_in_order(@line) }
   // A pulse is watched until a tick shows that its air has stopped.
   claim every pulse in @all_pulses {
@@ -229,6 +231,7 @@ pub type Jets {
       }
     }
   }
+  // Only a rollback can bring one that has passed near the jets again.
   claim every valve in @valves {
     if valve.last_passed is some(item) {
       @reading is some(now) and item.back() < cleared_to(@line, now.travel)

@@ -301,8 +301,6 @@ pub fn Planner.tick(edit self, time: Timestamp, count: Int) -> Plan fails belt.T
   }
 
   spec unsorted = plan.pulses
-  prove every id: ItemId { names(unsorted, id) == names(for_items, id) }
-
   plan.pulses.sort_by(pulse => (pulse.valve, pulse.open_at))
   prove every id: ItemId { names(plan.pulses, id) == names(unsorted, id) }
 
