@@ -412,7 +412,9 @@ test "finishing gives the reasons that repeating the last tick would" (
   ended = with_late_items(steps)
   for report in ended.planner.finish().reports {
     settled = again.reports.first_where(other => other.item == report.item)
-    expect report.outcome == (settled?.outcome else :missed(:unfinished))
+    has_pulse = ended.pulses.any(pulse => pulse.items.has(report.item))
+    unsettled: Outcome = if has_pulse { :fired(2, 2) } else { :missed(:unfinished) }
+    expect report.outcome == (settled?.outcome else unsettled)
   }
 }
 
