@@ -132,6 +132,7 @@ fn Valve.forget_passed(edit self, place: Int) {
   }
 
   claim if old @last_passed is some(item) { @has_passed(item) }
+  claim @last_passed == old @last_passed or @last_passed is some(item) and item.back() < place
 
   while @protected.peek() is some(item) and item.back() < place {
     if @last_passed is not some(last) or last.back() < item.back() { @last_passed = item }
@@ -319,7 +320,13 @@ pub fn Jets.advance(edit self, now: Reading, shown_travel: Position) {
   @under_way.retain(pulse => now.time - @line.valve_delay < pulse.close_at)
   @supply.forget_before(now.time)
   place = cleared_to(@line, now.travel)
-  for edit valve in @valves { valve.forget_passed(place) }
+  for edit valve in @valves {
+    invariant every at in 0..@valves.size {
+      if @valves[at].last_passed is some(item) { item.back() < place }
+    }
+
+    valve.forget_passed(place)
+  }
 }
 
 // The first moment at which the valve has recovered from all of its pulses.
