@@ -1,7 +1,7 @@
 # Notes
 
 ## Open questions
-- **Should a first tick that's sent twice still give `tick_gap`?** An item that passes before the next tick is missed as `speed_change`, against rule 5. That's bug 6 in REVIEWS.md. It stays, since the owner's list of faults left it out and keeps all other answers.
+- **Should a first tick that's sent twice give `tick_gap`?** An item that passes before the next tick is missed as `speed_change`, against rule 5. That's bug 6 in REVIEWS.md. It stays, since the owner's list of faults left it out and keeps all other answers.
 - **Should an item go ahead of a pulse if it could also have what's left after it?** It does, as it would for a protected item. But if that pulse already counts for the item, it waits for what's left.
 - **Should a last-chance pulse give way when it would cost another item its pulse?** It doesn't. With a lookahead far above the gap between ticks, a short item can take one where a later tick would have had a safe pulse for it and its neighbor together.
 
