@@ -336,12 +336,15 @@ fn crowd(edit rng: random.Rng, line: Line) -> List<Item> {
   items
 }
 
+// All that the planner and the model were seen to agree on in one run.
+data Agreed { pulses: List<Pulse> = [], reports: List<Report> = [] }
+
 fn expect_same_as_model(
   seed: u64,
   is_steady: Bool,
   has_purges: Bool = false,
   has_stragglers: Bool = false,
-) {
+) -> Agreed {
   var rng = random.new(seed)
   max_open = between(edit rng, 1, 4)
   line = Line {
@@ -376,8 +379,9 @@ fn expect_same_as_model(
     }
   }
 
-  var time = 0
-  while model.jobs.any(job => not job.is_done) {
+  unwanted = unseen.map(((item, _)) => item.id)
+  var time = 0, agreed = Agreed {}
+  while not unseen.is_empty() or model.jobs.any(job => not job.is_done) {
     while has_purges and rng.below(3) == 0 {
       valve = rng.below(line.valves)
       planner.purge(valve)
@@ -396,23 +400,29 @@ fn expect_same_as_model(
     plan = planner.tick(time, count)
     expect summary(plan.pulses) == summary(model.tick(time, count))
     for report in plan.reports { model.expect_report(report) }
+    agreed.pulses += plan.pulses
+    agreed.reports += plan.reports
     time += between(edit rng, line.lookahead / 2, line.lookahead)
       / if has_stragglers { 5 } else { 1 }
   }
 
   expect planner.finish() == Ending { reports: [], unpurged: model.purges.sorted() }
+
+  // A run that stops early, or never starts, leaves an item's report uncompared.
+  expect agreed.reports.map(report => report.item).sorted() == unwanted
+  agreed
 }
 
 test "on a steady belt, the air is shared out as the model does it" (seed: u64) {
-  expect_same_as_model(seed, is_steady: true)
+  _ = expect_same_as_model(seed, is_steady: true)
 }
 
 test "on an unruly belt, the air is shared out as the model does it" (seed: u64) {
-  expect_same_as_model(seed, is_steady: false)
+  _ = expect_same_as_model(seed, is_steady: false)
 }
 
 test "on any belt, purges go when the model has them go" (seed: u64, is_steady: Bool) {
-  expect_same_as_model(seed, is_steady, has_purges: true)
+  _ = expect_same_as_model(seed, is_steady, has_purges: true)
 }
 
 test "with items reported out of order, pulses go ahead of others as in the model" (
@@ -420,5 +430,37 @@ test "with items reported out of order, pulses go ahead of others as in the mode
   is_steady: Bool,
   has_purges: Bool,
 ) {
-  expect_same_as_model(seed, is_steady, has_purges, has_stragglers: true)
+  _ = expect_same_as_model(seed, is_steady, has_purges, has_stragglers: true)
+}
+
+// Whether a pulse opens before one that its valve had been given at an earlier tick.
+fn Agreed.has_gone_ahead(self) -> Bool {
+  @pulses.any(pulse => {
+    not pulse.items.is_empty() and @pulses.any(other => {
+      other.valve == pulse.valve
+        and other.planned_at.time < pulse.planned_at.time
+        and pulse.open_at < other.open_at
+    })
+  })
+}
+
+test "the comparison with the model reaches each thing that the model is there to check" {
+  is_steady = each(true, false)
+  runs = List.filled_by(30, seed => {
+    expect_same_as_model(
+      u64(seed),
+      is_steady,
+      has_purges: seed % 2 == 0,
+      has_stragglers: seed % 3 == 0,
+    )
+  })
+
+  pulses = runs.flat_map(run => run.pulses)
+  outcomes = runs.flat_map(run => run.reports).map(report => report.outcome)
+  expect pulses.any(pulse => pulse.items.is_empty())
+  expect pulses.any(pulse => pulse.items.size > 1)
+  expect runs.any(run => run.has_gone_ahead())
+  expect outcomes.any(outcome => outcome is :fired(_, _))
+  expect outcomes.any(outcome => outcome is :missed(:protected(_)))
+  expect outcomes.has(:missed(:recovering)) and outcomes.has(:missed(:no_air))
 }
