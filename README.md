@@ -125,6 +125,10 @@ the finer rules.
   counting `no_air` can understate what more air would save.
 - The caller has to unwrap a counter that wraps. Otherwise the belt seems to have rolled back, and
   items get no pulses, perhaps with no warning.
+- If the first tick is sent twice, an item that passes before the next one can be missed as
+  `speed_change`, where the true reason is `tick_gap`.
+- With a `lookahead` far above the gap between ticks, an item can take a short pulse at what seems to
+  be its last chance ahead of a protected item, and so cost a neighbor its own pulse.
 
 ## What's proved, and what's tested
 
@@ -193,8 +197,8 @@ has to stop to spare a protected item, and whether this tick is the last chance 
   a `speed_change`.
 - Until the events end, a valve only misses an item once it has passed the jets.
 
-Those proofs stop at the decision. That the decisions add up to a true report is only tested, and
-[REVIEWS.md](REVIEWS.md) has one case where they still don't, its bug 6. These are only tested too:
+Those proofs stop at the decision. That the decisions add up to a true report is only tested. These
+are only tested too:
 - That speed and arrival times are worked out rightly, that a valve is held back no more than it has
   to be, that pulses land on their items and merge when they should, which protected item a miss
   names, how many valves a report counts, and that reports are timely.
