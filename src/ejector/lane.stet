@@ -8,123 +8,9 @@ import ./belt { BeltState, MicrometersPerSecond, Reading }
 import ./jets { Gap, Jets, Pulse, could_hit, names }
 import ./ledger { Ledger, MissReason, Settled, says_fired, times_settled }
 import ./line { Item, ItemId, Line, ValveRange }
-
-type Target {
-  item: Item,
-  // Its own pulse, until the ticks show whether it met that air. Without one, it's waiting.
-  pulse: Air? = none,
-  // Other pulses that should give it enough air too, until the ticks show whether they did.
-  caught_by: List<Air> = [],
-  was_caught: Bool = false,  // whether it has met one of those
-  // The first thing that stopped a pulse which was otherwise possible.
-  obstacle: MissReason? = none,
-  // The first thing that went wrong with the timing, which explains a miss if there's no obstacle.
-  bad_timing: MissReason? = none,
-  is_settled: Bool = false,
-}
-
-// Whether a pulse that the ticks haven't ruled out counts for it.
-fn Target.has_air(self) -> Bool {
-  @pulse is not none or @was_caught or not @caught_by.is_empty()
-}
+import ./target { Target, is_caught, is_noted, surprise }
 
 fn is_nearer(a: Target, b: Target) -> Bool { a.item.front < b.item.front }
-
-// Why an item has got further than the last tick expected.
-fn surprise(belt: BeltState) -> MissReason {
-  if belt.motion is :too_fast { return :too_fast }
-  if belt.is_after_gap { :tick_gap } else { :speed_change }
-}
-
-// Whether a pulse for the item could already be due.
-fn is_imminent(line: Line, now: Reading, item: Item) -> Bool {
-  item.front < now.travel - line.camera_to_jets + line.max_travel(line.valve_delay + line.lookahead)
-}
-
-// Whether all of the item is past the jets.
-pub fn has_passed(line: Line, now: Reading, item: Item) -> Bool {
-  item.back() < now.travel - line.camera_to_jets
-}
-
-// Returns what the valve did about the item, once this tick makes that final.
-fn Target.advance(edit self, line: Line, belt: BeltState) -> Settled? {
-  proved require not @is_settled
-  spec item = old @item
-  spec is_past = item.front + item.length + line.camera_to_jets < belt.reading.travel
-  spec judged = (old @pulse).map(air => air.after(line, belt, item))
-  spec catches = (old @caught_by).map(air => air.after(line, belt, item))
-  claim @item == item
-  claim if result is some(settled) { settled.item == item.id } else { not is_past }
-  claim @is_settled == (result is not none)
-
-  // It keeps its own pulse unless the ticks rule that out, and the valve is done with it just when
-  // it has met that air or passed.
-  claim @pulse == if judged?.verdict is some(:ruled_out) { none } else { judged }
-  claim @is_settled == (is_past or judged?.verdict is some(:met))
-
-  // Any pulse that was expected to give it enough air counts, unless the ticks rule that air out.
-  claim @has_air()
-    == (@pulse is not none or old @was_caught or catches.any(air => air.verdict is not :ruled_out))
-
-  claim if result is some(settled) { (settled.miss is none) == @has_air() }
-
-  // No such air is forgotten between one tick and the next.
-  claim @caught_by == catches.filter(air => air.verdict is :pending)
-  claim @was_caught == (old @was_caught or catches.any(air => air.verdict is :met))
-
-  // It's missed only once it has passed, and an obstacle comes before any fault in timing.
-  claim if result is some(settled) and settled.miss is some(reason) {
-    is_past and @pulse is none and reason == (@obstacle else @bad_timing else reason)
-  }
-
-  // A pulse that's written off clears what came before it, and counts as a change of speed.
-  spec is_written_off =
-    judged?.verdict is some(:ruled_out) or catches.any(air => air.verdict is :ruled_out)
-
-  claim if is_written_off { @obstacle is none and @bad_timing is some(:speed_change) }
-  claim if not is_written_off { @obstacle == old @obstacle }
-  claim if not is_written_off and old @bad_timing is not none { @bad_timing == old @bad_timing }
-
-  now = belt.reading
-  if not @caught_by.is_empty() { @judge_catches(line, belt) }
-  if @pulse is some(air) {
-    own = air.after(line, belt, @item)
-    @pulse = own
-    match own.verdict {
-      :pending => return none
-      :met => return @settle(none)
-      :ruled_out => {
-        @pulse = none  // If the item is still to come, it gets another try.
-        @write_off()
-      }
-    }
-  }
-
-  if belt.motion is :too_fast and is_imminent(line, now, @item) {
-    @bad_timing = @bad_timing else :too_fast
-  }
-
-  if not has_passed(line, now, @item) { return none }
-  @settle(if @has_air() { none } else { @obstacle else @bad_timing else surprise(belt) })
-}
-
-fn Target.judge_catches(edit self, line: Line, belt: BeltState) {
-  judged = @caught_by.map(air => air.after(line, belt, @item))
-  if judged.any(air => air.verdict is :met) { @was_caught = true }
-  if judged.any(air => air.verdict is :ruled_out) { @write_off() }
-  @caught_by = judged.filter(air => air.verdict is :pending)
-}
-
-// Notes that the item didn't come to a pulse's air when it was expected.
-fn Target.write_off(edit self) {
-  @obstacle = none
-  @bad_timing = :speed_change
-}
-
-fn Target.settle(edit self, miss: MissReason?) -> Settled {
-  @is_settled = true
-  Settled { item: @item.id, miss }
-}
 
 pub type Lane {
   coming: Heap<Target> = Heap(),
@@ -167,8 +53,7 @@ pub fn Lane.add(edit self, line: Line, now: Reading?, item: Item) {
 
   claim every id: ItemId { @has_pulse_for(id) == (old self).has_pulse_for(id) }
 
-  is_late = now is some(reading) and is_imminent(line, reading, item)
-  @coming.push(Target { item, bad_timing: if is_late { :detected_late } else { none } }, is_nearer)
+  @coming.push(Target.new(line, now, item), is_nearer)
 }
 
 // Moves the queue along to a new tick, and returns the items that this valve is done with.
@@ -371,7 +256,7 @@ pub fn Lane.requests(self, jets: Jets, turn: Turn, served: Set<ItemId>) -> List<
 
   var requests = List<Request>()
   for target in @near {
-    if target.pulse is not none { continue }
+    if not target.is_waiting() { continue }
     item = target.item
     passage = turn.passage(jets.line, item)
     var gap = turn.first_gap(jets, target, passage)
@@ -436,7 +321,7 @@ pub fn Lane.fire(edit self, edit jets: Jets, turn: Turn, served: Set<ItemId>) ->
   claim if result is some(pulse) {
     any target in old @near {
       passage = turn.passage(jets.line, target.item)
-      target.pulse is none
+      target.is_waiting()
         and aim.is_enough_air(jets.line, passage, pulse.open_at, pulse.close_at)
         and (old jets).fits(pulse.open_at, pulse.close_at, served.has(target.item.id))
     }
@@ -473,7 +358,7 @@ pub fn Lane.fire(edit self, edit jets: Jets, turn: Turn, served: Set<ItemId>) ->
   prove shot.close_at <= close_by and jets.is_rested(turn.valve, shot.open_at, close_by)
   var waiting = List<Window>()
   for at, target in @near {
-    if at != first and target.pulse is none { waiting.push(passages[at]) }
+    if at != first and target.is_waiting() { waiting.push(passages[at]) }
   }
 
   whole = aim.merge(jets.line, shot, waiting, close_by, close_by)
@@ -521,7 +406,7 @@ fn Lane.assign(
 
   // Each item that's waiting, and is expected to get enough air, is named.
   claim every at, target in old @near {
-    if target.pulse is none
+    if target.is_waiting()
         and aim.is_enough_air(jets.line, passages[at], window.open_at, window.close_at) {
       result.has(target.item.id)
     }
@@ -536,7 +421,7 @@ fn Lane.assign(
 
   // No earlier air is forgotten.
   claim every at, before in old @near {
-    (before.pulse is none or @near[at].pulse == before.pulse)
+    (before.is_waiting() or @near[at].pulse == before.pulse)
       and @near[at].was_caught == before.was_caught
       and every air in before.caught_by { @near[at].caught_by.has(air) }
   }
@@ -547,12 +432,12 @@ fn Lane.assign(
   for at, edit target in @near {
     if at != first and not aim.covers(jets.line, window, passages[at]) { continue }
     air = Air.new(jets.line, turn.belt, target.item, window)
-    is_waiting = target.pulse is none
+    is_waiting = target.is_waiting()
     if is_waiting { items.push(target.item.id) }
     if is_waiting and (at == first or turn.shares(jets, window, passages[at], close_by)) {
-      target.pulse = air
+      target.set_own(air)
     } else {
-      target.caught_by.push(air)
+      target.add_catch(air)
     }
   }
 
@@ -568,9 +453,7 @@ pub fn Lane.count_purge(edit self, line: Line, turn: Turn, window: Window) {
   claim every at, before in old @near {
     passage = turn.passage(line, before.item)
     if aim.is_enough_air(line, passage, window.open_at, window.close_at) {
-      air = Air.new(line, turn.belt, before.item, window)
-      @near[at].caught_by == before.caught_by + [air]
-        and @near[at] == Target { ..before, caught_by: @near[at].caught_by }
+      is_caught(before, @near[at], Air.new(line, turn.belt, before.item, window))
     } else {
       @near[at] == before
     }
@@ -578,25 +461,9 @@ pub fn Lane.count_purge(edit self, line: Line, turn: Turn, window: Window) {
 
   for edit target in @near {
     if aim.covers(line, window, turn.passage(line, target.item)) {
-      target.caught_by.push(Air.new(line, turn.belt, target.item, window))
+      target.add_catch(Air.new(line, turn.belt, target.item, window))
     }
   }
-}
-
-// Whether a target is as it was, except that its first obstacle and its first fault in timing have
-// been noted. A note is never overwritten, and is only made for the shot that calls for it.
-spec fn is_noted(before: Target, after: Target, shot: Shot) -> Bool {
-  is_obstacle_right = match shot {
-    _ if before.pulse is not none or before.obstacle is not none =>
-      after.obstacle == before.obstacle
-    :recovering => after.obstacle is some(:recovering)
-    :unsafe => after.obstacle is some(:protected(_))
-    else => after.obstacle is none
-  }
-
-  is_obstacle_right
-    and (after.bad_timing == before.bad_timing or before.bad_timing is none and shot is :too_late)
-    and after == Target { ..before, obstacle: after.obstacle, bad_timing: after.bad_timing }
 }
 
 // Notes what holds up each waiting item, and returns whether any could have a pulse now.
@@ -607,23 +474,23 @@ pub fn Lane.review(edit self, jets: Jets, turn: Turn) -> Bool {
   claim identical(@coming, old @coming) and @near.size == old @near.size
   claim every at, before in old @near { is_noted(before, @near[at], turn.shot(jets, before)) }
   claim every before in old @near {
-    if before.pulse is none and turn.shot(jets, before) is :take_it(_) { result }
+    if before.is_waiting() and turn.shot(jets, before) is :take_it(_) { result }
   }
 
   var is_due = false
   for edit target in @near {
-    if target.pulse is not none { continue }
+    if not target.is_waiting() { continue }
     match turn.shot(jets, target) {
       :take_it(_) => is_due = true
       :not_yet => {}
-      :too_late => target.bad_timing = target.bad_timing else surprise(turn.belt)
-      :recovering => target.obstacle = target.obstacle else :recovering
+      :too_late => target.note_bad_timing(surprise(turn.belt))
+      :recovering => target.note_obstacle(:recovering)
       :unsafe => {
         // A miss is never put down to protection unless there's an item to protect.
         prove jets.next_protected(turn.valve) is not none
         blocker =
           jets.next_protected(turn.valve) else panic("a Line leaves room for the shortest pulse")
-        target.obstacle = target.obstacle else :protected(blocker)
+        target.note_obstacle(:protected(blocker))
       }
     }
   }
@@ -640,15 +507,17 @@ pub fn Lane.note_no_air(edit self, jets: Jets, turn: Turn, served: Set<ItemId>) 
 
   // It's noted just for those that are really held back, and never over an earlier obstacle.
   claim every at, before in old @near {
-    is_met = before.pulse is none
+    is_met = before.is_waiting()
       and before.obstacle is none
       and turn.is_held_back(jets, before, served.has(before.item.id))
-    @near[at] == if is_met { Target { ..before, obstacle: :no_air } } else { before }
+    @near[at] == if is_met { before.with_obstacle(:no_air) } else { before }
   }
 
   for edit target in @near {
-    if target.pulse is not none or target.obstacle is not none { continue }
-    if turn.fitted(jets, target, served) != turn.wanted(jets, target) { target.obstacle = :no_air }
+    if not target.is_waiting() or target.obstacle is not none { continue }
+    if turn.fitted(jets, target, served) != turn.wanted(jets, target) {
+      target.note_obstacle(:no_air)
+    }
   }
 }
 
@@ -664,20 +533,20 @@ fn Lane.first_shot(
   proved require turn.is_for(jets)
   claim if result is some((winner, window)) {
     winner < @near.size
-      and @near[winner].pulse is none
+      and @near[winner].is_waiting()
       and turn.offer(jets, @near[winner], served, is_limited) == window
   }
 
   // No item that could have a pulse is passed over, except for one that opens at least as soon.
   claim every target in @near {
-    if target.pulse is none and turn.offer(jets, target, served, is_limited) is some(own) {
+    if target.is_waiting() and turn.offer(jets, target, served, is_limited) is some(own) {
       result is some((_, window)) and window.open_at <= own.open_at
     }
   }
 
   // Of those that could open just as soon, none is farther ahead than the winner.
   claim every target in @near {
-    if target.pulse is none
+    if target.is_waiting()
         and turn.offer(jets, target, served, is_limited) is some(own)
         and result is some((winner, window)) {
       window.open_at < own.open_at or @near[winner].item.front <= target.item.front
@@ -688,7 +557,7 @@ fn Lane.first_shot(
   for at, target in @near {
     // The best so far beats or equals each item so far.
     invariant every done in 0..at {
-      if @near[done].pulse is none
+      if @near[done].is_waiting()
           and turn.offer(jets, @near[done], served, is_limited) is some(own) {
         first is some((winner, best))
           and (best.open_at < own.open_at
@@ -696,7 +565,7 @@ fn Lane.first_shot(
       }
     }
 
-    if target.pulse is not none { continue }
+    if not target.is_waiting() { continue }
     window = turn.offer(jets, target, served, is_limited) else continue
     is_first = first is not some((winner, best))
       or window.open_at < best.open_at

@@ -4,10 +4,11 @@
 // does no input or output, so the same events always give the same plan.
 import ./belt { Belt, Motion, Reading, is_bad_tick }
 import ./jets { Jets, Pulse, Warning, could_hit, has_strayed, is_purge, names, times_purged }
-import ./lane { Lane, Turn, has_passed }
+import ./lane { Lane, Turn }
 import ./ledger { Ledger, MissReason, Report, reports_fired, times_reported }
 import ./line { Item, ItemId, Line, Timestamp }
 import ./purges { Purges, is_purged_over }
+import ./target { has_passed }
 import ./turns { queued }
 
 // What a tick produces.
