@@ -24,6 +24,9 @@ pub spec fn Lane.holds(self, id: Int) -> Int {
   times_among(@coming.items(), id) + times_among(@near, id)
 }
 
+// How many times the item is in these queues.
+pub spec fn queued(lanes: [Lane], id: Int) -> Int { lanes.sum(lane => lane.holds(id)) }
+
 // Whether the item is in this queue, with a pulse that the ticks haven't ruled out.
 pub spec fn Lane.has_pulse_for(self, id: Int) -> Bool {
   any target in @near { target.item.id == id and target.has_air() }

@@ -3,13 +3,13 @@
 // Give a Planner each detection as it arrives, and each tick as it happens. It uses no clock and
 // does no input or output, so the same events always give the same plan.
 import ./belt { Belt, Motion, Reading, is_bad_tick }
+import ./contest
 import ./jets { Jets, Pulse, Warning, could_hit, has_strayed, is_purge, names, times_purged }
-import ./lane { Lane, Turn }
+import ./lane { Lane, Turn, queued }
 import ./ledger { Ledger, MissReason, Report, reports_fired, times_reported }
 import ./line { Item, ItemId, Line, Timestamp }
 import ./purges { Purges, is_purged_over }
 import ./target { has_passed }
-import ./turns { queued }
 
 // What a tick produces.
 pub data Plan {
@@ -287,7 +287,7 @@ pub fn Planner.tick(edit self, time: Timestamp, count: Int) -> Plan fails belt.T
   }
 
   if not due.is_empty() {
-    plan.pulses = turns.hand_out(edit @lanes, edit @jets, @ledger, due)
+    plan.pulses = contest.hand_out(edit @lanes, edit @jets, @ledger, due)
   }
 
   @aimed_at = proof_only(@aimed_at + plan.pulses.flat_map(pulse => pulse.items))

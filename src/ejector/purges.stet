@@ -1,9 +1,8 @@
 // The valves that are waiting to be blown clear.
 import ./belt { BeltState }
 import ./jets { Jets, Pulse, could_hit, is_purge, times_purged }
-import ./lane { Lane, Turn }
+import ./lane { Lane, Turn, queued }
 import ./line { ItemId }
-import ./turns { queued }
 
 pub type Purges { valves: Set<Size> = Set() }
 

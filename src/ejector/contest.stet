@@ -4,7 +4,7 @@
 // safety rests on the bids.
 import ./aim { Window }
 import ./jets { Jets, Pulse, could_hit, names }
-import ./lane { Lane, Request, Turn }
+import ./lane { Lane, Request, Turn, queued }
 import ./ledger { Ledger }
 import ./line { ItemId }
 
@@ -94,9 +94,6 @@ fn Contest.winner(edit self) -> Size? {
     if bid(best.place, @requests[best.place], @openings) == best { return best.place }
   }
 }
-
-// How many times the item is in these queues.
-pub spec fn queued(lanes: [Lane], id: Int) -> Int { lanes.sum(lane => lane.holds(id)) }
 
 // Whether the lanes and the jets have only changed by handing out these pulses, which are for
 // items, safe and timely.
