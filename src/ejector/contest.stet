@@ -4,9 +4,48 @@
 // safety rests on the bids.
 import ./aim { Window }
 import ./jets { Jets, Pulse, could_hit, names }
-import ./lane { Lane, Request, Turn, queued }
+import ./lane { Lane, queued }
 import ./ledger { Ledger }
 import ./line { ItemId }
+import ./turn { Turn }
+
+// A waiting item's pulse, which the valve could open at any moment from `open_at` to `last_open` if
+// there were air for it.
+data Request {
+  open_at: Int,
+  last_open: Int,
+  is_extra: Bool,
+  front: Int,
+  off_middle: Int,  // how many valves it is from the one over the item's middle
+}
+
+// An item makes a request for each gap that has room for it.
+fn requests_of(lane: Lane, jets: Jets, turn: Turn, served: Set<ItemId>) -> List<Request> {
+  proved require turn.is_for(jets)
+
+  var requests = List<Request>()
+  for target in lane.near {
+    if not target.is_waiting() { continue }
+    item = target.item
+    passage = turn.passage(jets.line, item)
+    var gap = turn.first_gap(jets, target, passage)
+    loop {
+      limits = turn.limits(jets, gap)
+      :take_it(wanted) = aim.choose_shot(jets.line, passage, limits) else break
+      requests.push(Request {
+        open_at: wanted.open_at,
+        last_open: aim.latest_opening(jets.line, passage, limits),
+        is_extra: served.has(item.id),
+        front: item.front,
+        off_middle: (turn.valve - jets.line.middle_valve(item)).abs(),
+      })
+
+      gap = jets.gap_for(turn.valve, passage, gap.close_by else break)
+    }
+  }
+
+  requests
+}
 
 // The moments from `first` to `last`, including both.
 data Span { first: Int, last: Int }
@@ -51,7 +90,7 @@ fn beats(a: Bid, b: Bid) -> Bool {
     < (b.is_extra, b.open_at, b.front, b.off_middle, b.place)
 }
 
-// The requests compete just as their items do in Lane.first_shot, whether they're first or extra.
+// The requests compete just as their items do in Turn.first_shot, whether they're first or extra.
 fn bid(place: Size, requests: [Request], openings: Openings) -> Bid? {
   var best: Bid? = none
   for request in requests {
@@ -172,7 +211,7 @@ fn share_air(
   claim is_handed_out(result, old lanes, lanes, old jets, jets)
 
   now = (jets.reading else never).time
-  requests = due.map(turn => lanes[turn.valve].requests(jets, turn, served))
+  requests = due.map(turn => requests_of(lanes[turn.valve], jets, turn, served))
   var contest = Contest { requests, openings: Openings { first: [], extra: [] } }
   var pulses = List<Pulse>()
   loop {
@@ -185,7 +224,7 @@ fn share_air(
     over = lanes[turn.valve].serve(jets.line, turn.valve, edit served)
     first = due.partition_point(other => other.valve < over.first)
     for place in first..due.partition_point(other => other.valve < over.end) {
-      contest.set_requests(place, lanes[due[place].valve].requests(jets, due[place], served))
+      contest.set_requests(place, requests_of(lanes[due[place].valve], jets, due[place], served))
     }
   }
 }

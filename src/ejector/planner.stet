@@ -5,11 +5,12 @@
 import ./belt { Belt, Motion, Reading, is_bad_tick }
 import ./contest
 import ./jets { Jets, Pulse, Warning, could_hit, has_strayed, is_purge, names, times_purged }
-import ./lane { Lane, Turn, queued }
+import ./lane { Lane, queued }
 import ./ledger { Ledger, MissReason, Report, reports_fired, times_reported }
 import ./line { Item, ItemId, Line, Timestamp }
 import ./purges { Purges, is_purged_over }
 import ./target { has_passed }
+import ./turn { Turn }
 
 // What a tick produces.
 pub data Plan {

@@ -1,8 +1,9 @@
 // The valves that are waiting to be blown clear.
 import ./belt { BeltState }
 import ./jets { Jets, Pulse, could_hit, is_purge, times_purged }
-import ./lane { Lane, Turn, queued }
+import ./lane { Lane, queued }
 import ./line { ItemId }
+import ./turn { Turn }
 
 pub type Purges { valves: Set<Size> = Set() }
 
