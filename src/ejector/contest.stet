@@ -90,7 +90,7 @@ fn beats(a: Bid, b: Bid) -> Bool {
     < (b.is_extra, b.open_at, b.front, b.off_middle, b.place)
 }
 
-// The requests compete just as their items do in Turn.first_shot, whether they're first or extra.
+// The requests compete just as their items do in Turn.choose, whether they're first or extra.
 fn bid(place: Size, requests: [Request], openings: Openings) -> Bid? {
   var best: Bid? = none
   for request in requests {

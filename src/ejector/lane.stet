@@ -9,7 +9,7 @@ import ./jets { Jets, Pulse, could_hit }
 import ./ledger { Ledger, MissReason, Settled, says_fired, times_settled }
 import ./line { Item, ItemId, Line, ValveRange }
 import ./target { Target, is_caught, is_noted, surprise }
-import ./turn { Turn }
+import ./turn { Choice, Turn }
 
 fn is_nearer(a: Target, b: Target) -> Bool { a.item.front < b.item.front }
 
@@ -165,46 +165,22 @@ pub fn Lane.fire(edit self, edit jets: Jets, turn: Turn, served: Set<ItemId>) ->
     and jets.reading == old jets.reading
     and jets.shown == old jets.shown
 
-  chosen = turn.first_shot(jets, @near, served, is_limited: true)
-  (first, shot) = try chosen
-  passages = @near.map(target => turn.passage(jets.line, target.item))
-  gap = jets.gap_for(turn.valve, passages[first], shot.open_at)
-  prove jets.is_rested(turn.valve, shot.open_at, shot.open_at + jets.line.min_pulse)
-  prove gap.ready_at == shot.open_at
-  close_by = turn.limits(jets, gap).close_by
-  prove shot.close_at <= close_by and jets.is_rested(turn.valve, shot.open_at, close_by)
-  var waiting = List<Window>()
-  for at, target in @near {
-    if at != first and target.is_waiting() { waiting.push(passages[at]) }
-  }
-
-  whole = aim.merge(jets.line, shot, waiting, close_by, close_by)
-  is_extra = served.has(@near[first].item.id)
-  window = turn.within_air(jets, shot, whole, waiting, close_by, is_extra)
+  choice = try turn.choose(jets, @near, served)
 
   // If the valve does just what it would with no limit, the limit has held nothing back.
-  if jets.line.max_open is not none
-      and (window != whole or chosen != turn.first_shot(jets, @near, served, is_limited: false)) {
-    @note_no_air(jets, turn, served)
-  }
+  if choice.is_changed_by_supply { @note_no_air(jets, turn, served) }
 
-  items = @assign(jets, turn, window, first, passages, close_by)
-  pulse = jets.fire(turn.valve, window.open_at, window.close_at, items)
+  items = @assign(jets, turn, choice)
+  pulse = jets.fire(turn.valve, choice.window.open_at, choice.window.close_at, items)
   _ = @review(jets, turn)
   pulse
 }
 
 // Gives a pulse to the target that it was chosen for and to each that should get enough air from
 // it, and returns the ids of those that were waiting.
-fn Lane.assign(
-  edit self,
-  jets: Jets,
-  turn: Turn,
-  window: Window,
-  first: Size,
-  passages: [Window],
-  close_by: Int,
-) -> List<ItemId> {
+fn Lane.assign(edit self, jets: Jets, turn: Turn, choice: Choice) -> List<ItemId> {
+  spec passages = choice.passages
+  spec window = choice.window
   proved require every passage in passages { passage.open_at < passage.close_at }
   proved require passages.size == @near.size and window.close_at >= 0
   claim @near.size == old @near.size
@@ -239,11 +215,11 @@ fn Lane.assign(
 
   var items = List<ItemId>()
   for at, edit target in @near {
-    if at != first and not aim.covers(jets.line, window, passages[at]) { continue }
-    air = Air.new(jets.line, turn.belt, target.item, window)
-    is_waiting = target.is_waiting()
-    if is_waiting { items.push(target.item.id) }
-    if is_waiting and (at == first or turn.shares(jets, window, passages[at], close_by)) {
+    passage = choice.passages[at]
+    if at != choice.winner and not aim.covers(jets.line, choice.window, passage) { continue }
+    air = Air.new(jets.line, turn.belt, target.item, choice.window)
+    if target.is_waiting() { items.push(target.item.id) }
+    if target.is_waiting() and (at == choice.winner or turn.shares(jets, choice, passage)) {
       target.set_own(air)
     } else {
       target.add_catch(air)
@@ -281,15 +257,18 @@ pub fn Lane.review(edit self, jets: Jets, turn: Turn) -> Bool {
   claim every id: ItemId { @has_pulse_for(id) == (old self).has_pulse_for(id) }
   claim every id: ItemId { @holds(id) == (old self).holds(id) }
   claim identical(@coming, old @coming) and @near.size == old @near.size
-  claim every at, before in old @near { is_noted(before, @near[at], turn.shot(jets, before)) }
+  claim every at, before in old @near {
+    is_noted(before, @near[at], turn.shot_ignoring_supply(jets, before))
+  }
+
   claim every before in old @near {
-    if before.is_waiting() and turn.shot(jets, before) is :take_it(_) { result }
+    if before.is_waiting() and turn.shot_ignoring_supply(jets, before) is :take_it(_) { result }
   }
 
   var is_due = false
   for edit target in @near {
     if not target.is_waiting() { continue }
-    match turn.shot(jets, target) {
+    match turn.shot_ignoring_supply(jets, target) {
       :take_it(_) => is_due = true
       :not_yet => {}
       :too_late => target.note_bad_timing(surprise(turn.belt))
@@ -324,7 +303,7 @@ pub fn Lane.note_no_air(edit self, jets: Jets, turn: Turn, served: Set<ItemId>) 
 
   for edit target in @near {
     if not target.is_waiting() or target.obstacle is not none { continue }
-    if turn.fitted(jets, target, served) != turn.wanted(jets, target) {
+    if turn.pulse_within_supply(jets, target, served) != turn.pulse_ignoring_supply(jets, target) {
       target.note_obstacle(:no_air)
     }
   }

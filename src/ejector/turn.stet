@@ -39,8 +39,9 @@ pub spec fn Turn.is_for(self, jets: Jets) -> Bool {
   @valve < jets.line.valves and jets.reading == @belt.reading and jets.shown == @belt.reading
 }
 
-// What the valve could do for an item now, if it had all the air that it wanted.
-pub fn Turn.shot(self, jets: Jets, target: Target) -> Shot {
+// The pulse that the valve could give an item now if it had all the air that it wanted, or else why
+// it couldn't.
+pub fn Turn.shot_ignoring_supply(self, jets: Jets, target: Target) -> Shot {
   passage = @passage(jets.line, target.item)
 
   // Most items are far off, and it's slow to work out their limits.
@@ -48,13 +49,15 @@ pub fn Turn.shot(self, jets: Jets, target: Target) -> Shot {
   aim.choose_shot(jets.line, passage, @limits(jets, @first_gap(jets, target, passage)))
 }
 
-pub fn Turn.wanted(self, jets: Jets, target: Target) -> Window? {
-  if @shot(jets, target) is :take_it(pulse) { pulse } else { none }
+// That pulse alone. An item that already has its own gets none.
+pub fn Turn.pulse_ignoring_supply(self, jets: Jets, target: Target) -> Window? {
+  if not target.is_waiting() { return none }
+  if @shot_ignoring_supply(jets, target) is :take_it(pulse) { pulse } else { none }
 }
 
 // Whether the limit puts off or rules out a pulse that the valve could otherwise hand out now.
 pub spec fn Turn.is_held_back(self, jets: Jets, target: Target, is_extra: Bool) -> Bool {
-  @shot(jets, target) is :take_it(pulse)
+  @pulse_ignoring_supply(jets, target) is some(pulse)
     and not jets.fits(pulse.open_at, pulse.open_at + jets.line.min_pulse, is_extra)
 }
 
@@ -69,16 +72,17 @@ spec fn Turn.is_allowed(self, jets: Jets, passage: Window, pulse: Window) -> Boo
     and aim.is_enough_air(line, passage, pulse.open_at, pulse.open_at + line.min_pulse)
 }
 
-// The pulse that's wanted, put off until there's air for it as it would be for a recovery. It may
+// The item's pulse, put off until there's air for it as it would be for a recovery. It may
 // still have to be cut short, but min_pulse of it is enough for its item.
-pub fn Turn.fitted(self, jets: Jets, target: Target, served: Set<ItemId>) -> Window? {
+pub fn Turn.pulse_within_supply(self, jets: Jets, target: Target, served: Set<ItemId>) -> Window? {
   proved require @is_for(jets)
   spec line = jets.line
   spec is_extra = served.has(target.item.id)
   spec expected = @passage(line, target.item)
-  claim (result != @wanted(jets, target)) == @is_held_back(jets, target, is_extra)
+  claim (result != @pulse_ignoring_supply(jets, target)) == @is_held_back(jets, target, is_extra)
   claim if result is some(pulse) {
-    @is_allowed(jets, expected, pulse)
+    target.is_waiting()
+      and @is_allowed(jets, expected, pulse)
       and jets.fits(pulse.open_at, pulse.open_at + line.min_pulse, is_extra)
   }
 
@@ -86,7 +90,7 @@ pub fn Turn.fitted(self, jets: Jets, target: Target, served: Set<ItemId>) -> Win
   // there.
   spec limits = @limits(jets, @first_gap(jets, target, expected))
   spec latest = aim.latest_opening(line, expected, limits)
-  claim if @wanted(jets, target) is some(wanted) {
+  claim if @pulse_ignoring_supply(jets, target) is some(wanted) {
     every moment in wanted.open_at..=latest {
       if jets.fits(moment, moment + line.min_pulse, is_extra) {
         result is some(pulse) and wanted.open_at <= pulse.open_at <= moment
@@ -94,7 +98,7 @@ pub fn Turn.fitted(self, jets: Jets, target: Target, served: Set<ItemId>) -> Win
     }
   }
 
-  var pulse = try @wanted(jets, target)
+  var pulse = try @pulse_ignoring_supply(jets, target)
   spec first = pulse
   loop {
     invariant first.open_at <= pulse.open_at and @is_allowed(jets, expected, pulse)
@@ -118,80 +122,59 @@ pub fn Turn.fitted(self, jets: Jets, target: Target, served: Set<ItemId>) -> Win
   }
 }
 
-// The valve's pulse for an item, with the limit or as if there were none.
-fn Turn.offer(self, jets: Jets, target: Target, served: Set<ItemId>, is_limited: Bool) -> Window? {
-  proved require @is_for(jets)
-
-  if is_limited { @fitted(jets, target, served) } else { @wanted(jets, target) }
-}
-
-// `whole` is the shot merged with no thought of the air. Returns it if it fits, and otherwise cuts
-// the shot short or merges less.
-pub fn Turn.within_air(
+// `merged` is an item's `own` pulse, lengthened over `others` with no thought of the supply.
+// Returns it if it fits, and otherwise cuts the item's pulse short or merges less.
+fn Turn.trim_to_supply(
   self,
   jets: Jets,
-  shot: Window,
-  whole: Window,
-  waiting: [Window],
+  own: Window,
+  merged: Window,
+  others: [Window],
   close_by: Int,
   is_extra: Bool,
 ) -> Window {
-  spec shortest = shot.open_at + jets.line.min_pulse
-  proved require @is_for(jets) and @belt.reading.time <= shot.open_at == whole.open_at
-  proved require shortest <= shot.close_at <= whole.close_at
-  proved require jets.fits(shot.open_at, shortest, is_extra)
-  claim result.open_at == shot.open_at and shortest <= result.close_at <= whole.close_at
+  spec shortest = own.open_at + jets.line.min_pulse
+  proved require @is_for(jets) and @belt.reading.time <= own.open_at == merged.open_at
+  proved require shortest <= own.close_at <= merged.close_at
+  proved require jets.fits(own.open_at, shortest, is_extra)
+  claim result.open_at == own.open_at and shortest <= result.close_at <= merged.close_at
   claim jets.fits(result.open_at, result.close_at, is_extra)
 
   // It's only cut short where it would stop fitting.
-  claim result.close_at >= shot.close_at
-    or not jets.fits(shot.open_at, result.close_at + 1, is_extra)
-  claim if jets.fits(whole.open_at, whole.close_at, is_extra) { result == whole }
+  claim result.close_at >= own.close_at or not jets.fits(own.open_at, result.close_at + 1, is_extra)
+  claim if jets.fits(merged.open_at, merged.close_at, is_extra) { result == merged }
 
-  end = jets.air_until(whole, is_extra)
-  if end == whole.close_at { return whole }
-  cut = Window { ..shot, close_at: min(shot.close_at, end) }
-  aim.merge(jets.line, cut, waiting, close_by, end)
+  end = jets.air_until(merged, is_extra)
+  if end == merged.close_at { return merged }
+  cut = Window { ..own, close_at: min(own.close_at, end) }
+  aim.merge(jets.line, cut, others, close_by, end)
 }
 
-// Returns the target whose pulse opens first, with that pulse. A tie goes to the one that's farther
-// ahead.
-pub fn Turn.first_shot(
-  self,
-  jets: Jets,
-  targets: [Target],
-  served: Set<ItemId>,
-  is_limited: Bool,
-) -> (Size, Window)? {
-  proved require @is_for(jets)
-  claim if result is some((winner, window)) {
-    winner < targets.size
-      and targets[winner].is_waiting()
-      and @offer(jets, targets[winner], served, is_limited) == window
-  }
+// `pulses` has the one that each target could have, if any. Returns the target whose pulse opens
+// first, with that pulse. A tie goes to the one that's farther ahead.
+fn first_to_open(targets: [Target], pulses: [Window?]) -> (Size, Window)? {
+  proved require pulses.size == targets.size
+  claim if result is some((winner, window)) { winner < pulses.size and pulses[winner] == window }
 
   // No item that could have a pulse is passed over, except for one that opens at least as soon.
-  claim every target in targets {
-    if target.is_waiting() and @offer(jets, target, served, is_limited) is some(own) {
+  claim every pulse in pulses {
+    if pulse is some(own) {
       result is some((_, window)) and window.open_at <= own.open_at
     }
   }
 
   // Of those that could open just as soon, none is farther ahead than the winner.
-  claim every target in targets {
-    if target.is_waiting()
-        and @offer(jets, target, served, is_limited) is some(own)
-        and result is some((winner, window)) {
-      window.open_at < own.open_at or targets[winner].item.front <= target.item.front
+  claim every at, pulse in pulses {
+    if pulse is some(own) and result is some((winner, window)) {
+      window.open_at < own.open_at or targets[winner].item.front <= targets[at].item.front
     }
   }
 
   var first: (Size, Window)? = none
-  for at, target in targets {
+  for at, pulse in pulses {
     // The best so far beats or equals each item so far.
     invariant every done in 0..at {
-      if targets[done].is_waiting()
-          and @offer(jets, targets[done], served, is_limited) is some(own) {
+      if pulses[done] is some(own) {
         first is some((winner, best))
           and (best.open_at < own.open_at
             or best.open_at == own.open_at
@@ -199,21 +182,89 @@ pub fn Turn.first_shot(
       }
     }
 
-    if not target.is_waiting() { continue }
-    window = @offer(jets, target, served, is_limited) else continue
+    window = pulse else continue
     is_first = first is not some((winner, best))
       or window.open_at < best.open_at
-      or window.open_at == best.open_at and target.item.front < targets[winner].item.front
+      or window.open_at == best.open_at and targets[at].item.front < targets[winner].item.front
     if is_first { first = (at, window) }
   }
 
   first
 }
 
-// Whether a pulse that's about to be handed out for another item is this one's pulse too.
-pub fn Turn.shares(self, jets: Jets, pulse: Window, passage: Window, close_by: Int) -> Bool {
-  proved require passage.open_at < passage.close_at and pulse.close_at >= 0
+// A valve's next pulse, before it's handed out.
+pub data Choice {
+  winner: Size,  // the position of the target that it was chosen for
+  window: Window,
+  close_by: Int,           // the latest that it could have closed, apart from the air supply
+  passages: List<Window>,  // one for each target
+  // Whether the valve would have chosen another pulse, or another winner, with no limit on the air.
+  is_changed_by_supply: Bool,
+}
 
-  later = jets.gap_for(@valve, passage, pulse.close_at + jets.line.recovery)
-  aim.shares(jets.line, pulse, passage, close_by, @limits(jets, later))
+// Picks the target whose pulse can open first, merges in those that it can, and trims the pulse to
+// the air supply. `served` has the items whose pulses are extra.
+pub fn Turn.choose(self, jets: Jets, targets: [Target], served: Set<ItemId>) -> Choice? {
+  proved require @is_for(jets)
+  claim if result is some(choice) {
+    choice.passages == targets.map(target => @passage(jets.line, target.item))
+      and choice.winner < targets.size
+      and targets[choice.winner].is_waiting()
+  }
+
+  // Even once it's merged or trimmed, the pulse keeps every rule and is enough for the winner.
+  claim if result is some(choice) {
+    winner = targets[choice.winner].item
+    @is_allowed(jets, @passage(jets.line, winner), choice.window)
+      and jets.fits(choice.window.open_at, choice.window.close_at, served.has(winner.id))
+  }
+
+  // No waiting item could open sooner, or as soon from farther ahead.
+  claim every target in targets {
+    if @pulse_within_supply(jets, target, served) is some(own) {
+      result is some(choice)
+        and (choice.window.open_at < own.open_at
+          or choice.window.open_at == own.open_at
+            and targets[choice.winner].item.front <= target.item.front)
+    }
+  }
+
+  pulses = targets.map(target => @pulse_within_supply(jets, target, served))
+  (winner, own) = try first_to_open(targets, pulses)
+  passages = targets.map(target => @passage(jets.line, target.item))
+  close_by = @close_by_for(jets, passages[winner], own)
+  var others = List<Window>()
+  for at, target in targets {
+    if at != winner and target.is_waiting() { others.push(passages[at]) }
+  }
+
+  merged = aim.merge(jets.line, own, others, close_by, close_by)
+  is_extra = served.has(targets[winner].item.id)
+  window = @trim_to_supply(jets, own, merged, others, close_by, is_extra)
+  is_changed_by_supply = jets.line.max_open is not none
+    and (window != merged
+      or first_to_open(targets, targets.map(target => @pulse_ignoring_supply(jets, target)))
+        != (winner, own))
+  Choice { winner, window, close_by, passages, is_changed_by_supply }
+}
+
+// How far a pulse could be lengthened, before a protected item or the valve's next pulse.
+fn Turn.close_by_for(self, jets: Jets, passage: Window, pulse: Window) -> Int {
+  proved require @is_for(jets) and passage.open_at < passage.close_at
+  proved require @is_allowed(jets, passage, pulse)
+  claim pulse.close_at <= result <= jets.close_by(@valve)
+  claim jets.is_rested(@valve, pulse.open_at, result)
+
+  gap = jets.gap_for(@valve, passage, pulse.open_at)
+  prove jets.is_rested(@valve, pulse.open_at, pulse.open_at + jets.line.min_pulse)
+  prove gap.ready_at == pulse.open_at
+  @limits(jets, gap).close_by
+}
+
+// Whether a pulse that's about to be handed out for another item is this one's pulse too.
+pub fn Turn.shares(self, jets: Jets, choice: Choice, passage: Window) -> Bool {
+  proved require passage.open_at < passage.close_at and choice.window.close_at >= 0
+
+  later = jets.gap_for(@valve, passage, choice.window.close_at + jets.line.recovery)
+  aim.shares(jets.line, choice.window, passage, choice.close_by, @limits(jets, later))
 }
