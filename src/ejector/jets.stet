@@ -464,6 +464,9 @@ pub fn Jets.air_until(self, window: Window, is_extra: Bool) -> Int {
   @supply.room_until(window, @line.open_limit(is_extra) else return window.close_at)
 }
 
+// Makes a pulse, and books the valve and the air for it.
+// allow(slow-guard): The check of the valve's rest is kept as a last defense, though it's proved. It
+// goes once through the valve's booked pulses, as booking this one does anyway.
 pub fn Jets.fire(
   edit self,
   valve: Size,
