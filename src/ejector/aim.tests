@@ -7,7 +7,7 @@ fn shot(passage: Window, now: Int = 0, ready_at: Int = 0, close_by: Int = 1_000_
 }
 
 test "a passage is worked out from the speed, and is early by the valve's delay" {
-  now = Reading { time: 50_000, travel: 200_000 }
+  now = Reading { time: 50_000, travel: 200_000, farthest: 200_000 }
   expect passage(sample_line, now, 1_000_000, item(1, 5_000, 10_000)) == window(53_000, 63_000)
   expect passage(sample_line, now, 500_000, item(1, 5_000, 10_000)) == window(58_000, 78_000)
 }

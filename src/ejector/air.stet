@@ -1,6 +1,6 @@
 // Judges from the ticks whether an item met the air of one pulse.
 import ./aim { Window }
-import ./belt { BeltState }
+import ./belt { Reading }
 import ./line { Item, Line }
 
 pub type Verdict =
@@ -18,29 +18,29 @@ pub data Air {
 
 // The least that the belt still has to move, in nanometers, for the item to reach the jets. It's
 // less than a count beyond what the encoder shows, which was rounded down to a micrometer.
-spec fn least_to_go(line: Line, belt: BeltState, item: Item) -> Int {
-  (item.front + line.camera_to_jets - belt.shown_travel - 1) * 1000 - line.nanometers_per_count
+spec fn least_to_go(line: Line, now: Reading, item: Item) -> Int {
+  (item.front + line.camera_to_jets - now.travel - 1) * 1000 - line.nanometers_per_count
 }
 
-fn short_by(line: Line, belt: BeltState, item: Item) -> Int {
-  item.front - (belt.shown_travel - line.camera_to_jets + line.encoder_error())
+fn short_by(line: Line, now: Reading, item: Item) -> Int {
+  item.front - (now.travel - line.camera_to_jets + line.encoder_error())
 }
 
-// `belt` is from the tick that planned the pulse.
-pub fn Air.new(line: Line, belt: BeltState, item: Item, pulse: Window) -> Air {
+// `now` is the tick that planned the pulse.
+pub fn Air.new(line: Line, now: Reading, item: Item, pulse: Window) -> Air {
   claim result.pulse == pulse and result.verdict is :pending
-  claim if least_to_go(line, belt, item) >= 1000 { result.is_short }
+  claim if least_to_go(line, now, item) >= 1000 { result.is_short }
 
-  Air { pulse, is_short: short_by(line, belt, item) >= 0 }
+  Air { pulse, is_short: short_by(line, now, item) >= 0 }
 }
 
 // What's known after another tick.
-pub fn Air.after(self, line: Line, belt: BeltState, item: Item) -> Air {
+pub fn Air.after(self, line: Line, now: Reading, item: Item) -> Air {
   // The least that the item has gone past the jets, in nanometers.
-  spec gone = (belt.reading.travel - line.camera_to_jets - item.front - item.length) * 1000
-  spec to_go = least_to_go(line, belt, item)
-  spec blown_for = max(belt.reading.time - @pulse.open_at - line.valve_delay, 0)
-  spec left = max(@pulse.close_at + line.valve_delay - belt.reading.time, 0)
+  spec gone = (now.farthest - line.camera_to_jets - item.front - item.length) * 1000
+  spec to_go = least_to_go(line, now, item)
+  spec blown_for = max(now.time - @pulse.open_at - line.valve_delay, 0)
+  spec left = max(@pulse.close_at + line.valve_delay - now.time, 0)
   claim result.pulse == @pulse
 
   // There's a verdict once the item has passed or the air is over, and it isn't met until then.
@@ -68,9 +68,8 @@ pub fn Air.after(self, line: Line, belt: BeltState, item: Item) -> Air {
     if gone > 0 { gone > blown_for * line.max_speed } else { to_go >= left * line.max_speed }
   }
 
-  now = belt.reading
-  past_by = now.travel - line.camera_to_jets - item.back()
-  gap = short_by(line, belt, item)
+  past_by = now.farthest - line.camera_to_jets - item.back()
+  gap = short_by(line, now, item)
   since_start = now.time - (@pulse.open_at + line.valve_delay)
   until_stop = @pulse.close_at + line.valve_delay - now.time
   is_short = gap >= 0 and (@is_short or since_start <= 0)

@@ -9,22 +9,19 @@ pub type Motion =
   | too_fast  // above the line's max_speed
 
 // Where the belt was at a tick.
-pub data Reading { time: Timestamp, travel: Position }
+pub data Reading {
+  time: Timestamp,
+  travel: Position,    // what the encoder showed
+  farthest: Position,  // the most that it had shown so far, which is more after a rollback
+} where travel <= farthest
 
 pub data BeltState {
-  reading: Reading,  // with the farthest travel so far
-  // What the encoder shows now, which is less if the belt has rolled back.
-  shown_travel: Position,
+  reading: Reading,
   motion: Motion,
   is_rolled_back: Bool,  // and not yet past where it was
   is_standing: Bool,     // the ticks have shown one count for at least the speed_window
   // True if no earlier tick could plan for this moment, being too long ago or the very first.
   is_after_gap: Bool,
-}
-
-// Whether the belt is doing what protection takes for granted, as far as the ticks show.
-pub fn BeltState.is_within_limits(self) -> Bool {
-  (not @is_rolled_back or @is_standing) and @motion is not :too_fast
 }
 
 pub table TickError | message: Str {
@@ -36,22 +33,16 @@ pub type Belt {
   recent: Deque<Reading> = Deque(),  // the readings that speed is measured from, oldest first
   before_recent: Reading? = none,    // the one that came just before those
   has_speed: Bool = false,
-  farthest: Position = 0,
   is_rolled_back: Bool = false,
   count: Int = 0,
   count_since: Timestamp = 0,  // every tick from this time on has shown that count
 }
 
-// The farthest that the encoder has shown the belt to be, or none before the first tick.
-pub spec fn Belt.travel(self) -> Int? {
-  if @recent.size == 0 { none } else { @farthest }
-}
-
-// The time of the last tick.
-pub spec fn Belt.time(self) -> Int? { @recent.last()?.time }
+// The last tick's reading.
+pub spec fn Belt.reading(self) -> Reading? { @recent.last() }
 
 pub fn Belt.new() -> Belt {
-  claim result.travel() is none and result.time() is none
+  claim result.reading() is none
 
   Belt {}
 }
@@ -62,42 +53,44 @@ pub spec fn is_bad_tick(line: Line, last_time: Int?, time: Int, count: Int) -> B
     or not (Int.min_value() <= count * line.nanometers_per_count <= Int.max_value())
 }
 
-// Takes the encoder's running count at a moment. The travel that's returned never falls: a belt
-// that rolls back counts as stopped until it's past where it was.
+// Takes the encoder's running count at a moment. A belt that rolls back counts as stopped until
+// it's past where it was.
 pub fn Belt.tick(edit self, line: Line, time: Timestamp, count: Int) -> BeltState {
-  // The belt only counts as moving when its travel is what the encoder shows.
+  spec before = (old self).reading()
+
+  // The belt only counts as moving when it's at its farthest.
   claim if succeeds and result.motion is :moving(_) {
-    result.reading == Reading { time, travel: (count * line.nanometers_per_count).floor_div(1000) }
+    result.reading.travel == result.reading.farthest
   }
 
-  // Its travel is only ahead of what the encoder shows while it counts as rolled back.
+  // It's only behind that while it counts as rolled back.
   claim if succeeds {
-    result.is_rolled_back or result.reading.travel == result.shown_travel
+    result.is_rolled_back or result.reading.travel == result.reading.farthest
   }
 
   claim if succeeds {
-    result.shown_travel == (count * line.nanometers_per_count).floor_div(1000)
-      and result.reading.travel
-        == max(result.shown_travel, (old self).travel() else result.shown_travel)
-      and result.reading.time == time
-      and @travel() == result.reading.travel
+    now = result.reading
+    now.time == time
+      and now.travel == (count * line.nanometers_per_count).floor_div(1000)
+      and now.farthest == max(now.travel, before?.farthest else now.travel)
   }
 
-  claim if succeeds { @time() == time and time >= ((old self).time() else 0) }
-  claim fails == is_bad_tick(line, (old self).time(), time, count)
+  claim if succeeds {
+    @reading() == result.reading and time >= (before?.time else 0)
+  }
+
+  claim fails == is_bad_tick(line, before?.time, time, count)
   claim if fails { identical(self, old self) }
 
   nanometers = count.checked_mul(line.nanometers_per_count) else fail TickError.count_too_large
   travel = nanometers.floor_div(1000)
-  shown = Reading { time, travel }
   previous = @recent.last() else {
-    @recent.push_back(shown)
-    @farthest = travel
+    first = Reading { time, travel, farthest: travel }
+    @recent.push_back(first)
     @count = count
     @count_since = time
     return BeltState {
-      reading: shown,
-      shown_travel: travel,
+      reading: first,
       motion: :stopped,
       is_rolled_back: false,
       is_standing: false,
@@ -118,18 +111,17 @@ pub fn Belt.tick(edit self, line: Line, time: Timestamp, count: Int) -> BeltStat
     @before_recent = @recent.pop_front()
   }
 
-  @recent.push_back(shown)
+  reading = Reading { time, travel, farthest: max(previous.farthest, travel) }
+  @recent.push_back(reading)
   @has_speed = true
 
   if count != @count { @count_since = time }
   @count = count
 
-  if travel != @farthest { @is_rolled_back = travel < @farthest }
-  @farthest = max(@farthest, travel)
+  if travel != previous.farthest { @is_rolled_back = travel < previous.farthest }
   BeltState {
-    reading: Reading { time, travel: @farthest },
-    shown_travel: travel,
-    motion: if @is_rolled_back { :stopped } else { @motion(line, shown) },
+    reading,
+    motion: if @is_rolled_back { :stopped } else { @motion(line, reading) },
     is_rolled_back: @is_rolled_back,
     is_standing: time - @count_since >= line.speed_window,
     is_after_gap,

@@ -50,7 +50,8 @@ test "a belt whose count stays the same for a whole window has stopped" {
 
 test "a belt that rolls back is stopped until it has made up the distance" {
   rolled_back = after([(0, 0), (1_000, 10), (2_000, 8), (3_000, 9)])
-  expect rolled_back.motion == :stopped and rolled_back.reading.travel == 1_000
+  expect rolled_back.motion == :stopped
+  expect rolled_back.reading == Reading { time: 3_000, travel: 900, farthest: 1_000 }
   expect after([(0, 0), (1_000, 10), (2_000, 8), (3_000, 12)]).motion == :moving(400_000)
 }
 

@@ -145,7 +145,6 @@ pub spec fn is_handed_out(
 ) -> Bool {
   jets.line == old_jets.line
     and jets.reading == old_jets.reading
-    and jets.shown == old_jets.shown
     and jets.all_protected == old_jets.all_protected
     and jets.all_pulses == old_jets.all_pulses + pulses
     and lanes.size == old_lanes.size

@@ -47,11 +47,11 @@ pub spec fn could_hit(line: Line, pulse: Pulse, item: Item) -> Bool {
   nearest = (pulse.planned_at.travel - line.camera_to_jets) * 1000
   is_in_lane(line, pulse.valve, item, line.clearance)
     and nearest < (item.front + item.length + line.clearance + 1) * 1000 + line.nanometers_per_count
-    and (item.front - line.clearance) * 1000 < farthest(line, pulse)
+    and (item.front - line.clearance) * 1000 < air_reach(line, pulse)
 }
 
 // The place on the belt, in nanometers, that can't quite have reached the jets when the air stops.
-pub spec fn farthest(line: Line, pulse: Pulse) -> Int {
+pub spec fn air_reach(line: Line, pulse: Pulse) -> Int {
   (pulse.planned_at.travel - line.camera_to_jets + 1) * 1000
     + line.nanometers_per_count
     + line.max_speed * (pulse.close_at + line.valve_delay - pulse.planned_at.time)
@@ -88,11 +88,11 @@ pub type Warning = too_fast | rolled_back
 
 // Whether the encoder shows the belt to be where a pulse wasn't checked for: behind where it was at
 // the pulse's tick, or farther on than max_speed could have taken it.
-pub spec fn has_strayed(line: Line, pulse: Pulse, shown: Reading) -> Bool {
-  moved = shown.travel - pulse.planned_at.travel
+pub spec fn has_strayed(line: Line, pulse: Pulse, time: Int, travel: Int) -> Bool {
+  moved = travel - pulse.planned_at.travel
   moved < 0
     or (moved - 2) * 1000
-      >= line.nanometers_per_count + line.max_speed * (shown.time - pulse.planned_at.time)
+      >= line.nanometers_per_count + line.max_speed * (time - pulse.planned_at.time)
 }
 
 // A pulse from when it's handed out until its air has stopped.
@@ -159,16 +159,13 @@ pub data Gap { ready_at: Int, close_by: Int? }
 
 pub type Jets {
   pub readonly line: Line,
-  pub readonly reading: Reading?,  // with the farthest travel so far
-  pub readonly shown: Reading?,    // with what the encoder shows, which is less after a rollback
+  pub readonly reading: Reading?,  // from the latest tick
   valves: List<Valve>,
   under_way: List<UnderWay>,
   pub readonly supply: Supply,  // which only counts pulses if the line has a max_open
   pub readonly all_protected: ProofOnly<List<Item>>,
   pub readonly all_pulses: ProofOnly<List<Pulse>>,
 } where valves.size == line.valves
-  claim @shown?.time == @reading?.time
-  claim if @shown is some(shown) and @reading is some(now) { shown.travel <= now.travel }
   // No pulse is too long or too short.
   claim every pulse in @all_pulses {
     @line.min_pulse <= pulse.close_at - pulse.open_at <= @line.max_pulse
@@ -205,7 +202,7 @@ pub type Jets {
   claim every pulse in @all_pulses {
     pulse.valve < @valves.size
       and pulse.close_at + @line.recovery <= @valves[pulse.valve].ready_at
-      and farthest(@line, pulse) <= @valves[pulse.valve].swept_to * 1000
+      and air_reach(@line, pulse) <= @valves[pulse.valve].swept_to * 1000
   }
   // A valve has booked every pulse that it has yet to recover from, and only its own pulses.
   claim every pulse in @all_pulses {
@@ -235,21 +232,20 @@ pub type Jets {
   // Only a rollback can bring one that has passed near the jets again.
   claim every valve in @valves {
     if valve.last_passed is some(item) {
-      @reading is some(now) and item.back() < cleared_to(@line, now.travel)
+      @reading is some(now) and item.back() < cleared_to(@line, now.farthest)
     }
   }
   // No pulse has come near belt that the camera may still report on.
   claim every valve in @valves {
     valve.swept_to == Int.min_value()
       or @reading is some(now)
-        and valve.swept_to <= now.travel - @line.detection_lag - @line.clearance
+        and valve.swept_to <= now.farthest - @line.detection_lag - @line.clearance
   }
 
 pub fn Jets.new(line: Line) -> Jets {
   Jets {
     line,
     reading: none,
-    shown: none,
     valves: List.filled_by(line.valves, _ => Valve {}),
     under_way: [],
     supply: Supply.new(),
@@ -267,7 +263,7 @@ pub fn Jets.protect(edit self, item: Item) -> Bool {
   }
 
   // An item that's reported within the line's detection_lag is always in time.
-  claim result or @reading is some(now) and now.travel - item.front > @line.detection_lag
+  claim result or @reading is some(now) and now.farthest - item.front > @line.detection_lag
 
   range = @line.valves_over(item, @line.clearance)
   for valve in range.first..range.end {
@@ -289,15 +285,16 @@ pub fn Jets.protect(edit self, item: Item) -> Bool {
   @valves[range.first..range.end].all(valve => valve.swept_to <= item.front - @line.clearance)
 }
 
-// Says whether a new tick shows that a pulse which was under way may not have been safe. `shown` is
-// what the encoder shows, even if the belt has rolled back.
-pub fn Jets.warning(self, shown: Reading) -> Warning? {
+// Says whether a new tick shows that a pulse which was under way may not have been safe.
+pub fn Jets.warning(self, now: Reading) -> Warning? {
   claim every pulse in @all_pulses {
-    if @was_under_way(pulse) and has_strayed(@line, pulse, shown) { result is not none }
+    if @was_under_way(pulse) and has_strayed(@line, pulse, now.time, now.travel) {
+      result is not none
+    }
   }
 
-  if @under_way.any(pulse => shown.travel < pulse.planned_at.travel) { return :rolled_back }
-  if @under_way.any(pulse => is_too_fast(@line, pulse.planned_at, shown)) { return :too_fast }
+  if @under_way.any(pulse => now.travel < pulse.planned_at.travel) { return :rolled_back }
+  if @under_way.any(pulse => is_too_fast(@line, pulse.planned_at, now)) { return :too_fast }
   none
 }
 
@@ -306,20 +303,17 @@ pub spec fn Jets.was_under_way(self, pulse: Pulse) -> Bool {
   @reading is some(now) and now.time < pulse.close_at + @line.valve_delay
 }
 
-pub fn Jets.advance(edit self, now: Reading, shown_travel: Position) {
-  require @reading is not some(before) or before.travel <= now.travel
-  proved require @reading is not some(before) or before.travel <= now.travel
+pub fn Jets.advance(edit self, now: Reading) {
+  require @reading is not some(before) or before.farthest <= now.farthest
+  proved require @reading is not some(before) or before.farthest <= now.farthest
   proved require @reading is not some(before) or before.time <= now.time
-  proved require shown_travel <= now.travel
   claim @reading == now and @line == old @line
-  claim @shown == Reading { time: now.time, travel: shown_travel }
   claim @all_pulses == old @all_pulses and @all_protected == old @all_protected
 
   @reading = now
-  @shown = Reading { time: now.time, travel: shown_travel }
   @under_way.retain(pulse => now.time - @line.valve_delay < pulse.close_at)
   @supply.forget_before(now.time)
-  place = cleared_to(@line, now.travel)
+  place = cleared_to(@line, now.farthest)
   for edit valve in @valves {
     invariant every at in 0..@valves.size {
       if @valves[at].last_passed is some(item) { item.back() < place }
@@ -401,9 +395,9 @@ pub fn Jets.next_protected(self, valve: Size) -> ItemId? {
 pub fn Jets.is_protected_back(self, valve: Size) -> Bool {
   require valve < @line.valves
 
-  @shown is some(shown)
+  @reading is some(now)
     and @valves[valve].last_passed is some(item)
-    and item.back() >= cleared_to(@line, shown.travel)
+    and item.back() >= cleared_to(@line, now.travel)
 }
 
 // The last moment at which a pulse that's planned now may close. Its air has to stop short of the
@@ -417,14 +411,14 @@ pub fn Jets.close_by(self, valve: Size) -> Int {
   }
 
   now = @reading else return 0
-  var edge = now.travel - @line.detection_lag
+  var edge = now.farthest - @line.detection_lag
   if @valves[valve].protected.peek() is some(item) { edge = min(edge, item.front) }
   now.time + max(room_before(@line, now, edge), 0) * 1000 / @line.max_speed - @line.valve_delay
 }
 
 // How far the belt can surely go before this place comes within the clearance of the jets.
 fn room_before(line: Line, now: Reading, place: Int) -> Int {
-  place - line.clearance - (now.travel - line.camera_to_jets + line.encoder_error())
+  place - line.clearance - (now.farthest - line.camera_to_jets + line.encoder_error())
 }
 
 // Whether the valve's last safe opening could be gone by another tick within the lookahead. One
@@ -494,34 +488,33 @@ pub fn Jets.fire(
 
   // Nor could it from anywhere up to the farthest that the belt has been.
   claim every travel: Position {
-    if @reading is some(now) and result.planned_at.travel <= travel <= now.travel {
-      moved = Pulse { ..result, planned_at: Reading { time: now.time, travel } }
+    if @reading is some(now) and result.planned_at.travel <= travel <= now.farthest {
+      moved = Pulse { ..result, planned_at: Reading { ..now, travel } }
       every item in @all_protected { not could_hit(@line, moved, item) }
     }
   }
 
   claim result.valve == valve and result.open_at == open_at and result.close_at == close_at
-  claim @shown == result.planned_at and result.items == old items
+  claim @reading == result.planned_at and result.items == old items
   claim @all_pulses == old @all_pulses + [result]
   claim @all_protected == old @all_protected and @reading == old @reading and @line == old @line
 
   now = @reading else never
-  planned_at = @shown else never
 
   // To stop short of the nearest protected item is to stop short of them all.
   proof heap_root_is_minimum(@valves[valve].protected.items(), is_nearer)
 
-  travel = @line.max_travel(close_at + @line.valve_delay - planned_at.time)
-  reach = now.travel - @line.camera_to_jets + @line.encoder_error() + travel
+  travel = @line.max_travel(close_at + @line.valve_delay - now.time)
+  reach = now.farthest - @line.camera_to_jets + @line.encoder_error() + travel
   @valves[valve].swept_to = max(@valves[valve].swept_to, reach)
   @valves[valve].ready_at = max(@valves[valve].ready_at, close_at + @line.recovery)
-  @valves[valve].booked.retain(other => planned_at.time < other.close_at + @line.recovery)
+  @valves[valve].booked.retain(other => now.time < other.close_at + @line.recovery)
   place = @valves[valve].booked.partition_point(other => other.open_at < open_at)
   @valves[valve].booked.insert(place, Window { open_at, close_at })
-  @under_way.push(UnderWay { planned_at, close_at })
+  @under_way.push(UnderWay { planned_at: now, close_at })
   if @line.max_open is not none { @supply.add(Window { open_at, close_at }) }
 
-  pulse = Pulse { valve, open_at, close_at, items, planned_at }
+  pulse = Pulse { valve, open_at, close_at, items, planned_at: now }
   @all_pulses = proof_only(@all_pulses + [pulse])
   pulse
 }
@@ -533,7 +526,7 @@ pub fn Jets.purge(edit self, valve: Size) -> Pulse? {
   claim if result is some(pulse) {
     pulse.valve == valve
       and is_purge(@line, pulse)
-      and @shown == pulse.planned_at
+      and @reading == pulse.planned_at
       and (old self).fits(pulse.open_at, pulse.close_at, is_extra: true)
       and every item in @all_protected { not could_hit(@line, pulse, item) }
   }

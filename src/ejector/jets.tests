@@ -1,9 +1,14 @@
 import ./samples { item, sample_line }
 
+// A reading of a belt that has been as far as 200,000, which brings the place 0 under the jets.
+fn reading(time: Int, travel: Position) -> Reading {
+  Reading { time, travel, farthest: max(travel, 200_000) }
+}
+
 // Jets at a tick when the place 0 on the belt is under them.
 fn jets_at_zero() -> Jets {
   var jets = Jets.new(sample_line)
-  jets.advance(Reading { time: 1_000_000, travel: 200_000 }, 200_000)
+  jets.advance(reading(1_000_000, 200_000))
   jets
 }
 
@@ -32,7 +37,7 @@ test "a valve is held back until the encoder shows that a protected item has pas
   var jets = jets_at_zero()
   expect jets.protect(item(1, -5_000, 3_900))
   expect jets.close_by(0) < 1_000_000
-  jets.advance(Reading { time: 1_000_001, travel: 200_001 }, 200_001)
+  jets.advance(reading(1_000_001, 200_001))
   expect jets.next_protected(0) is none
 }
 
@@ -55,9 +60,8 @@ test "a belt that leaves the stretch that a pulse was checked for gives a warnin
   _ = jets.fire(0, 1_000_000, 1_006_000, [7])
 
   // In 4 ms it can cover 5,000, and the encoder's error is 101.
-  warnings = [199_999, 200_000, 205_101, 205_102].map(travel => {
-    jets.warning(Reading { time: 1_004_000, travel })
-  })
+  warnings =
+    [199_999, 200_000, 205_101, 205_102].map(travel => { jets.warning(reading(1_004_000, travel)) })
 
   expect warnings == [:rolled_back, none, none, :too_fast]
 }
@@ -66,8 +70,8 @@ test "a rollback gives no warning once a tick has shown the air to be over" {
   (time, is_warned) = each((1_007_999, true), (1_008_000, false))
   var jets = jets_at_zero()
   _ = jets.fire(0, 1_000_000, 1_006_000, [7])
-  jets.advance(Reading { time, travel: 200_000 }, 200_000)
-  expect (jets.warning(Reading { time: 1_009_000, travel: 190_000 }) is not none) == is_warned
+  jets.advance(reading(time, 200_000))
+  expect (jets.warning(reading(1_009_000, 190_000)) is not none) == is_warned
 }
 
 test "it's a valve's last chance once a count could bring its last opening within the lookahead" {

@@ -70,7 +70,7 @@ pub fn Lane.advance(edit self, line: Line, belt: BeltState) -> List<Settled> {
     if @has_pulse_for(id) or says_fired(result, id) { (old self).has_pulse_for(id) }
   }
 
-  under_jets = belt.reading.travel - line.camera_to_jets
+  under_jets = belt.reading.farthest - line.camera_to_jets
   horizon = under_jets + line.max_travel(line.valve_delay + line.lookahead + line.max_pulse)
   while @coming.peek() is some(next) and next.item.front <= horizon {
     @near.push(@coming.pop(is_nearer) else never)
@@ -161,9 +161,7 @@ pub fn Lane.fire(edit self, edit jets: Jets, turn: Turn, served: Set<ItemId>) ->
   claim every id: ItemId { @holds(id) == (old self).holds(id) }
   claim jets.all_pulses == old jets.all_pulses + if result is some(pulse) { [pulse] } else { [] }
   claim jets.all_protected == old jets.all_protected
-  claim jets.line == old jets.line
-    and jets.reading == old jets.reading
-    and jets.shown == old jets.shown
+  claim jets.line == old jets.line and jets.reading == old jets.reading
 
   choice = try turn.choose(jets, @near, served)
 
@@ -217,7 +215,7 @@ fn Lane.assign(edit self, jets: Jets, turn: Turn, choice: Choice) -> List<ItemId
   for at, edit target in @near {
     passage = choice.passages[at]
     if at != choice.winner and not aim.covers(jets.line, choice.window, passage) { continue }
-    air = Air.new(jets.line, turn.belt, target.item, choice.window)
+    air = Air.new(jets.line, turn.belt.reading, target.item, choice.window)
     if target.is_waiting() { items.push(target.item.id) }
     if target.is_waiting() and (at == choice.winner or turn.shares(jets, choice, passage)) {
       target.set_own(air)
@@ -238,7 +236,7 @@ pub fn Lane.count_purge(edit self, line: Line, turn: Turn, window: Window) {
   claim every at, before in old @near {
     passage = turn.passage(line, before.item)
     if aim.is_enough_air(line, passage, window.open_at, window.close_at) {
-      is_caught(before, @near[at], Air.new(line, turn.belt, before.item, window))
+      is_caught(before, @near[at], Air.new(line, turn.belt.reading, before.item, window))
     } else {
       @near[at] == before
     }
@@ -246,7 +244,7 @@ pub fn Lane.count_purge(edit self, line: Line, turn: Turn, window: Window) {
 
   for edit target in @near {
     if aim.covers(line, window, turn.passage(line, target.item)) {
-      target.add_catch(Air.new(line, turn.belt, target.item, window))
+      target.add_catch(Air.new(line, turn.belt.reading, target.item, window))
     }
   }
 }

@@ -26,9 +26,9 @@ fn Job.has_air(self) -> Bool { @own is not none or not @others.is_empty() }
 fn Job.is_waiting(self) -> Bool { not @is_done and @own is none }
 
 fn Job.judge(edit self, line: Line, belt: BeltState) {
-  @own = @own.map(air => air.after(line, belt, @item))
+  @own = @own.map(air => air.after(line, belt.reading, @item))
   for edit air in @others {
-    if air.verdict is :pending { air = air.after(line, belt, @item) }
+    if air.verdict is :pending { air = air.after(line, belt.reading, @item) }
   }
 
   if @own?.verdict is some(:ruled_out) or @others.any(air => air.verdict is :ruled_out) {
@@ -37,7 +37,8 @@ fn Job.judge(edit self, line: Line, belt: BeltState) {
 
   if @own?.verdict is some(:ruled_out) { @own = none }
   @others.retain(air => air.verdict is not :ruled_out)
-  @is_done = @own?.verdict is some(:met) or @item.back() + line.camera_to_jets < belt.reading.travel
+  @is_done =
+    @own?.verdict is some(:met) or @item.back() + line.camera_to_jets < belt.reading.farthest
 }
 
 // `jets` knows of no limit, and is only asked about protection.
@@ -115,7 +116,7 @@ fn Model.protected_from(self, valve: Size, travel: Int) -> List<Item> {
 
 // Whether a tick within the lookahead could show a protected item too near for any pulse.
 fn Model.could_lose_opening(self, valve: Size) -> Bool {
-  travel = @jets.reading?.travel else return false
+  travel = @jets.reading?.farthest else return false
   later = travel + @line.encoder_error()
   time = @line.lookahead + @line.valve_delay + @line.min_pulse
   @protected_from(valve, travel).any(good => {
@@ -214,7 +215,7 @@ fn Model.hand_out(edit self, choice: Choice, belt: BeltState) -> Pulse {
   for edit job in @jobs {
     if job.valve != valve or job.is_done { continue }
     if not aim.covers(@line, choice.pulse, job.passage) { continue }
-    air = Air.new(@line, belt, job.item, choice.pulse)
+    air = Air.new(@line, belt.reading, job.item, choice.pulse)
     is_own = job.item == choice.job.item
       or later.all(limits => aim.shares(@line, choice.pulse, job.passage, choice.close_by, limits))
     if job.own is none { items.push(job.item.id) }
@@ -256,14 +257,14 @@ fn Model.hand_out_purges(edit self, belt: BeltState) -> List<Pulse> {
   purge = Window { open_at: belt.reading.time, close_at: belt.reading.time + @line.min_pulse }
   for valve in 0..@line.valves {
     if not @purges.has(valve) or not @can_purge(valve, purge) { continue }
-    to_come = @protected_from(valve, belt.reading.travel)
-    if @protected_from(valve, belt.shown_travel) != to_come { continue }
+    to_come = @protected_from(valve, belt.reading.farthest)
+    if @protected_from(valve, belt.reading.travel) != to_come { continue }
     @purges.retain(other => other != valve)
     pulses.push(@fire(valve, purge, []))
     for edit job in @jobs {
       if job.valve != valve or job.is_done or belt.motion is :stopped { continue }
       if aim.covers(@line, purge, job.passage) {
-        job.others.push(Air.new(@line, belt, job.item, purge))
+        job.others.push(Air.new(@line, belt.reading, job.item, purge))
       }
     }
   }
@@ -274,7 +275,7 @@ fn Model.hand_out_purges(edit self, belt: BeltState) -> List<Pulse> {
 fn Model.tick(edit self, time: Int, count: Int) -> List<Pulse> {
   belt = @belt.tick(@line, time, count)
   @ticks.push((time, count))
-  @jets.advance(belt.reading, belt.shown_travel)
+  @jets.advance(belt.reading)
   @open.retain(window => window.close_at > time)
   for edit job in @jobs {
     if not job.is_done { job.judge(@line, belt) }

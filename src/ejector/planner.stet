@@ -2,13 +2,13 @@
 //
 // Give a Planner each detection as it arrives, and each tick as it happens. It uses no clock and
 // does no input or output, so the same events always give the same plan.
-import ./belt { Belt, Motion, Reading, is_bad_tick }
+import ./belt { Belt, Motion, is_bad_tick }
 import ./contest
 import ./jets { Jets, Pulse, Warning, could_hit, has_strayed, is_purge, names, times_purged }
 import ./lane { Lane, queued }
 import ./ledger { Ledger, MissReason, Report, reports_fired, times_reported }
 import ./line { Item, ItemId, Line, Timestamp }
-import ./purges { Purges, is_purged_over }
+import ./purges { Purges, can_purge_on, is_purged_over }
 import ./target { has_passed }
 import ./turn { Turn }
 
@@ -44,7 +44,7 @@ pub unique type Planner {
   // `eject`.
   pub readonly aimed_at: ProofOnly<List<ItemId>>,
 } where lanes.size == jets.line.valves
-  claim @jets.reading?.travel == @belt.travel() and @jets.reading?.time == @belt.time()
+  claim @jets.reading == @belt.reading()
   // The ledger waits for just the valves that still have the item in their queues.
   claim every id: ItemId { queued(@lanes, id) == @ledger.unsettled(id) }
   claim every valve: Size {
@@ -83,7 +83,7 @@ pub fn Planner.protect(edit self, item: Item) -> Protection {
   }
 
   claim if result is :exposed {
-    @jets.reading is some(now) and now.travel - item.front > @jets.line.detection_lag
+    @jets.reading is some(now) and now.farthest - item.front > @jets.line.detection_lag
   }
 
   claim @jets.all_pulses == old @jets.all_pulses and @jets.line == old @jets.line
@@ -178,9 +178,9 @@ pub fn Planner.tick(edit self, time: Timestamp, count: Int) -> Plan fails belt.T
 
   // There's a warning if the belt is where a pulse that's under way wasn't checked for.
   claim if succeeds {
-    shown = Reading { time, travel: (count * @jets.line.nanometers_per_count).floor_div(1000) }
+    travel = (count * @jets.line.nanometers_per_count).floor_div(1000)
     every pulse in old @jets.all_pulses {
-      if (old @jets).was_under_way(pulse) and has_strayed(@jets.line, pulse, shown) {
+      if (old @jets).was_under_way(pulse) and has_strayed(@jets.line, pulse, time, travel) {
         result.warning is not none
       }
     }
@@ -189,7 +189,8 @@ pub fn Planner.tick(edit self, time: Timestamp, count: Int) -> Plan fails belt.T
   // The travel by which `protect` judges an item to be late is the most that the encoder has shown.
   claim if succeeds {
     shown = (count * @jets.line.nanometers_per_count).floor_div(1000)
-    @jets.reading is some(now) and now.travel == max(shown, (old @jets).reading?.travel else shown)
+    @jets.reading is some(now)
+      and now.farthest == max(shown, (old @jets).reading?.farthest else shown)
   }
 
   // These are all the pulses that the jets' rules about length, recovery and air speak of.
@@ -256,13 +257,9 @@ pub fn Planner.tick(edit self, time: Timestamp, count: Int) -> Plan fails belt.T
 
   line = @jets.line
   state = @belt.tick(line, time, count)
-  warning = if state.motion is :too_fast {
-    Warning.too_fast
-  } else {
-    @jets.warning(Reading { time, travel: state.shown_travel })
-  }
+  warning = if state.motion is :too_fast { Warning.too_fast } else { @jets.warning(state.reading) }
 
-  @jets.advance(state.reading, state.shown_travel)
+  @jets.advance(state.reading)
 
   var plan = Plan { pulses: [], reports: [], motion: state.motion, warning }
   var due = List<Turn>()
@@ -298,7 +295,7 @@ pub fn Planner.tick(edit self, time: Timestamp, count: Int) -> Plan fails belt.T
     named.has(id) == ((old @aimed_at).has(id) or names(for_items, id))
   }
 
-  if not @purges.is_empty() and state.is_within_limits() {
+  if not @purges.is_empty() and can_purge_on(state) {
     plan.pulses += @purges.hand_out(edit @lanes, edit @jets, state, edit @aimed_at)
   }
 

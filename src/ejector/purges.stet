@@ -28,6 +28,12 @@ pub fn Purges.waiting(self) -> List<Size> {
   @valves.keys().sorted()
 }
 
+// No purge goes while the belt is too fast, or has rolled back and isn't yet standing, since
+// protection can't tell where it will be.
+pub fn can_purge_on(belt: BeltState) -> Bool {
+  (not belt.is_rolled_back or belt.is_standing) and belt.motion is not :too_fast
+}
+
 // Whether one of these pulses is a purge of a valve that has the item in its queue.
 pub spec fn is_purged_over(lanes: [Lane], pulses: [Pulse], id: Int) -> Bool {
   any pulse in pulses {
@@ -56,15 +62,13 @@ pub fn Purges.hand_out(
   claim every pulse in result {
     pulse.valve < lanes.size
       and is_purge(jets.line, pulse)
-      and jets.shown == pulse.planned_at
+      and jets.reading == pulse.planned_at
       and every item in jets.all_protected { not could_hit(jets.line, pulse, item) }
   }
 
   claim jets.all_pulses == old jets.all_pulses + result
   claim jets.all_protected == old jets.all_protected
-  claim jets.line == old jets.line
-    and jets.reading == old jets.reading
-    and jets.shown == old jets.shown
+  claim jets.line == old jets.line and jets.reading == old jets.reading
 
   // No item leaves a queue, and a purge only counts for one in its own valve's, on a moving belt.
   claim lanes.size == old lanes.size

@@ -50,21 +50,22 @@ pub fn surprise(belt: BeltState) -> MissReason {
 
 // Whether a pulse for the item could already be due.
 fn is_imminent(line: Line, now: Reading, item: Item) -> Bool {
-  item.front < now.travel - line.camera_to_jets + line.max_travel(line.valve_delay + line.lookahead)
+  item.front
+    < now.farthest - line.camera_to_jets + line.max_travel(line.valve_delay + line.lookahead)
 }
 
 // Whether all of the item is past the jets.
 pub fn has_passed(line: Line, now: Reading, item: Item) -> Bool {
-  item.back() < now.travel - line.camera_to_jets
+  item.back() < now.farthest - line.camera_to_jets
 }
 
 // Returns what the valve did about the item, once this tick makes that final.
 pub fn Target.advance(edit self, line: Line, belt: BeltState) -> Settled? {
   proved require not @is_settled
   spec item = old @item
-  spec is_past = item.front + item.length + line.camera_to_jets < belt.reading.travel
-  spec judged = (old @pulse).map(air => air.after(line, belt, item))
-  spec catches = (old @caught_by).map(air => air.after(line, belt, item))
+  spec is_past = item.front + item.length + line.camera_to_jets < belt.reading.farthest
+  spec judged = (old @pulse).map(air => air.after(line, belt.reading, item))
+  spec catches = (old @caught_by).map(air => air.after(line, belt.reading, item))
   claim @item == item
   claim if result is some(settled) { settled.item == item.id } else { not is_past }
   claim @is_settled == (result is not none)
@@ -98,9 +99,9 @@ pub fn Target.advance(edit self, line: Line, belt: BeltState) -> Settled? {
   claim if not is_written_off and old @bad_timing is not none { @bad_timing == old @bad_timing }
 
   now = belt.reading
-  if not @caught_by.is_empty() { @judge_catches(line, belt) }
+  if not @caught_by.is_empty() { @judge_catches(line, now) }
   if @pulse is some(air) {
-    own = air.after(line, belt, @item)
+    own = air.after(line, now, @item)
     @pulse = own
     match own.verdict {
       :pending => return none
@@ -118,8 +119,8 @@ pub fn Target.advance(edit self, line: Line, belt: BeltState) -> Settled? {
   @settle(if @has_air() { none } else { @obstacle else @bad_timing else surprise(belt) })
 }
 
-fn Target.judge_catches(edit self, line: Line, belt: BeltState) {
-  judged = @caught_by.map(air => air.after(line, belt, @item))
+fn Target.judge_catches(edit self, line: Line, now: Reading) {
+  judged = @caught_by.map(air => air.after(line, now, @item))
   if judged.any(air => air.verdict is :met) { @was_caught = true }
   if judged.any(air => air.verdict is :ruled_out) { @write_off() }
   @caught_by = judged.filter(air => air.verdict is :pending)

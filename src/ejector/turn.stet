@@ -36,7 +36,8 @@ pub fn Turn.first_gap(self, jets: Jets, target: Target, passage: Window) -> Gap 
 
 // Whether the turn is one of these jets' valves, at their latest tick, and not rolled back.
 pub spec fn Turn.is_for(self, jets: Jets) -> Bool {
-  @valve < jets.line.valves and jets.reading == @belt.reading and jets.shown == @belt.reading
+  now = @belt.reading
+  @valve < jets.line.valves and jets.reading == now and now.travel == now.farthest
 }
 
 // The pulse that the valve could give an item now if it had all the air that it wanted, or else why
