@@ -45,8 +45,8 @@ pub data Limits {
   is_last_chance: Bool = false,
 }
 
-// The latest that a pulse which is handed out now can open.
-fn Limits.last_opening(self, line: Line) -> Int {
+// The latest that a pulse which is handed out now can open, and still close in time.
+fn Limits.last_safe_opening(self, line: Line) -> Int {
   min(@now + line.lookahead, @close_by - line.min_pulse)
 }
 
@@ -114,7 +114,7 @@ pub fn choose_shot(line: Line, passage: Window, limits: Limits) -> Shot {
   shot = aimed_shot(line, passage, limits)
   if shot is :take_it(_) or not limits.is_last_chance { return shot }
 
-  open_at = limits.last_opening(line)
+  open_at = limits.last_safe_opening(line)
   last = Window { open_at, close_at: open_at + line.min_pulse }
   is_ready = max(limits.now, limits.ready_at) <= open_at
   if is_ready and covers(line, last, passage) { :take_it(last) } else { shot }
@@ -122,32 +122,34 @@ pub fn choose_shot(line: Line, passage: Window, limits: Limits) -> Shot {
 
 // The ideal pulse, put off until the valve is ready and cut short to close in time.
 fn aimed_shot(line: Line, passage: Window, limits: Limits) -> Shot {
-  last_open = limits.now + line.lookahead
+  lookahead_end = limits.now + line.lookahead
   earliest = max(ideal_pulse(line, passage, limits.close_by).open_at, limits.now)
-  if earliest > last_open { return :not_yet }
+  if earliest > lookahead_end { return :not_yet }
   if not covers(line, pulse_from(line, earliest, passage), passage) { return :too_late }
 
   var pulse = pulse_from(line, max(earliest, limits.ready_at), passage)
   if not covers(line, pulse, passage) { return :recovering }
-  if pulse.open_at > last_open { return :not_yet }
+  if pulse.open_at > lookahead_end { return :not_yet }
 
   pulse.close_at = min(pulse.close_at, limits.close_by)
   if pulse.length() < line.min_pulse or not covers(line, pulse, passage) { return :unsafe }
   :take_it(pulse)
 }
 
-// The last moment that an item's pulse could be put off to at this tick.
-pub fn latest_opening(line: Line, passage: Window, limits: Limits) -> Int {
+// The latest safe opening from which a pulse would still give the item enough air.
+pub fn last_useful_opening(line: Line, passage: Window, limits: Limits) -> Int {
   least_air = min(line.min_pulse, passage.length().ceil_div(2))
-  min(limits.last_opening(line), passage.close_at - least_air)
+  min(limits.last_safe_opening(line), passage.close_at - least_air)
 }
 
-// A pulse can be put off to any moment up to `latest_opening`, as if by a recovery, and no later.
+// A pulse can be put off to any moment up to `last_useful_opening`, as if by a recovery, and no
+// later. A valve's bid in contest.stet is worked out from that range alone. So if this didn't hold,
+// a valve could win a turn at which it has no pulse, or not bid for one that it could have.
 pub proof fn can_be_put_off(line: Line, passage: Window, limits: Limits, ready_at: Int) {
   require passage.open_at < passage.close_at
   claim if choose_shot(line, passage, limits) is :take_it(wanted) and wanted.open_at <= ready_at {
     shot = choose_shot(line, passage, Limits { ..limits, ready_at })
-    if ready_at <= latest_opening(line, passage, limits) {
+    if ready_at <= last_useful_opening(line, passage, limits) {
       shot is :take_it(pulse) and pulse.open_at == ready_at
     } else {
       shot is not :take_it(_)

@@ -9,11 +9,11 @@ import ./ledger { Ledger }
 import ./line { ItemId }
 import ./turn { Turn }
 
-// A waiting item's pulse, which the valve could open at any moment from `open_at` to `last_open` if
-// there were air for it.
+// A waiting item's pulse, which the valve could open at any moment from `open_at` to
+// `last_useful_opening` if there were air for it. aim.can_be_put_off proves that.
 data Request {
   open_at: Int,
-  last_open: Int,
+  last_useful_opening: Int,
   is_extra: Bool,
   front: Int,
   off_middle: Int,  // how many valves it is from the one over the item's middle
@@ -34,7 +34,7 @@ fn requests_of(lane: Lane, jets: Jets, turn: Turn, served: Set<ItemId>) -> List<
       :take_it(wanted) = aim.choose_shot(jets.line, passage, limits) else break
       requests.push(Request {
         open_at: wanted.open_at,
-        last_open: aim.latest_opening(jets.line, passage, limits),
+        last_useful_opening: aim.last_useful_opening(jets.line, passage, limits),
         is_extra: served.has(item.id),
         front: item.front,
         off_middle: (turn.valve - jets.line.middle_valve(item)).abs(),
@@ -62,12 +62,15 @@ fn Openings.new(jets: Jets, now: Int) -> Openings {
 fn spans(jets: Jets, now: Int, is_extra: Bool) -> List<Span> {
   proved require jets.reading?.time == now
 
-  last_open = now + jets.line.lookahead
-  var found = List<Span>(), open_at = jets.air_from(now, is_extra)
-  while open_at <= last_open {
-    end = jets.air_until(Window { open_at, close_at: last_open + jets.line.min_pulse }, is_extra)
+  lookahead_end = now + jets.line.lookahead
+  var found = List<Span>(), open_at = jets.fits_from(now, is_extra)
+  while open_at <= lookahead_end {
+    end = jets.fits_until(
+      Window { open_at, close_at: lookahead_end + jets.line.min_pulse },
+      is_extra,
+    )
     found.push(Span { first: open_at, last: end - jets.line.min_pulse })
-    open_at = jets.air_from(end, is_extra)
+    open_at = jets.fits_from(end, is_extra)
   }
 
   found
@@ -77,7 +80,7 @@ fn Openings.earliest(self, request: Request) -> Int? {
   allowed = if request.is_extra { @extra[..] } else { @first[..] }
   span = try allowed.first_where(span => request.open_at <= span.last)
   open_at = max(request.open_at, span.first)
-  if open_at <= request.last_open { open_at } else { none }
+  if open_at <= request.last_useful_opening { open_at } else { none }
 }
 
 // The next pulse that a valve puts forward, with all that ranks it among the other valves' pulses.
@@ -190,16 +193,16 @@ pub fn hand_out(
 
   // A busy line spends many ticks with no air for any pulse, whether first or extra.
   now = (jets.reading else never).time
-  if jets.air_from(now, is_extra: false) <= now + jets.line.lookahead {
+  if jets.fits_from(now, is_extra: false) <= now + jets.line.lookahead {
     for lane in lanes { lane.list_served(ledger, edit served) }
-    pulses = share_air(edit lanes, edit jets, due, edit served)
+    pulses = share_supply(edit lanes, edit jets, due, edit served)
   }
 
   for turn in due { lanes[turn.valve].note_no_air(jets, turn, served) }
   pulses
 }
 
-fn share_air(
+fn share_supply(
   edit lanes: List<Lane>,
   edit jets: Jets,
   due: [Turn],

@@ -16,6 +16,6 @@ test "each rule for who gets the air outranks all those after it" {
 test "of two items that tie, a valve bids for the first, which is the one that it would fire on" {
   any_time = [Span { first: 0, last: 9 }]
   openings = Openings { first: copy any_time[..], extra: copy any_time[..] }
-  request = Request { open_at: 1, last_open: 9, is_extra: true, front: 0, off_middle: 0 }
+  request = Request { open_at: 1, last_useful_opening: 9, is_extra: true, front: 0, off_middle: 0 }
   expect bid(0, [request, Request { ..request, is_extra: false }], openings)?.is_extra == true
 }

@@ -441,7 +441,7 @@ pub spec fn Jets.fits(self, open_at: Int, close_at: Int, is_extra: Bool) -> Bool
 }
 
 // The earliest moment, no sooner than `from`, at which there's air for the shortest pulse.
-pub fn Jets.air_from(self, from: Int, is_extra: Bool) -> Int {
+pub fn Jets.fits_from(self, from: Int, is_extra: Bool) -> Int {
   proved require @reading is some(now) and now.time <= from
   claim from <= result and @fits(result, result + @line.min_pulse, is_extra)
   claim every sooner in from..result { not @fits(sooner, sooner + @line.min_pulse, is_extra) }
@@ -450,7 +450,7 @@ pub fn Jets.air_from(self, from: Int, is_extra: Bool) -> Int {
 }
 
 // The first moment of the window at which there's no air for another valve, or else its end.
-pub fn Jets.air_until(self, window: Window, is_extra: Bool) -> Int {
+pub fn Jets.fits_until(self, window: Window, is_extra: Bool) -> Int {
   proved require @reading is some(now) and now.time <= window.open_at < window.close_at
   claim window.open_at <= result <= window.close_at and @fits(window.open_at, result, is_extra)
   claim result == window.close_at or not @fits(result, result + 1, is_extra)
@@ -551,6 +551,6 @@ pub fn Jets.purge(edit self, valve: Size) -> Pulse? {
   close_at = open_at + @line.min_pulse
   if not @is_free(valve, open_at, close_at) { return none }
   if close_at > @close_by(valve) or @is_protected_back(valve) { return none }
-  if @air_until(Window { open_at, close_at }, is_extra: true) < close_at { return none }
+  if @fits_until(Window { open_at, close_at }, is_extra: true) < close_at { return none }
   @fire(valve, open_at, close_at, [])
 }

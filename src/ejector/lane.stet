@@ -3,7 +3,7 @@
 // Items wait by their place on the belt, and not by time. Their times are worked out afresh at each
 // tick, so a change of speed or a stop only affects pulses that have already been handed out.
 import ./aim { Window }
-import ./air { Air }
+import ./meeting { Meeting }
 import ./belt { BeltState, Reading }
 import ./jets { Jets, Pulse, could_hit }
 import ./ledger { Ledger, MissReason, Settled, says_fired, times_settled }
@@ -198,15 +198,15 @@ fn Lane.assign(edit self, jets: Jets, turn: Turn, choice: Choice) -> List<ItemId
   // That air counts for it, and for an item whose own pulse may yet be ruled out.
   claim every at, target in @near {
     if aim.is_enough_air(jets.line, passages[at], window.open_at, window.close_at) {
-      target.pulse?.pulse == window or any air in target.caught_by { air.pulse == window }
+      target.own?.window == window or any meeting in target.caught_by { meeting.window == window }
     }
   }
 
   // No earlier air is forgotten.
   claim every at, before in old @near {
-    (before.is_waiting() or @near[at].pulse == before.pulse)
+    (before.is_waiting() or @near[at].own == before.own)
       and @near[at].was_caught == before.was_caught
-      and every air in before.caught_by { @near[at].caught_by.has(air) }
+      and every meeting in before.caught_by { @near[at].caught_by.has(meeting) }
   }
 
   claim every at, before in old @near { @near[at].obstacle == before.obstacle }
@@ -215,12 +215,12 @@ fn Lane.assign(edit self, jets: Jets, turn: Turn, choice: Choice) -> List<ItemId
   for at, edit target in @near {
     passage = choice.passages[at]
     if at != choice.winner and not aim.covers(jets.line, choice.window, passage) { continue }
-    air = Air.new(jets.line, turn.belt.reading, target.item, choice.window)
+    meeting = Meeting.new(jets.line, turn.belt.reading, target.item, choice.window)
     if target.is_waiting() { items.push(target.item.id) }
     if target.is_waiting() and (at == choice.winner or turn.shares(jets, choice, passage)) {
-      target.set_own(air)
+      target.set_own(meeting)
     } else {
-      target.add_catch(air)
+      target.add_catch(meeting)
     }
   }
 
@@ -236,7 +236,7 @@ pub fn Lane.count_purge(edit self, line: Line, turn: Turn, window: Window) {
   claim every at, before in old @near {
     passage = turn.passage(line, before.item)
     if aim.is_enough_air(line, passage, window.open_at, window.close_at) {
-      is_caught(before, @near[at], Air.new(line, turn.belt.reading, before.item, window))
+      is_caught(before, @near[at], Meeting.new(line, turn.belt.reading, before.item, window))
     } else {
       @near[at] == before
     }
@@ -244,7 +244,7 @@ pub fn Lane.count_purge(edit self, line: Line, turn: Turn, window: Window) {
 
   for edit target in @near {
     if aim.covers(line, window, turn.passage(line, target.item)) {
-      target.add_catch(Air.new(line, turn.belt.reading, target.item, window))
+      target.add_catch(Meeting.new(line, turn.belt.reading, target.item, window))
     }
   }
 }

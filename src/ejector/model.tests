@@ -3,7 +3,7 @@
 // afresh for each pulse.
 import random
 import ./aim { Limits, Window }
-import ./air { Air }
+import ./meeting { Meeting }
 import ./belt { Belt, BeltState, MicrometersPerSecond }
 import ./jets { Jets, Pulse }
 import ./ledger { MissReason, Report }
@@ -15,8 +15,8 @@ import ./world { Stretch, World, between, jerky_belt, random_line }
 data Job {
   valve: Size,
   item: Item,
-  own: Air? = none,
-  others: List<Air> = [],
+  own: Meeting? = none,
+  others: List<Meeting> = [],
   obstacle: MissReason? = none,
   is_done: Bool = false,
   passage: Window = Window { open_at: 0, close_at: 1 },  // as the latest tick expects it
@@ -26,17 +26,17 @@ fn Job.has_air(self) -> Bool { @own is not none or not @others.is_empty() }
 fn Job.is_waiting(self) -> Bool { not @is_done and @own is none }
 
 fn Job.judge(edit self, line: Line, belt: BeltState) {
-  @own = @own.map(air => air.after(line, belt.reading, @item))
-  for edit air in @others {
-    if air.verdict is :pending { air = air.after(line, belt.reading, @item) }
+  @own = @own.map(meeting => meeting.after(line, belt.reading, @item))
+  for edit meeting in @others {
+    if meeting.verdict is :pending { meeting = meeting.after(line, belt.reading, @item) }
   }
 
-  if @own?.verdict is some(:ruled_out) or @others.any(air => air.verdict is :ruled_out) {
+  if @own?.verdict is some(:ruled_out) or @others.any(meeting => meeting.verdict is :ruled_out) {
     @obstacle = none
   }
 
   if @own?.verdict is some(:ruled_out) { @own = none }
-  @others.retain(air => air.verdict is not :ruled_out)
+  @others.retain(meeting => meeting.verdict is not :ruled_out)
   @is_done =
     @own?.verdict is some(:met) or @item.back() + line.camera_to_jets < belt.reading.farthest
 }
@@ -79,7 +79,7 @@ fn Model.gaps(self, valve: Size, from: Int) -> List<Window> {
 }
 
 fn Model.gaps_for(self, job: Job, now: Int) -> List<Window> {
-  @gaps(job.valve, max(now, job.others.map(air => air.pulse.close_at).max() else now))
+  @gaps(job.valve, max(now, job.others.map(meeting => meeting.window.close_at).max() else now))
 }
 
 fn Model.shot_in(self, job: Job, now: Int, gap: Window, is_protecting: Bool = true) -> aim.Shot {
@@ -215,11 +215,11 @@ fn Model.hand_out(edit self, choice: Choice, belt: BeltState) -> Pulse {
   for edit job in @jobs {
     if job.valve != valve or job.is_done { continue }
     if not aim.covers(@line, choice.pulse, job.passage) { continue }
-    air = Air.new(@line, belt.reading, job.item, choice.pulse)
+    meeting = Meeting.new(@line, belt.reading, job.item, choice.pulse)
     is_own = job.item == choice.job.item
       or later.all(limits => aim.shares(@line, choice.pulse, job.passage, choice.close_by, limits))
     if job.own is none { items.push(job.item.id) }
-    if job.own is none and is_own { job.own = air } else { job.others.push(air) }
+    if job.own is none and is_own { job.own = meeting } else { job.others.push(meeting) }
   }
 
   @fire(valve, choice.pulse, items)
@@ -264,7 +264,7 @@ fn Model.hand_out_purges(edit self, belt: BeltState) -> List<Pulse> {
     for edit job in @jobs {
       if job.valve != valve or job.is_done or belt.motion is :stopped { continue }
       if aim.covers(@line, purge, job.passage) {
-        job.others.push(Air.new(@line, belt.reading, job.item, purge))
+        job.others.push(Meeting.new(@line, belt.reading, job.item, purge))
       }
     }
   }

@@ -1,6 +1,6 @@
 // One valve's record of one unwanted item: the pulses that count for it, and what got in its way.
 import ./aim { Shot }
-import ./air { Air }
+import ./meeting { Meeting }
 import ./belt { BeltState, Reading }
 import ./ledger { MissReason, Settled }
 import ./line { Item, Line }
@@ -8,9 +8,9 @@ import ./line { Item, Line }
 pub type Target {
   pub readonly item: Item,
   // Its own pulse, until the ticks show whether it met that air. Without one, it's waiting.
-  pub readonly pulse: Air? = none,
+  pub readonly own: Meeting? = none,
   // Other pulses that should give it enough air too, until the ticks show whether they did.
-  pub readonly caught_by: List<Air> = [],
+  pub readonly caught_by: List<Meeting> = [],
   pub readonly was_caught: Bool = false,  // whether it has met one of those
   // The first thing that stopped a pulse which was otherwise possible.
   pub readonly obstacle: MissReason? = none,
@@ -25,16 +25,14 @@ pub fn Target.new(line: Line, now: Reading?, item: Item) -> Target {
   Target { item, bad_timing: if is_late { :detected_late } else { none } }
 }
 
-pub fn Target.is_waiting(self) -> Bool { @pulse is none }
+pub fn Target.is_waiting(self) -> Bool { @own is none }
 
 // Whether a pulse that the ticks haven't ruled out counts for it.
-pub fn Target.has_air(self) -> Bool {
-  @pulse is not none or @was_caught or not @caught_by.is_empty()
-}
+pub fn Target.has_air(self) -> Bool { @own is not none or @was_caught or not @caught_by.is_empty() }
 
-pub fn Target.set_own(edit self, air: Air) { @pulse = air }
+pub fn Target.set_own(edit self, meeting: Meeting) { @own = meeting }
 
-pub fn Target.add_catch(edit self, air: Air) { @caught_by.push(air) }
+pub fn Target.add_catch(edit self, meeting: Meeting) { @caught_by.push(meeting) }
 
 pub fn Target.note_obstacle(edit self, reason: MissReason) { @obstacle = @obstacle else reason }
 
@@ -64,35 +62,37 @@ pub fn Target.advance(edit self, line: Line, belt: BeltState) -> Settled? {
   proved require not @is_settled
   spec item = old @item
   spec is_past = item.front + item.length + line.camera_to_jets < belt.reading.farthest
-  spec judged = (old @pulse).map(air => air.after(line, belt.reading, item))
-  spec catches = (old @caught_by).map(air => air.after(line, belt.reading, item))
+  spec judged = (old @own).map(meeting => meeting.after(line, belt.reading, item))
+  spec catches = (old @caught_by).map(meeting => meeting.after(line, belt.reading, item))
   claim @item == item
   claim if result is some(settled) { settled.item == item.id } else { not is_past }
   claim @is_settled == (result is not none)
 
   // It keeps its own pulse unless the ticks rule that out, and the valve is done with it just when
   // it has met that air or passed.
-  claim @pulse == if judged?.verdict is some(:ruled_out) { none } else { judged }
+  claim @own == if judged?.verdict is some(:ruled_out) { none } else { judged }
   claim @is_settled == (is_past or judged?.verdict is some(:met))
 
   // Any pulse that was expected to give it enough air counts, unless the ticks rule that air out.
   claim @has_air()
-    == (@pulse is not none or old @was_caught or catches.any(air => air.verdict is not :ruled_out))
+    == (@own is not none
+      or old @was_caught
+      or catches.any(meeting => meeting.verdict is not :ruled_out))
 
   claim if result is some(settled) { (settled.miss is none) == @has_air() }
 
   // No such air is forgotten between one tick and the next.
-  claim @caught_by == catches.filter(air => air.verdict is :pending)
-  claim @was_caught == (old @was_caught or catches.any(air => air.verdict is :met))
+  claim @caught_by == catches.filter(meeting => meeting.verdict is :pending)
+  claim @was_caught == (old @was_caught or catches.any(meeting => meeting.verdict is :met))
 
   // It's missed only once it has passed, and an obstacle comes before any fault in timing.
   claim if result is some(settled) and settled.miss is some(reason) {
-    is_past and @pulse is none and reason == (@obstacle else @bad_timing else reason)
+    is_past and @own is none and reason == (@obstacle else @bad_timing else reason)
   }
 
   // A pulse that's written off clears what came before it, and counts as a change of speed.
   spec is_written_off =
-    judged?.verdict is some(:ruled_out) or catches.any(air => air.verdict is :ruled_out)
+    judged?.verdict is some(:ruled_out) or catches.any(meeting => meeting.verdict is :ruled_out)
 
   claim if is_written_off { @obstacle is none and @bad_timing is some(:speed_change) }
   claim if not is_written_off { @obstacle == old @obstacle }
@@ -100,14 +100,14 @@ pub fn Target.advance(edit self, line: Line, belt: BeltState) -> Settled? {
 
   now = belt.reading
   if not @caught_by.is_empty() { @judge_catches(line, now) }
-  if @pulse is some(air) {
-    own = air.after(line, now, @item)
-    @pulse = own
+  if @own is some(meeting) {
+    own = meeting.after(line, now, @item)
+    @own = own
     match own.verdict {
       :pending => return none
       :met => return @settle(none)
       :ruled_out => {
-        @pulse = none  // If the item is still to come, it gets another try.
+        @own = none  // If the item is still to come, it gets another try.
         @write_off()
       }
     }
@@ -120,10 +120,10 @@ pub fn Target.advance(edit self, line: Line, belt: BeltState) -> Settled? {
 }
 
 fn Target.judge_catches(edit self, line: Line, now: Reading) {
-  judged = @caught_by.map(air => air.after(line, now, @item))
-  if judged.any(air => air.verdict is :met) { @was_caught = true }
-  if judged.any(air => air.verdict is :ruled_out) { @write_off() }
-  @caught_by = judged.filter(air => air.verdict is :pending)
+  judged = @caught_by.map(meeting => meeting.after(line, now, @item))
+  if judged.any(meeting => meeting.verdict is :met) { @was_caught = true }
+  if judged.any(meeting => meeting.verdict is :ruled_out) { @write_off() }
+  @caught_by = judged.filter(meeting => meeting.verdict is :pending)
 }
 
 // Notes that the item didn't come to a pulse's air when it was expected.
@@ -153,8 +153,8 @@ pub spec fn is_noted(before: Target, after: Target, shot: Shot) -> Bool {
 }
 
 // Whether a target is as it was, except that one more pulse has caught it.
-pub spec fn is_caught(before: Target, after: Target, air: Air) -> Bool {
-  after.caught_by == before.caught_by + [air]
+pub spec fn is_caught(before: Target, after: Target, meeting: Meeting) -> Bool {
+  after.caught_by == before.caught_by + [meeting]
     and after == Target { ..before, caught_by: after.caught_by }
 }
 

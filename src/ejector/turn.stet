@@ -30,7 +30,7 @@ pub fn Turn.first_gap(self, jets: Jets, target: Target, passage: Window) -> Gap 
   proved require passage.open_at < passage.close_at
 
   now = @belt.reading.time
-  caught_until = target.caught_by.max_by(air => air.pulse.close_at)?.pulse.close_at
+  caught_until = target.caught_by.max_by(meeting => meeting.window.close_at)?.window.close_at
   jets.gap_for(@valve, passage, max(now, caught_until else now))
 }
 
@@ -90,7 +90,7 @@ pub fn Turn.pulse_within_supply(self, jets: Jets, target: Target, served: Set<It
   // It opens as soon as it fits, and only leaves its first gap if it can't wait for that long
   // there.
   spec limits = @limits(jets, @first_gap(jets, target, expected))
-  spec latest = aim.latest_opening(line, expected, limits)
+  spec latest = aim.last_useful_opening(line, expected, limits)
   claim if @pulse_ignoring_supply(jets, target) is some(wanted) {
     every moment in wanted.open_at..=latest {
       if jets.fits(moment, moment + line.min_pulse, is_extra) {
@@ -109,7 +109,7 @@ pub fn Turn.pulse_within_supply(self, jets: Jets, target: Target, served: Set<It
       if jets.fits(moment, moment + line.min_pulse, is_extra) { pulse.open_at <= moment }
     }
 
-    ready_at = jets.air_from(pulse.open_at, is_extra: served.has(target.item.id))
+    ready_at = jets.fits_from(pulse.open_at, is_extra: served.has(target.item.id))
     if ready_at == pulse.open_at { return pulse }
 
     passage = @passage(jets.line, target.item)
@@ -117,6 +117,9 @@ pub fn Turn.pulse_within_supply(self, jets: Jets, target: Target, served: Set<It
     prove if ready_at <= latest { jets.is_rested(@valve, ready_at, ready_at + line.min_pulse) }
     prove if ready_at <= latest { gap.ready_at == ready_at }
     prove if ready_at <= latest { @limits(jets, gap).close_by == limits.close_by }
+
+    // So within its first gap, the pulse opens just when there's air for it.
+    proof aim.can_be_put_off(line, expected, limits, ready_at)
     :take_it(later) = aim.choose_shot(jets.line, passage, @limits(jets, gap)) else return none
     prove if ready_at <= latest { later.open_at == ready_at }
     pulse = later
@@ -145,7 +148,7 @@ fn Turn.trim_to_supply(
   claim result.close_at >= own.close_at or not jets.fits(own.open_at, result.close_at + 1, is_extra)
   claim if jets.fits(merged.open_at, merged.close_at, is_extra) { result == merged }
 
-  end = jets.air_until(merged, is_extra)
+  end = jets.fits_until(merged, is_extra)
   if end == merged.close_at { return merged }
   cut = Window { ..own, close_at: min(own.close_at, end) }
   aim.merge(jets.line, cut, others, close_by, end)

@@ -8,9 +8,9 @@ pub type Verdict =
   | met        // a belt within max_speed could have taken the item through it
   | ruled_out  // even at max_speed, the item had gone before it or can't come by its end
 
-// A pulse that was expected to give an item enough air.
-pub data Air {
-  pulse: Window,
+// What the ticks have shown of one item and one pulse, which was expected to give it enough air.
+pub data Meeting {
+  window: Window,
   // Whether the item was short of the jets at the last tick before the air, and at each one since.
   is_short: Bool,
   verdict: Verdict = :pending,
@@ -27,21 +27,21 @@ fn short_by(line: Line, now: Reading, item: Item) -> Int {
 }
 
 // `now` is the tick that planned the pulse.
-pub fn Air.new(line: Line, now: Reading, item: Item, pulse: Window) -> Air {
-  claim result.pulse == pulse and result.verdict is :pending
+pub fn Meeting.new(line: Line, now: Reading, item: Item, window: Window) -> Meeting {
+  claim result.window == window and result.verdict is :pending
   claim if least_to_go(line, now, item) >= 1000 { result.is_short }
 
-  Air { pulse, is_short: short_by(line, now, item) >= 0 }
+  Meeting { window, is_short: short_by(line, now, item) >= 0 }
 }
 
 // What's known after another tick.
-pub fn Air.after(self, line: Line, now: Reading, item: Item) -> Air {
+pub fn Meeting.after(self, line: Line, now: Reading, item: Item) -> Meeting {
   // The least that the item has gone past the jets, in nanometers.
   spec gone = (now.farthest - line.camera_to_jets - item.front - item.length) * 1000
   spec to_go = least_to_go(line, now, item)
-  spec blown_for = max(now.time - @pulse.open_at - line.valve_delay, 0)
-  spec left = max(@pulse.close_at + line.valve_delay - now.time, 0)
-  claim result.pulse == @pulse
+  spec blown_for = max(now.time - @window.open_at - line.valve_delay, 0)
+  spec left = max(@window.close_at + line.valve_delay - now.time, 0)
+  claim result.window == @window
 
   // There's a verdict once the item has passed or the air is over, and it isn't met until then.
   claim if gone > 0 or left == 0 {
@@ -70,8 +70,8 @@ pub fn Air.after(self, line: Line, now: Reading, item: Item) -> Air {
 
   past_by = now.farthest - line.camera_to_jets - item.back()
   gap = short_by(line, now, item)
-  since_start = now.time - (@pulse.open_at + line.valve_delay)
-  until_stop = @pulse.close_at + line.valve_delay - now.time
+  since_start = now.time - (@window.open_at + line.valve_delay)
+  until_stop = @window.close_at + line.valve_delay - now.time
   is_short = gap >= 0 and (@is_short or since_start <= 0)
   has_missed = if past_by > 0 {
     i128(past_by) * 1000 > i128(since_start) * line.max_speed
@@ -79,7 +79,10 @@ pub fn Air.after(self, line: Line, now: Reading, item: Item) -> Air {
     is_short and i128(gap) * 1000 >= i128(until_stop) * line.max_speed
   }
 
-  if has_missed { return Air { pulse: @pulse, is_short, verdict: :ruled_out } }
+  if has_missed {
+    return Meeting { window: @window, is_short, verdict: :ruled_out }
+  }
+
   is_over = past_by > 0 or until_stop <= 0
-  Air { pulse: @pulse, is_short, verdict: if is_over { :met } else { :pending } }
+  Meeting { window: @window, is_short, verdict: if is_over { :met } else { :pending } }
 }
