@@ -101,7 +101,6 @@ data UnderWay { planned_at: Reading, close_at: Int }
 type Valve {
   protected: Heap<Item> = Heap(),   // those in or near its lane that haven't passed, nearest first
   last_passed: Item? = none,        // of those that have passed, the one whose back is hindmost
-  ready_at: Int = 0,                // when it has recovered from its last pulse
   booked: List<Window> = [],        // its pulses in order, less some that it has recovered from
   swept_to: Int = Int.min_value(),  // no pulse so far can reach this place on the belt
 }
@@ -110,7 +109,7 @@ type Valve {
 fn is_nearer(a: Item, b: Item) -> Bool { a.front < b.front }
 
 fn Valve.protect(edit self, item: Item) {
-  claim @ready_at == old @ready_at and @booked == old @booked and @swept_to == old @swept_to
+  claim @booked == old @booked and @swept_to == old @swept_to
   claim @protected.items().has(item)
   claim every other in (old self).protected.items() { @protected.items().has(other) }
 
@@ -126,7 +125,7 @@ fn cleared_to(line: Line, travel: Position) -> Int {
 // Forgets the protected items that are wholly ahead of `place`, apart from the first that a
 // rollback would bring under the jets.
 fn Valve.forget_passed(edit self, place: Int) {
-  claim @ready_at == old @ready_at and @booked == old @booked and @swept_to == old @swept_to
+  claim @booked == old @booked and @swept_to == old @swept_to
   claim every item in (old self).protected.items() {
     @protected.items().has(item) or item.back() < place and @has_passed(item)
   }
@@ -145,12 +144,12 @@ spec fn Valve.has_passed(self, item: Item) -> Bool {
   @last_passed is some(last) and item.back() <= last.back()
 }
 
-spec fn Valve.is_in_order(self, line: Line) -> Bool {
-  @ready_at == (if @booked.last() is some(last) { last.close_at + line.recovery } else { 0 })
-    and every later, pulse in @booked {
-      pulse.open_at < pulse.close_at
-        and every earlier in 0..later { @booked[earlier].close_at + line.recovery <= pulse.open_at }
-    }
+// Whether these pulses are in order of time, with a rest after each.
+pub spec fn is_in_order(line: Line, booked: [Window]) -> Bool {
+  every later, pulse in booked {
+    pulse.open_at < pulse.close_at
+      and every earlier in 0..later { booked[earlier].close_at + line.recovery <= pulse.open_at }
+  }
 }
 
 // A time in which a valve may blow. It has recovered by `ready_at`, and if it has been given a
@@ -201,7 +200,8 @@ pub type Jets {
   // Each valve remembers enough of its pulses.
   claim every pulse in @all_pulses {
     pulse.valve < @valves.size
-      and pulse.close_at + @line.recovery <= @valves[pulse.valve].ready_at
+      and @valves[pulse.valve].booked.last() is some(last)
+      and pulse.close_at <= last.close_at
       and air_reach(@line, pulse) <= @valves[pulse.valve].swept_to * 1000
   }
   // A valve has booked every pulse that it has yet to recover from, and only its own pulses.
@@ -215,7 +215,7 @@ pub type Jets {
     }
   }
   // They're in order of time, with a rest after each.
-  claim every valve in @valves { valve.is_in_order(@line) }
+  claim every valve in @valves { is_in_order(@line, valve.booked) }
   // A pulse is watched until a tick shows that its air has stopped.
   claim every pulse in @all_pulses {
     @under_way.has(UnderWay { planned_at: pulse.planned_at, close_at: pulse.close_at })
@@ -327,7 +327,7 @@ pub fn Jets.advance(edit self, now: Reading) {
 pub fn Jets.ready_at(self, valve: Size) -> Int {
   require valve < @line.valves
 
-  @valves[valve].ready_at
+  if @valves[valve].booked.last() is some(last) { last.close_at + @line.recovery } else { 0 }
 }
 
 // Whether a pulse would leave the valve its rest, both after its earlier pulses and before any that
@@ -507,7 +507,6 @@ pub fn Jets.fire(
   travel = @line.max_travel(close_at + @line.valve_delay - now.time)
   reach = now.farthest - @line.camera_to_jets + @line.encoder_error() + travel
   @valves[valve].swept_to = max(@valves[valve].swept_to, reach)
-  @valves[valve].ready_at = max(@valves[valve].ready_at, close_at + @line.recovery)
   @valves[valve].booked.retain(other => now.time < other.close_at + @line.recovery)
   place = @valves[valve].booked.partition_point(other => other.open_at < open_at)
   @valves[valve].booked.insert(place, Window { open_at, close_at })
