@@ -3,6 +3,7 @@
 // This only decides whose turn it is. The valve then works out its own pulse, so no rule about
 // safety rests on the bids.
 import ./aim { Window }
+import ./gaps { fits_from, gap_for }
 import ./jets { Jets, Pulse, could_hit, names }
 import ./lane { Lane, queued }
 import ./ledger { Ledger }
@@ -40,7 +41,7 @@ fn requests_of(lane: Lane, jets: Jets, turn: Turn, served: Set<ItemId>) -> List<
         off_middle: (turn.valve - jets.line.middle_valve(item)).abs(),
       })
 
-      gap = jets.gap_for(turn.valve, passage, gap.close_by else break)
+      gap = gap_for(jets, turn.valve, passage, gap.close_by else break)
     }
   }
 
@@ -63,14 +64,14 @@ fn spans(jets: Jets, now: Int, is_extra: Bool) -> List<Span> {
   proved require jets.reading?.time == now
 
   lookahead_end = now + jets.line.lookahead
-  var found = List<Span>(), open_at = jets.fits_from(now, is_extra)
+  var found = List<Span>(), open_at = fits_from(jets, now, is_extra)
   while open_at <= lookahead_end {
     end = jets.fits_until(
       Window { open_at, close_at: lookahead_end + jets.line.min_pulse },
       is_extra,
     )
     found.push(Span { first: open_at, last: end - jets.line.min_pulse })
-    open_at = jets.fits_from(end, is_extra)
+    open_at = fits_from(jets, end, is_extra)
   }
 
   found
@@ -193,7 +194,7 @@ pub fn hand_out(
 
   // A busy line spends many ticks with no air for any pulse, whether first or extra.
   now = (jets.reading else never).time
-  if jets.fits_from(now, is_extra: false) <= now + jets.line.lookahead {
+  if fits_from(jets, now, is_extra: false) <= now + jets.line.lookahead {
     for lane in lanes { lane.list_served(ledger, edit served) }
     pulses = share_supply(edit lanes, edit jets, due, edit served)
   }

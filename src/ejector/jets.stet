@@ -1,8 +1,9 @@
 // The row of valves, and the rules about when one may blow. Only this module can make a Pulse.
+// It only says whether a pulse is allowed, and gaps.stet searches for one that is.
 //
 // Nothing here uses the belt's measured speed. From the latest tick on, the belt is taken to be
 // anywhere from stopped dead to running at max_speed, and a pulse has to be safe in every case.
-import ./aim { Window, covers, is_enough_air }
+import ./aim { Window }
 import ./belt { Reading, is_too_fast }
 import ./line { Item, ItemId, Line, Position, is_in_lane }
 import ./supply { Supply }
@@ -151,10 +152,6 @@ pub spec fn is_in_order(line: Line, booked: [Window]) -> Bool {
       and every earlier in 0..later { booked[earlier].close_at + line.recovery <= pulse.open_at }
   }
 }
-
-// A time in which a valve may blow. It has recovered by `ready_at`, and if it has been given a
-// pulse for later, it has to close by `close_by` to recover for that.
-pub data Gap { ready_at: Int, close_by: Int? }
 
 pub type Jets {
   pub readonly line: Line,
@@ -323,6 +320,14 @@ pub fn Jets.advance(edit self, now: Reading) {
   }
 }
 
+// The valve's pulses, less some that it has recovered from.
+pub fn Jets.booked(self, valve: Size) -> [Window] {
+  require valve < @line.valves
+  claim is_in_order(@line, result)
+
+  @valves[valve].booked
+}
+
 // The first moment at which the valve has recovered from all of its pulses.
 pub fn Jets.ready_at(self, valve: Size) -> Int {
   require valve < @line.valves
@@ -345,43 +350,6 @@ fn Jets.is_free(self, valve: Size, open_at: Int, close_at: Int) -> Bool {
   @valves[valve].booked.all(other => {
     other.close_at + @line.recovery <= open_at or close_at + @line.recovery <= other.open_at
   })
-}
-
-// The valve's first gap, from this moment on, with room for a pulse that counts for the passage. If
-// there's none between its pulses, that's the time after them all.
-pub fn Jets.gap_for(self, valve: Size, passage: Window, from: Int) -> Gap {
-  require valve < @line.valves
-  proved require passage.open_at < passage.close_at and from >= 0
-  spec shortest = @line.min_pulse
-  claim from <= result.ready_at
-  claim @is_rested(valve, result.ready_at, result.close_by else Int.max_value())
-  claim if result.close_by is some(end) {
-    result.ready_at + shortest <= end
-      and is_enough_air(@line, passage, result.ready_at, end)
-      and not @is_rested(valve, result.ready_at, end + 1)
-  }
-
-  // No sooner pulse would both count and leave the valve its rest.
-  claim every sooner in from..result.ready_at {
-    not (@is_rested(valve, sooner, sooner + shortest)
-      and is_enough_air(@line, passage, sooner, sooner + shortest))
-  }
-
-  after_all = Gap { ready_at: max(from, @ready_at(valve)), close_by: none }
-  booked = @valves[valve].booked
-  start = max(from, passage.open_at)
-  if booked.last() is not some(last) or last.open_at <= start { return after_all }
-
-  for at in booked.partition_point(pulse => pulse.open_at <= start)..booked.size {
-    ready_at = if at == 0 { from } else { max(from, booked[at - 1].close_at + @line.recovery) }
-    if ready_at >= passage.close_at { break }
-    room = Window { open_at: ready_at, close_at: booked[at].open_at - @line.recovery }
-    if room.length() >= @line.min_pulse and covers(@line, room, passage) {
-      return Gap { ready_at, close_by: room.close_at }
-    }
-  }
-
-  after_all
 }
 
 // The protected item that's under the valve, or else the next one to come.
@@ -421,16 +389,11 @@ fn room_before(line: Line, now: Reading, place: Int) -> Int {
   place - line.clearance - (now.farthest - line.camera_to_jets + line.encoder_error())
 }
 
-// Whether the valve's last safe opening could be gone by another tick within the lookahead. One
-// more count can bring it forward at any moment. Unreported belt doesn't matter here, since it
-// never gets any nearer.
-pub fn Jets.is_last_chance(self, valve: Size) -> Bool {
+// How far the belt can surely go before the valve's next protected item is within the clearance.
+pub fn Jets.room_to_protected(self, valve: Size) -> Int? {
   require valve < @line.valves
 
-  now = @reading else return false
-  item = @valves[valve].protected.peek() else return false
-  room_before(@line, now, item.front) - @line.encoder_error()
-    < @line.max_travel(@line.lookahead + @line.valve_delay + @line.min_pulse)
+  room_before(@line, try @reading, (try @valves[valve].protected.peek()).front)
 }
 
 // Whether a pulse fits in the air supply, counting itself and all that have been handed out.
@@ -438,15 +401,6 @@ pub spec fn Jets.fits(self, open_at: Int, close_at: Int, is_extra: Bool) -> Bool
   @line.max_open is not some(most) or every moment in open_at..close_at {
     open_at_once(@all_pulses, moment) + 1 <= if is_extra { most - @line.reserve } else { most }
   }
-}
-
-// The earliest moment, no sooner than `from`, at which there's air for the shortest pulse.
-pub fn Jets.fits_from(self, from: Int, is_extra: Bool) -> Int {
-  proved require @reading is some(now) and now.time <= from
-  claim from <= result and @fits(result, result + @line.min_pulse, is_extra)
-  claim every sooner in from..result { not @fits(sooner, sooner + @line.min_pulse, is_extra) }
-
-  @supply.first_room(from, @line.min_pulse, @line.open_limit(is_extra) else return from)
 }
 
 // The first moment of the window at which there's no air for another valve, or else its end.

@@ -73,12 +73,3 @@ test "a rollback gives no warning once a tick has shown the air to be over" {
   jets.advance(reading(time, 200_000))
   expect (jets.warning(reading(1_009_000, 190_000)) is not none) == is_warned
 }
-
-test "it's a valve's last chance once a count could bring its last opening within the lookahead" {
-  // The belt can cover 6,250 in the lookahead, the delay and a pulse. Add the clearance, and the
-  // encoder's 101 for each tick.
-  (front, is_last) = each((7_451, true), (7_452, false))
-  var jets = jets_at_zero()
-  expect jets.protect(item(1, front, 5_000))
-  expect jets.is_last_chance(0) == is_last and not jets.is_last_chance(1)
-}

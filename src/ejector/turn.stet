@@ -1,7 +1,8 @@
 // Works out a valve's next pulse from the items that are near it. Nothing here changes any state.
 import ./aim { Limits, Shot, Window }
 import ./belt { BeltState, MicrometersPerSecond }
-import ./jets { Gap, Jets }
+import ./gaps { Gap, fits_from, gap_for, is_last_chance }
+import ./jets { Jets }
 import ./line { Item, ItemId, Line }
 import ./target { Target }
 
@@ -20,7 +21,7 @@ pub fn Turn.limits(self, jets: Jets, gap: Gap) -> Limits {
     now: @belt.reading.time,
     ready_at: gap.ready_at,
     close_by: min(safe_until, gap.close_by else safe_until),
-    is_last_chance: gap.close_by is not none or jets.is_last_chance(@valve),
+    is_last_chance: gap.close_by is not none or is_last_chance(jets, @valve),
   }
 }
 
@@ -31,7 +32,7 @@ pub fn Turn.first_gap(self, jets: Jets, target: Target, passage: Window) -> Gap 
 
   now = @belt.reading.time
   caught_until = target.caught_by.max_by(meeting => meeting.window.close_at)?.window.close_at
-  jets.gap_for(@valve, passage, max(now, caught_until else now))
+  gap_for(jets, @valve, passage, max(now, caught_until else now))
 }
 
 // Whether the turn is one of these jets' valves, at their latest tick, and not rolled back.
@@ -109,11 +110,11 @@ pub fn Turn.pulse_within_supply(self, jets: Jets, target: Target, served: Set<It
       if jets.fits(moment, moment + line.min_pulse, is_extra) { pulse.open_at <= moment }
     }
 
-    ready_at = jets.fits_from(pulse.open_at, is_extra: served.has(target.item.id))
+    ready_at = fits_from(jets, pulse.open_at, is_extra: served.has(target.item.id))
     if ready_at == pulse.open_at { return pulse }
 
     passage = @passage(jets.line, target.item)
-    gap = jets.gap_for(@valve, passage, ready_at)
+    gap = gap_for(jets, @valve, passage, ready_at)
     prove if ready_at <= latest { jets.is_rested(@valve, ready_at, ready_at + line.min_pulse) }
     prove if ready_at <= latest { gap.ready_at == ready_at }
     prove if ready_at <= latest { @limits(jets, gap).close_by == limits.close_by }
@@ -259,7 +260,7 @@ fn Turn.close_by_for(self, jets: Jets, passage: Window, pulse: Window) -> Int {
   claim pulse.close_at <= result <= jets.close_by(@valve)
   claim jets.is_rested(@valve, pulse.open_at, result)
 
-  gap = jets.gap_for(@valve, passage, pulse.open_at)
+  gap = gap_for(jets, @valve, passage, pulse.open_at)
   prove jets.is_rested(@valve, pulse.open_at, pulse.open_at + jets.line.min_pulse)
   prove gap.ready_at == pulse.open_at
   @limits(jets, gap).close_by
@@ -269,6 +270,6 @@ fn Turn.close_by_for(self, jets: Jets, passage: Window, pulse: Window) -> Int {
 pub fn Turn.shares(self, jets: Jets, choice: Choice, passage: Window) -> Bool {
   proved require passage.open_at < passage.close_at and choice.window.close_at >= 0
 
-  later = jets.gap_for(@valve, passage, choice.window.close_at + jets.line.recovery)
+  later = gap_for(jets, @valve, passage, choice.window.close_at + jets.line.recovery)
   aim.shares(jets.line, choice.window, passage, choice.close_by, @limits(jets, later))
 }
