@@ -28,10 +28,11 @@ pub fn gap_for(jets: Jets, valve: Size, passage: Window, from: Int) -> Gap {
       and is_enough_air(jets.line, passage, sooner, sooner + shortest))
   }
 
-  after_all = Gap { ready_at: max(from, jets.ready_at(valve)), close_by: none }
   booked = jets.booked(valve)
+  last = booked.last() else return Gap { ready_at: from, close_by: none }
+  after_all = Gap { ready_at: max(from, last.close_at + jets.line.recovery), close_by: none }
   start = max(from, passage.open_at)
-  if booked.last() is not some(last) or last.open_at <= start { return after_all }
+  if last.open_at <= start { return after_all }
 
   for at in booked.partition_point(pulse => pulse.open_at <= start)..booked.size {
     ready_at = if at == 0 { from } else { max(from, booked[at - 1].close_at + jets.line.recovery) }

@@ -328,13 +328,6 @@ pub fn Jets.booked(self, valve: Size) -> [Window] {
   @valves[valve].booked
 }
 
-// The first moment at which the valve has recovered from all of its pulses.
-pub fn Jets.ready_at(self, valve: Size) -> Int {
-  require valve < @line.valves
-
-  if @valves[valve].booked.last() is some(last) { last.close_at + @line.recovery } else { 0 }
-}
-
 // Whether a pulse would leave the valve its rest, both after its earlier pulses and before any that
 // have been handed out for later.
 pub spec fn Jets.is_rested(self, valve: Size, open_at: Int, close_at: Int) -> Bool {

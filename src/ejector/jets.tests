@@ -41,12 +41,6 @@ test "a valve is held back until the encoder shows that a protected item has pas
   expect jets.next_protected(0) is none
 }
 
-test "a pulse starts its own valve's recovery" {
-  var jets = jets_at_zero()
-  _ = jets.fire(1, 1_000_500, 1_004_000, [7])
-  expect jets.ready_at(1) == 1_012_000 and jets.ready_at(0) == 0
-}
-
 test "protection comes too late for a place that a pulse may reach" {
   var jets = jets_at_zero()
   _ = jets.fire(0, 1_000_000, 1_006_000, [7])

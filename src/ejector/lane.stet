@@ -60,8 +60,14 @@ pub fn Lane.add(edit self, line: Line, now: Reading?, item: Item) {
   @coming.push(Target.new(line, now, item), is_nearer)
 }
 
+// The last place on the belt that a pulse which is planned now could reach.
+pub fn horizon_at(line: Line, now: Reading) -> Int {
+  under_jets = now.farthest - line.camera_to_jets
+  under_jets + line.max_travel(line.valve_delay + line.lookahead + line.max_pulse)
+}
+
 // Moves the queue along to a new tick, and returns the items that this valve is done with.
-pub fn Lane.advance(edit self, line: Line, belt: BeltState) -> List<Settled> {
+pub fn Lane.advance(edit self, line: Line, belt: BeltState, horizon: Int) -> List<Settled> {
   claim every id: ItemId {
     @holds(id) + times_settled(result, id) == (old self).holds(id)
   }
@@ -70,8 +76,6 @@ pub fn Lane.advance(edit self, line: Line, belt: BeltState) -> List<Settled> {
     if @has_pulse_for(id) or says_fired(result, id) { (old self).has_pulse_for(id) }
   }
 
-  under_jets = belt.reading.farthest - line.camera_to_jets
-  horizon = under_jets + line.max_travel(line.valve_delay + line.lookahead + line.max_pulse)
   while @coming.peek() is some(next) and next.item.front <= horizon {
     @near.push(@coming.pop(is_nearer) else never)
   }

@@ -5,7 +5,7 @@
 import ./belt { Belt, Motion, is_bad_tick }
 import ./contest
 import ./jets { Jets, Pulse, Warning, could_hit, has_strayed, is_purge, names, times_purged }
-import ./lane { Lane, queued }
+import ./lane { Lane, horizon_at, queued }
 import ./ledger { Ledger, MissReason, Report, reports_fired, times_reported }
 import ./line { Item, ItemId, Line, Timestamp }
 import ./purges { Purges, can_purge_on, is_purged_over }
@@ -263,6 +263,7 @@ pub fn Planner.tick(edit self, time: Timestamp, count: Int) -> Plan fails belt.T
 
   var plan = Plan { pulses: [], reports: [], motion: state.motion, warning }
   var due = List<Turn>()
+  horizon = horizon_at(line, state.reading)
   for valve, edit lane in @lanes {
     invariant every turn in due { turn.is_for(@jets) and state.motion is :moving(_) }
 
@@ -277,7 +278,7 @@ pub fn Planner.tick(edit self, time: Timestamp, count: Int) -> Plan fails belt.T
       if @ledger.has_fired_on(id) or reports_fired(plan.reports, id) { @aimed_at.has(id) }
     }
 
-    @ledger.settle_all(valve, lane.advance(line, state), edit plan.reports)
+    @ledger.settle_all(valve, lane.advance(line, state, horizon), edit plan.reports)
     if state.motion is :moving(speed) {
       turn = Turn { valve, belt: state, speed }
       if lane.review(@jets, turn) { due.push(turn) }

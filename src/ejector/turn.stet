@@ -101,6 +101,8 @@ pub fn Turn.pulse_within_supply(self, jets: Jets, target: Target, served: Set<It
   }
 
   var pulse = try @pulse_ignoring_supply(jets, target)
+  if jets.line.max_open is none { return pulse }
+
   spec first = pulse
   loop {
     invariant first.open_at <= pulse.open_at and @is_allowed(jets, expected, pulse)
