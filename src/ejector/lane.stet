@@ -66,6 +66,15 @@ pub fn horizon_at(line: Line, now: Reading) -> Int {
   under_jets + line.max_travel(line.valve_delay + line.lookahead + line.max_pulse)
 }
 
+fn Lane.bring_near(edit self, horizon: Int) {
+  claim every id: ItemId { @holds(id) == (old self).holds(id) }
+  claim every id: ItemId { @has_pulse_for(id) == (old self).has_pulse_for(id) }
+
+  while @coming.peek() is some(next) and next.item.front <= horizon {
+    @near.push(@coming.pop(is_nearer) else never)
+  }
+}
+
 // Moves the queue along to a new tick, and returns the items that this valve is done with.
 pub fn Lane.advance(edit self, line: Line, belt: BeltState, horizon: Int) -> List<Settled> {
   claim every id: ItemId {
@@ -76,12 +85,17 @@ pub fn Lane.advance(edit self, line: Line, belt: BeltState, horizon: Int) -> Lis
     if @has_pulse_for(id) or says_fired(result, id) { (old self).has_pulse_for(id) }
   }
 
-  while @coming.peek() is some(next) and next.item.front <= horizon {
-    @near.push(@coming.pop(is_nearer) else never)
-  }
-
+  @bring_near(horizon)
   var settled = List<Settled>()
-  for edit target in @near {
+  spec before = @near
+  for at, edit target in @near {
+    // Each item so far is either still to be settled, or has been reported as settled.
+    invariant every id: ItemId {
+      @near[..at].count(done => done.item.id == id and not done.is_settled)
+          + times_settled(settled, id)
+        == times_among(before[..at], id)
+    }
+
     if target.advance(line, belt) is some(outcome) { settled.push(outcome) }
   }
 
