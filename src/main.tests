@@ -1,30 +1,7 @@
-// These tests run the real main on a simulated machine.
 import server/scenarios { CommandResult, run_command, write_file }
-
-const line_file: [u8] = embed "../example/line.json"
-const events_file: [u8] = embed "../example/events.txt"
-
-fn with_tool(scene: fn()) {
-  scenarios.run(main, autostart: false, () => {
-    write_file("line.json", line_file)
-    write_file("events.txt", events_file)
-    scene()
-  })
-}
-
-fn expect_replay(input: Str, lines: [Str], settings: [u8] = line_file) {
-  with_tool(() => {
-    write_file("line.json", settings)
-    expect run_command("line.json", input: input)
-      == CommandResult { stdout: lines.join("\n") + "\n" }
-  })
-}
-
-// A tick every 10 ms, from one millisecond to another, of a belt that runs at 1 m/s.
-fn steady_ticks(from: Int, to: Int) -> Text {
-  var ticks = ""
-  for ms in from..=to by 10 { ticks.add("tick {ms * 1_000} {ms * 10}\n") }
-  ticks
+import ./command {
+  events_file, expect_bad_event, expect_bad_settings, expect_replay, line_with, steady_ticks,
+  with_tool,
 }
 
 test "the example is replayed from a file or from standard input" with scenarios {
@@ -46,23 +23,21 @@ test "the example is replayed from a file or from standard input" with scenarios
 
 test "a protected item that comes too late is reported" with scenarios {
   input = "eject 1 0 0 9000 9000\ntick 0 1800\ntick 10000 1900\nprotect 2 5000 0 9000 9000\n"
-  with_tool(() => {
-    expect run_command("line.json", input: input).stdout == """
-      pulse valve=0 open=18000 close=27000 items=1
-      exposed item=2
-      fired item=1 valves=1/1
-      total pulses=1 fired=1 missed=0 exposed=1
-
-      """
-  })
+  expect_replay(input, [
+    "pulse valve=0 open=18000 close=27000 items=1",
+    "exposed item=2",
+    "fired item=1 valves=1/1",
+    "total pulses=1 fired=1 missed=0 exposed=1",
+  ])
 }
 
 test "a belt that goes too fast is reported once each time" with scenarios {
   input = "tick 0 0\ntick 10000 200\ntick 20000 400\ntick 30000 500\ntick 40000 700\n"
-  with_tool(() => {
-    expect run_command("line.json", input: input).stdout
-      == "too_fast time=10000\ntoo_fast time=40000\ntotal pulses=0 fired=0 missed=0 exposed=0\n"
-  })
+  expect_replay(input, [
+    "too_fast time=10000",
+    "too_fast time=40000",
+    "total pulses=0 fired=0 missed=0 exposed=0",
+  ])
 }
 
 test "a belt that rolls a protected item back into the air is reported" with scenarios {
@@ -75,13 +50,12 @@ test "a belt that rolls a protected item back into the air is reported" with sce
     tick 20000 1960
     tick 25000 1950
     """
-  with_tool(() => {
-    expect run_command("line.json", input: input).stdout.lines().first_items(3) == [
-      "pulse valve=0 open=10000 close=28000 items=1",
-      "rolled_back time=20000",
-      "fired item=1 valves=1/1",
-    ]
-  })
+  expect_replay(input, [
+    "pulse valve=0 open=10000 close=28000 items=1",
+    "rolled_back time=20000",
+    "fired item=1 valves=1/1",
+    "total pulses=1 fired=1 missed=0 exposed=0",
+  ])
 }
 
 test "a lurch that takes a protected item into the air is reported" with scenarios {
@@ -93,10 +67,12 @@ test "a lurch that takes a protected item into the air is reported" with scenari
     tick 10000 2000
     tick 17000 2105
     """
-  with_tool(() => {
-    expect run_command("line.json", input: input).stdout.lines().first_items(2)
-      == ["pulse valve=0 open=10000 close=15119 items=1", "too_fast time=17000"]
-  })
+  expect_replay(input, [
+    "pulse valve=0 open=10000 close=15119 items=1",
+    "too_fast time=17000",
+    "fired item=1 valves=1/1",
+    "total pulses=1 fired=1 missed=0 exposed=0",
+  ])
 }
 
 test "an item that another's pulse blows off is fired on, though the belt speeds up"
@@ -124,7 +100,7 @@ test "an item that another's pulse blows off is fired on, with a 1 mm encoder" w
     "total pulses=1 fired=2 missed=0 exposed=0",
   ]
 
-  expect_replay(input, lines, line_file.replace(": 100000", ": 1000000"))
+  expect_replay(input, lines, `"nanometers_per_count": 1000000`)
 }
 
 test "an item that's caught by one pulse and then gets its own is named in both" with scenarios {
@@ -195,9 +171,6 @@ test "a protected item isn't blamed once a later pulse is shown to have missed" 
   ])
 }
 
-// The example's line, with more settings.
-fn line_with(settings: Str) -> List<u8> { line_file.replace(`"valves"`, "{settings}, \"valves\"") }
-
 test "with a max_open, the replay says how much air it used" with scenarios {
   // Valve 1 opens just as valve 0 closes, and the events end before that.
   input = """
@@ -217,12 +190,12 @@ test "with a max_open, the replay says how much air it used" with scenarios {
     "total pulses=3 fired=3 missed=0 exposed=0",
   ]
 
-  expect_replay(input, lines, line_with(`"max_open": 100000`))
+  expect_replay(input, lines, `"max_open": 100000`)
 }
 
 test "a replay without a pulse used no air" with scenarios {
   lines = ["air peak=0 open_time=0", "total pulses=0 fired=0 missed=0 exposed=0"]
-  expect_replay("", lines, line_with(`"max_open": 1`))
+  expect_replay("", lines, `"max_open": 1`)
 }
 
 test "a pulse that doesn't fit is put off, or its item is missed for no_air" with scenarios {
@@ -242,7 +215,7 @@ test "a pulse that doesn't fit is put off, or its item is missed for no_air" wit
     "total pulses=2 fired=2 missed=1 exposed=0",
   ]
 
-  expect_replay(input, lines, line_with(`"max_open": 1`))
+  expect_replay(input, lines, `"max_open": 1`)
 }
 
 test "the valves nearest to a wide item's middle get the air" with scenarios {
@@ -258,7 +231,7 @@ test "the valves nearest to a wide item's middle get the air" with scenarios {
     "total pulses=2 fired=1 missed=0 exposed=0",
   ]
 
-  expect_replay(input, lines, line_with(`"max_open": 2`))
+  expect_replay(input, lines, `"max_open": 2`)
 }
 
 test "an item's first pulse beats another's extra one" with scenarios {
@@ -277,7 +250,7 @@ test "an item's first pulse beats another's extra one" with scenarios {
     "total pulses=3 fired=2 missed=0 exposed=0",
   ]
 
-  expect_replay(input, lines, line_with(`"max_open": 2`))
+  expect_replay(input, lines, `"max_open": 2`)
 }
 
 test "the reserve is kept from extra pulses" with scenarios {
@@ -296,7 +269,7 @@ test "the reserve is kept from extra pulses" with scenarios {
     "total pulses=3 fired=2 missed=0 exposed=0",
   ]
 
-  expect_replay(input, lines, line_with(`"max_open": 3, "reserve": 1`))
+  expect_replay(input, lines, `"max_open": 3, "reserve": 1`)
 }
 
 test "a pulse is cut short where it would stop fitting" with scenarios {
@@ -315,7 +288,7 @@ test "a pulse is cut short where it would stop fitting" with scenarios {
     "total pulses=3 fired=2 missed=0 exposed=0",
   ]
 
-  expect_replay(input, lines, line_with(`"max_open": 2`))
+  expect_replay(input, lines, `"max_open": 2`)
 }
 
 test "a merge isn't made unless the whole lengthened pulse fits" with scenarios {
@@ -340,7 +313,7 @@ test "a merge isn't made unless the whole lengthened pulse fits" with scenarios 
     "total pulses=5 fired=4 missed=0 exposed=0",
   ]
 
-  expect_replay(input, lines, line_with(`"max_open": 2`))
+  expect_replay(input, lines, `"max_open": 2`)
 }
 
 test "no_air stays the reason for a miss when a protected item follows it" with scenarios {
@@ -358,7 +331,7 @@ test "no_air stays the reason for a miss when a protected item follows it" with 
     "total pulses=1 fired=1 missed=1 exposed=0",
   ]
 
-  expect_replay(input, lines, line_with(`"max_open": 1`))
+  expect_replay(input, lines, `"max_open": 1`)
 }
 
 test "a purge opens at the next tick" with scenarios {
@@ -404,7 +377,7 @@ test "purges are printed among the tick's pulses, and count in the air line" wit
     "total pulses=3 fired=1 missed=0 exposed=0",
   ]
 
-  expect_replay(input, lines, line_with(`"max_open": 4`))
+  expect_replay(input, lines, `"max_open": 4`)
 }
 
 test "asking again only gives another purge once the first has been handed out" with scenarios {
@@ -436,30 +409,20 @@ test "purges that are still waiting come between the last reports and the air li
     "total pulses=0 fired=0 missed=1 exposed=0",
   ]
 
-  expect_replay(input, lines, line_with(`"max_open": 4`))
+  expect_replay(input, lines, `"max_open": 4`)
 }
 
 test "a valve that isn't in the row is a bad event, and earlier purges are reported"
     with scenarios {
   valve = each(4, -1)
-  with_tool(() => {
-    expect run_command("line.json", input: "purge 3\npurge {valve}\ntick 0 0\n") == CommandResult {
-      exit_code: 1,
-      stdout: "unpurged valve=3\ntotal pulses=0 fired=0 missed=0 exposed=0\n",
-      stderr: "replay: line 2: there's no valve {valve}\n",
-    }
-  })
+  lines = ["unpurged valve=3", "total pulses=0 fired=0 missed=0 exposed=0"]
+  expect_bad_event("purge 3\npurge {valve}\ntick 0 0\n", lines, "line 2: there's no valve {valve}")
 }
 
 test "a purge with an extra field is a bad event" with scenarios {
   input = "purge 1\ntick 0 0\npurge 1 2000\ntick 50000 0\n"
-  with_tool(() => {
-    expect run_command("line.json", input: input) == CommandResult {
-      exit_code: 1,
-      stdout: "pulse valve=1 open=0 close=2000 items=\ntotal pulses=1 fired=0 missed=0 exposed=0\n",
-      stderr: "replay: line 3: expected VALVE\n",
-    }
-  })
+  lines = ["pulse valve=1 open=0 close=2000 items=", "total pulses=1 fired=0 missed=0 exposed=0"]
+  expect_bad_event(input, lines, "line 3: expected VALVE")
 }
 
 test "air stays off a protected item that's nearly a step behind its FRONT" with scenarios {
@@ -482,7 +445,7 @@ test "air stays off a protected item that's nearly a step behind its FRONT" with
     "total pulses=2 fired=1 missed=0 exposed=0",
   ]
 
-  expect_replay(input, lines, line_file.replace(": 100000", ": 2500000"))
+  expect_replay(input, lines, `"nanometers_per_count": 2500000`)
 }
 
 test "with pulses of one length, an item gets one before a count can rule it out" with scenarios {
@@ -503,7 +466,7 @@ test "with pulses of one length, an item gets one before a count can rule it out
     "total pulses=1 fired=1 missed=0 exposed=0",
   ]
 
-  expect_replay(input, lines, line_file.replace(": 30000", ": 2000").replace(`d": 10000`, `d": 50`))
+  expect_replay(input, lines, `"max_pulse": 2000, "lookahead": 50`)
 }
 
 test "a short item gets a slightly early pulse if its own wouldn't be safe" with scenarios {
@@ -584,7 +547,7 @@ test "a late item's pulse goes ahead of one that its valve has been given" with 
     "total pulses=2 fired=2 missed=0 exposed=0",
   ]
 
-  expect_replay(input, lines, line_file.replace(`d": 10000`, `d": 50000`))
+  expect_replay(input, lines, `"lookahead": 50000`)
 }
 
 test "after a pause, an item's second pulse goes ahead of another's first" with scenarios {
@@ -606,7 +569,7 @@ test "after a pause, an item's second pulse goes ahead of another's first" with 
     "total pulses=4 fired=2 missed=0 exposed=0",
   ]
 
-  expect_replay(input, lines, line_file.replace(`d": 10000`, `d": 50000`))
+  expect_replay(input, lines, `"lookahead": 50000`)
 }
 
 test "an item that's past the jets when it's reported after the last tick was detected late"
@@ -624,16 +587,8 @@ test "an item that's past the jets when it's reported after the last tick was de
   ])
 }
 
-fn expect_refused(settings: Str, name: Str) {
-  with_tool(() => {
-    write_file("bad.json", line_with(settings))
-    result = run_command("bad.json events.txt")
-    expect result.exit_code == 2 and result.stdout == "" and result.stderr.contains(name)
-  })
-}
-
 test "a bad max_open is refused by name" with scenarios {
-  expect_refused("\"max_open\": {each("0", "-1", "100001", "1.5", "null", `"2"`)}", "max_open")
+  expect_bad_settings("\"max_open\": {each("0", "-1", "100001", "1.5", "null", `"2"`)}", "max_open")
 }
 
 test "a reserve is refused by name unless it's 0, or has a max_open above it" with scenarios {
@@ -644,11 +599,11 @@ test "a reserve is refused by name unless it's 0, or has a max_open above it" wi
     `"reserve": 1`,
   )
 
-  expect_refused(settings, "reserve")
+  expect_bad_settings(settings, "reserve")
 }
 
 test "a reserve of 0 needs no max_open" with scenarios {
-  expect_replay("", ["total pulses=0 fired=0 missed=0 exposed=0"], line_with(`"reserve": 0`))
+  expect_replay("", ["total pulses=0 fired=0 missed=0 exposed=0"], `"reserve": 0`)
 }
 
 // The item reaches the jets when the count is 2,000.
@@ -679,27 +634,21 @@ table Mistake | event: Str         | message: Str {
 test "a bad event ends the replay, and earlier items are still reported" with scenarios {
   mistake = each(Mistake.all)
   input = "tick 5 0\neject 1 0 0 9 9\n{mistake.event}\neject 3 0 0 9 9\n"
-  with_tool(() => {
-    expect run_command("line.json", input: input) == CommandResult {
-      exit_code: 1,
-      stdout: "missed item=1 reason=unfinished\ntotal pulses=0 fired=0 missed=1 exposed=0\n",
-      stderr: "replay: line 3: {mistake.message}\n",
-    }
-  })
+  lines = ["missed item=1 reason=unfinished", "total pulses=0 fired=0 missed=1 exposed=0"]
+  expect_bad_event(input, lines, "line 3: {mistake.message}")
 }
 
 test "a carriage return inside a line is a bad event, even in a comment" with scenarios {
   input = "# a stone\r\neject 1 0 2000 20000 6000\r\n"
     + "# a good nut\rprotect 2 5000 8000 10000 6000\n{steady_ticks(180, 190)}"
-  with_tool(() => {
-    expect run_command("line.json", input: input) == CommandResult {
-      exit_code: 1,
-      stdout: "missed item=1 reason=unfinished\ntotal pulses=0 fired=0 missed=1 exposed=0\n",
-      stderr: "replay: line 3: a carriage return may only come at the end of a line\n",
-    }
+  lines = ["missed item=1 reason=unfinished", "total pulses=0 fired=0 missed=1 exposed=0"]
+  expect_bad_event(input, lines, "line 3: a carriage return may only come at the end of a line")
+}
 
-    expect run_command("line.json", input: events_file.replace("\n", "\r")).exit_code == 1
-  })
+test "a file whose lines end in carriage returns alone is refused" with scenarios {
+  input = events_file.utf8_lossy().replace("\n", "\r")
+  lines = ["total pulses=0 fired=0 missed=0 exposed=0"]
+  expect_bad_event(input, lines, "line 1: a carriage return may only come at the end of a line")
 }
 
 test "the example reads the same with CRLF line ends and a byte-order mark" with scenarios {
@@ -745,51 +694,50 @@ test "however its lines end, each event is replayed, or the replay stops at a ba
   })
 }
 
-table BadSetting | good: Str     | bad: Str      | message: Str {
-  misspelled     | `"recovery"`  | `"recover"`   | "recover"
-  zero           | `"valves": 4` | `"valves": 0` | "must be 1 to 100000"
-  crossed        | `: 30000`     | `: 1999`      | "min_pulse is above max_pulse"
-  too_near       | `: 200000`    | `: 60000`     | "camera_to_jets leaves no room"
+test "a misspelled setting is refused by name" with scenarios {
+  expect_bad_settings(`"recover": 8000`, "recover", without: `"recovery"`)
 }
 
 test "a line that can't work is refused" with scenarios {
-  setting = each(BadSetting.all)
+  (settings, words) = each(
+    (`"valves": 0`, "must be 1 to 100000"),
+    (`"max_pulse": 1999`, "min_pulse is above max_pulse"),
+    (`"camera_to_jets": 60000`, "camera_to_jets leaves no room"),
+    (`"camera_to_jets": 68601`, "camera_to_jets leaves no room"),
+  )
+
+  expect_bad_settings(settings, words)
+}
+
+test "the jets may be just as near the camera as the shortest pulse allows" with scenarios {
   with_tool(() => {
-    write_file("bad.json", line_file.replace(setting.good, setting.bad))
-    result = run_command("bad.json events.txt")
-    expect result.exit_code == 2 and result.stdout == ""
-    expect result.stderr.contains(setting.message)
+    write_file("line.json", line_with(`"camera_to_jets": 68602`))
+    expect run_command("line.json events.txt").exit_code == 0
   })
 }
 
 test "a recovery of 0 is refused, since it lets pulses run together" with scenarios {
+  expect_bad_settings(`"recovery": 0`, "recovery")
+}
+
+test "a recovery of 1 keeps pulses apart" with scenarios {
   input = """
     eject 1 0 2000 30000 6000
     eject 2 30000 2000 30000 6000
     eject 3 60000 2000 30000 6000
     {steady_ticks(160, 310)}
     """
-  with_tool(() => {
-    write_file("none.json", line_file.replace(": 8000", ": 0"))
-    result = run_command("none.json", input: input)
-    expect result.exit_code == 2 and result.stdout == "" and result.stderr.contains("recovery")
+  lines = [
+    "pulse valve=0 open=198000 close=228000 items=1",
+    "pulse valve=0 open=228001 close=258000 items=2",
+    "fired item=1 valves=1/1",
+    "pulse valve=0 open=258001 close=288000 items=3",
+    "fired item=2 valves=1/1",
+    "fired item=3 valves=1/1",
+    "total pulses=3 fired=3 missed=0 exposed=0",
+  ]
 
-    write_file("least.json", line_file.replace(": 8000", ": 1"))
-    lines = run_command("least.json", input: input).stdout.lines()
-    expect lines.filter(line => line.starts_with("pulse")) == [
-      "pulse valve=0 open=198000 close=228000 items=1",
-      "pulse valve=0 open=228001 close=258000 items=2",
-      "pulse valve=0 open=258001 close=288000 items=3",
-    ]
-  })
-}
-
-test "the jets may be just as near the camera as the shortest pulse allows" with scenarios {
-  (distance, exit_code) = each((68_602, 0), (68_601, 2))
-  with_tool(() => {
-    write_file("near.json", line_file.replace(": 200000", ": {distance}"))
-    expect run_command("near.json events.txt").exit_code == exit_code
-  })
+  expect_replay(input, lines, `"recovery": 1`)
 }
 
 test "a missing file is named" with scenarios {
