@@ -106,6 +106,18 @@ test "a bad event ends the replay, and earlier items are still reported" with sc
   expect_bad_event(input, lines, "line 3: {mistake.message}")
 }
 
+test "an id that's still waiting is a bad event, even under another valve" with scenarios {
+  input = """
+    eject 1 0 2000 10000 6000
+    tick 180000 1800
+    eject 1 50000 22000 10000 6000
+    tick 190000 1900
+    """
+  lines = ["missed item=1 reason=unfinished", "total pulses=0 fired=0 missed=1 exposed=0"]
+
+  expect_bad_event(input, lines, "line 3: item 1 is already waiting to be ejected")
+}
+
 test "a valve that isn't in the row is a bad event, and earlier purges are reported"
     with scenarios {
   valve = each(4, -1)

@@ -23,6 +23,38 @@ test "each fault in reach or timing is printed by its name" with scenarios {
   })
 }
 
+test "an item that only borders the row is out of reach, and its id is free again" with scenarios {
+  input = """
+    eject 1 0 40000 5000 6000
+    eject 1 0 -6000 5000 6000
+    eject 1 0 39999 5000 6000
+    tick 180000 1800
+    tick 190000 1900
+    tick 200000 2000
+    tick 210000 2100
+    """
+  expect_replay(input, [
+    "missed item=1 reason=out_of_reach",
+    "missed item=1 reason=out_of_reach",
+    "pulse valve=3 open=198000 close=203000 items=1",
+    "fired item=1 valves=1/1",
+    "total pulses=1 fired=1 missed=2 exposed=0",
+  ])
+}
+
+test "an item that passes in a gap between ticks is missed for that" with scenarios {
+  input = """
+    eject 1 0 2000 10000 6000
+    tick 170000 1700
+    tick 180000 1800
+    tick 230000 2300
+    """
+  expect_replay(input, [
+    "missed item=1 reason=tick_gap",
+    "total pulses=0 fired=0 missed=1 exposed=0",
+  ])
+}
+
 test "a protected item isn't blamed once a later pulse is shown to have missed" with scenarios {
   input = """
     protect 1 -10000 2000 6000 6000
@@ -69,12 +101,47 @@ test "a protected item that comes too late is reported" with scenarios {
   ])
 }
 
+test "only a late item that a pulse may hit is exposed" with scenarios {
+  input = """
+    eject 1 0 2000 10000 6000
+    tick 180000 1800
+    tick 190000 1900
+    protect 2 5000 2000 5000 6000
+    protect 3 5000 32000 5000 6000
+    tick 200000 2000
+    tick 210000 2100
+    """
+  expect_replay(input, [
+    "pulse valve=0 open=198000 close=208000 items=1",
+    "exposed item=2",
+    "fired item=1 valves=1/1",
+    "total pulses=1 fired=1 missed=0 exposed=1",
+  ])
+}
+
 test "a belt that goes too fast is reported once each time" with scenarios {
   input = "tick 0 0\ntick 10000 200\ntick 20000 400\ntick 30000 500\ntick 40000 700\n"
   expect_replay(input, [
     "too_fast time=10000",
     "too_fast time=40000",
     "total pulses=0 fired=0 missed=0 exposed=0",
+  ])
+}
+
+test "an item that passes while the belt is too fast is reported after the warning" with scenarios {
+  input = """
+    eject 1 0 2000 5000 6000
+    tick 0 1700
+    tick 10000 1900
+    tick 20000 2100
+    tick 30000 2200
+    tick 40000 2400
+    """
+  expect_replay(input, [
+    "too_fast time=10000",
+    "missed item=1 reason=too_fast",
+    "too_fast time=40000",
+    "total pulses=0 fired=0 missed=1 exposed=0",
   ])
 }
 

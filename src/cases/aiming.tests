@@ -20,6 +20,45 @@ test "after a rollback, an item is timed from where the belt turned around" with
   ])
 }
 
+test "an item that rolls back short of its pulse gets another" with scenarios {
+  input = """
+    eject 1 0 2000 10000 6000
+    tick 180000 1800
+    tick 190000 1900
+    tick 200000 1890
+    tick 210000 1890
+    tick 220000 1990
+    tick 230000 2090
+    tick 240000 2190
+    """
+  expect_replay(input, [
+    "pulse valve=0 open=198000 close=208000 items=1",
+    "rolled_back time=200000",
+    "pulse valve=0 open=220000 close=229000 items=1",
+    "fired item=1 valves=1/1",
+    "total pulses=2 fired=1 missed=0 exposed=0",
+  ])
+}
+
+test "a protected item holds back just the lanes within its clearance" with scenarios {
+  input = """
+    eject 1 0 2000 10000 6000
+    protect 2 -5000 10999 20000 8001
+    eject 3 0 22000 10000 6000
+    tick 180000 1800
+    tick 190000 1900
+    tick 200000 2000
+    tick 210000 2100
+    tick 220000 2200
+    """
+  expect_replay(input, [
+    "pulse valve=2 open=198000 close=208000 items=3",
+    "fired item=3 valves=1/1",
+    "missed item=1 reason=protected by=2",
+    "total pulses=1 fired=1 missed=1 exposed=0",
+  ])
+}
+
 test "air stays off a protected item that's nearly a step behind its FRONT" with scenarios {
   // Item 1 really passed the camera at 2,400, so it's still at the jets at 840 ms.
   input = """

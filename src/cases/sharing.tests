@@ -105,6 +105,32 @@ test "a late item's pulse goes ahead of one that its valve has been given" with 
   expect_replay(input, lines, `"lookahead": 50000`)
 }
 
+test "an item goes ahead of a pulse even if it could have what's left after it" with scenarios {
+  input = """
+    eject 2 40000 2000 5000 6000
+    tick 180000 1800
+    tick 190000 1900
+    eject 1 25000 2000 40000 6000
+    tick 200000 2000
+    tick 210000 2100
+    tick 220000 2200
+    tick 230000 2300
+    tick 240000 2400
+    tick 250000 2500
+    tick 260000 2600
+    tick 270000 2700
+    """
+  lines = [
+    "pulse valve=0 open=238000 close=243000 items=2",
+    "pulse valve=0 open=223000 close=230000 items=1",
+    "fired item=1 valves=1/1",
+    "fired item=2 valves=1/1",
+    "total pulses=2 fired=2 missed=0 exposed=0",
+  ]
+
+  expect_replay(input, lines, `"lookahead": 50000`)
+}
+
 test "after a pause, an item's second pulse goes ahead of another's first" with scenarios {
   input = """
     eject 1 0 2000 5000 6000
