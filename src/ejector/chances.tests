@@ -2,7 +2,7 @@
 // would have counted for an item that was missed. It knows nothing of how pulses are chosen.
 import random
 import ./line { Item, Line }
-import ./world { Stretch, Tick, World, between, random_line }
+import ./world { Stretch, World, between, random_line }
 
 // The belt runs at 1 m/s, so a micrometer takes a microsecond. Pulses often have just one length.
 fn steady_world(edit rng: random.Rng, nanometers_per_count: Int, lookahead: Int) -> World {
@@ -19,18 +19,6 @@ fn steady_world(edit rng: random.Rng, nanometers_per_count: Int, lookahead: Int)
   World { line, stretches: [Stretch { time: 0, travel: 0, speed: 1_000 }] }
 }
 
-// Whether a pulse that's planned at this tick stays off every protected item, even at top speed.
-fn World.is_safe(self, valve: Int, tick: Tick, close_at: Int) -> Bool {
-  nearest = tick.travel - @line.camera_to_jets * 1000
-  blur = @line.nanometers_per_count + 1000
-  farthest = nearest + blur + (close_at + @line.valve_delay - tick.time) * @line.max_speed
-  not @protected.any(good => {
-    @is_under(valve, good, @line.clearance)
-      and nearest <= (@whereabouts(good).back() + @line.clearance) * 1000
-      and (good.front - @line.clearance) * 1000 < farthest
-  })
-}
-
 // Whether the valve could have given the item a shortest pulse as well as all its other pulses.
 // Only openings that would count with `spare` microseconds of error in the aim are tried.
 fn World.had_chance(self, item: Item, valve: Int, spare: Int) -> Bool {
@@ -43,9 +31,11 @@ fn World.had_chance(self, item: Item, valve: Int, spare: Int) -> Bool {
     if last < first { return false }
     ([first] + pulses.map(pulse => pulse.close_at + @line.recovery)).any(open_at => {
       close_at = open_at + @line.min_pulse
-      first <= open_at <= last and @is_safe(valve, tick, close_at) and pulses.all(pulse => {
-        max(pulse.open_at, open_at) - min(pulse.close_at, close_at) >= @line.recovery
-      })
+      first <= open_at <= last
+        and @blockers(valve, tick, close_at).is_empty()
+        and pulses.all(pulse => {
+          max(pulse.open_at, open_at) - min(pulse.close_at, close_at) >= @line.recovery
+        })
     })
   })
 }

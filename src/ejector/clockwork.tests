@@ -5,7 +5,7 @@ import random
 import ./jets { Pulse }
 import ./ledger { MissReason }
 import ./line { Item, Line }
-import ./world { Stretch, World, between, random_line }
+import ./world { Stretch, Tick, World, between, random_line }
 
 fn clockwork(seed: u64) -> World {
   var rng = random.new(seed)
@@ -40,33 +40,22 @@ fn World.is_enough_air(self, item: Item, open_at: Int, close_at: Int) -> Bool {
   air >= @line.min_pulse or 2 * air >= item.length
 }
 
-// Whether a belt at top speed could bring this place within the clearance of the air. Even this
-// encoder is allowed an error of 2.
-fn World.could_reach(self, place: Int, time: Int, close_at: Int) -> Bool {
-  room = place - @line.clearance - (time - @line.camera_to_jets + 2)
-  room * 1000 < (close_at + @line.valve_delay - time) * @line.max_speed
-}
-
-// The protected items that forbid a pulse which is planned at `time`.
-fn World.blockers(self, valve: Int, time: Int, close_at: Int) -> List<Item> {
-  @protected.filter(good => {
-    @is_under(valve, good, @line.clearance)
-      and time - @line.camera_to_jets <= @whereabouts(good).back() + @line.clearance
-      and @could_reach(good.front, time, close_at)
-  })
+// Whether the pulse could safely have closed at this time instead, as far as its tick showed.
+fn World.could_close_at(self, pulse: Pulse, close_at: Int) -> Bool {
+  tick = @ticks[@ticks.partition_point(other => other.time < pulse.planned_at.time)]
+  unreported = tick.travel / 1000 - @line.detection_lag
+  @blockers(pulse.valve, tick, close_at).is_empty() and not @could_reach(tick, unreported, close_at)
 }
 
 // Whether the pulse only catches the start of the item, and a pulse for the rest of it, after the
 // recovery, is already known to be safe.
 fn World.leaves_more_to_do(self, pulse: Pulse, item: Item) -> Bool {
-  time = pulse.planned_at.time
   length = item.length.clamp(@line.min_pulse, @line.max_pulse)
   open_at = pulse.close_at + @line.recovery
   close_at = open_at + @line.min_pulse
   pulse.close_at < @front_due(item) + (item.length - length) / 2 + length
     and @is_enough_air(item, open_at, close_at)
-    and @blockers(pulse.valve, time, close_at).is_empty()
-    and not @could_reach(time - @line.detection_lag, time, close_at)
+    and @could_close_at(pulse, close_at)
 }
 
 // Whether the item has no need of another pulse from this valve.
@@ -77,11 +66,11 @@ fn World.serves(self, pulse: Pulse, item: Item) -> Bool {
 type Prospect = not_now | free(open_at: Int) | blocked(List<MissReason>)
 
 // Whether the item could have the shortest pulse at this tick, after the valve's earlier pulses.
-fn World.prospect(self, item: Item, valve: Int, time: Int, earlier: [Pulse]) -> Prospect {
+fn World.prospect(self, item: Item, valve: Int, tick: Tick, earlier: [Pulse]) -> Prospect {
   length = item.length.clamp(@line.min_pulse, @line.max_pulse)
-  due = max(time, @front_due(item) + (item.length - length) / 2)
-  last_open = time + @line.lookahead
-  if due > last_open or not @is_enough_air(item, due, due + @line.min_pulse) { return :not_now }
+  due = max(tick.time, @front_due(item) + (item.length - length) / 2)
+  lookahead_end = tick.time + @line.lookahead
+  if due > lookahead_end or not @is_enough_air(item, due, due + @line.min_pulse) { return :not_now }
 
   open_at = if earlier.last() is some(last) {
     max(due, last.close_at + @line.recovery)
@@ -91,9 +80,9 @@ fn World.prospect(self, item: Item, valve: Int, time: Int, earlier: [Pulse]) -> 
 
   close_at = open_at + @line.min_pulse
   if not @is_enough_air(item, open_at, close_at) { return :blocked([:recovering]) }
-  if open_at > last_open { return :not_now }
+  if open_at > lookahead_end { return :not_now }
 
-  blockers = @blockers(valve, time, close_at)
+  blockers = @blockers(valve, tick, close_at)
   if blockers.is_empty() { return :free(open_at) }
   :blocked(blockers.map(good => MissReason.protected(good.id)))
 }
@@ -108,7 +97,7 @@ fn World.follow(self, item: Item, valve: Int) -> List<MissReason> {
     from = pulses.partition_point(pulse => pulse.planned_at.time < tick.time)
     to = pulses.partition_point(pulse => pulse.planned_at.time <= tick.time)
     for next in from..=to {
-      match @prospect(item, valve, tick.time, pulses[..next]) {
+      match @prospect(item, valve, tick, pulses[..next]) {
         :not_now => {}
         :free(open_at) => expect next < to and pulses[next].open_at <= open_at
         :blocked(reasons) => if first_blocked.is_empty() { first_blocked = reasons }
@@ -139,13 +128,11 @@ test "no item waits while it could have a pulse, and a miss gives the first obst
 // Whether a pulse has to be lengthened for this item: the valve couldn't recover in time for it,
 // and all of its own pulse fits in safely.
 fn World.should_merge(self, pulse: Pulse, item: Item) -> Bool {
-  time = pulse.planned_at.time
   close_at = @back_due(item)
   @fits_a_pulse(item)
     and @front_due(item) < pulse.close_at + @line.recovery
     and pulse.close_at < close_at <= pulse.open_at + @line.max_pulse
-    and @blockers(pulse.valve, time, close_at).is_empty()
-    and not @could_reach(time - @line.detection_lag, time, close_at)
+    and @could_close_at(pulse, close_at)
 }
 
 test "a pulse names just the waiting items that get enough air, and merges all it can" (seed: u64) {

@@ -1,17 +1,7 @@
 import random
 import ./line { Item, Line }
 import ./planner { Planner }
-import ./world { World, between, random_line }
-
-// Whether a purge could come within the clearance of the item, with the belt anywhere from one
-// travel to another.
-fn World.is_in_the_way(self, good: Item, valve: Int, from: Int, to: Int) -> Bool {
-  place = good.front + @line.camera_to_jets
-  room = place - @line.clearance - to - @line.nanometers_per_count.ceil_div(1000) - 1
-  @is_under(valve, good, @line.clearance)
-    and from <= place + @whereabouts(good).length + @line.clearance
-    and room * 1000 < (@line.valve_delay + @line.min_pulse) * @line.max_speed
-}
+import ./world { Tick, World, between, random_line }
 
 test "however a belt comes to rest, each valve is purged unless it could hit a protected item" (
   seed: u64,
@@ -36,7 +26,7 @@ test "however a belt comes to rest, each valve is purged unless it could hit a p
     world.protected.push(good)
     most = [1, 60_000_000 / step][rng.below(2)]
     count += between(edit rng, -most, 2 * most)
-    farthest = max(farthest, (count * step).floor_div(1000))
+    farthest = max(farthest, count * step)
     time += rng.below(20_000)
     _ = planner.tick(time, count)
   }
@@ -46,8 +36,8 @@ test "however a belt comes to rest, each valve is purged unless it could hit a p
   time += line.speed_window
   for wait in [1, 2, 60_000_000] { expect planner.tick(time + wait, count).warning is none }
 
-  stands_at = (count * step).floor_div(1000)
+  standing = Tick { time, travel: count * step, farthest }
   expect planner.finish().unpurged == valves.filter(valve => {
-    world.protected.any(good => world.is_in_the_way(good, valve, stands_at, farthest))
+    not world.blockers(valve, standing, time + line.min_pulse).is_empty()
   })
 }

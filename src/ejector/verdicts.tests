@@ -1,5 +1,5 @@
-// Judges each report against what happened on a simulated belt, however that belt moved. It works
-// in nanometers, and uses none of the library's sums.
+// Judges each report against what happened on a simulated belt, however that belt moved. It uses
+// none of the library's sums.
 import ./jets { Pulse }
 import ./ledger { MissReason, Report }
 import ./line { Item }
@@ -94,29 +94,6 @@ fn World.misbehaves_around(self, pulse: Pulse) -> Bool {
   stretches.any(stretch => stretch.speed < 0 or stretch.speed > @line.max_speed)
 }
 
-// The planner reads the encoder to the whole micrometer below.
-fn World.under_jets(self, travel: Int) -> Int {
-  (travel.floor_div(1000) - @line.camera_to_jets) * 1000
-}
-
-// How far the belt can be beyond `under_jets`: a count, in whole micrometers, and what was rounded.
-fn World.blur(self) -> Int { @line.nanometers_per_count.round_up(1000) + 1000 }
-
-// Whether the item has passed the jets, and must have done so this long before the tick.
-fn World.shows_passed(self, tick: Tick, item: Item, ago: Int = 0) -> Bool {
-  (item.front + item.length) * 1000 < @under_jets(tick.farthest) - max(ago, 0) * @line.max_speed
-}
-
-// Whether the item is short of the jets, and must still be this long after the tick.
-fn World.shows_short(self, tick: Tick, item: Item, ahead: Int = 0) -> Bool {
-  @under_jets(tick.travel) + @blur() + max(ahead, 0) * @line.max_speed <= item.front * 1000
-}
-
-// Whether a belt at top speed could bring this place to the jets within `time` of the tick.
-fn World.is_within(self, tick: Tick, place: Int, time: Int) -> Bool {
-  place * 1000 < @under_jets(tick.farthest) + @blur() + time * @line.max_speed
-}
-
 // Every reason that would be true of this valve's missing the item.
 fn World.hindrances(self, item: Item, valve: Int) -> List<MissReason> {
   var reasons = List<MissReason>()
@@ -152,13 +129,11 @@ fn World.hindrances(self, item: Item, valve: Int) -> List<MissReason> {
 
     if @is_busy(valve, tick.time) { reasons.push_unique(:recovering) }
     if @is_air_short(item, valve, tick.time) { reasons.push_unique(:no_air) }
-    for good in @protected {
-      margin = @line.clearance
-      if @is_under(valve, good, margin)
-          and @is_within(tick, good.front - margin, warning)
-          and @under_jets(tick.farthest) <= (@whereabouts(good).back() + margin) * 1000 {
-        reasons.push_unique(:protected(good.id))
-      }
+
+    // A protected item that has only rolled back stops no item's pulse, since none is planned then.
+    at_farthest = Tick { ..tick, travel: tick.farthest }
+    for good in @blockers(valve, at_farthest, tick.time + @line.lookahead + @line.min_pulse) {
+      reasons.push_unique(:protected(good.id))
     }
   }
 

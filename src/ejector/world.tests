@@ -1,5 +1,6 @@
 // Drives a planner from a simulated belt whose true position is known at every microsecond, and
-// keeps a record for the tests to judge.
+// keeps a record for the tests to judge. What's worked out from that record uses none of the
+// library's sums.
 import random
 import ./jets { Pulse }
 import ./ledger { Report }
@@ -253,4 +254,43 @@ pub fn World.middle_valve(self, item: Item) -> Int {
   })
 
   nearest else panic("an item that's out of reach")
+}
+
+// The planner reads the encoder to the whole micrometer below.
+fn World.under_jets(self, travel: Int) -> Int {
+  (travel.floor_div(1000) - @line.camera_to_jets) * 1000
+}
+
+// How far the belt can be beyond `under_jets`: a count, in whole micrometers, and what was rounded.
+fn World.blur(self) -> Int { @line.nanometers_per_count.round_up(1000) + 1000 }
+
+// Whether the item has passed the jets, and must have done so this long before the tick.
+pub fn World.shows_passed(self, tick: Tick, item: Item, ago: Int = 0) -> Bool {
+  (item.front + item.length) * 1000 < @under_jets(tick.farthest) - max(ago, 0) * @line.max_speed
+}
+
+// Whether the item is short of the jets, and must still be this long after the tick.
+pub fn World.shows_short(self, tick: Tick, item: Item, ahead: Int = 0) -> Bool {
+  @under_jets(tick.travel) + @blur() + max(ahead, 0) * @line.max_speed <= item.front * 1000
+}
+
+// Whether a belt at top speed could bring this place to the jets within `time` of the tick.
+pub fn World.is_within(self, tick: Tick, place: Int, time: Int) -> Bool {
+  place * 1000 < @under_jets(tick.farthest) + @blur() + time * @line.max_speed
+}
+
+// Whether a belt at top speed could bring this place within the clearance of a pulse that's planned
+// at the tick.
+pub fn World.could_reach(self, tick: Tick, place: Int, close_at: Int) -> Bool {
+  @is_within(tick, place - @line.clearance, close_at + @line.valve_delay - tick.time)
+}
+
+// The protected items that forbid a pulse which is planned at the tick, with the belt anywhere from
+// its travel to its farthest.
+pub fn World.blockers(self, valve: Int, tick: Tick, close_at: Int) -> List<Item> {
+  @protected.filter(good => {
+    @is_under(valve, good, @line.clearance)
+      and @under_jets(tick.travel) <= (@whereabouts(good).back() + @line.clearance) * 1000
+      and @could_reach(tick, good.front, close_at)
+  })
 }
