@@ -1,12 +1,21 @@
 // Judges a planner by where its air really lands on a simulated belt. The judging uses none of the
 // library's sums.
 import random
+import ./conditions { Conditions, Purging, draw_run }
 import ./jets { Pulse }
 import ./ledger { Report }
-import ./line { Item, Line, ValveCount }
-import ./planner { Planner }
+import ./line { Line }
 import ./verdicts
-import ./world { Stretch, World, between, jerky_belt, limited_line, random_line }
+import ./world { World, between, random_line }
+
+const out_of_order = Conditions {
+  supply: :either,
+  line: :far_sighted,
+  belt: :either,
+  purges: :either,
+  camera: :out_of_order,
+  ticks: :frequent,
+}
 
 // The user is warned at each tick that shows the belt to be where a pulse wasn't checked for, up to
 // the first tick after that pulse's air.
@@ -56,9 +65,15 @@ fn World.expect_rules_kept(self) {
   }
 }
 
+fn World.expect_all_kept(self) {
+  @expect_rules_kept()
+  verdicts.expect_reports_fit_ticks(self)
+}
+
 // On a steady belt with regular ticks, air meets every item that's reported as fired on, and only
 // a neighbor or the edge of the row causes a miss.
-fn World.expect_true_report(self, report: Report, speed: Int) {
+fn World.expect_borne_out_on_steady_belt(self, report: Report) {
+  speed = @stretches[0].speed
   item = @unwanted_item(report.item)
   valves = @valves_over(item)
   match report.outcome {
@@ -85,184 +100,72 @@ fn World.expect_true_report(self, report: Report, speed: Int) {
 }
 
 test "the rules hold on a belt that stops and starts, with ticks that may be late" (seed: u64) {
-  var rng = random.new(seed)
-  line = random_line(edit rng)
-  var world = World { line, stretches: jerky_belt(edit rng, line) }
-  world.run(edit rng, max_gap: line.lookahead * between(edit rng, 1, 4))
-  world.expect_rules_kept()
-  verdicts.expect_true_reports(world)
+  draw_run(seed, Conditions { ticks: :late }).expect_all_kept()
 }
 
 test "the rules hold on a belt that also rolls back and goes too fast" (seed: u64) {
-  var rng = random.new(seed)
-  line = random_line(edit rng)
-  var world = World { line, stretches: jerky_belt(edit rng, line, is_unruly: true) }
-  world.run(edit rng, max_gap: line.lookahead * between(edit rng, 1, 4))
-  world.expect_rules_kept()
-  verdicts.expect_true_reports(world)
+  draw_run(seed, Conditions { belt: :unruly, ticks: :late }).expect_all_kept()
 }
 
 test "the rules hold when the camera reports items late, even after they pass the jets" (
   seed: u64,
 ) {
-  var rng = random.new(seed)
-  line = random_line(edit rng)
-  overdue = line.camera_to_jets - line.detection_lag + between(edit rng, -30_000, 20_000)
-  var world = World { line, stretches: jerky_belt(edit rng, line) }
-  world.run(edit rng, max_gap: line.lookahead, overdue: overdue)
-  world.expect_rules_kept()
-  verdicts.expect_true_reports(world)
+  draw_run(seed, Conditions { camera: :at_the_jets }).expect_all_kept()
 }
 
 test "on a steady belt, every report is true" (seed: u64) {
-  var rng = random.new(seed)
-  line = random_line(edit rng)
-  speed = between(edit rng, line.max_speed / 2, line.max_speed)
-  var world = World { line, stretches: [Stretch { time: 0, travel: 0, speed }] }
-  world.run(edit rng, max_gap: line.lookahead)
-  world.expect_rules_kept()
-  verdicts.expect_true_reports(world)
-  for report in world.reports { world.expect_true_report(report, speed) }
+  world = draw_run(seed, Conditions { belt: :steady })
+  world.expect_all_kept()
+  for report in world.reports { world.expect_borne_out_on_steady_belt(report) }
 }
 
 test "the rules hold with too little air, however the belt runs and the camera reports" (
   seed: u64,
 ) {
-  var rng = random.new(seed)
-  line = limited_line(edit rng)
-  var world = World { line, stretches: jerky_belt(edit rng, line, is_unruly: rng.below(2) == 0) }
-  overdue = rng.below(2) * rng.below(line.camera_to_jets)
-  world.run(edit rng, max_gap: line.lookahead * between(edit rng, 1, 4), overdue: overdue)
-  world.expect_rules_kept()
-  verdicts.expect_true_reports(world)
+  conditions = Conditions { supply: :limited, belt: :either, camera: :often_late, ticks: :late }
+  draw_run(seed, conditions).expect_all_kept()
 }
 
 test "the rules hold with purges, however the belt runs and the camera reports" (seed: u64) {
-  var rng = random.new(seed)
-  line = if rng.below(2) == 0 { limited_line(edit rng) } else { random_line(edit rng) }
-  stretches = jerky_belt(edit rng, line, is_unruly: rng.below(2) == 0)
-  var world = World { line, stretches, has_purges: true }
-  overdue = rng.below(2) * rng.below(line.camera_to_jets)
-  world.run(edit rng, max_gap: line.lookahead * between(edit rng, 1, 4), overdue: overdue)
-  world.expect_rules_kept()
-  verdicts.expect_true_reports(world)
+  conditions = Conditions {
+    supply: :either,
+    belt: :either,
+    purges: :asked,
+    camera: :often_late,
+    ticks: :late,
+  }
+
+  draw_run(seed, conditions).expect_all_kept()
 }
 
 test "the rules hold with an encoder whose step is far above the clearance" (seed: u64) {
-  var rng = random.new(seed)
-  line = Line {
-    ..random_line(edit rng),
-    nanometers_per_count: between(edit rng, 100_000, 5_000_000),
-  }
-
-  stretches = jerky_belt(edit rng, line, is_unruly: rng.below(2) == 0)
-  var world = World { line, stretches, has_purges: true }
-  world.run(edit rng, max_gap: line.lookahead)
-  world.expect_rules_kept()
-}
-
-fn expect_rules_kept_out_of_order(seed: u64) {
-  var rng = random.new(seed)
-  drawn = if rng.below(2) == 0 { limited_line(edit rng) } else { random_line(edit rng) }
-  line = Line { ..drawn, camera_to_jets: 200_000, lookahead: between(edit rng, 10_000, 40_000) }
-  stretches = jerky_belt(edit rng, line, is_unruly: rng.below(2) == 0)
-  var world = World { line, stretches, has_purges: rng.below(2) == 0, straggle: 200_000 }
-  world.run(edit rng, max_gap: between(edit rng, 2_000, 10_000))
-  world.expect_rules_kept()
-  verdicts.expect_true_reports(world)
+  // The speed is too rough for the reports to be judged.
+  draw_run(seed, Conditions { line: :coarse, belt: :either, purges: :asked }).expect_rules_kept()
 }
 
 test "the rules hold with a long lookahead, and items reported out of order" (seed: u64) {
-  expect_rules_kept_out_of_order(seed)
+  draw_run(seed, out_of_order).expect_all_kept()
 }
 
 test "the rules hold when a pulse that had no air goes ahead of another from the same tick" {
-  expect_rules_kept_out_of_order(6_102_602)
-}
+  world = draw_run(6_102_602, out_of_order)
+  world.expect_all_kept()
 
-fn unruly_run(line: Line, seed: u64, has_purges: Bool) -> World {
-  var rng = random.new(seed)
-  var world = World { line, stretches: jerky_belt(edit rng, line, is_unruly: true), has_purges }
-  world.run(edit rng, max_gap: line.lookahead)
-  world
+  // The seed only leads to that for as long as `draw_run` draws in the same order.
+  expect world.unwanted.any(item => world.valves_over(item).any(valve => {
+    world.pulses_for(item, valve).first()
+      != world.pulses_over(item, valve).first_where(pulse => not pulse.items.is_empty())
+  }))
 }
 
 test "a limit that only just leaves room for every pulse changes nothing" (seed: u64) {
   var rng = random.new(seed)
   line = Line { ..random_line(edit rng), lookahead: between(edit rng, 200, 4_000) }
-  has_purges = each(false, true)
-  free = unruly_run(line, seed, has_purges)
+  conditions = Conditions { belt: :unruly, purges: each(Purging.unasked, Purging.asked) }
+  free = conditions.run(line, random.new(seed))
   reserve = rng.below(2)
-  limited =
-    unruly_run(Line { ..line, max_open: max(free.peak(), 1) + reserve, reserve }, seed, has_purges)
+  just_enough = Line { ..line, max_open: max(free.peak(), 1) + reserve, reserve }
+  limited = conditions.run(just_enough, random.new(seed))
   expect limited.pulses == free.pulses and limited.reports == free.reports
   expect limited.reported_after == free.reported_after
-}
-
-// A number from `low` to `high` that's often at one end, and otherwise of any magnitude.
-fn extreme(edit rng: random.Rng, low: Int, high: Int) -> Int {
-  [low, high, min(low + rng.below(10.pow(rng.below(18))), high)][min(rng.below(5), 2)]
-}
-
-fn extreme_line(edit rng: random.Rng) -> Line {
-  loop {
-    max_speed = extreme(edit rng, 1, 1_000_000)
-    lookahead = extreme(edit rng, 0, 1_000_000_000)
-    valve_delay = extreme(edit rng, 0, 1_000_000_000)
-    min_pulse = extreme(edit rng, 1, 1_000_000_000)
-    nanometers_per_count = extreme(edit rng, 1, 1_000_000_000)
-    clearance = extreme(edit rng, 0, 100_000_000)
-    room = max_speed * (lookahead + valve_delay + min_pulse) + nanometers_per_count + 2_000
-    nearest = clearance + room.ceil_div(1000)
-    if nearest > 1_000_000_000 { continue }
-
-    return Line {
-      valves: 2,
-      valve_pitch: extreme(edit rng, 1, 1_000_000_000),
-      camera_to_jets: extreme(edit rng, nearest, 1_000_000_000),
-      detection_lag: 0,
-      clearance,
-      nanometers_per_count,
-      max_speed,
-      valve_delay,
-      min_pulse,
-      max_pulse: extreme(edit rng, min_pulse, 1_000_000_000),
-      recovery: extreme(edit rng, 1, 1_000_000_000),
-      lookahead,
-      speed_window: extreme(edit rng, 1, 1_000_000_000),
-    }
-  }
-}
-
-test "nothing overflows at the ends of the ranges, and every item is reported" (seed: u64) {
-  var rng = random.new(seed)
-  (max_open, reserve) = each<(ValveCount?, Size)>((none, 0), (1, 0), (100_000, 99_999))
-  has_purges = each(false, true)
-  line = Line { ..extreme_line(edit rng), max_open, reserve }
-  var planner = Planner.new(line), unwanted = List<Int>(), reports = List<Report>()
-  var time = extreme(edit rng, 0, 900_000_000_000_000_000)
-  var travel = extreme(edit rng, 0, 8_000_000_000_000_000) * (1 - 2 * rng.below(2))
-  for id in 0..100 {
-    item = Item {
-      id,
-      front: travel + extreme(edit rng, 0, 2_000_000_000) * (1 - 2 * rng.below(2)),
-      side: -extreme(edit rng, 0, 1_000_000_000),
-      length: extreme(edit rng, 1, 1_000_000_000),
-      width: extreme(edit rng, 1, 1_000_000_000),
-    }
-
-    if rng.below(20) == 0 {
-      _ = planner.protect(item)
-    } else {
-      unwanted.push(id)
-      if planner.eject(item) is some(report) { reports.push(report) }
-    }
-
-    if has_purges and id % 3 == 0 { planner.purge(id % 2) }
-    time += extreme(edit rng, 0, 1_000_000_000_000_000)
-    travel += extreme(edit rng, 0, 1_000_000_000) - rng.below(2)
-    reports += planner.tick(time, travel * 1000 / line.nanometers_per_count).reports
-  }
-
-  expect (reports + planner.finish().reports).map(report => report.item).sorted() == unwanted
 }

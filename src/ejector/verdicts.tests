@@ -5,11 +5,13 @@ import ./ledger { MissReason, Report }
 import ./line { Item }
 import ./world { Stretch, Tick, World, open_at_once }
 
-pub fn expect_true_reports(world: World) {
-  for report in world.reports { world.expect_true(report) }
+// Each item is fired on just if the ticks allow that a pulse met it, and each miss gives a reason
+// that really arose.
+pub fn expect_reports_fit_ticks(world: World) {
+  for report in world.reports { world.expect_fits_ticks(report) }
 }
 
-fn World.expect_true(self, report: Report) {
+fn World.expect_fits_ticks(self, report: Report) {
   item = @unwanted_item(report.item)
   valves = @valves_over(item)
   if valves.is_empty() {
