@@ -7,7 +7,7 @@ import ./meeting { Meeting }
 import ./belt { Belt, BeltState, MicrometersPerSecond }
 import ./jets { Jets, Pulse }
 import ./ledger { MissReason, Report }
-import ./line { Item, Line }
+import ./line { Extent, Item, Line }
 import ./planner { Ending, Planner }
 import ./world { Stretch, World, between, jerky_belt, random_line }
 
@@ -337,6 +337,43 @@ fn crowd(edit rng: random.Rng, line: Line) -> List<Item> {
   items
 }
 
+// How a run's items are reported, and the line that this calls for.
+data Camera {
+  notice: (Int, Int),  // the least and the most distance from the jets at which an item is reported
+  camera_to_jets: Extent,
+  extra_lookahead: Int,
+  ticks_per_lookahead: Int,
+}
+
+const early = Camera {
+  notice: (1_000_000, 1_000_000),
+  camera_to_jets: 120_000,
+  extra_lookahead: 0,
+  ticks_per_lookahead: 1,
+}
+
+// With a long lookahead, an item is often reported after a pulse for one behind it.
+const straggling = Camera {
+  notice: (0, 79_999),
+  camera_to_jets: 160_000,
+  extra_lookahead: 40_000,
+  ticks_per_lookahead: 5,
+}
+
+fn short_of_air(edit rng: random.Rng, camera: Camera) -> Line {
+  max_open = between(edit rng, 1, 4)
+  Line {
+    ..random_line(edit rng),
+    valves: between(edit rng, 2, 7),
+    camera_to_jets: camera.camera_to_jets,
+    nanometers_per_count: 1_000,
+    max_speed: between(edit rng, 1_000, 1_500),
+    lookahead: between(edit rng, 2_000, 20_000) + camera.extra_lookahead,
+    max_open,
+    reserve: rng.below(2) * rng.below(max_open),
+  }
+}
+
 // All that the planner and the model were seen to agree on in one run.
 data Agreed { pulses: List<Pulse> = [], reports: List<Report> = [] }
 
@@ -344,21 +381,10 @@ fn expect_same_as_model(
   seed: u64,
   is_steady: Bool,
   has_purges: Bool = false,
-  has_stragglers: Bool = false,
+  camera: Camera = early,
 ) -> Agreed {
   var rng = random.new(seed)
-  max_open = between(edit rng, 1, 4)
-  line = Line {
-    ..random_line(edit rng),
-    valves: between(edit rng, 2, 7),
-    camera_to_jets: if has_stragglers { 160_000 } else { 120_000 },
-    nanometers_per_count: 1_000,
-    max_speed: between(edit rng, 1_000, 1_500),
-    lookahead: between(edit rng, 2_000, 20_000) + if has_stragglers { 40_000 } else { 0 },
-    max_open,
-    reserve: rng.below(2) * rng.below(max_open),
-  }
-
+  line = short_of_air(edit rng, camera)
   steady = [Stretch { time: 0, travel: 0, speed: 1_000 }]
   stretches = if is_steady { copy steady[..] } else { jerky_belt(edit rng, line, is_unruly: true) }
   world = World { line, stretches }
@@ -375,7 +401,7 @@ fn expect_same_as_model(
       expect planner.protect(item) is :safe and model.jets.protect(item)
       model.protected.push(item)
     } else {
-      early_by = if has_stragglers { rng.below(80_000) } else { 1_000_000 }
+      early_by = between(edit rng, camera.notice.0, camera.notice.1)
       unseen.push((item, item.front + line.camera_to_jets - early_by))
     }
   }
@@ -403,8 +429,7 @@ fn expect_same_as_model(
     for report in plan.reports { model.expect_report(report) }
     agreed.pulses += plan.pulses
     agreed.reports += plan.reports
-    time += between(edit rng, line.lookahead / 2, line.lookahead)
-      / if has_stragglers { 5 } else { 1 }
+    time += between(edit rng, line.lookahead / 2, line.lookahead) / camera.ticks_per_lookahead
   }
 
   expect planner.finish() == Ending { reports: [], unpurged: model.purges.sorted() }
@@ -431,7 +456,7 @@ test "with items reported out of order, pulses go ahead of others as in the mode
   is_steady: Bool,
   has_purges: Bool,
 ) {
-  _ = expect_same_as_model(seed, is_steady, has_purges, has_stragglers: true)
+  _ = expect_same_as_model(seed, is_steady, has_purges, camera: straggling)
 }
 
 // Whether a pulse opens before one that its valve had been given at an earlier tick.
@@ -452,7 +477,7 @@ test "the comparison with the model reaches each thing that the model is there t
       u64(seed),
       is_steady,
       has_purges: seed % 2 == 0,
-      has_stragglers: seed % 3 == 0,
+      camera: if seed % 3 == 0 { straggling } else { early },
     )
   })
 
