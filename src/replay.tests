@@ -55,6 +55,15 @@ test "an item that passes in a gap between ticks is missed for that" with scenar
   ])
 }
 
+// This is the one stated exception to the rule that reasons are true.
+test "a first tick that's sent twice gives speed_change for tick_gap" with scenarios {
+  (repeat, reason) = each(("", "tick_gap"), ("tick 195000 1950", "speed_change"))
+  expect_replay("eject 1 0 2000 3000 6000\ntick 195000 1950\n{repeat}\ntick 205000 2050\n", [
+    "missed item=1 reason={reason}",
+    "total pulses=0 fired=0 missed=1 exposed=0",
+  ])
+}
+
 test "a protected item isn't blamed once a later pulse is shown to have missed" with scenarios {
   input = """
     protect 1 -10000 2000 6000 6000
