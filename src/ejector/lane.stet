@@ -3,15 +3,13 @@
 // Items wait by their place on the belt, and not by time. Their times are worked out afresh at each
 // tick, so a change of speed or a stop only affects pulses that have already been handed out.
 import ./aim { Window }
-import ./meeting { Meeting }
 import ./belt { BeltState, Reading }
 import ./jets { Jets, Pulse, could_hit }
-import ./ledger { Ledger, MissReason, Settled, says_fired, times_settled }
+import ./ledger { Ledger, Settled, says_fired, times_settled }
 import ./line { Item, ItemId, Line, ValveRange }
+import ./meeting { Meeting }
 import ./target { Target, is_caught, is_noted, surprise }
 import ./turn { Choice, Turn }
-
-fn is_nearer(a: Target, b: Target) -> Bool { a.item.front < b.item.front }
 
 pub type Lane {
   coming: Heap<Target> = Heap(),
@@ -19,6 +17,8 @@ pub type Lane {
 }
   claim every target in @coming.items() { not target.has_air() and not target.is_settled }
   claim every target in @near { not target.is_settled }
+
+fn is_nearer(a: Target, b: Target) -> Bool { a.item.front < b.item.front }
 
 // How many times the item is in this queue.
 pub spec fn Lane.holds(self, id: Int) -> Int {
@@ -76,6 +76,8 @@ fn Lane.bring_near(edit self, horizon: Int) {
 }
 
 // Moves the queue along to a new tick, and returns the items that this valve is done with.
+// `horizon` is from `horizon_at`, which is the same for every valve and too slow to work out for
+// each.
 pub fn Lane.advance(edit self, line: Line, belt: BeltState, horizon: Int) -> List<Settled> {
   claim every id: ItemId {
     @holds(id) + times_settled(result, id) == (old self).holds(id)

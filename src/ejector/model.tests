@@ -3,11 +3,11 @@
 // afresh for each pulse.
 import random
 import ./aim { Limits, Window }
-import ./meeting { Meeting }
 import ./belt { Belt, BeltState, MicrometersPerSecond }
 import ./jets { Jets, Pulse }
 import ./ledger { MissReason, Report }
 import ./line { Extent, Item, Line }
+import ./meeting { Meeting }
 import ./planner { Ending, Planner }
 import ./world { Stretch, World, between, jerky_belt, random_line }
 

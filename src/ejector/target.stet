@@ -1,9 +1,9 @@
 // One valve's record of one unwanted item: the pulses that count for it, and what got in its way.
 import ./aim { Shot }
-import ./meeting { Meeting }
 import ./belt { BeltState, Reading }
 import ./ledger { MissReason, Settled }
 import ./line { Item, Line }
+import ./meeting { Meeting }
 
 pub type Target {
   pub readonly item: Item,

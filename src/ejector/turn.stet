@@ -74,8 +74,8 @@ spec fn Turn.is_allowed(self, jets: Jets, passage: Window, pulse: Window) -> Boo
     and aim.is_enough_air(line, passage, pulse.open_at, pulse.open_at + line.min_pulse)
 }
 
-// The item's pulse, put off until there's air for it as it would be for a recovery. It may
-// still have to be cut short, but min_pulse of it is enough for its item.
+// The item's pulse, put off until there's air for it as it would be for a recovery. It may still
+// have to be cut short, but min_pulse of it is enough for its item.
 pub fn Turn.pulse_within_supply(self, jets: Jets, target: Target, served: Set<ItemId>) -> Window? {
   proved require @is_for(jets)
   spec line = jets.line
@@ -224,6 +224,11 @@ pub fn Turn.choose(self, jets: Jets, targets: [Target], served: Set<ItemId>) -> 
     winner = targets[choice.winner].item
     @is_allowed(jets, @passage(jets.line, winner), choice.window)
       and jets.fits(choice.window.open_at, choice.window.close_at, served.has(winner.id))
+  }
+
+  // It opens just when the winner's own pulse would.
+  claim if result is some(choice) {
+    @pulse_within_supply(jets, targets[choice.winner], served)?.open_at == choice.window.open_at
   }
 
   // No waiting item could open sooner, or as soon from farther ahead.
