@@ -52,7 +52,8 @@
 
 ### Reports
 - An item is fired on if any of its valves has a pulse that was expected to give it enough air, and a belt within `max_speed` could have taken it through that air, given the ticks. So a doubtful pulse counts: a change of speed may go unseen between two ticks or leave the item only grazed, the belt may stop with it less than a count short of the jets, or the events may end before the air is over.
-- A pulse doesn't count for an item that's detected after it was handed out, so that item can be reported as missed though the air met it.
+- A pulse doesn't count for an item that's detected after it was handed out, even one that reuses its item's id. So that item can be reported as missed though the air met it.
+- Until the events end, a valve only misses an item once it has passed the jets. A report never waits beyond the first tick that shows that.
 - A miss gives the reason of the valve over the item's middle, or the nearest valve if that's beside the row. That's the first protected item, recovery or lack of air that got in the way, or failing those, the first fault in timing. A pulse that's shown to have missed, whether the item's own or another's, clears what came before it, and counts as a `speed_change`.
 - An item meets `no_air` when the limit puts off or rules out a pulse that its valve could otherwise have handed out at that tick. It doesn't if its pulse is only cut short, or if it loses the valve to the very pulse that would have won with no limit. One that the limit or a protected item only stops from merging is `recovering`.
 - An item that's reported after the last tick is missed as `detected_late` if it's wholly past the jets, and otherwise as `unfinished`. Either way it's reported when the events end.

@@ -1,16 +1,23 @@
 # Conveyor ejection queue
 
-A Stet library that turns a camera's detections and an encoder's ticks into timed pulses for a row
-of air jets. It never blows at a protected item, merges pulses where it safely can, keeps within the
-air supply, and reports every unwanted item as fired on or missed, with the reason. A small command
-replays event files through it.
+On a sorting line, a camera spots unwanted items on a conveyor, and a row of air jets farther along
+blows them off. This Stet library plans those blasts. You give it the camera's detections and the
+ticks of an encoder, which measures the belt's travel, and it returns timed pulses for each jet's
+valve. It keeps the air off protected items, merges pulses where it safely can, and stays within the
+air supply. It reports every unwanted item as fired on, or as missed with the reason.
 
-## Replaying events
+A small command replays a file of events through the library, so you can try a line's settings
+before you use them. All numbers are whole. **Lengths are in micrometers, and times are in
+microseconds.**
+
+## Running a replay
+
+From the top of the project, build the command and give it the example's settings and events:
 
     stet build
     tmp/main example/line.json example/events.txt
 
-prints
+The replay prints this:
 
     pulse valve=0 open=198000 close=222000 items=1,2
     fired item=1 valves=1/1
@@ -19,35 +26,16 @@ prints
     missed item=5 reason=recovering
     total pulses=1 fired=2 missed=2 exposed=0
 
-A pulse names each waiting item that should get enough air from it. So an item that's caught by
-another's pulse, and then gets its own, is named in both. `valves=` counts each valve once.
+Items 1 and 2 are close enough to share a pulse. Item 4 is let through because it touches protected
+item 3, and item 5 has gone by before its valve has recovered.
 
-A purge is a pulse with nothing after `items=`. When the events end, each purge that's still waiting
-prints `unpurged valve=N`, after the last reports on items.
+If you leave out the second file, the command reads standard input. It exits with 1 at the first bad
+event, after reporting the items and purges so far. It exits with 2 for bad settings or a file that
+can't be read, and with 3 if output is lost.
 
-If `max_open` is set, `air peak=N open_time=T` comes just before the totals. N is the most valves
-that were open at once, and T is the sum of all the pulses' lengths. To see how much air a line would
-use with no limit, set `max_open` to its number of valves and `reserve` to 0. With a `reserve` left
-set, the figures can read low.
+### The settings
 
-With no second file it reads standard input. It exits with 1 at the first bad event, after reporting
-the items and purges so far, with 2 for bad settings or a file that can't be read, and with 3 if
-output is lost.
-
-All numbers are whole. **Lengths are in micrometers, and times in microseconds.** An event file has
-one event to a line, in the order that they arrived, and `#` starts a comment. Lines end in LF or
-CRLF. A carriage return anywhere but at the end of a line is a bad event, even in a comment.
-
-| Event | Meaning |
-|-|-|
-| `tick TIME COUNT` | The encoder's running count at that time. Send one for each count, or at regular times |
-| `eject ID FRONT SIDE LENGTH WIDTH` | An unwanted item |
-| `protect ID FRONT SIDE LENGTH WIDTH` | An item that no pulse may hit |
-| `purge VALVE` | Asks for one pulse of `min_pulse` on that valve, to blow its nozzle clear. Valves count from 0 |
-
-FRONT is the belt's travel (the count times its length, rounded down) when the item's front edge was
-under the camera. The item can be up to one step behind that, and protection allows for it. SIDE is
-the distance from the outer edge of valve 0's lane to the item's nearer side.
+The first file describes the line in JSON, as [example/line.json](example/line.json) does.
 
 | Setting | Meaning |
 |-|-|
@@ -65,6 +53,33 @@ the distance from the outer edge of valve 0's lane to the item's nearer side.
 | `max_open` | The most valves that may be open at once, from 1 to 100000. It's optional, and without it there's no limit |
 | `reserve` | How many of those are kept for items that have no air yet. It's optional, and is 0 by default. Unless it's 0, it needs a `max_open` above it |
 
+### The events
+
+The second file has one event to a line, in the order that they arrived, and `#` starts a comment.
+Lines end in LF or CRLF. A carriage return anywhere but at the end of a line is a bad event, even in
+a comment.
+
+| Event | Meaning |
+|-|-|
+| `tick TIME COUNT` | The encoder's running count at that time. Send one for each count, or at regular times |
+| `eject ID FRONT SIDE LENGTH WIDTH` | An unwanted item |
+| `protect ID FRONT SIDE LENGTH WIDTH` | An item that no pulse may hit |
+| `purge VALVE` | Asks for one pulse of `min_pulse` on that valve, to blow its nozzle clear. Valves count from 0 |
+
+FRONT is the belt's travel (the count times its length, rounded down) when the item's front edge was
+under the camera, however long the camera takes to report it. The item can be up to one step behind
+that, and protection allows for it. SIDE is the distance from the outer edge of valve 0's lane to the
+item's nearer side.
+
+### The output
+
+A `pulse` line names just the waiting items that should get enough air from it. So an item that's
+caught by another's pulse, and then gets its own, is named in both. A purge is a pulse with nothing
+after `items=`.
+
+A `fired` line says how many of the valves over the item fired on it, and counts each valve once. A
+`missed` line gives one of these reasons.
+
 | Reason for a miss | Meaning |
 |-|-|
 | `protected by=ID` | The pulse could have hit that item |
@@ -81,14 +96,24 @@ Three more lines warn that a protected item may have been hit.
 
 | Warning | Meaning |
 |-|-|
-| `exposed item=ID` | That item was reported after a pulse for its place, or for belt behind it, had been handed out |
+| `exposed item=ID` | That item was reported after a pulse for its place, or for belt behind it, had been handed out. It may have passed untouched |
 | `too_fast time=TIME` | The belt went above `max_speed`, over the `speed_window` or since a pulse that's under way was handed out |
 | `rolled_back time=TIME` | The belt went back past where it was when a pulse that's under way was handed out |
 
+When the events end, the replay reports the items that are left, and prints `unpurged valve=N` for
+each purge that's still waiting, lowest valve first.
+
+If `max_open` is set, `air peak=N open_time=T` comes just before the totals. N is the most valves
+that were open at once, and T is the sum of all the pulses' lengths. To see how much air a line would
+use with no limit, set `max_open` to its number of valves and `reserve` to 0. With a `reserve` left
+set, the figures can read low.
+
 ## Using the library
 
-The library is the folder src/ejector, and does no input or output. Copy it into your project, and
-start from [example/demo.stet](example/demo.stet).
+The library is the folder src/ejector, and it does no input or output. Copy it into your project, and
+start from [example/demo.stet](example/demo.stet), which you can run with
+`stet run example/demo.stet`. Make one planner for the line, and give it each detection and each tick
+as it arrives.
 
 | Call | Returns |
 |-|-|
@@ -99,9 +124,10 @@ start from [example/demo.stet](example/demo.stet).
 | `planner.tick(time, count)` | The pulses to schedule, the reports that are now final, the belt's motion and any warning |
 | `planner.finish()` | The remaining `reports`, and the valves that are still `unpurged` |
 
-A pulse is final once it's returned, and may be due at once. If you open a valve late, still close
-it on time. A later tick can return a pulse that opens before one that the same valve already has, so
-schedule pulses by their times, and not in the order that they came.
+A pulse is final once it's returned, and opens between its tick and the `lookahead`, so it may be due
+at once. If you open a valve late, still close it on time. A later tick can return a pulse that opens
+before one that the same valve already has, so schedule pulses by their times, and not in the order
+that they came. A call that's refused changes nothing.
 
 Items wait by their place on the belt, and are timed afresh at each tick, so they can wait out any
 stop. The measured speed is only used to aim. Each pulse has to be safe whether the belt then stops
@@ -110,10 +136,59 @@ dead or runs at `max_speed`, and is shortened or dropped until it is. One that d
 extra ones.
 
 A purge opens at a tick's own time, and needs no speed. It keeps the same rules as any pulse, so it
-waits for a protected item, for its valve's recovery and for air outside the `reserve`, and while the
-belt is too fast. A belt that has rolled back first has to show one count for the `speed_window`, and
-the purge has to be safe from there to the farthest that the belt has been. [NOTES.md](NOTES.md) has
-the finer rules.
+waits for a protected item, for its valve's recovery and for air outside the `reserve`. It also waits
+while the belt is too fast. A belt that has rolled back first has to show one unchanged count for the
+`speed_window`, and the purge has to be safe from there to the farthest that the belt has been.
+[NOTES.md](NOTES.md) has the finer rules.
+
+## What's proved, and what's only tested
+
+These promises are proved of the planner, for every call that returns. What they say of pulses goes
+for purges too.
+
+1. **No pulse comes within the clearance of a protected item** that the planner has been told of,
+   unless it answered that the item was exposed. It never answers that for an item that's reported
+   within `detection_lag`.
+2. **No valve is overworked.** Every pulse lasts from `min_pulse` to `max_pulse`, and a valve rests
+   for at least `recovery` between any two.
+3. **No more than `max_open` valves are ever open at once.**
+4. **Every unwanted item that's accepted is reported exactly once,** at the latest by `finish`. It's
+   only reported as fired on if a pulse named it, or its valve was purged on a moving belt.
+5. **Every purge that's waiting is handed out exactly once,** or else is listed by `finish`. None is
+   handed out unasked.
+
+The first promise assumes that the settings, ticks and detections are true, apart from the encoder's
+step. It also assumes that the belt neither exceeds `max_speed` nor rolls back, from the tick that
+returns a pulse to the end of its air. The planner is proved to give a warning if a tick shows
+otherwise, but it can't recall the pulse, and what the belt does between two ticks can go unseen. The
+other promises hold whatever the belt does. All of them assume that you open and close the valves at
+the times given.
+
+None of those promises says that an item gets a pulse. For that, a valve's single decisions are
+proved. Each pulse is expected to give its item enough air, and the item that can open first wins. An
+item is only turned down because too little of it is left, or for a protected item, the valve's rest
+or the air supply. Those proofs take as given which items are near, when each is expected, which have
+air already, how long a pulse is safe and whether it's a last chance. The claims in src/ejector have
+the exact terms.
+
+Working those things out is only tested, and so is the rest:
+
+- **Pulses land on their items, and reports are true and timely.** Simulated belts that are steady,
+  jerky, rolling back or too fast try the speed, the aim, the merging and each reason for a miss.
+  Only on a steady belt does the air have to meet every item that's reported as fired on.
+- **No item is missed needlessly.** On steady belts with no limit on the air, a search of every tick
+  has to find no safe pulse that a missed item could have had.
+- **The air is shared out, and purges go, as NOTES.md says.** Whole runs have to match a slow model,
+  pulse for pulse. The model uses the library's own speed, aim and protection, so it doesn't check
+  those.
+- **A limit that's never in the way changes nothing,** and a belt that keeps to its limits gives no
+  warning.
+- **Every call returns.** Overflow is checked at run time, and is tried at the ends of every range.
+  Each pulse's length, rest and closing time are also checked as it's made, and the planner is proved
+  never to fail those three checks.
+- **The replay command reads and prints as described above.**
+
+To check all of this, run `stet prove --thorough` and then `stet test --thorough --scripts`.
 
 ## Limits
 
@@ -129,104 +204,11 @@ the finer rules.
   `speed_change`, where the true reason is `tick_gap`.
 - With a `lookahead` far above the gap between ticks, an item can take a short pulse at what seems to
   be its last chance ahead of a protected item, and so cost a neighbor its own pulse.
+- The cost of one tick grows with at least the square of the number of separate items that compete at
+  it. On a valve each, 10,000 of them take half a second, and 100,000 take half a minute. On one
+  valve, 10,000 can take over 5 seconds, or some minutes if `max_open` is set.
 
-## What's proved, and what's tested
-
-Proved of the planner, for every call that returns:
-- No pulse's air comes within the clearance of a protected item that the planner has been told of,
-  unless that item was answered with `:exposed`. That holds for an item that's up to a step behind
-  its FRONT, and for one that had rolled back under the jets. It takes the settings, ticks and
-  detections to be otherwise true. It also takes the belt neither to exceed `max_speed` nor to roll
-  back, from the tick that returns a pulse to the end of its air.
-- An item is never `:exposed` if it's reported within `detection_lag` of its FRONT, going by the
-  farthest that the belt has been.
-- A tick gives a warning if it shows the belt behind where it was when a pulse was handed out, or
-  farther on than `max_speed` and the encoder's error allow. That goes for every tick up to the first
-  one after the pulse's air. What the belt does between two ticks can go unseen.
-- Every pulse, merged or not, lasts from `min_pulse` to `max_pulse`, and opens between its tick and
-  the lookahead.
-- A valve rests for at least `recovery` between any two pulses, in whichever order they were handed
-  out. So its air never runs for longer than `max_pulse` without a break.
-- No more than `max_open` valves are ever open at once, whatever the belt does.
-- Each unwanted item that's accepted is reported exactly once, at the latest by `finish`.
-- An item is only reported as fired on if a pulse has named it, or a valve that it was waiting for
-  was purged on a moving belt. A pulse for an earlier item with the same id doesn't count.
-- Each waiting purge is handed out exactly once, or else is in the list from `finish`, which has the
-  lowest valve first. No purge is handed out unless it was asked for.
-- A purge opens at its tick's own time and lasts `min_pulse`. All that's said above of pulses goes for
-  purges too.
-- A tick is refused just when it's earlier than the last, or its count is too large. A purge is
-  refused just when its valve isn't in the row. Neither refusal changes anything.
-
-The jets also check each pulse's length, rest and closing time as it's made. The planner is proved
-never to fail those checks.
-
-None of that says that an item or a purge ever gets its pulse. For that, each single decision that a
-valve makes is proved. These proofs take some things as given, and working them out is only tested:
-which items are near enough to consider, when each is expected, which already have air, when the air
-has to stop to spare a protected item, and whether this tick is the last chance to open in time.
-- The item that a pulse is chosen for is expected to get enough air to count.
-- Apart from the air supply, an item is only turned down for one of three reasons. Too little of it is
-  left. Or no pulse that would count leaves the valve its rest, before or after its other pulses. Or a
-  protected item is in the lane, and the shortest pulse wouldn't stop in time unless it came so early
-  as to lose air. An item isn't considered for a pulse ahead of one that already counts for it.
-- Apart from the air supply, an item gets a pulse at its last chance if any shortest one that's safe,
-  rested and within the lookahead would count, however early.
-- Apart from the air supply, an item is only left for a later tick if it will still be there after
-  the lookahead.
-- The air supply puts a pulse off no further than the first moment from which `min_pulse` of it fits,
-  and only cuts it short where it would stop fitting. Finding that moment beyond another of the
-  valve's pulses is only tested. A pulse only uses the `reserve` if it gives enough air to an item
-  that has none.
-- `no_air` is only noted for an item if the valve had a pulse for it at that tick, and not even
-  `min_pulse` of that pulse fitted beside those that had been handed out.
-- Of the valve's items that could have a pulse now, the one whose pulse opens first is chosen. A tie
-  goes to the one whose front is farther ahead.
-- A pulse that's chosen for an item names each waiting item that's expected to get enough air from
-  it. A purge on a moving belt counts for just such items, without naming them.
-- A valve doesn't miss an item while a pulse that counts for it still stands. A pulse can only count
-  for an item that was detected before it was handed out.
-- A purge never uses the `reserve`. A valve only turns one down for a protected item, for want of a
-  rest before or after another of its pulses, or for want of air. While the belt is too fast, or has
-  rolled back and isn't yet standing, the valve isn't asked, and the purge waits.
-- A pulse is only written off for an item if a tick shows that, even at `max_speed`, the item had gone
-  before the air or can't reach the jets by its end. It's always written off if the item had gone, or
-  has stayed short of the jets and can't reach them, allowing for the encoder's error.
-- A valve's reason for a miss is the first obstacle that it noted (a protected item, a recovery or
-  lack of air), ahead of any fault in timing. Writing a pulse off clears that obstacle, and counts as
-  a `speed_change`.
-- Until the events end, a valve only misses an item once it has passed the jets.
-
-Those proofs stop at the decision. That the decisions add up to a true report is only tested. These
-are only tested too:
-- That speed and arrival times are worked out rightly, that a valve is held back no more than it has
-  to be, that pulses land on their items and merge when they should, which protected item a miss
-  names, how many valves a report counts, and that reports are timely.
-  - On simulated belts that are steady, jerky, rolling back or too fast, and with a late camera,
-    an item has to be `fired` just when a pulse was expected to give it enough air and no tick rules
-    that air out. Each reason has to be something that really happened as the item came to the jets.
-    Only on the steady belt does the air have to meet every item that's fired on, since a change of
-    speed between two ticks can go unseen.
-  - On a belt with an exact encoder, no item may wait a microsecond while it could have a pulse. For
-    items whose passage lasts from `min_pulse` to `max_pulse`, every merge that's due has to happen,
-    and a miss has to give the first obstacle. An item that gets enough air can't be missed.
-  - On steady belts, a search of every tick has to find no safe, shortest pulse that a valve could
-    have given an item that it missed. That covers short items, pulses of one length, and items that
-    are reported out of order.
-- Which valve gets the air, which items already have some, and that a merge is made if it fits. On
-  steady and unruly belts, every pulse and every obstacle has to match those of a slow model.
-- That a purge goes at the first tick at which it can, after the items' pulses and lowest valve
-  first. That's matched with the same model, which also judges when a belt that has rolled back is
-  standing.
-- That a limit which is never in the way changes no pulse and no report.
-- That after a rollback, speed is measured from where the belt turned around.
-- That a belt which keeps to its limits gives no warning, and nor does one that stands still under a
-  purge.
-- That every call returns. Overflow is checked at run time, and tried at the ends of every range.
-- The replay command's reading and printing, including the `air` line.
-
-A minute of a line with 128 valves, 600,000 ticks and 300,000 items replays in 4 to 5 seconds, with
-or without a limit. A line that's always short of air takes up to four times as long as it would with
-no limit. The cost of one tick grows with the square of the number of separate items that compete at
-it, so 10,000 of those take half a second, and 100,000 take half a minute. Purging
-99,000 valves over 99 ticks takes a quarter of a second.
+Ordinary lines are far from that last limit. A minute of a line with 128 valves, 600,000 ticks and
+300,000 items replays in under 5 seconds, with or without `max_open`. A line that's always short of
+air takes up to four times as long as it would with no limit. Purging 99,000 valves over 99 ticks
+takes a quarter of a second.
