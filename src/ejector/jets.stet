@@ -312,6 +312,7 @@ pub fn Jets.advance(edit self, now: Reading) {
   @supply.forget_before(now.time)
   place = cleared_to(@line, now.farthest)
   for edit valve in @valves {
+    // Each valve's last passed item is clear of the jets. Saying so spares the proof a long search.
     invariant every at in 0..@valves.size {
       if @valves[at].last_passed is some(item) { item.back() < place }
     }

@@ -265,6 +265,7 @@ pub fn Planner.tick(edit self, time: Timestamp, count: Int) -> Plan fails belt.T
   var due = List<Turn>()
   horizon = horizon_at(line, state.reading)
   for valve, edit lane in @lanes {
+    // A valve only gets a turn on a moving belt, which is at its farthest.
     invariant every turn in due { turn.is_for(@jets) and state.motion is :moving(_) }
 
     // The valves have only the pulses of earlier ticks, and so do the reports.

@@ -268,7 +268,8 @@ fn Turn.close_by_for(self, jets: Jets, passage: Window, pulse: Window) -> Int {
   claim jets.is_rested(@valve, pulse.open_at, result)
 
   gap = gap_for(jets, @valve, passage, pulse.open_at)
-  prove jets.is_rested(@valve, pulse.open_at, pulse.open_at + jets.line.min_pulse)
+
+  // The pulse is allowed, so it opens this gap and not a later one.
   prove gap.ready_at == pulse.open_at
   @limits(jets, gap).close_by
 }
